@@ -1,0 +1,25 @@
+# Notes
+
+## Open questions
+- **Which cells are sensitive?** SPEC.md says "very small counts". Here that's a count from 1 to
+  just below a threshold, which is 6 unless she changes it, and any other cell that she flags. A
+  zero isn't sensitive unless it's flagged.
+- **What is the margin?** Here it's the least that a sensitive cell's highest and lowest values may
+  differ by. It's 3 unless she changes it. It doesn't ask for room on both sides of the true count.
+- **May a hidden cell that isn't sensitive be worked out?** Not exactly, since that would publish a
+  hidden value. It blocks the export until it has two possible values, or she shows it again.
+- **May a total be hidden?** No, every total is published, even a small one. So some cells can't be
+  protected by any hiding, and the program says so. She then has to merge rows or columns in the
+  file, or lower the margin.
+- **What does a reader know?** Just the published table, and that counts are whole and not negative.
+  The bounds don't allow for subtotals, other tables, or a reader who knows the threshold.
+
+## Rules that must always hold
+1. The range that I'm shown is exact. No table that fits the visible cells and the totals puts the
+   cell outside it, and some such table reaches each end.
+2. I can't export while any sensitive cell's range is narrower than my margin.
+3. A hidden value never appears in the published file.
+4. Visible values and totals are published exactly as they are in my table.
+5. If I accept the suggestions, every red cell that hiding can protect is protected.
+6. My own table is never damaged. Only typing a count changes one, what I save is what I get back,
+   and an export never overwrites it.
