@@ -1,0 +1,19 @@
+// Grids for the other tests to use.
+import ./grid { Count, Grid, Mark, Position }
+
+// Reads rows such as "2* 10 / 7! 0", in which * is hidden and ! is flagged.
+pub fn grid_of(text: Str) -> Grid {
+  words = text.split('/').map(line => line.words().list())
+  var result = Grid.new(words.map(line => line.map(count_in)))
+  for cell in result.cells() {
+    word = words[cell.row][cell.column]
+    if word.ends_with("*") { result.set_mark(cell, :hidden) }
+    if word.ends_with("!") { result.set_mark(cell, :flagged) }
+  }
+
+  result
+}
+
+fn count_in(word: Str) -> Count {
+  word.trim_chars(ascii_set("*!")).to_int() else panic("not a count")
+}
