@@ -17,3 +17,21 @@ pub fn grid_of(text: Str) -> Grid {
 fn count_in(word: Str) -> Count {
   word.trim_chars(ascii_set("*!")).to_int() else panic("not a count")
 }
+
+// A generated grid that's small enough to solve by trying every table.
+pub data SmallGrid { rows: UpToThree, columns: UpToFour, cells: [(Tiny, Mark); 12] }
+
+pub type UpToThree = Int where 1 <= it <= 3
+pub type UpToFour = Int where 1 <= it <= 4
+pub type Tiny = Int where 0 <= it <= 3
+
+pub fn SmallGrid.grid(self) -> Grid {
+  var result = Grid.new(List.filled(@rows, List<Count>.filled(@columns, 0)))
+  for at, cell in result.cells() {
+    (count, mark) = @cells[at]
+    result.set_count(cell, count)
+    result.set_mark(cell, mark)
+  }
+
+  result
+}

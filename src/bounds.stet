@@ -1,0 +1,54 @@
+// How closely a reader can pin down a cell.
+import ./flow
+import ./grid { Count, Counts, Grid, Position, fits }
+
+pub data Bounds { low: Count, high: Count }
+
+// Whether the cell has this value in some table that fits what's published.
+pub spec fn is_possible(grid: Grid, cell: Position, value: Int) -> Bool {
+  any guess: Counts { fits(grid, guess) and guess[cell.row][cell.column] == value }
+}
+
+pub spec fn are_exact(grid: Grid, cell: Position, bounds: Bounds) -> Bool {
+  is_possible(grid, cell, bounds.low)
+    and is_possible(grid, cell, bounds.high)
+    and every value: Count {
+      if is_possible(grid, cell, value) { bounds.low <= value <= bounds.high }
+    }
+}
+
+// Whether the cell has two possible values that are at least `width` apart.
+pub spec fn can_vary_by(grid: Grid, cell: Position, width: Int) -> Bool {
+  any low: Count {
+    any high: Count {
+      is_possible(grid, cell, low) and is_possible(grid, cell, high) and high - low >= width
+    }
+  }
+}
+
+pub fn Bounds.of(grid: Grid, cell: Position) -> Bounds {
+  require grid.has(cell)
+  claim are_exact(grid, cell, result)
+
+  // The range never rules out the truth.
+  claim result.low <= grid.count(cell) <= result.high
+
+  var guess = copy grid.counts
+  low = flow.move_toward(grid, edit guess, cell, 0)
+  high = flow.move_toward(grid, edit guess, cell, Int.max_value())
+  Bounds { low, high }
+}
+
+// This is much quicker than finding the bounds, since it stops once the range is wide enough. Any
+// `guess` that fits will do, so one copy of the counts can serve for a whole table.
+pub fn is_as_wide_as(grid: Grid, edit guess: Counts, cell: Position, width: Count) -> Bool {
+  require grid.has(cell)
+  proved require fits(grid, guess)
+  claim fits(grid, guess)
+  claim result == can_vary_by(grid, cell, width)
+
+  start = guess[cell.row][cell.column]
+  low = flow.move_toward(grid, edit guess, cell, max(start - width, 0))
+  goal = low.checked_add(width) else return false  // No count is that large.
+  flow.move_toward(grid, edit guess, cell, goal) >= goal
+}

@@ -1,0 +1,38 @@
+import ./reader
+import ./samples { SmallGrid, grid_of }
+
+const corner = Position { row: 0, column: 0 }
+
+test "four hidden corners leave a range, and one alone is given away" {
+  expect Bounds.of(grid_of("2* 10* 5 / 7* 1* 5"), corner) == Bounds { low: 1, high: 9 }
+  expect Bounds.of(grid_of("2* 10 5 / 7 1 5"), corner) == Bounds { low: 2, high: 2 }
+}
+
+test "two hidden cells in every row and column can still give one away" {
+  bridged = grid_of("5* 5* 9 9 / 5* 5* 3* 9 / 9 9 5* 5* / 9 9 5* 5*")
+  expect Bounds.of(bridged, Position { row: 1, column: 2 }) == Bounds { low: 3, high: 3 }
+  expect Bounds.of(bridged, corner) == Bounds { low: 0, high: 10 }
+}
+
+test "hidden zeros that fill a row protect nothing" {
+  expect Bounds.of(grid_of("2* 8* / 0* 0*"), corner) == Bounds { low: 2, high: 2 }
+}
+
+test "the largest counts and widths don't overflow" {
+  quarter = Int.max_value() / 4
+  huge = grid_of("{quarter + 1}* {quarter}* / {quarter}* {quarter}*")
+  expect Bounds.of(huge, corner) == Bounds { low: 1, high: 2 * quarter + 1 }
+
+  var guess = copy huge.counts
+  expect not is_as_wide_as(huge, edit guess, corner, Int.max_value())
+}
+
+test "the bounds are those of a reader who tries every table" (sample: SmallGrid) {
+  small = sample.grid()
+  var guess = copy small.counts
+  for cell, (low, high) in reader.extremes(small) {
+    expect Bounds.of(small, cell) == Bounds { low, high }
+    expect is_as_wide_as(small, edit guess, cell, high - low)
+    expect not is_as_wide_as(small, edit guess, cell, high - low + 1)
+  }
+}
