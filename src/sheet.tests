@@ -1,0 +1,64 @@
+import ./samples { SmallGrid, grid_of }
+
+fn refusal(text: Str) -> Text {
+  _ = Sheet.parse(text) catch e { return e.reason }
+  "accepted"
+}
+
+test "names, counts, marks and settings are read" {
+  sheet =
+    Sheet.parse("Region,Mining,\"Gas, water\"\nManawatū, 2* ,10\n,,\nOtago,7!,0\n#margin,4,\n")
+  expect sheet.header() == ["Region", "Mining", "Gas, water", "Total"]
+  expect sheet.row_names == ["Manawatū", "Otago"]
+  expect sheet.grid == grid_of("2* 10 / 7! 0")
+  expect sheet.policy == Policy { threshold: 6, margin: 4 }
+}
+
+test "totals are checked, and not taken for counts" {
+  text = each(
+    ",A,B,TOTAL\nX,1,2,3",
+    ",A,B\nX,1,2\nTotal NZ,1,2",
+    ",A,B,Total\nX,1,2,3\nGrand Total,1,2,3",
+  )
+  expect Sheet.parse(text).grid == grid_of("1 2")
+}
+
+test "a total that's wrong, hidden or in the middle is refused" {
+  expect refusal(",A,B,Total\nX,1,2,4") == `X, Total: expected the total 3, but found "4"`
+  expect refusal(",A,B\nX,1,2\nTotal,1*,2") == `Total, A: expected the total 1, but found "1*"`
+  expect refusal(",A\nX,1\nTotal North,1\nY,2").starts_with("Total North looks like a total")
+}
+
+test "a cell that isn't a whole count is named" {
+  field = each("", "-1", "1.5", "S", "*", "2*!", "\"1,200\"", "9223372036854775808")
+  expect refusal(",A,B\nX,1,{field}") == "X, B: expected a whole count, in digits only"
+}
+
+test "a file that isn't a table is refused" {
+  expect refusal("") == "the table is empty"
+  expect refusal(each(",A", "R;A\nX;1", ",Total\nX,1")).starts_with("the table needs a header")
+  expect refusal(",A,B\nX,1") == "the header has 3 fields, but X has 2"
+  expect refusal(",A\nX,1\n#margin,0") == "#margin needs a whole number of 1 or more"
+  expect refusal(",A,B\nX,1,9223372036854775807") == "the counts are too large to add up"
+  expect refusal(",A\nX,\"1").contains("line 2")
+}
+
+test "what's saved is read back" (sample: SmallGrid, policy: Policy, name: Text) {
+  small = sample.grid()
+  sheet = Sheet {
+    corner: "<{name}",
+    row_names: List.filled_by(small.rows, row => "{row}{name.replace(" ", "_")}{row}"),
+    column_names: List.filled_by(small.columns, column => " \"{column}\",\n"),
+    grid: small,
+    policy,
+  }
+
+  expect Sheet.parse(sheet.to_csv()) == sheet
+}
+
+test "any file is either refused, or read and saved without loss" (picks: List<u8>) {
+  pieces = [",", ",", "\n", "1", "0", "*", "Total", "\"", "#margin", "\nX,1,2"]
+  text = ",A,B" + picks.map(pick => pieces[pick % pieces.size]).join("")
+  sheet = Sheet.parse(text) catch _ { return }
+  expect Sheet.parse(sheet.to_csv()) == sheet
+}
