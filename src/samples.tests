@@ -1,5 +1,7 @@
 // Grids for the other tests to use.
+import ./audit { Policy }
 import ./grid { Count, Grid, Mark, Position }
+import ./sheet { Sheet }
 
 // Reads rows such as "2* 10 / 7! 0", in which * is hidden and ! is flagged.
 pub fn grid_of(text: Str) -> Grid {
@@ -34,4 +36,14 @@ pub fn SmallGrid.grid(self) -> Grid {
   }
 
   result
+}
+
+pub fn sheet_of(grid: Grid, policy: Policy = Policy {}) -> Sheet {
+  Sheet {
+    corner: "Region",
+    row_names: List.filled_by(grid.rows, row => "R{row + 1}"),
+    column_names: List.filled_by(grid.columns, column => "C{column + 1}"),
+    grid,
+    policy,
+  }
 }

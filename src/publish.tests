@@ -1,0 +1,46 @@
+import ./audit { Policy }
+import ./reader
+import ./samples { SmallGrid, UpToThree, sheet_of }
+
+fn published(text: Str) -> Text? { to_csv(Sheet.parse(text)) }
+
+test "the file has the visible counts and the totals, and no settings" {
+  expect published("Region,A,B,C\nX,2*,10*,30\nY,7!,20*,0\n#margin,4")
+    == "\u{feff}Region,A,B,C,Total\r\nX,S,S,30,42\r\nY,S,S,0,27\r\nTotal,9,30,30,69\r\n"
+}
+
+test "tables that differ only in what's hidden give the same file" {
+  first = published(",A,B\nX,2*,10*\nY,7!,20*")
+  expect first is not none and first == published(",A,B\nX,8*,4*\nY,1*,26*")
+}
+
+test "there's no file while a count is on show, given away or within the margin" {
+  expect published(",A,B\nX,2,10\nY,7,20") is none
+  expect published(",A,B\nX,2*,10*\nY,7*,20") is none
+  expect published(",A,B\nX,2*,10*\nY,7*,20*\n#margin,10") is none
+}
+
+test "a name can't run as a formula in a reader's spreadsheet" {
+  expect published(",A\n=1+1,10") is some(file) and file.contains("'=1+1")
+}
+
+test "a table is released just when a patient reader is kept at bay" (
+  sample: SmallGrid,
+  threshold: UpToThree,
+  margin: UpToThree,
+) {
+  small = sample.grid()
+  is_safe = reader.extremes(small).all((cell, (low, high)) => {
+    is_sensitive = small.mark(cell) == :flagged or 0 < small.count(cell) < threshold
+    if is_sensitive { high - low >= margin } else { small.mark(cell) == :shown or low < high }
+  })
+
+  file = to_csv(sheet_of(small, Policy { threshold, margin }))
+  expect (file is not none) == is_safe
+
+  records = csv.rows(file else return, ',')
+  for cell in small.cells() {
+    expected = if small.mark(cell) == :shown { "{small.count(cell)}" } else { "S" }
+    expect records[cell.row + 1][cell.column + 1] == expected
+  }
+}
