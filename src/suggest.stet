@@ -1,0 +1,139 @@
+// Chooses more cells to hide. Finding the fewest is NP-hard, so this widens each range by the
+// cheapest cycles, and then drops the cells that turn out not to be needed.
+import graph
+import ./audit { Policy }
+import ./bounds
+import ./flow { Step }
+import ./grid { Count, Counts, Grid, Position, fits }
+
+// Without hiding `cell`, `protects` would be exposed. They're the same for a small count on show.
+pub data Suggestion { cell: Position, protects: Position }
+
+// A hopeless cell would be exposed even if the whole table were hidden.
+pub data Advice { suggestions: List<Suggestion>, hopeless: Set<Position> }
+
+type Cycle { cells: List<Position>, cost: Int }
+
+const cell_cost = 1000
+
+pub fn advise(grid: Grid, policy: Policy, exposed: [Position]) -> Advice {
+  hopeless = hopeless_cells(grid, policy, exposed)
+  on_show = exposed.filter(cell => not grid.is_hidden(cell))
+  var plan = copy grid
+  for cell in on_show { plan.set_mark(cell, :hidden) }
+
+  // Hiding more never narrows a range, so only these cells need any further attention.
+  targets = audit.exposed_cells(plan, policy).filter(cell => not hopeless.has(cell))
+  var covers = List<Suggestion>()
+  for target in targets {
+    covers += widen(edit plan, target, policy.needed_width(plan, target))
+  }
+
+  var suggestions = on_show.map(cell => Suggestion { cell, protects: cell })
+  for cover in covers.sorted_by(cover => -grid.count(cover.cell)) {
+    plan.set_mark(cover.cell, :shown)
+
+    // The cell that it was chosen for is the likeliest to need it, so try that one first.
+    likeliest = first_exposed(plan, policy, [cover.protects])
+    protects = likeliest else first_exposed(plan, policy, targets) else continue
+    plan.set_mark(cover.cell, :hidden)
+    suggestions.push(Suggestion { cell: cover.cell, protects })
+  }
+
+  Advice { suggestions, hopeless }
+}
+
+// With everything hidden, a cell's range is as wide as the least of four sums: its row, its column,
+// the other rows and the other columns.
+fn hopeless_cells(grid: Grid, policy: Policy, exposed: [Position]) -> Set<Position> {
+  total = grid.total()
+  row_totals = List.filled_by(grid.rows, row => grid.row_total(row))
+  column_totals = List.filled_by(grid.columns, column => grid.column_total(column))
+  Set.of(exposed.filter(cell => {
+    (across, down) = (row_totals[cell.row], column_totals[cell.column])
+    min(min(across, down), total - max(across, down)) < policy.needed_width(grid, cell)
+  }))
+}
+
+fn first_exposed(plan: Grid, policy: Policy, cells: [Position]) -> Position? {
+  var guess = copy plan.counts
+  for cell in cells {
+    invariant fits(plan, guess)
+
+    if not bounds.is_as_wide_as(plan, edit guess, cell, policy.needed_width(plan, cell)) {
+      return cell
+    }
+  }
+
+  none
+}
+
+// Hides cells until the target's range is wide enough, and returns them.
+fn widen(edit plan: Grid, target: Position, width: Count) -> List<Suggestion> {
+  var covers = List<Suggestion>()
+  while next_cycle(plan, target, width) is some(cycle) {
+    for cell in cycle.cells.filter(cell => not plan.is_hidden(cell)) {
+      plan.set_mark(cell, :hidden)
+      covers.push(Suggestion { cell, protects: target })
+    }
+  }
+
+  covers
+}
+
+// Returns the cheapest cycle that extends either end of the range, or none if it's wide enough.
+fn next_cycle(plan: Grid, target: Position, width: Count) -> Cycle? {
+  var guess = copy plan.counts
+  low = flow.move_toward(plan, edit guess, target, 0)
+  lowest = copy guess
+  high = flow.move_toward(plan, edit guess, target, Int.max_value())
+  shortfall = width - (high - low)
+  if shortfall <= 0 { return none }
+
+  cycles = [
+    cheapest_cycle(plan, guess, Step.raising(plan, target), shortfall),
+    cheapest_cycle(plan, lowest, Step.lowering(plan, target), shortfall),
+  ]
+  cycles.filter_map(cycle => cycle).min_by(cycle => cycle.cost)
+    else panic("a cell that isn't hopeless is on some cycle")
+}
+
+fn cheapest_cycle(plan: Grid, guess: Counts, first: Step, shortfall: Count) -> Cycle? {
+  if not first.has_room(plan, guess) { return none }
+
+  var search = graph.Search.new(flow.node_count(plan))
+
+  // allow(slow-guard): the list has one item.
+  search.start([graph.Step { to: first.to, cost: step_cost(plan, guess, first, shortfall) }])
+  while search.next() is some((from, _)) and from != first.from {
+    (start, end) = flow.crossing_nodes(plan, from)
+    for to in start..end {
+      step = Step { from, to }
+      if step.has_room(plan, guess) and step.cell(plan) != first.cell(plan) {
+        _ = search.relax(graph.Step { to, cost: step_cost(plan, guess, step, shortfall) })
+      }
+    }
+  }
+
+  path = try search.paths.path(first.from)
+  cells = List.filled_by(
+    path.nodes.size - 1,
+    at => Step { from: path.nodes[at], to: path.nodes[at + 1] }.cell(plan),
+  )
+  Cycle { cells, cost: path.cost }
+}
+
+// A step that can't carry the whole shortfall will need another cycle beside it.
+fn step_cost(plan: Grid, guess: Counts, step: Step, shortfall: Count) -> u32 {
+  cell = step.cell(plan)
+  falls_short = step == Step.lowering(plan, cell) and guess[cell.row][cell.column] < shortfall
+  u32(hiding_cost(plan, cell) + if falls_short { cell_cost } else { 0 })
+}
+
+// A smaller count is less of a loss to readers. A zero is poor cover, since readers may well know
+// that a region has none of some industry.
+fn hiding_cost(plan: Grid, cell: Position) -> Int {
+  if plan.is_hidden(cell) { return 0 }
+  if plan.count(cell) == 0 { return 3 * cell_cost }
+  cell_cost + min(plan.count(cell), cell_cost)
+}
