@@ -1,0 +1,122 @@
+// Draws the part of the table that fits on the screen. The names and totals stay in view.
+import extra/tui { Frame, Style }
+import ./editor { Editor }
+import ./grid { Position }
+import ./review { Review }
+import ./sheet { Sheet, total_name }
+
+const max_name_width = 18
+const max_heading_width = 13
+
+// The sign says what the color says, for a terminal or a reader without color.
+pub table Look | sign: Str | style: Style {
+  shown        | " "       | Style {}
+  protected    | " "       | Style { color: :green }
+  suggested    | "+"       | Style { color: :yellow, bold: true }
+  exposed      | "×"       | Style { color: :red, bold: true }
+}
+
+// Where a column of the table is on the screen. Its last character is for a cell's sign.
+type Slot { left: Int, width: Int }
+
+const heading = Style { bold: true }
+
+pub fn look_of(review: Review, cell: Position) -> Look {
+  if review.exposed.has(cell) { return :exposed }
+  if review.suggested.has(cell) { return :suggested }
+  if review.sheet.grid.is_hidden(cell) { :protected } else { :shown }
+}
+
+// `corner` is the first cell in view. It moves only as far as it must to show the cursor.
+pub fn draw(edit frame: Frame, edit editor: Editor, edit corner: Position) {
+  name_width = min(widest_name(editor.sheet()), max_name_width)
+  grand_total = "{editor.grid().total()}"
+  total_width = max(grand_total.size, total_name.size) + 2
+  room = frame.columns - name_width - total_width
+  height = min(max(frame.rows - 2, 1), editor.grid().rows)
+  corner = scrolled(editor, corner, room, height)
+
+  rows = List.filled_by(height, line => corner.row + line)
+  frame.put(0, 0, tui.truncate(editor.sheet().corner, name_width), heading)
+  for line, row in rows {
+    name = tui.truncate(editor.sheet().row_names[row], name_width)
+    frame.put(0, line + 1, name, Style { bold: row == editor.cursor.row })
+  }
+
+  frame.put(0, height + 1, total_name, heading)
+
+  var left = name_width
+  for column in corner.column..editor.grid().columns {
+    slot = Slot { left, width: column_width(editor.sheet(), column) }
+    if column > corner.column and left + slot.width > name_width + room { break }
+    draw_column(edit frame, edit editor, column, rows, slot)
+    left += slot.width
+  }
+
+  totals = Slot { left, width: total_width }
+  totals.put(edit frame, 0, total_name, heading)
+  for line, row in rows {
+    totals.put(edit frame, line + 1, "{editor.grid().row_total(row)}", heading)
+  }
+
+  totals.put(edit frame, height + 1, grand_total, heading)
+}
+
+fn widest_name(sheet: Sheet) -> Size {
+  var widest = max(tui.display_width(sheet.corner), total_name.size)
+  for name in sheet.row_names { widest = max(widest, tui.display_width(name)) }
+  widest
+}
+
+// There's room for any range, so that the columns don't move when a cell is hidden.
+fn column_width(sheet: Sheet, column: Size) -> Size {
+  total = sheet.grid.column_total(column)
+  heading_width = min(tui.display_width(sheet.column_names[column]), max_heading_width)
+  max(heading_width, tui.display_width("{total}–{total}")) + 2
+}
+
+fn scrolled(editor: Editor, corner: Position, room: Int, height: Size) -> Position {
+  cursor = editor.cursor
+  row = min(corner.row.clamp(cursor.row - height + 1, cursor.row), editor.grid().rows - height)
+
+  var column = cursor.column, used = column_width(editor.sheet(), cursor.column)
+  while column > corner.column {
+    used += column_width(editor.sheet(), column - 1)
+    if used > room { break }
+    column -= 1
+  }
+
+  Position { row, column }
+}
+
+fn draw_column(edit frame: Frame, edit editor: Editor, column: Size, rows: [Int], slot: Slot) {
+  slot.put(
+    edit frame,
+    0,
+    tui.truncate(editor.sheet().column_names[column], slot.width - 2),
+    heading,
+  )
+  for line, row in rows {
+    cell = Position { row, column }
+    look = look_of(editor.review, cell)
+    style = Style {
+      ..look.style,
+      underline: editor.grid().mark(cell) == :flagged,
+      reverse: cell == editor.cursor,
+    }
+
+    slot.put(edit frame, line + 1, cell_text(edit editor, cell), style, look.sign)
+  }
+
+  slot.put(edit frame, rows.size + 1, "{editor.grid().column_total(column)}", heading)
+}
+
+fn cell_text(edit editor: Editor, cell: Position) -> Text {
+  if not editor.grid().is_hidden(cell) { return "{editor.grid().count(cell)}" }
+  bounds = editor.bounds(cell)
+  "{bounds.low}–{bounds.high}"
+}
+
+fn Slot.put(self, edit frame: Frame, line: Int, text: Str, style: Style, sign: Str = " ") {
+  frame.put(@left + @width - 1 - tui.display_width(text), line, text + sign, style)
+}
