@@ -2,6 +2,7 @@
 import extra/term_ui as ui
 import extra/tui { Style }
 import ./editor { Editor }
+import ./explain
 import ./grid { Position }
 import ./sheet { Sheet }
 import ./table_view
@@ -15,6 +16,9 @@ pub fn App.new(sheet: Sheet) -> App { App { editor: Editor.new(sheet) } }
 pub fn show(edit app: App) {
   title_bar(app)
   ui.canvas((edit frame) => table_view.draw(edit frame, edit app.editor, edit app.corner))
+  ui.separator()
+  cell_details(edit app.editor)
+  status_line(app)
   ui.key_help()
 
   movement_keys(edit app.editor)
@@ -29,6 +33,24 @@ fn title_bar(app: App) {
     ui.spacer()
     ui.label("Sensitive below {policy.threshold}   Margin {policy.margin}")
   })
+}
+
+fn cell_details(edit editor: Editor) {
+  cell = editor.cursor
+  bounds = editor.bounds(cell)
+  ui.column(height: :fixed(3), () => {
+    ui.label(
+      explain.cell_facts(editor.sheet(), cell),
+      style: table_view.look_of(editor.review, cell).style,
+    )
+    ui.text(explain.cell_verdict(editor.review, cell, bounds))
+  })
+}
+
+fn status_line(app: App) {
+  review = app.editor.review
+  style = Style { color: if review.exposed.is_empty() { :green } else { :red }, bold: true }
+  ui.label(explain.table_verdict(review), style: style)
 }
 
 fn movement_keys(edit editor: Editor) {

@@ -59,3 +59,18 @@ test "a tiny screen is drawn without a panic" {
   _ = desk.press("a" + end + page_down)
   expect desk.app.editor.cursor == Position { row: 2, column: 2 }
 }
+
+test "the lines below the table explain the selected cell" {
+  var desk = Desk.new()
+  expect desk.read_after("").contains("R1, C1: 2 (sensitive, shown) This count is too small")
+  expect desk.read_after(" ").contains("it's exactly 2. Hide the cells marked +.")
+  expect desk.read_after("").contains("Export blocked: 1 red cell. Press a to hide 3 more.")
+  expect desk.read_after(end).contains("Hide this to help protect R1, C1.")
+  expect desk.read_after("na").contains("from 0 to 12: 12 wide, and it needs 3. Ready to export")
+}
+
+test "it says when no hiding can protect a cell" {
+  var desk = Desk.new(grid_of("2* 0 / 50 60"))
+  expect desk.read_after("").contains("merge its row or column in the file, or review the margin.")
+  expect desk.read_after("").contains("1 red cell (1 that hiding can't fix).")
+}

@@ -1,0 +1,72 @@
+// The words below the table: what a reader learns about a cell, and what to do next.
+import extra/tui
+import ./bounds { Bounds }
+import ./grid { Position }
+import ./review { Review }
+import ./sheet { Sheet }
+
+// Long names are cut, so that they don't push the rest of a line off the screen.
+const max_name_width = 24
+
+pub fn cell_name(sheet: Sheet, cell: Position) -> Text {
+  names = [sheet.row_names[cell.row], sheet.column_names[cell.column]]
+  names.map(name => tui.truncate(name, max_name_width)).join(", ")
+}
+
+pub fn cell_facts(sheet: Sheet, cell: Position) -> Text {
+  state = match (sheet.grid.mark(cell), sheet.policy.is_sensitive(sheet.grid, cell)) {
+    (:shown, false) => "shown"
+    (:shown, true) => "sensitive, shown"
+    (:hidden, false) => "hidden"
+    (:hidden, true) => "sensitive, hidden"
+    (:flagged, _) => "flagged, hidden"
+  }
+
+  "{cell_name(sheet, cell)}: {sheet.grid.count(cell)} ({state})"
+}
+
+pub fn cell_verdict(review: Review, cell: Position, bounds: Bounds) -> Text {
+  sheet = review.sheet
+  if not sheet.grid.is_hidden(cell) {
+    if review.exposed.has(cell) { return "This count is too small to publish. Space hides it." }
+    protects = review.suggested.get(cell) else return ""
+    return "Hide this to help protect {cell_name(sheet, protects)}."
+  }
+
+  width = bounds.high - bounds.low
+  needed = sheet.policy.needed_width(sheet.grid, cell)
+  finding = if width == 0 {
+    "A reader can work out that it's exactly {bounds.low}."
+  } else {
+    "A reader can tell that it's from {bounds.low} to {bounds.high}: {width} wide, and it needs {needed}."
+  }
+
+  if review.exposed.has(cell) { "{finding} {remedy(review, cell)}" } else { finding }
+}
+
+fn remedy(review: Review, cell: Position) -> Text {
+  match (review.hopeless.has(cell), review.sheet.policy.is_sensitive(review.sheet.grid, cell)) {
+    (false, true) => "Hide the cells marked +."
+    (false, false) => "Show it again, or hide the cells marked +."
+    (true, true) =>
+      "No hiding can fix that, so merge its row or column in the file, or review the margin."
+    (true, false) => "No hiding can fix that, so show it again."
+  }
+}
+
+pub fn table_verdict(review: Review) -> Text {
+  if review.exposed.is_empty() {
+    return "Ready to export: every sensitive cell meets the margin."
+  }
+
+  var verdict = "Export blocked: {review.exposed.size.with_noun("red cell")}"
+  if not review.hopeless.is_empty() {
+    verdict.add(" ({review.hopeless.size} that hiding can't fix)")
+  }
+
+  if not review.suggested.is_empty() {
+    verdict.add(". Press a to hide {review.suggested.size} more")
+  }
+
+  verdict + "."
+}
