@@ -4,12 +4,19 @@ import extra/tui { Style }
 import ./editor { Editor }
 import ./explain
 import ./grid { Position }
+import ./number_dialog { Number, NumberDialog }
 import ./sheet { Sheet }
 import ./table_view
 
 const page_rows = 10
 
-pub type App { editor: Editor, corner: Position = Position { row: 0, column: 0 } }
+type Mode = browsing | typing(NumberDialog)
+
+pub type App {
+  editor: Editor,
+  corner: Position = Position { row: 0, column: 0 },
+  mode: Mode = :browsing,
+}
 
 pub fn App.new(sheet: Sheet) -> App { App { editor: Editor.new(sheet) } }
 
@@ -23,7 +30,13 @@ pub fn show(edit app: App) {
 
   movement_keys(edit app.editor)
   marking_keys(edit app.editor)
+  number_keys(edit app)
   if ui.is_pressed(:char('q'), help: "quit") { ui.quit() }
+
+  match edit app.mode {
+    :browsing => {}
+    :typing(dialog) => if dialog.show(edit app.editor) { app.mode = :browsing }
+  }
 }
 
 fn title_bar(app: App) {
@@ -72,3 +85,11 @@ fn marking_keys(edit editor: Editor) {
   if ui.is_pressed(:char('a'), help: "accept") { editor.accept_suggestions() }
   if ui.is_pressed(:char('u')) { _ = editor.undo() }
 }
+
+fn number_keys(edit app: App) {
+  if ui.is_pressed(:enter) { app.ask_for(:count) }
+  if ui.is_pressed(:char('m')) { app.ask_for(:margin) }
+  if ui.is_pressed(:char('t')) { app.ask_for(:threshold) }
+}
+
+fn App.ask_for(edit self, number: Number) { @mode = :typing(NumberDialog { number }) }

@@ -74,3 +74,25 @@ test "it says when no hiding can protect a cell" {
   expect desk.read_after("").contains("merge its row or column in the file, or review the margin.")
   expect desk.read_after("").contains("1 red cell (1 that hiding can't fix).")
 }
+
+test "a count, the margin and the threshold can be typed" {
+  var desk = Desk.new()
+  expect desk.read_after("\r4\r").contains("R1 4× 90 10+ 104")
+  expect desk.read_after("am15\r").contains("14 wide, and it needs 15.")
+  expect desk.read_after("t4\r").contains("Sensitive below 4 Margin 15")
+  expect desk.read_after("").contains("Ready to export")
+}
+
+test "a number that's refused or canceled changes nothing" {
+  var desk = Desk.new()
+  (keys, problem) = each(
+    ("\r-1\r", "Type a whole number of 0 or more."),
+    ("\rah \r", "Type a whole number of 0 or more."),
+    ("\r9223372036854775807\r", "too large"),
+    ("m0\r", "Type a whole number of 1 or more."),
+    ("t\r", "Type a whole number of 1 or more."),
+  )
+  expect desk.read_after(keys).contains(problem)
+  expect not desk.read_after("\x1b").contains("Change the")
+  expect desk.app.editor.sheet() == sheet_of(grid_of(one_small_count))
+}
