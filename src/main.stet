@@ -1,4 +1,4 @@
-// hidden-cells TABLE
+// hidden-cells TABLE PUBLISHED
 //
 // Hides the small counts in a table, and shows when its totals would still give them away.
 import cli
@@ -6,13 +6,15 @@ import io
 import screen_io { ScreenIo }
 import terminal
 import extra/term_ui as ui
-import ./sheet { Sheet }
+import ./storage { Files }
 import ./view { App }
 
-// Hides the small counts in TABLE, a CSV file.
-data Options { source: cli.File }
+claim never uses files except [files.read, Files.export]
 
-Options is cli.Cli { source as "TABLE" }
+// Edits TABLE, a CSV file of counts, and exports it to PUBLISHED once its small counts are safe.
+data Options { source: cli.File, published: cli.File }
+
+Options is cli.Cli { source as "TABLE", published as "PUBLISHED" }
 
 // How long the program has to finish after a signal such as SIGTERM.
 const time_to_stop = 5s
@@ -33,11 +35,12 @@ fn run_on_screen(edit app: App) -> ui.Ending {
 
 fn main() -> u8 {
   options = cli.read<Options>("hidden-cells") catch e { return cli.report(e) }
-  loaded = Sheet.parse(io.read_text(options.source.path())) catch e {
+  paths = Files { source: options.source.path(), published: options.published.path() }
+  loaded = paths.load() catch e {
     return io.report(1, "hidden-cells: can't open the table: {e}")
   }
 
-  var app = App.new(loaded)
+  var app = App.new(loaded, paths)
   ending = run_on_screen(edit app) catch e {
     return io.report(1, "hidden-cells: can't use the terminal: {e}")
   }

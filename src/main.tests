@@ -11,7 +11,7 @@ fn disk_with_table() -> FakeDisk {
   disk
 }
 
-with Env = FakeEnv { vars: Map(), arguments: ["table.csv"] },
+with Env = FakeEnv { vars: Map(), arguments: ["table.csv", "out.csv"] },
   Fs, Disk, FileInfo, FileControl = disk_with_table(),
   Log = FakeLog.new(),
   Signals = FakeSignals.new(),
@@ -52,4 +52,19 @@ test "it says what's wrong with a table that it can't read" {
   expect main() == 1
   expect Log.lines
     == ["hidden-cells: can't open the table: Otago, Mining: expected a whole count, in digits only"]
+}
+
+test "an export writes the published file, and leaves the table alone" {
+  run_as_written()
+  Stdin.after(1s, "ae")
+  Stdin.after(2s, "q")
+  expect main() == 0 and Fs.files["table.csv"] == table_text
+  expect Fs.files["out.csv"]
+    == "\u{feff}Region,Mining,Retail,Total\r\nGisborne,S,S,12\r\nOtago,S,S,27\r\nTotal,9,30,39\r\n"
+}
+
+test "the table can't be its own published file" {
+  run_as_written()
+  Env.arguments = ["table.csv", "./table.csv"]
+  expect main() == 1 and Log.lines.any(line => line.contains("have to be different files"))
 }

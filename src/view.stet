@@ -6,19 +6,29 @@ import ./explain
 import ./grid { Position }
 import ./number_dialog { Number, NumberDialog }
 import ./sheet { Sheet }
+import ./storage { Files }
 import ./table_view
 
 const page_rows = 10
 
-type Mode = browsing | typing(NumberDialog)
+type Mode = browsing | typing(NumberDialog) | confirming(Question)
+
+table Question      | wording: Str {
+  replace_published | "The published file already exists. Replace it?"
+}
+
+// What the last key did. It takes the place of the status line until the next key.
+type Notice { text: Text, color: tui.Color }
 
 pub type App {
   editor: Editor,
+  paths: Files,
   corner: Position = Position { row: 0, column: 0 },
   mode: Mode = :browsing,
+  notice: Notice? = none,
 }
 
-pub fn App.new(sheet: Sheet) -> App { App { editor: Editor.new(sheet) } }
+pub fn App.new(sheet: Sheet, paths: Files) -> App { App { editor: Editor.new(sheet), paths } }
 
 pub fn show(edit app: App) {
   title_bar(app)
@@ -28,14 +38,21 @@ pub fn show(edit app: App) {
   status_line(app)
   ui.key_help()
 
+  ui.intercept_keys(_ => {
+    app.notice = none
+    false
+  })
+
   movement_keys(edit app.editor)
   marking_keys(edit app.editor)
   number_keys(edit app)
+  if ui.is_pressed(:char('e'), help: "export") { app.export(is_confirmed: false) }
   if ui.is_pressed(:char('q'), help: "quit") { ui.quit() }
 
   match edit app.mode {
     :browsing => {}
     :typing(dialog) => if dialog.show(edit app.editor) { app.mode = :browsing }
+    :confirming(question) => confirm(edit app, question)
   }
 }
 
@@ -61,6 +78,10 @@ fn cell_details(edit editor: Editor) {
 }
 
 fn status_line(app: App) {
+  if app.notice is some(notice) {
+    return ui.text(notice.text, style: Style { color: notice.color, bold: true })
+  }
+
   review = app.editor.review
   style = Style { color: if review.exposed.is_empty() { :green } else { :red }, bold: true }
   ui.label(explain.table_verdict(review), style: style)
@@ -93,3 +114,32 @@ fn number_keys(edit app: App) {
 }
 
 fn App.ask_for(edit self, number: Number) { @mode = :typing(NumberDialog { number }) }
+
+fn confirm(edit app: App, question: Question) {
+  ui.dialog(question.name, "Are you sure?", gap: 1, () => {
+    ui.text(question.wording)
+    ui.key_help()
+    if ui.is_pressed(:char('y'), help: "yes") {
+      app.mode = :browsing
+      match question {
+        :replace_published => app.export(is_confirmed: true)
+      }
+    }
+
+    if ui.is_pressed(:char('n'), help: "no") or ui.is_pressed(:escape) { app.mode = :browsing }
+  })
+}
+
+fn App.export(edit self, is_confirmed: Bool) {
+  {
+    if not is_confirmed and @editor.review.exposed.is_empty() and @paths.is_published() {
+      @mode = :confirming(:replace_published)
+      return
+    }
+
+    @paths.export(@editor.sheet())
+    @notice = Notice { text: "Exported to {@paths.published.display()}.", color: :green }
+  } catch e {
+    @notice = Notice { text: "Not exported: {e}.", color: :red }
+  }
+}

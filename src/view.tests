@@ -1,3 +1,5 @@
+import io
+import system { FakeDisk }
 import ./grid { Count, Grid }
 import ./samples { grid_of, sheet_of }
 
@@ -8,11 +10,15 @@ const page_down = "\x1b[6~"
 
 const one_small_count = "2 90 10 / 80 70 60 / 11 50 12"
 
+with Fs, Disk, FileInfo, FileControl = FakeDisk.new()
+
 // The program on a screen of its own.
 type Desk { app: App, session: ui.Session }
 
 fn Desk.new(start: Grid = grid_of(one_small_count), size: (Int, Int) = (80, 24)) -> Desk {
-  Desk { app: App.new(sheet_of(start)), session: ui.Session.new(size) }
+  paths = Files { source: "table.csv", published: "out.csv" }
+  io.save(paths.source, sheet_of(start).to_csv())
+  Desk { app: App.new(paths.load(), paths), session: ui.Session.new(size) }
 }
 
 fn Desk.press(edit self, keys: Str) -> tui.Frame {
@@ -95,4 +101,30 @@ test "a number that's refused or canceled changes nothing" {
   expect desk.read_after(keys).contains(problem)
   expect not desk.read_after("\x1b").contains("Change the")
   expect desk.app.editor.sheet() == sheet_of(grid_of(one_small_count))
+}
+
+test "export is blocked until nothing is red" {
+  var desk = Desk.new()
+  expect desk.read_after(each("e", " e", "am13\re", "aue")).contains("Not exported: some cells")
+  expect not Fs.files.has("out.csv")
+
+  expect desk.read_after("ae").contains("Exported to out.csv.")
+  expect Fs.files["out.csv"].contains("R1,S,")
+  expect desk.read_after(down).contains("Ready to export")
+}
+
+test "a published file is replaced only after a yes" {
+  var desk = Desk.new()
+  io.save("out.csv", "earlier")
+  expect desk.read_after("ae").contains("already exists")
+  _ = desk.press("n")
+  expect Fs.files["out.csv"] == "earlier"
+  expect desk.read_after("ey").contains("Exported")
+    and Fs.files["out.csv"].contains("R1,S,90,S,102")
+}
+
+test "a full disk is reported" {
+  var desk = Desk.new()
+  Fs.free_bytes = 0
+  expect desk.read_after("ae").contains("Not exported") and not Fs.files.has("out.csv")
 }

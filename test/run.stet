@@ -25,12 +25,15 @@ fn main() {
   }
 
   io.save("table.csv", "Region,Mining,Retail\nGisborne,2,10\nOtago,7,20\n")
-  :started(child) = exec.start("{program} table.csv", options) else panic("it didn't start")
+  :started(child) = exec.start("{program} table.csv out.csv", options) else panic("it didn't start")
   terminal = Exec.stream(child, :input) else panic("it has no terminal")
   var screen = tui.Pane.new(80, 24, 0)
   wait_for(terminal, edit screen, "2×")
   terminal.add("a".bytes)
   wait_for(terminal, edit screen, "0–9")
+  terminal.add("e".bytes)
+  wait_for(terminal, edit screen, "Exported")
+  if not io.read_text("out.csv").contains("Gisborne,S,S,12") { panic("the export is wrong") }
   terminal.add("q".bytes)
 
   // Read to the end, since it can't end while the terminal's buffer is full.

@@ -1,0 +1,41 @@
+// The two files: the statistician's own table, and the one that she publishes.
+import io
+import ./publish { is_releasable }
+import ./sheet { Sheet }
+
+pub data Files { source: Path, published: Path }
+
+pub table Refusal | message: LogLine {
+  blocked         | "some cells are still red"
+  same_file       | "the table and the published file have to be different files"
+}
+
+pub Refusal is Shown {
+  fn text(self) -> LogLine { @message }
+}
+
+pub fn Files.load(self) -> Sheet {
+  @check_distinct()
+  Sheet.parse(io.read_text(@source))
+}
+
+pub fn Files.export(self, sheet: Sheet) {
+  claim before io.save(path, contents, _) {
+    is_releasable(sheet)
+      and path == @published
+      and publish.to_csv(sheet) is some(text)
+      and contents == text.bytes
+  }
+
+  claim if succeeds { io.save returned _ }
+
+  published = publish.to_csv(sheet) else fail Refusal.blocked
+  @check_distinct()
+  io.save(@published, published)
+}
+
+pub fn Files.is_published(self) -> Bool { io.exists(@published) }
+
+fn Files.check_distinct(self) {
+  if io.is_same_file(@source, @published) { fail Refusal.same_file }
+}
