@@ -57,7 +57,7 @@ test "it says what's wrong with a table that it can't read" {
 test "an export writes the published file, and leaves the table alone" {
   run_as_written()
   Stdin.after(1s, "ae")
-  Stdin.after(2s, "q")
+  Stdin.after(2s, "qy")
   expect main() == 0 and Fs.files["table.csv"] == table_text
   expect Fs.files["out.csv"]
     == "\u{feff}Region,Mining,Retail,Total\r\nGisborne,S,S,12\r\nOtago,S,S,27\r\nTotal,9,30,39\r\n"

@@ -19,6 +19,22 @@ pub fn Files.load(self) -> Sheet {
   Sheet.parse(io.read_text(@source))
 }
 
+pub fn Files.save(self, sheet: Sheet) {
+  // The hidden counts go back only to the file that they came from.
+  claim before io.save(path, _, _) { path == @source }
+
+  @check_distinct()
+  io.save(@source, sheet.to_csv())
+}
+
+// Whether saving would lose an edit that was made elsewhere, as in a spreadsheet.
+pub fn Files.has_changed_from(self, saved: Sheet) -> Bool {
+  contents = io.read(@source) catch io.Error { reason: :missing, .. } { return false }
+  text = contents.utf8() else return true
+  current = Sheet.parse(text) catch _ { return true }
+  current != saved
+}
+
 pub fn Files.export(self, sheet: Sheet) {
   claim before io.save(path, contents, _) {
     is_releasable(sheet)

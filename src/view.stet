@@ -15,6 +15,8 @@ type Mode = browsing | typing(NumberDialog) | confirming(Question)
 
 table Question      | wording: Str {
   replace_published | "The published file already exists. Replace it?"
+  replace_source    | "Another program has changed the table's file. Save over its changes?"
+  discard_changes   | "You have unsaved changes. Quit and lose them?"
 }
 
 // What the last key did. It takes the place of the status line until the next key.
@@ -23,12 +25,17 @@ type Notice { text: Text, color: tui.Color }
 pub type App {
   editor: Editor,
   paths: Files,
+  saved: Sheet,
   corner: Position = Position { row: 0, column: 0 },
   mode: Mode = :browsing,
   notice: Notice? = none,
 }
 
-pub fn App.new(sheet: Sheet, paths: Files) -> App { App { editor: Editor.new(sheet), paths } }
+pub fn App.new(sheet: Sheet, paths: Files) -> App {
+  App { editor: Editor.new(sheet), paths, saved: sheet }
+}
+
+fn App.is_saved(self) -> Bool { @editor.sheet() == @saved }
 
 pub fn show(edit app: App) {
   title_bar(app)
@@ -46,8 +53,7 @@ pub fn show(edit app: App) {
   movement_keys(edit app.editor)
   marking_keys(edit app.editor)
   number_keys(edit app)
-  if ui.is_pressed(:char('e'), help: "export") { app.export(is_confirmed: false) }
-  if ui.is_pressed(:char('q'), help: "quit") { ui.quit() }
+  file_keys(edit app)
 
   match edit app.mode {
     :browsing => {}
@@ -60,6 +66,7 @@ fn title_bar(app: App) {
   policy = app.editor.sheet().policy
   ui.row(style: Style { color: :cyan, bold: true }, () => {
     ui.label("Hidden Cell Checker")
+    if not app.is_saved() { ui.label(" (unsaved)") }
     ui.spacer()
     ui.label("Sensitive below {policy.threshold}   Margin {policy.margin}")
   })
@@ -115,6 +122,18 @@ fn number_keys(edit app: App) {
 
 fn App.ask_for(edit self, number: Number) { @mode = :typing(NumberDialog { number }) }
 
+fn file_keys(edit app: App) {
+  if ui.is_pressed(:char('s'), help: "save") { app.save(is_confirmed: false) }
+  if ui.is_pressed(:char('e'), help: "export") { app.export(is_confirmed: false) }
+  if ui.is_pressed(:char('q'), help: "quit") {
+    if app.is_saved() { ui.quit() } else { app.mode = :confirming(:discard_changes) }
+  }
+
+  if not app.is_saved() and ui.is_pressed(:char('c'), mods: :ctrl) {
+    app.mode = :confirming(:discard_changes)
+  }
+}
+
 fn confirm(edit app: App, question: Question) {
   ui.dialog(question.name, "Are you sure?", gap: 1, () => {
     ui.text(question.wording)
@@ -123,11 +142,31 @@ fn confirm(edit app: App, question: Question) {
       app.mode = :browsing
       match question {
         :replace_published => app.export(is_confirmed: true)
+        :replace_source => app.save(is_confirmed: true)
+        :discard_changes => ui.quit()
       }
     }
 
     if ui.is_pressed(:char('n'), help: "no") or ui.is_pressed(:escape) { app.mode = :browsing }
   })
+}
+
+fn App.save(edit self, is_confirmed: Bool) {
+  {
+    if not is_confirmed and @paths.has_changed_from(@saved) {
+      @mode = :confirming(:replace_source)
+      return
+    }
+
+    @paths.save(@editor.sheet())
+    @saved = @editor.sheet()
+    @notice = Notice {
+      text: "Saved {@paths.source.display()}, which has the hidden counts.",
+      color: :green,
+    }
+  } catch e {
+    @notice = Notice { text: "Not saved: {e}.", color: :red }
+  }
 }
 
 fn App.export(edit self, is_confirmed: Bool) {

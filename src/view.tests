@@ -127,4 +127,22 @@ test "a full disk is reported" {
   var desk = Desk.new()
   Fs.free_bytes = 0
   expect desk.read_after("ae").contains("Not exported") and not Fs.files.has("out.csv")
+  expect desk.read_after("s").contains("Not saved") and not desk.app.is_saved()
+  expect desk.app.paths.load() == sheet_of(grid_of(one_small_count))
+}
+
+test "quitting asks first if there are unsaved changes" {
+  var desk = Desk.new()
+  expect desk.read_after(each(" q", " \x03")).contains("You have unsaved changes")
+  expect desk.read_after("n").contains("(unsaved)") and not desk.session.has_quit()
+  _ = desk.press(each("qy", "sq", "uq"))
+  expect desk.session.has_quit()
+}
+
+test "another program's edit is saved over only after a yes" {
+  var desk = Desk.new()
+  edited = each(",A\nX,1", "not a table")
+  io.save("table.csv", edited)
+  expect desk.read_after("am4\rs").contains("Another program") and Fs.files["table.csv"] == edited
+  expect desk.read_after("y").contains("Saved") and desk.app.paths.load() == desk.app.editor.sheet()
 }

@@ -34,9 +34,10 @@ fn main() {
   terminal.add("e".bytes)
   wait_for(terminal, edit screen, "Exported")
   if not io.read_text("out.csv").contains("Gisborne,S,S,12") { panic("the export is wrong") }
-  terminal.add("q".bytes)
+  terminal.add("sq".bytes)
 
   // Read to the end, since it can't end while the terminal's buffer is full.
   while tasks.limit_waits(10s, () => terminal.next()) is not none {}
   if not exec.wait_for_end(child) is :exited(0) { panic("it didn't end cleanly") }
+  if not io.read_text("table.csv").contains("Gisborne,2*,10*,12") { panic("the save is wrong") }
 }
