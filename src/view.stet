@@ -4,6 +4,7 @@ import extra/tui { Style }
 import ./editor { Editor }
 import ./explain
 import ./grid { Position }
+import ./help
 import ./number_dialog { Number, NumberDialog }
 import ./sheet { Sheet }
 import ./storage { Files }
@@ -11,7 +12,7 @@ import ./table_view
 
 const page_rows = 10
 
-type Mode = browsing | typing(NumberDialog) | confirming(Question)
+type Mode = browsing | reading_help | typing(NumberDialog) | confirming(Question)
 
 table Question      | wording: Str {
   replace_published | "The published file already exists. Replace it?"
@@ -54,9 +55,11 @@ pub fn show(edit app: App) {
   marking_keys(edit app.editor)
   number_keys(edit app)
   file_keys(edit app)
+  if ui.is_pressed(:char('?'), help: "help") { app.mode = :reading_help }
 
   match edit app.mode {
     :browsing => {}
+    :reading_help => if help.show() { app.mode = :browsing }
     :typing(dialog) => if dialog.show(edit app.editor) { app.mode = :browsing }
     :confirming(question) => confirm(edit app, question)
   }

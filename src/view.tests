@@ -146,3 +146,9 @@ test "another program's edit is saved over only after a yes" {
   expect desk.read_after("am4\rs").contains("Another program") and Fs.files["table.csv"] == edited
   expect desk.read_after("y").contains("Saved") and desk.app.paths.load() == desk.app.editor.sheet()
 }
+
+test "? opens the help, and keys don't reach the table until it's closed" {
+  var desk = Desk.new()
+  expect desk.read_after("?a").contains("Hide every small count") and desk.app.is_saved()
+  expect not desk.read_after(each("?", "q", "\x1b")).contains("Hide every small count")
+}
