@@ -20,6 +20,7 @@ pub table Look | sign: Str | style: Style {
 type Slot { left: Int, width: Int }
 
 const heading = Style { bold: true }
+const arrow = Style { color: :cyan, bold: true }
 
 pub fn look_of(review: Review, cell: Position) -> Look {
   if review.exposed.has(cell) { return :exposed }
@@ -45,10 +46,11 @@ pub fn draw(edit frame: Frame, edit editor: Editor, edit corner: Position) {
 
   frame.put(0, height + 1, total_name, heading)
 
-  var left = name_width
+  var left = name_width, has_more_columns = false
   for column in corner.column..editor.grid().columns {
     slot = Slot { left, width: column_width(editor.sheet(), column) }
-    if column > corner.column and left + slot.width > name_width + room { break }
+    has_more_columns = column > corner.column and left + slot.width > name_width + room
+    if has_more_columns { break }
     draw_column(edit frame, edit editor, column, rows, slot)
     left += slot.width
   }
@@ -60,6 +62,13 @@ pub fn draw(edit frame: Frame, edit editor: Editor, edit corner: Position) {
   }
 
   totals.put(edit frame, height + 1, grand_total, heading)
+
+  // Without these arrows, the totals would seem not to add up.
+  edge = left + total_width - 1
+  if corner.column > 0 { frame.put(name_width, 0, "‹", arrow) }
+  if has_more_columns { frame.put(left - 1, 0, "›", arrow) }
+  if corner.row > 0 { frame.put(edge, 1, "↑", arrow) }
+  if corner.row + height < editor.grid().rows { frame.put(edge, height, "↓", arrow) }
 }
 
 fn widest_name(sheet: Sheet) -> Size {

@@ -152,3 +152,10 @@ test "? opens the help, and keys don't reach the table until it's closed" {
   expect desk.read_after("?a").contains("Hide every small count") and desk.app.is_saved()
   expect not desk.read_after(each("?", "q", "\x1b")).contains("Hide every small count")
 }
+
+test "arrows point to whatever is off the screen" {
+  var desk = Desk.new(Grid.new(List.filled(20, List<Count>.filled(20, 10))))
+  expect desk.read_after("").char_list().filter(c => Int(c) > 127 and c != '─') == ['›', '↓']
+  text = desk.read_after(page_down.repeat(2) + end)
+  expect text.char_list().filter(c => Int(c) > 127 and c != '─') == ['‹', '↑']
+}
