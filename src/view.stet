@@ -46,10 +46,7 @@ pub fn show(edit app: App) {
   status_line(app)
   ui.key_help()
 
-  ui.intercept_keys(_ => {
-    app.notice = none
-    false
-  })
+  ui.intercept_keys(event => app.before_key(event))
 
   movement_keys(edit app.editor)
   marking_keys(edit app.editor)
@@ -97,6 +94,15 @@ fn status_line(app: App) {
   ui.label(explain.table_verdict(review), style: style)
 }
 
+// This sees every key, even in a dialog, and returns true to take it. A second Ctrl-C quits.
+fn App.before_key(edit self, event: tui.Event) -> Bool {
+  @notice = none
+  if event is not :key(:char('c'), :ctrl) { return false }
+  if @is_saved() or @mode is :confirming(:discard_changes) { return false }
+  @mode = :confirming(:discard_changes)
+  true
+}
+
 fn movement_keys(edit editor: Editor) {
   if ui.is_pressed(:up) { editor.move_by(-1, 0) }
   if ui.is_pressed(:down) { editor.move_by(1, 0) }
@@ -130,10 +136,6 @@ fn file_keys(edit app: App) {
   if ui.is_pressed(:char('e'), help: "export") { app.export(is_confirmed: false) }
   if ui.is_pressed(:char('q'), help: "quit") {
     if app.is_saved() { ui.quit() } else { app.mode = :confirming(:discard_changes) }
-  }
-
-  if not app.is_saved() and ui.is_pressed(:char('c'), mods: :ctrl) {
-    app.mode = :confirming(:discard_changes)
   }
 }
 

@@ -133,9 +133,9 @@ test "a full disk is reported" {
 
 test "quitting asks first if there are unsaved changes" {
   var desk = Desk.new()
-  expect desk.read_after(each(" q", " \x03")).contains("You have unsaved changes")
+  expect desk.read_after(each(" q", " \x03", " m\x03")).contains("You have unsaved changes")
   expect desk.read_after("n").contains("(unsaved)") and not desk.session.has_quit()
-  _ = desk.press(each("qy", "sq", "uq"))
+  _ = desk.press(each("qy", "sq", "uq", "\x03\x03"))
   expect desk.session.has_quit()
 }
 
