@@ -26,6 +26,7 @@ pub const byte_order_mark = "\u{feff}"
 
 const margin_key = "#margin"
 const threshold_key = "#threshold"
+const word_breaks = ascii_set(" \t\r\n,:-()")
 
 type Record = List<Text>
 
@@ -98,7 +99,9 @@ fn parse_setting(record: Record) -> Positive {
 }
 
 fn is_total(name: Str) -> Bool {
-  name.lower_ascii().words().any(word => word == "total" or word == "totals" or word == "subtotal")
+  lowered = name.trim().lower_ascii()
+  lowered is "all" | "all industries" | "all regions" | "new zealand"
+    or lowered.split_in(word_breaks).any(word => word is "total" | "totals" | "subtotal")
 }
 
 // A total that was taken for counts would tell a reader more than the bounds allow for.

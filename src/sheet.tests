@@ -23,6 +23,11 @@ test "totals are checked, and not taken for counts" {
   expect Sheet.parse(text).grid == grid_of("1 2")
 }
 
+test "a total is known by its other usual names, but not by part of a word" {
+  name = each("New Zealand", "All regions", "Total, all regions", "NZ (total)")
+  expect Sheet.parse(",A\nTotalisators,1\n\"{name}\",1").row_names == ["Totalisators"]
+}
+
 test "a total that's wrong, hidden or in the middle is refused" {
   expect refusal(",A,B,Total\nX,1,2,4") == `X, Total: expected the total 3, but found "4"`
   expect refusal(",A,B\nX,1,2\nTotal,1*,2") == `Total, A: expected the total 1, but found "1*"`
@@ -47,7 +52,11 @@ test "what's saved is read back" (sample: SmallGrid, policy: Policy, name: Text)
   small = sample.grid()
   sheet = Sheet {
     corner: "<{name}",
-    row_names: List.filled_by(small.rows, row => "{row}{name.replace(" ", "_")}{row}"),
+    row_names: List.filled_by(small.rows, row => if is_total(name) {
+      "R{row}"
+    } else {
+      "{name} {row}"
+    }),
     column_names: List.filled_by(small.columns, column => " \"{column}\",\n"),
     grid: small,
     policy,
