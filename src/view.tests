@@ -159,3 +159,14 @@ test "arrows point to whatever is off the screen" {
   text = desk.read_after(page_down.repeat(2) + end)
   expect text.char_list().filter(c => Int(c) > 127 and c != '─') == ['‹', '↑']
 }
+
+test "whatever is pressed, no count changes and no small one is published" (picks: List<u8>) {
+  keys = [" ", "!", "h", "a", "n", "u", "s", "e", "y", "m7\r", "m40\r", down, right]
+  var desk = Desk.new()
+  counts = grid_of(one_small_count).counts
+  for pick in picks.first_items(30) {
+    _ = desk.press(keys[pick % keys.size])
+    expect desk.app.editor.grid().counts == counts and desk.app.paths.load().grid.counts == counts
+    if Fs.files.get("out.csv") is some(published) { expect published.contains("\nR1,S,") }
+  }
+}

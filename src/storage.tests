@@ -1,0 +1,37 @@
+// Runs a save and an export on a disk that fails, in a program that may crash at any moment.
+import sim
+import system { FakeDisk }
+import ./samples { grid_of, sheet_of }
+
+fn unmarked() -> Sheet { sheet_of(grid_of("2 10 / 7 20")) }
+fn marked() -> Sheet { sheet_of(grid_of("2* 10* / 7* 20*")) }
+
+fn disk_with_table() -> FakeDisk {
+  var disk = FakeDisk.new()
+  disk.files["table.csv"] = unmarked().to_csv().into_bytes()
+  disk
+}
+
+with Fs, Disk, FileInfo, FileControl = disk_with_table()
+
+fn is_one_of(name: Str, versions: [Text?]) -> Bool {
+  versions.has(Fs.files.get(name)?.utf8_lossy())
+}
+
+test "neither file is ever left half written" {
+  paths = Files { source: "table.csv", published: "out.csv" }
+  sheet = marked()
+  tables: List<Text?> = [unmarked().to_csv(), sheet.to_csv()]
+  releases = [none, publish.to_csv(sheet)]
+  always(
+    () => is_one_of("table.csv", tables) and is_one_of("out.csv", releases),
+    () => {
+      simulate(() => sim.with_crashes(() => {
+        paths.save(sheet) catch _ {}
+        paths.export(sheet) catch _ {}
+      }))
+
+      Disk.restart(Sim.below(9))
+    },
+  )
+}
