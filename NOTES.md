@@ -23,3 +23,15 @@
 5. If I accept the suggestions, every red cell that hiding can protect is protected.
 6. My own table is never damaged. Only typing a count changes one, what I save is what I get back,
    and an export never overwrites it.
+
+## Other rules
+- A name is a total's if it has the word "total", "totals" or "subtotal", or is "All", "All
+  industries", "All regions" or "New Zealand". It's refused anywhere but last, and is written back as
+  "Total". A total with any other name is taken for counts.
+- A blank cell is refused, and isn't taken for zero. The grand total has to be below 2^63.
+- Suggestions prefer smaller counts, and avoid zeros, which readers may know of already.
+- A published name that a spreadsheet would run as a formula gets a `'` before it.
+- The table and the published file can't be the same file.
+- It asks before it replaces a published file, saves over another program's edit, or quits with
+  unsaved changes. A second Ctrl-C, or a signal, quits without saving.
+- An export doesn't save the table.
