@@ -38,7 +38,6 @@ pub fn exposed_cells(grid: Grid, policy: Policy) -> List<Position> {
   cells = grid.cells()
   var exposed = List<Position>(), guess = copy grid.counts
   for at, cell in cells {
-    invariant fits(grid, guess)
     invariant every other: Position {
       exposed.has(other) == (cells[..at].has(other) and not is_protected(grid, policy, other))
     }

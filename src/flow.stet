@@ -54,14 +54,13 @@ pub fn move_toward(grid: Grid, edit guess: Counts, cell: Position, goal: Count) 
 
   if not grid.is_hidden(cell) { return guess[cell.row][cell.column] }
   loop {
-    invariant fits(grid, guess)
-
     value = guess[cell.row][cell.column]
     if value == goal { return value }
 
     first = if value < goal { Step.raising(grid, cell) } else { Step.lowering(grid, cell) }
     came_from = search(grid, guess, first)
     if came_from[first.from] is none {
+      // With no cycle left, the nodes that were reached form a cut, so no table goes further.
       prove every other: Counts {
         if fits(grid, other) {
           crossing_change(grid, guess, other, came_from, cell.row, cell.column) <= 0
@@ -106,13 +105,10 @@ fn search(grid: Grid, guess: Counts, first: Step) -> List<Node?> {
   var queue: List<Node> = [first.to], done = 0
   came_from[first.to] = first.from
   while done < queue.size {
-    invariant is_searching(grid, guess, first, came_from, queue, done)
-
     from = queue[done]
     (start, end) = crossing_nodes(grid, from)
     for to in start..end {
       invariant is_searching(grid, guess, first, came_from, queue, done)
-      invariant done < queue.size and queue[done] == from
       invariant every next in start..to {
         if may_step(grid, guess, first, from, next) { came_from[next] is not none }
       }

@@ -51,15 +51,7 @@ pub fn Grid.cells(self) -> List<Position> {
 
   var cells = List<Position>()
   for row in 0..@rows {
-    invariant every cell: Position { cells.has(cell) == (@has(cell) and cell.row < row) }
-
-    for column in 0..@columns {
-      invariant every cell: Position {
-        cells.has(cell) == (@has(cell) and (cell.row, cell.column) < (row, column))
-      }
-
-      cells.push(Position { row, column })
-    }
+    for column in 0..@columns { cells.push(Position { row, column }) }
   }
 
   cells

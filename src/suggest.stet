@@ -58,8 +58,6 @@ fn hopeless_cells(grid: Grid, policy: Policy, exposed: [Position]) -> Set<Positi
 fn first_exposed(plan: Grid, policy: Policy, cells: [Position]) -> Position? {
   var guess = copy plan.counts
   for cell in cells {
-    invariant fits(plan, guess)
-
     if not bounds.is_as_wide_as(plan, edit guess, cell, policy.needed_width(plan, cell)) {
       return cell
     }

@@ -151,10 +151,7 @@ proof fn crossings_cancel(grid: Grid, guess: Counts, other: Counts, came_from: [
       column => if_reached(came_from, row, change(guess, other, row, column)),
       column => crossing_change(grid, guess, other, came_from, row, column),
     )
-    prove columns.sum(column => if_reached(came_from, row, change(guess, other, row, column)))
-        == 0 by {
-      cases if_reached(came_from, row, 1) == 1
-    }
+    prove columns.sum(column => if_reached(came_from, row, change(guess, other, row, column))) == 0
   }
 
   prove every column in columns {
@@ -162,7 +159,6 @@ proof fn crossings_cancel(grid: Grid, guess: Counts, other: Counts, came_from: [
       == 0
   } by {
     column_changes_cancel(grid, guess, other, column)
-    cases if_reached(came_from, grid.rows + column, 1) == 1
   }
 
   sum_by_rows_or_columns(
@@ -195,10 +191,6 @@ proof fn cut_limits_cell(
         crossing_change(grid, guess, other, came_from, row, column) >= 0
       }
     }
-  }
-
-  prove every row in 0..grid.rows {
-    if row != cell.row { row_crossing(grid, guess, other, came_from, row) >= 0 }
   }
 
   term_at_most_sum(
