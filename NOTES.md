@@ -23,6 +23,8 @@
 5. If I accept the suggestions, every red cell that hiding can protect is protected.
 6. My own table is never damaged. Only typing a count changes one, what I save is what I get back,
    and an export never overwrites it.
+7. My protection is never lowered behind my back. A flag, the margin and the threshold stay as I set
+   them until I change that very thing, or undo it.
 
 ## Other rules
 - A name is a total's if it has the word "total", "totals" or "subtotal", or is "All", "All

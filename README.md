@@ -21,8 +21,8 @@ Press `a` to hide the suggested cells, marked `+`, and then `e` to export.
 |-|-|
 | Arrows, Page Up, Page Down, Home, End | Move |
 | `n` | Go to the next red cell |
-| Space | Hide or show a cell |
-| `!` | Flag a cell as sensitive, whatever its count |
+| Space | Hide or show a cell. A flagged one has to be unflagged first |
+| `!` | Flag a cell as sensitive, whatever its count, or unflag it and leave it hidden |
 | `h`, `a` | Hide every small count; hide those and the suggested cells |
 | Enter | Change a count |
 | `m` | Set the margin: how far apart a sensitive cell's bounds have to be (3 at first) |

@@ -34,10 +34,18 @@ pub fn Editor.move_to_next_exposed(edit self) {
   @cursor = next else exposed.first() else return
 }
 
-pub fn Editor.toggle_hidden(edit self) {
+// Returns false for a flagged cell. If that were shown and hidden again, it would look the same but
+// no longer need the margin.
+pub fn Editor.toggle_hidden(edit self) -> Bool {
   claim @review.sheet.grid.counts == old @review.sheet.grid.counts
 
-  @mark_cells([@cursor], if @grid().is_hidden(@cursor) { :shown } else { :hidden })
+  match @grid().mark(@cursor) {
+    :shown => @mark_cells([@cursor], :hidden)
+    :hidden => @mark_cells([@cursor], :shown)
+    :flagged => return false
+  }
+
+  true
 }
 
 // A cell that loses its flag stays hidden.

@@ -6,7 +6,7 @@ fn editor_of(text: Str) -> Editor { Editor.new(sheet_of(grid_of(text))) }
 
 test "the bounds follow each change, and each undo" {
   var editor = editor_of("2 10 / 7 20")
-  editor.toggle_hidden()
+  expect editor.toggle_hidden()
   expect editor.bounds(corner) == Bounds { low: 2, high: 2 }
   editor.accept_suggestions()
   expect editor.bounds(corner) == Bounds { low: 0, high: 9 }

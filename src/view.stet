@@ -49,7 +49,7 @@ pub fn show(edit app: App) {
   ui.intercept_keys(event => app.before_key(event))
 
   movement_keys(edit app.editor)
-  marking_keys(edit app.editor)
+  marking_keys(edit app)
   number_keys(edit app)
   file_keys(edit app)
   if ui.is_pressed(:char('?'), help: "help") { app.mode = :reading_help }
@@ -115,8 +115,12 @@ fn movement_keys(edit editor: Editor) {
   if ui.is_pressed(:char('n'), help: "next red") { editor.move_to_next_exposed() }
 }
 
-fn marking_keys(edit editor: Editor) {
-  if ui.is_pressed(:char(' '), help: "hide") { editor.toggle_hidden() }
+fn marking_keys(edit app: App) {
+  edit editor = app.editor
+  if ui.is_pressed(:char(' '), help: "hide") and not editor.toggle_hidden() {
+    app.notice = Notice { text: "This cell is flagged. Press ! to unflag it first.", color: :red }
+  }
+
   if ui.is_pressed(:char('!')) { editor.toggle_flagged() }
   if ui.is_pressed(:char('h')) { editor.hide_small_counts() }
   if ui.is_pressed(:char('a'), help: "accept") { editor.accept_suggestions() }

@@ -170,3 +170,11 @@ test "whatever is pressed, no count changes and no small one is published" (pick
     if Fs.files.get("out.csv") is some(published) { expect published.contains("\nR1,S,") }
   }
 }
+
+test "Space leaves a flag alone, and says how to remove it" {
+  var desk = Desk.new(grid_of("10! 6* / 6* 6*"))
+  expect desk.read_after("m20\r ").contains("This cell is flagged. Press ! to unflag it first.")
+  expect desk.read_after(" e").contains("Not exported") and not Fs.files.has("out.csv")
+  expect desk.app.editor.grid() == grid_of("10! 6* / 6* 6*")
+  expect desk.read_after("! ").contains("R1, C1: 10 (shown)")
+}
