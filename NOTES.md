@@ -27,9 +27,10 @@
    them until I change that very thing, or undo it.
 
 ## Other rules
-- A name is a total's if it has the word "total", "totals" or "subtotal", or is "All", "All
-  industries", "All regions" or "New Zealand". It's refused anywhere but last, and is written back as
-  "Total". A total with any other name is taken for counts.
+- A name is a total's if it has the word "total" or "subtotal", or their plurals, or is "All", "All
+  industries", "All regions" or "New Zealand". A word is a run of letters, so "Total*" counts. It's
+  refused anywhere but last, and is written back as "Total". A total with any other name is taken
+  for counts.
 - A blank cell is refused, and isn't taken for zero. The grand total has to be below 2^63.
 - Suggestions prefer smaller counts, and avoid zeros, which readers may know of already.
 - A published name that a spreadsheet would run as a formula gets a `'` before it.

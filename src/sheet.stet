@@ -26,7 +26,6 @@ pub const byte_order_mark = "\u{feff}"
 
 const margin_key = "#margin"
 const threshold_key = "#threshold"
-const word_breaks = ascii_set(" \t\r\n,:-()")
 
 type Record = List<Text>
 
@@ -99,9 +98,21 @@ fn parse_setting(record: Record) -> Positive {
 }
 
 fn is_total(name: Str) -> Bool {
-  lowered = name.trim().lower_ascii()
+  lowered = unicode.trim(name).lower_ascii()
   lowered is "all" | "all industries" | "all regions" | "new zealand"
-    or lowered.split_in(word_breaks).any(word => word is "total" | "totals" | "subtotal")
+    or only_letters(lowered)
+      .words()
+      .any(word => word is "total" | "totals" | "subtotal" | "subtotals")
+}
+
+// Everything else becomes a space, so that a footnote's mark can't disguise a word.
+fn only_letters(name: Str) -> Text {
+  var letters = ""
+  for char in name.chars {
+    letters.push_char(if unicode.is_letter(char) { char } else { ' ' })
+  }
+
+  letters
 }
 
 // A total that was taken for counts would tell a reader more than the bounds allow for.

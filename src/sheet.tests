@@ -28,6 +28,20 @@ test "a total is known by its other usual names, but not by part of a word" {
   expect Sheet.parse(",A\nTotalisators,1\n\"{name}\",1").row_names == ["Totalisators"]
 }
 
+test "a footnote's mark or an odd space doesn't disguise a total" {
+  name = each(
+    "Total*",
+    "Total¹",
+    "[Total]",
+    "total_count",
+    "Grand\u{a0}total",
+    "New Zealand\u{a0}",
+    "Subtotals",
+  )
+  expect Sheet.parse(",A,B,{name}\nX,1,2,3").column_names == ["A", "B"]
+  expect refusal(",A\nX,1\n{name},1\nY,2").contains("looks like a total")
+}
+
 test "a total that's wrong, hidden or in the middle is refused" {
   expect refusal(",A,B,Total\nX,1,2,4") == `X, Total: expected the total 3, but found "4"`
   expect refusal(",A,B\nX,1,2\nTotal,1*,2") == `Total, A: expected the total 1, but found "1*"`
