@@ -32,6 +32,7 @@
   refused anywhere but last, and is written back as "Total". A total with any other name is taken
   for counts.
 - A blank cell is refused, and isn't taken for zero. The grand total has to be below 2^63.
+- A `#margin` or `#threshold` line is refused if it's repeated, or has anything after its number.
 - Suggestions prefer smaller counts, and avoid zeros, which readers may know of already.
 - A published name that a spreadsheet would run as a formula gets a `'` before it.
 - The table and the published file can't be the same file.

@@ -60,19 +60,12 @@ pub fn Sheet.to_csv(self) -> Text {
 
 pub fn Sheet.parse(text: Str) -> Sheet {
   all_records = csv.rows(text, ',') catch e { fail Invalid { reason: "{e}" } }
-  var records = List<Record>(), policy = Policy {}
-  for record in take all_records {
-    if record.all(field => field.is_blank()) { continue }
-    key = record[0].trim()
-    if key == margin_key {
-      policy.margin = parse_setting(record)
-    } else if key == threshold_key {
-      policy.threshold = parse_setting(record)
-    } else {
-      records.push(record)
-    }
+  policy = Policy {
+    threshold: parse_setting(all_records, threshold_key) else Policy {}.threshold,
+    margin: parse_setting(all_records, margin_key) else Policy {}.margin,
   }
 
+  records = all_records.filter(is_table_row)
   header = records.first() else fail Invalid { reason: "the table is empty" }
   body = records[1..]
   if body.first_where(record => record.size != header.size) is some(record) {
@@ -92,9 +85,28 @@ pub fn Sheet.parse(text: Str) -> Sheet {
   Sheet { corner: header[0], row_names, column_names, grid: parsed, policy }
 }
 
-fn parse_setting(record: Record) -> Positive {
-  if record.get(1)?.trim().to_int() is some(number) and number >= 1 { return number }
-  fail Invalid { reason: "{record[0]} needs a whole number of 1 or more" }
+fn is_setting(record: Record, key: Str) -> Bool {
+  record.first() is some(name) and name.trim() == key
+}
+
+fn is_table_row(record: Record) -> Bool {
+  record.any(field => not field.is_blank())
+    and not is_setting(record, threshold_key)
+    and not is_setting(record, margin_key)
+}
+
+// A setting that could be read in two ways is refused, since the lower would protect less.
+fn parse_setting(records: [Record], key: Str) -> Positive? {
+  found = records.filter(record => is_setting(record, key))
+  record = try found.first()
+  if found.size > 1 { fail Invalid { reason: "{key} is given more than once" } }
+  if record.get(1)?.trim().to_int() is some(number)
+      and number >= 1
+      and record[2..].all(field => field.is_blank()) {
+    return number
+  }
+
+  fail Invalid { reason: "{key} needs a whole number of 1 or more" }
 }
 
 fn is_total(name: Str) -> Bool {

@@ -62,6 +62,12 @@ test "a file that isn't a table is refused" {
   expect refusal(",A\nX,\"1").contains("line 2")
 }
 
+test "a setting that could be read in two ways is refused" {
+  key = each("#margin", "#threshold")
+  expect refusal(",A,B\nX,1,2\n{key},1,000") == "{key} needs a whole number of 1 or more"
+  expect refusal("{key},20\n,A\nX,1\n{key},3") == "{key} is given more than once"
+}
+
 test "what's saved is read back" (sample: SmallGrid, policy: Policy, name: Text) {
   small = sample.grid()
   sheet = Sheet {
