@@ -1,7 +1,7 @@
 // What the statistician can do to her table. This knows nothing about screens or files.
 import ./audit { Policy }
 import ./bounds { Bounds }
-import ./grid { Count, Grid, Mark, Position }
+import ./grid { Count, Grid, Mark, Position, has_new_count, has_new_mark }
 import ./review { Review }
 import ./sheet { Sheet }
 
@@ -10,8 +10,34 @@ pub type Editor {
   pub readonly cursor: Position = Position { row: 0, column: 0 },
   history: List<(Frozen<Sheet>, Position)> = [],
 }
+  claim @review.sheet.grid.has(@cursor)
+  claim every step in @history { step.0.value.grid.has(step.1) }
+  // These cover any command that's added later, too.
+  claim every pub method except [set_count, undo] { @grid().counts == (old self).grid().counts }
+  claim every pub method except [set_policy, undo] { @sheet().policy == (old self).sheet().policy }
+  claim every pub method except [undo] { have_same_names((old self).sheet(), @sheet()) }
+  claim every pub method except [undo] { is_remembered(old self, self) }
 
-pub fn Editor.new(take sheet: Sheet) -> Editor { Editor { review: Review.new(sheet) } }
+spec fn have_same_names(first: Sheet, second: Sheet) -> Bool {
+  first.corner == second.corner
+    and first.row_names == second.row_names
+    and first.column_names == second.column_names
+}
+
+// A change is one step to undo, and a change of nothing isn't a step.
+spec fn is_remembered(before: Editor, after: Editor) -> Bool {
+  if after.sheet() == before.sheet() { return after.history == before.history }
+  after.history.last() is some((sheet, cursor))
+    and sheet.value == before.sheet()
+    and cursor == before.cursor
+    and after.history[..after.history.size - 1] == before.history
+}
+
+pub fn Editor.new(take sheet: Sheet) -> Editor {
+  claim result.sheet() == sheet
+
+  Editor { review: Review.new(sheet) }
+}
 
 pub fn Editor.sheet(self) -> read Sheet { @review.sheet }
 
@@ -37,7 +63,11 @@ pub fn Editor.move_to_next_exposed(edit self) {
 // Returns false for a flagged cell. If that were shown and hidden again, it would look the same but
 // no longer need the margin.
 pub fn Editor.toggle_hidden(edit self) -> Bool {
-  claim @review.sheet.grid.counts == old @review.sheet.grid.counts
+  claim match (old self).grid().mark(old @cursor) {
+    :shown => result and has_new_mark((old self).grid(), @grid(), old @cursor, :hidden)
+    :hidden => result and has_new_mark((old self).grid(), @grid(), old @cursor, :shown)
+    :flagged => not result and @grid() == (old self).grid()
+  }
 
   match @grid().mark(@cursor) {
     :shown => @mark_cells([@cursor], :hidden)
@@ -50,33 +80,49 @@ pub fn Editor.toggle_hidden(edit self) -> Bool {
 
 // A cell that loses its flag stays hidden.
 pub fn Editor.toggle_flagged(edit self) {
-  claim @review.sheet.grid.counts == old @review.sheet.grid.counts
+  claim match (old self).grid().mark(old @cursor) {
+    :shown | :hidden => has_new_mark((old self).grid(), @grid(), old @cursor, :flagged)
+    :flagged => has_new_mark((old self).grid(), @grid(), old @cursor, :hidden)
+  }
 
   @mark_cells([@cursor], if @grid().mark(@cursor) == :flagged { :hidden } else { :flagged })
 }
 
 pub fn Editor.hide_small_counts(edit self) {
-  claim @review.sheet.grid.counts == old @review.sheet.grid.counts
-
   @mark_cells(@review.exposed.keys().filter(cell => not @grid().is_hidden(cell)), :hidden)
 }
 
-pub fn Editor.accept_suggestions(edit self) {
-  claim @review.sheet.grid.counts == old @review.sheet.grid.counts
-
-  @mark_cells(@review.suggested.keys(), :hidden)
-}
+pub fn Editor.accept_suggestions(edit self) { @mark_cells(@review.suggested.keys(), :hidden) }
 
 pub fn Editor.set_count(edit self, count: Count) {
+  claim if succeeds {
+    has_new_count((old self).grid(), @grid(), old @cursor, count)
+  }
+
+  claim if fails { @sheet() == (old self).sheet() }
+
   var changed = copy @sheet()
   changed.grid.set_count(@cursor, count)
   @change_to(changed)
 }
 
-pub fn Editor.set_policy(edit self, policy: Policy) { @change_to(Sheet { ..@sheet(), policy }) }
+pub fn Editor.set_policy(edit self, policy: Policy) {
+  claim @sheet().policy == policy and @grid() == (old self).grid()
+
+  @change_to(Sheet { ..@sheet(), policy })
+}
 
 // Returns false if there's nothing to undo.
 pub fn Editor.undo(edit self) -> Bool {
+  claim if (old @history).last() is some((sheet, cell)) {
+    result
+      and @sheet() == sheet.value
+      and @cursor == cell
+      and @history == (old @history)[..old @history.size - 1]
+  } else {
+    not result and identical(self, old self)
+  }
+
   (earlier, cursor) = @history.pop() else return false
   @review = Review.new(earlier.value)
   @cursor = cursor
@@ -84,14 +130,14 @@ pub fn Editor.undo(edit self) -> Bool {
 }
 
 fn Editor.mark_cells(edit self, cells: [Position], mark: Mark) {
-  claim @review.sheet.grid.counts == old @review.sheet.grid.counts
-
   var changed = copy @sheet()
   for cell in cells { changed.grid.set_mark(cell, mark) }
   @change_to(changed)
 }
 
 fn Editor.change_to(edit self, take changed: Sheet) {
+  proved require changed.grid.has(@cursor)
+
   if changed == @sheet() { return }
   @history.push((Frozen.of(@sheet()), @cursor))
   @review = Review.new(changed)

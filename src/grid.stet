@@ -27,6 +27,7 @@ pub type Grid {
 pub fn Grid.new(take counts: Counts) -> Grid {
   require counts.size > 0 and counts[0].size > 0
   require counts.all(line => line.size == counts[0].size)
+  claim if succeeds { result.counts == counts }
 
   var total = 0
   for line in counts {
@@ -58,6 +59,9 @@ pub fn Grid.cells(self) -> List<Position> {
 }
 
 pub fn Grid.set_mark(edit self, cell: Position, mark: Mark) {
+  require @has(cell)
+  claim has_new_mark(old self, self, cell, mark)
+
   // Hiding or showing a cell never alters a count.
   claim @counts == old @counts
 
@@ -65,9 +69,40 @@ pub fn Grid.set_mark(edit self, cell: Position, mark: Mark) {
 }
 
 pub fn Grid.set_count(edit self, cell: Position, count: Count) {
+  require @has(cell)
+  claim if succeeds { has_new_count(old self, self, cell, count) } else { self == old self }
+
   others = @total() - @count(cell)
   if others.checked_add(count) is none { fail TotalTooLarge {} }
   @counts[cell.row][cell.column] = count
+}
+
+pub spec fn have_same_shape(first: Grid, second: Grid) -> Bool {
+  first.rows == second.rows and first.columns == second.columns
+}
+
+// The cell now has this mark, and every other mark is as it was.
+pub spec fn has_new_mark(before: Grid, after: Grid, cell: Position, mark: Mark) -> Bool {
+  have_same_shape(before, after) and every row in 0..before.rows {
+    every column in 0..before.columns {
+      after.marks[row][column]
+        == if row == cell.row and column == cell.column { mark } else { before.marks[row][column] }
+    }
+  }
+}
+
+// The cell now has this count, and nothing else has changed.
+pub spec fn has_new_count(before: Grid, after: Grid, cell: Position, count: Int) -> Bool {
+  have_same_shape(before, after) and after.marks == before.marks and every row in 0..before.rows {
+    every column in 0..before.columns {
+      after.counts[row][column]
+        == if row == cell.row and column == cell.column {
+          count
+        } else {
+          before.counts[row][column]
+        }
+    }
+  }
 }
 
 pub spec fn row_sum(counts: Counts, row: Int) -> Int { counts[row].sum() }

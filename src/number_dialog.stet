@@ -3,6 +3,7 @@ import extra/term_ui as ui
 import ./audit { Policy }
 import ./editor { Editor }
 import ./explain
+import ./grid { has_new_count }
 
 pub table Number | least: Int | title: Str {
   count          | 0          | "Change the count"
@@ -39,6 +40,13 @@ fn Number.current(self, editor: Editor) -> Text {
 
 // Returns false, and says why, if the number is refused.
 fn NumberDialog.submit(edit self, edit editor: Editor) -> Bool {
+  claim if result {
+    (old @typed).trim().to_int() is some(value)
+      and is_only_change(old @number, value, old editor, editor)
+  } else {
+    editor.sheet() == (old editor).sheet()
+  }
+
   if @typed.trim().to_int() is some(value) and value >= @number.least {
     @number.set(edit editor, value) catch _ {
       @problem = "That's too large to add to the other counts."
@@ -53,10 +61,27 @@ fn NumberDialog.submit(edit self, edit editor: Editor) -> Bool {
 }
 
 fn Number.set(self, edit editor: Editor, value: Int) {
+  claim if succeeds { is_only_change(self, value, old editor, editor) }
+  claim if fails { self == :count and editor.sheet() == (old editor).sheet() }
+
   policy = editor.sheet().policy
   match self {
     :count => editor.set_count(value)
     :margin => editor.set_policy(Policy { ..policy, margin: value })
     :threshold => editor.set_policy(Policy { ..policy, threshold: value })
+  }
+}
+
+// This number now has the value, and every other number and every mark is as it was.
+spec fn is_only_change(number: Number, value: Int, before: Editor, after: Editor) -> Bool {
+  (was, now) = (before.sheet(), after.sheet())
+  match number {
+    :count => has_new_count(was.grid, now.grid, before.cursor, value) and now.policy == was.policy
+    :margin => now.policy.margin == value
+      and now.policy.threshold == was.policy.threshold
+      and now.grid == was.grid
+    :threshold => now.policy.threshold == value
+      and now.policy.margin == was.policy.margin
+      and now.grid == was.grid
   }
 }
