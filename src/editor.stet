@@ -1,7 +1,10 @@
 // What the statistician can do to her table. This knows nothing about screens or files.
 import ./audit { Policy }
 import ./bounds { Bounds }
-import ./grid { Count, Grid, Mark, Position, has_new_count, has_new_mark }
+import ./grid {
+  Count, Grid, Mark, Position, has_new_count, has_new_marks, have_same_shape, is_on_show,
+  only_hides,
+}
 import ./review { Review }
 import ./sheet { Sheet }
 
@@ -15,8 +18,19 @@ pub type Editor {
   // These cover any command that's added later, too.
   claim every pub method except [set_count, undo] { @grid().counts == (old self).grid().counts }
   claim every pub method except [set_policy, undo] { @sheet().policy == (old self).sheet().policy }
+  claim every pub method except [toggle_flagged, undo] {
+    have_same_flags((old self).grid(), @grid())
+  }
   claim every pub method except [undo] { have_same_names((old self).sheet(), @sheet()) }
   claim every pub method except [undo] { is_remembered(old self, self) }
+
+spec fn have_same_flags(first: Grid, second: Grid) -> Bool {
+  have_same_shape(first, second) and every row in 0..first.rows {
+    every column in 0..first.columns {
+      (first.marks[row][column] == :flagged) == (second.marks[row][column] == :flagged)
+    }
+  }
+}
 
 spec fn have_same_names(first: Sheet, second: Sheet) -> Bool {
   first.corner == second.corner
@@ -64,8 +78,8 @@ pub fn Editor.move_to_next_exposed(edit self) {
 // no longer need the margin.
 pub fn Editor.toggle_hidden(edit self) -> Bool {
   claim match (old self).grid().mark(old @cursor) {
-    :shown => result and has_new_mark((old self).grid(), @grid(), old @cursor, :hidden)
-    :hidden => result and has_new_mark((old self).grid(), @grid(), old @cursor, :shown)
+    :shown => result and has_new_marks((old self).grid(), @grid(), [old @cursor], :hidden)
+    :hidden => result and has_new_marks((old self).grid(), @grid(), [old @cursor], :shown)
     :flagged => not result and @grid() == (old self).grid()
   }
 
@@ -81,18 +95,35 @@ pub fn Editor.toggle_hidden(edit self) -> Bool {
 // A cell that loses its flag stays hidden.
 pub fn Editor.toggle_flagged(edit self) {
   claim match (old self).grid().mark(old @cursor) {
-    :shown | :hidden => has_new_mark((old self).grid(), @grid(), old @cursor, :flagged)
-    :flagged => has_new_mark((old self).grid(), @grid(), old @cursor, :hidden)
+    :shown | :hidden => has_new_marks((old self).grid(), @grid(), [old @cursor], :flagged)
+    :flagged => has_new_marks((old self).grid(), @grid(), [old @cursor], :hidden)
   }
 
   @mark_cells([@cursor], if @grid().mark(@cursor) == :flagged { :hidden } else { :flagged })
 }
 
 pub fn Editor.hide_small_counts(edit self) {
+  claim only_hides((old self).grid(), @grid())
+  claim every cell: Position {
+    if is_on_show((old self).grid(), cell) {
+      @grid().is_hidden(cell) == (1 <= @grid().count(cell) < @sheet().policy.threshold)
+    }
+  }
+
+  prove every cell: Position {
+    if is_on_show(@grid(), cell) {
+      @review.exposed.has(cell) == (1 <= @grid().count(cell) < @sheet().policy.threshold)
+    }
+  }
+
   @mark_cells(@review.exposed.keys().filter(cell => not @grid().is_hidden(cell)), :hidden)
 }
 
-pub fn Editor.accept_suggestions(edit self) { @mark_cells(@review.suggested.keys(), :hidden) }
+pub fn Editor.accept_suggestions(edit self) {
+  claim only_hides((old self).grid(), @grid())
+
+  @mark_cells(@review.suggested.keys(), :hidden)
+}
 
 pub fn Editor.set_count(edit self, count: Count) {
   claim if succeeds {
@@ -130,8 +161,11 @@ pub fn Editor.undo(edit self) -> Bool {
 }
 
 fn Editor.mark_cells(edit self, cells: [Position], mark: Mark) {
+  claim has_new_marks((old self).grid(), @grid(), cells, mark)
+  claim @sheet().policy == (old self).sheet().policy
+
   var changed = copy @sheet()
-  for cell in cells { changed.grid.set_mark(cell, mark) }
+  changed.grid.set_marks(cells, mark)
   @change_to(changed)
 }
 

@@ -60,12 +60,15 @@ pub fn Grid.cells(self) -> List<Position> {
 
 pub fn Grid.set_mark(edit self, cell: Position, mark: Mark) {
   require @has(cell)
-  claim has_new_mark(old self, self, cell, mark)
-
-  // Hiding or showing a cell never alters a count.
-  claim @counts == old @counts
+  claim has_new_marks(old self, self, [cell], mark)
 
   @marks[cell.row][cell.column] = mark
+}
+
+pub fn Grid.set_marks(edit self, cells: [Position], mark: Mark) {
+  claim has_new_marks(old self, self, cells, mark)
+
+  for cell in cells { @set_mark(cell, mark) }
 }
 
 pub fn Grid.set_count(edit self, cell: Position, count: Count) {
@@ -81,12 +84,12 @@ pub spec fn have_same_shape(first: Grid, second: Grid) -> Bool {
   first.rows == second.rows and first.columns == second.columns
 }
 
-// The cell now has this mark, and every other mark is as it was.
-pub spec fn has_new_mark(before: Grid, after: Grid, cell: Position, mark: Mark) -> Bool {
-  have_same_shape(before, after) and every row in 0..before.rows {
+// These cells now have this mark, and nothing else has changed.
+pub spec fn has_new_marks(before: Grid, after: Grid, cells: [Position], mark: Mark) -> Bool {
+  have_same_shape(before, after) and after.counts == before.counts and every row in 0..before.rows {
     every column in 0..before.columns {
       after.marks[row][column]
-        == if row == cell.row and column == cell.column { mark } else { before.marks[row][column] }
+        == if cells.has(Position { row, column }) { mark } else { before.marks[row][column] }
     }
   }
 }
@@ -103,6 +106,20 @@ pub spec fn has_new_count(before: Grid, after: Grid, cell: Position, count: Int)
         }
     }
   }
+}
+
+// The only difference, if any, is that some cells which were shown are now hidden.
+pub spec fn only_hides(before: Grid, after: Grid) -> Bool {
+  have_same_shape(before, after) and after.counts == before.counts and every row in 0..before.rows {
+    every column in 0..before.columns {
+      after.marks[row][column] == before.marks[row][column]
+        or (before.marks[row][column] == :shown and after.marks[row][column] == :hidden)
+    }
+  }
+}
+
+pub spec fn is_on_show(grid: Grid, cell: Position) -> Bool {
+  grid.has(cell) and grid.marks[cell.row][cell.column] == :shown
 }
 
 pub spec fn row_sum(counts: Counts, row: Int) -> Int { counts[row].sum() }

@@ -2,7 +2,7 @@
 // the findings are never out of date.
 import ./audit { is_protected }
 import ./bounds { Bounds, are_exact }
-import ./grid { Position }
+import ./grid { Position, is_on_show }
 import ./sheet { Sheet }
 import ./suggest
 
@@ -18,6 +18,7 @@ pub type Review {
     @exposed.has(cell)
       == (@sheet.grid.has(cell) and not is_protected(@sheet.grid, @sheet.policy, cell))
   }
+  claim every cell, _ in @suggested { is_on_show(@sheet.grid, cell) }
   claim every cell, found in @known_bounds {
     @sheet.grid.has(cell) and are_exact(@sheet.grid, cell, found)
   }

@@ -4,7 +4,7 @@ import graph
 import ./audit { Policy }
 import ./bounds
 import ./flow { Step }
-import ./grid { Count, Counts, Grid, Position, fits }
+import ./grid { Count, Counts, Grid, Position, fits, is_on_show, only_hides }
 
 // Without hiding `cell`, `protects` would be exposed. They're the same for a small count on show.
 pub data Suggestion { cell: Position, protects: Position }
@@ -17,15 +17,21 @@ type Cycle { cells: List<Position>, cost: Int }
 const cell_cost = 1000
 
 pub fn advise(grid: Grid, policy: Policy, exposed: [Position]) -> Advice {
+  proved require every cell in exposed { grid.has(cell) }
+  claim every suggestion in result.suggestions { is_on_show(grid, suggestion.cell) }
+
   hopeless = hopeless_cells(grid, policy, exposed)
   on_show = exposed.filter(cell => not grid.is_hidden(cell))
   var plan = copy grid
-  for cell in on_show { plan.set_mark(cell, :hidden) }
+  plan.set_marks(on_show, :hidden)
 
   // Hiding more never narrows a range, so only these cells need any further attention.
   targets = audit.exposed_cells(plan, policy).filter(cell => not hopeless.has(cell))
   var covers = List<Suggestion>()
   for target in targets {
+    invariant only_hides(grid, plan)
+    invariant every cover in covers { is_on_show(grid, cover.cell) }
+
     covers += widen(edit plan, target, policy.needed_width(plan, target))
   }
 
@@ -68,6 +74,9 @@ fn first_exposed(plan: Grid, policy: Policy, cells: [Position]) -> Position? {
 
 // Hides cells until the target's range is wide enough, and returns them.
 fn widen(edit plan: Grid, target: Position, width: Count) -> List<Suggestion> {
+  claim only_hides(old plan, plan)
+  claim every cover in result { is_on_show(old plan, cover.cell) }
+
   var covers = List<Suggestion>()
   while next_cycle(plan, target, width) is some(cycle) {
     for cell in cycle.cells.filter(cell => not plan.is_hidden(cell)) {
