@@ -6,7 +6,7 @@ import ./grid {
   only_hides,
 }
 import ./review { Review }
-import ./sheet { Sheet }
+import ./sheet { Sheet, have_same_names }
 
 pub type Editor {
   pub readonly review: Review,
@@ -30,12 +30,6 @@ spec fn have_same_flags(first: Grid, second: Grid) -> Bool {
       (first.marks[row][column] == :flagged) == (second.marks[row][column] == :flagged)
     }
   }
-}
-
-spec fn have_same_names(first: Sheet, second: Sheet) -> Bool {
-  first.corner == second.corner
-    and first.row_names == second.row_names
-    and first.column_names == second.column_names
 }
 
 // A change is one step to undo, and a change of nothing isn't a step.

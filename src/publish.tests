@@ -24,6 +24,12 @@ test "a name can't run as a formula in a reader's spreadsheet" {
   expect published(",A\n=1+1,10") is some(file) and file.contains("'=1+1")
 }
 
+test "a name with commas, quotes or line breaks doesn't shift or alter a count" {
+  file = published(",\"A,\nB\"\n\"=\"\"X\"\",1\",10") else ""
+  expect csv.rows(file, ',')
+    == [["", "A,\nB", "Total"], ["'=\"X\",1", "10", "10"], ["Total", "10", "10"]]
+}
+
 test "a table is released just when a patient reader is kept at bay" (
   sample: SmallGrid,
   threshold: UpToThree,

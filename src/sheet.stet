@@ -35,6 +35,12 @@ table suffix(mark: Mark) -> Str {
   :flagged => "!"
 }
 
+pub spec fn have_same_names(first: Sheet, second: Sheet) -> Bool {
+  first.corner == second.corner
+    and first.row_names == second.row_names
+    and first.column_names == second.column_names
+}
+
 pub fn Sheet.header(self) -> List<Text> { [@corner] + @column_names + [total_name] }
 
 pub fn Sheet.to_csv(self) -> Text {
