@@ -21,7 +21,10 @@ pub fn Files.load(self) -> Sheet {
 
 pub fn Files.save(self, sheet: Sheet) {
   // The hidden counts go back only to the file that they came from.
-  claim before io.save(path, _, _) { path == @source }
+  claim before io.save(path, contents, _) { path == @source and contents == sheet.to_csv().bytes }
+  claim before io.save(_, _, _) { were_found_distinct(self) }
+  claim never uses files except [files.read, io.save]
+  claim if succeeds { io.save returned _ }
 
   @check_distinct()
   io.save(@source, sheet.to_csv())
@@ -43,6 +46,8 @@ pub fn Files.export(self, sheet: Sheet) {
       and contents == text.bytes
   }
 
+  claim before io.save(_, _, _) { were_found_distinct(self) }
+  claim never uses files except [files.read, io.save]
   claim if succeeds { io.save returned _ }
 
   published = publish.to_csv(sheet) else fail Refusal.blocked
@@ -51,6 +56,13 @@ pub fn Files.export(self, sheet: Sheet) {
 }
 
 pub fn Files.is_published(self) -> Bool { io.exists(@published) }
+
+// The check at the start isn't enough, since a link may be made while the table is open.
+spec fn were_found_distinct(paths: Files) -> Bool {
+  last io.is_same_file(first, second) returned false
+    and first == paths.source
+    and second == paths.published
+}
 
 fn Files.check_distinct(self) {
   if io.is_same_file(@source, @published) { fail Refusal.same_file }

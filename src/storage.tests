@@ -1,4 +1,5 @@
 // Runs a save and an export on a disk that fails, in a program that may crash at any moment.
+import file_details
 import sim
 import system { FakeDisk }
 import ./samples { grid_of, sheet_of }
@@ -34,4 +35,22 @@ test "neither file is ever left half written" {
       Disk.restart(Sim.below(9))
     },
   )
+}
+
+test "a link that's made after loading can't send either file to the other" {
+  paths = Files { source: "table.csv", published: "out.csv" }
+  expect paths.load() == unmarked()
+  file_details.make_symlink("table.csv", "out.csv")
+  expect paths.export(marked()) fails Refusal.same_file
+  expect paths.save(marked()) fails Refusal.same_file
+  expect Fs.files["table.csv"] == unmarked().to_csv()
+}
+
+test "a file that isn't text counts as another program's edit, but a missing one doesn't" {
+  paths = Files { source: "table.csv", published: "out.csv" }
+  expect not paths.has_changed_from(unmarked()) and paths.has_changed_from(marked())
+  io.save(paths.source, [0xff])
+  expect paths.has_changed_from(unmarked())
+  io.remove(paths.source)
+  expect not paths.has_changed_from(unmarked())
 }

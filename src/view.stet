@@ -1,4 +1,5 @@
 // What the screen shows, and what each key does.
+import io
 import extra/term_ui as ui
 import extra/tui { Style }
 import ./editor { Editor }
@@ -161,6 +162,10 @@ fn confirm(edit app: App, question: Question) {
 }
 
 fn App.save(edit self, is_confirmed: Bool) {
+  claim before Files.save(paths, sheet) { paths == old @paths and sheet == (old @editor).sheet() }
+  claim before Files.save(_, _) { is_confirmed or Files.has_changed_from returned false }
+  claim @saved == old @saved or (Files.save returned _ and @saved == @editor.sheet())
+
   {
     if not is_confirmed and @paths.has_changed_from(@saved) {
       @mode = :confirming(:replace_source)
@@ -179,6 +184,11 @@ fn App.save(edit self, is_confirmed: Bool) {
 }
 
 fn App.export(edit self, is_confirmed: Bool) {
+  // What's exported is the table on the screen, with its margin, and not the one last saved.
+  claim before Files.export(paths, sheet) { paths == old @paths and sheet == (old @editor).sheet() }
+  claim before io.save(_, _, _) { is_confirmed or Files.is_published returned false }
+  claim Files.save never called and @saved == old @saved
+
   {
     if not is_confirmed and @editor.review.exposed.is_empty() and @paths.is_published() {
       @mode = :confirming(:replace_published)

@@ -1,4 +1,3 @@
-import io
 import system { FakeDisk }
 import ./grid { Count, Grid }
 import ./samples { grid_of, sheet_of }
