@@ -1,6 +1,6 @@
 // What the statistician can do to her table. This knows nothing about screens or files.
 import ./audit { Policy }
-import ./bounds { Bounds }
+import ./bounds { Bounds, are_exact }
 import ./grid {
   Count, Grid, Mark, Position, has_new_count, has_new_marks, have_same_shape, is_on_show,
   only_hides,
@@ -51,7 +51,12 @@ pub fn Editor.sheet(self) -> read Sheet { @review.sheet }
 
 pub fn Editor.grid(self) -> read Grid { @review.sheet.grid }
 
-pub fn Editor.bounds(edit self, cell: Position) -> Bounds { @review.bounds(cell) }
+pub fn Editor.bounds(edit self, cell: Position) -> Bounds {
+  require @review.sheet.grid.has(cell)
+  claim @sheet() == (old self).sheet() and are_exact(@grid(), cell, result)
+
+  @review.bounds(cell)
+}
 
 // The cursor stops at the table's edges.
 pub fn Editor.move_by(edit self, rows: Int, columns: Int) {

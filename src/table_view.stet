@@ -1,5 +1,7 @@
 // Draws the part of the table that fits on the screen. The names and totals stay in view.
 import extra/tui { Frame, Style }
+import ./audit { is_protected }
+import ./bounds { Bounds, are_exact }
 import ./editor { Editor }
 import ./grid { Position }
 import ./review { Review }
@@ -23,6 +25,10 @@ const heading = Style { bold: true }
 const arrow = Style { color: :cyan, bold: true }
 
 pub fn look_of(review: Review, cell: Position) -> Look {
+  claim (result == :exposed)
+    == (review.sheet.grid.has(cell)
+      and not is_protected(review.sheet.grid, review.sheet.policy, cell))
+
   if review.exposed.has(cell) { return :exposed }
   if review.suggested.has(cell) { return :suggested }
   if review.sheet.grid.is_hidden(cell) { :protected } else { :shown }
@@ -121,6 +127,15 @@ fn draw_column(edit frame: Frame, edit editor: Editor, column: Size, rows: [Int]
 }
 
 fn cell_text(edit editor: Editor, cell: Position) -> Text {
+  require editor.review.sheet.grid.has(cell)
+  claim if editor.grid().mark(cell) == :shown {
+    result == "{editor.grid().count(cell)}"
+  } else {
+    any range: Bounds {
+      are_exact(editor.grid(), cell, range) and result == "{range.low}–{range.high}"
+    }
+  }
+
   if not editor.grid().is_hidden(cell) { return "{editor.grid().count(cell)}" }
   bounds = editor.bounds(cell)
   "{bounds.low}–{bounds.high}"
