@@ -4,7 +4,7 @@ import ./audit { is_protected }
 import ./bounds { Bounds, are_exact }
 import ./grid { Position, is_on_show }
 import ./sheet { Sheet }
-import ./suggest
+import ./suggest { is_hopeless }
 
 pub type Review {
   pub readonly sheet: Sheet,
@@ -18,6 +18,7 @@ pub type Review {
     @exposed.has(cell)
       == (@sheet.grid.has(cell) and not is_protected(@sheet.grid, @sheet.policy, cell))
   }
+  claim every cell in @hopeless { is_hopeless(@sheet.grid, @sheet.policy, cell) }
   claim every cell, _ in @suggested { is_on_show(@sheet.grid, cell) }
   claim every cell, found in @known_bounds {
     @sheet.grid.has(cell) and are_exact(@sheet.grid, cell, found)

@@ -1,10 +1,12 @@
 // Chooses more cells to hide. Finding the fewest is NP-hard, so this widens each range by the
 // cheapest cycles, and then drops the cells that turn out not to be needed.
 import graph
-import ./audit { Policy }
-import ./bounds
+import ./audit { Policy, is_protected }
+import ./bounds { can_vary_by, is_possible }
 import ./flow { Step }
-import ./grid { Count, Counts, Grid, Position, fits, is_on_show, only_hides }
+import ./grid { Count, Counts, Grid, Position, column_sum, fits, is_on_show, only_hides, row_sum }
+
+part proofs/suggest
 
 // Without hiding `cell`, `protects` would be exposed. They're the same for a small count on show.
 pub data Suggestion { cell: Position, protects: Position }
@@ -16,9 +18,19 @@ type Cycle { cells: List<Position>, cost: Int }
 
 const cell_cost = 1000
 
+pub spec fn is_hopeless(grid: Grid, policy: Policy, cell: Position) -> Bool {
+  opaque
+  grid.has(cell) and every plan: Grid {
+    if only_hides(grid, plan) { not is_protected(plan, policy, cell) }
+  }
+}
+
 pub fn advise(grid: Grid, policy: Policy, exposed: [Position]) -> Advice {
   proved require every cell in exposed { grid.has(cell) }
   claim every suggestion in result.suggestions { is_on_show(grid, suggestion.cell) }
+  claim every cell in result.hopeless { is_hopeless(grid, policy, cell) } by {
+    totals_leave_no_room(grid, policy, cell)
+  }
 
   hopeless = hopeless_cells(grid, policy, exposed)
   on_show = exposed.filter(cell => not grid.is_hidden(cell))
@@ -52,6 +64,11 @@ pub fn advise(grid: Grid, policy: Policy, exposed: [Position]) -> Advice {
 // With everything hidden, a cell's range is as wide as the least of four sums: its row, its column,
 // the other rows and the other columns.
 fn hopeless_cells(grid: Grid, policy: Policy, exposed: [Position]) -> Set<Position> {
+  proved require every cell in exposed { grid.has(cell) }
+  claim every cell in result {
+    grid.has(cell) and widest_range(grid, cell) < policy.needed_width(grid, cell)
+  }
+
   total = grid.total()
   row_totals = List.filled_by(grid.rows, row => grid.row_total(row))
   column_totals = List.filled_by(grid.columns, column => grid.column_total(column))
