@@ -120,6 +120,7 @@ pub fn Editor.hide_small_counts(edit self) {
 
 pub fn Editor.accept_suggestions(edit self) {
   claim only_hides((old self).grid(), @grid())
+  claim every cell in @review.exposed { (old @review).hopeless.has(cell) }
 
   @mark_cells(@review.suggested.keys(), :hidden)
 }

@@ -2,9 +2,9 @@
 // the findings are never out of date.
 import ./audit { is_protected }
 import ./bounds { Bounds, are_exact }
-import ./grid { Position, is_on_show }
+import ./grid { Grid, Position, has_new_marks, is_on_show }
 import ./sheet { Sheet }
-import ./suggest { is_hopeless }
+import ./suggest { accepts, is_hopeless, is_suggested, protects_all_but }
 
 pub type Review {
   pub readonly sheet: Sheet,
@@ -20,6 +20,11 @@ pub type Review {
   }
   claim every cell in @hopeless { is_hopeless(@sheet.grid, @sheet.policy, cell) }
   claim every cell, _ in @suggested { is_on_show(@sheet.grid, cell) }
+  claim every accepted: Grid {
+    if has_new_marks(@sheet.grid, accepted, @suggested.keys(), :hidden) {
+      protects_all_but(accepted, @sheet.policy, @hopeless)
+    }
+  }
   claim every cell, found in @known_bounds {
     @sheet.grid.has(cell) and are_exact(@sheet.grid, cell, found)
   }
@@ -29,12 +34,18 @@ pub fn Review.new(take sheet: Sheet) -> Review {
 
   exposed = audit.exposed_cells(sheet.grid, sheet.policy)
   advice = suggest.advise(sheet.grid, sheet.policy, exposed)
-  Review {
-    sheet,
-    exposed: Set.of(exposed),
-    hopeless: advice.hopeless,
-    suggested: Map.of(advice.suggestions, suggestion => (suggestion.cell, suggestion.protects)),
+  suggested = Map.of(advice.suggestions, suggestion => (suggestion.cell, suggestion.protects))
+  prove every cell: Position {
+    suggested.keys().has(cell) == is_suggested(advice.suggestions, cell)
   }
+
+  prove every accepted: Grid {
+    if has_new_marks(sheet.grid, accepted, suggested.keys(), :hidden) {
+      accepts(sheet.grid, accepted, advice.suggestions)
+    }
+  }
+
+  Review { sheet, exposed: Set.of(exposed), hopeless: advice.hopeless, suggested }
 }
 
 // A large table has thousands of hidden cells, so bounds are only found for those that she looks

@@ -4,7 +4,9 @@ import graph
 import ./audit { Policy, is_protected }
 import ./bounds { can_vary_by, is_possible }
 import ./flow { Step }
-import ./grid { Count, Counts, Grid, Position, column_sum, fits, is_on_show, only_hides, row_sum }
+import ./grid {
+  Count, Counts, Grid, Position, column_sum, fits, has_new_marks, is_on_show, only_hides, row_sum,
+}
 
 part proofs/suggest
 
@@ -25,40 +27,128 @@ pub spec fn is_hopeless(grid: Grid, policy: Policy, cell: Position) -> Bool {
   }
 }
 
+pub spec fn is_suggested(suggestions: [Suggestion], cell: Position) -> Bool {
+  any suggestion in suggestions { suggestion.cell == cell }
+}
+
+// The suggested cells have been hidden, and nothing else has changed.
+pub spec fn accepts(before: Grid, after: Grid, suggestions: [Suggestion]) -> Bool {
+  only_hides(before, after) and every cell: Position {
+    if is_on_show(before, cell) { is_on_show(after, cell) != is_suggested(suggestions, cell) }
+  }
+}
+
+pub spec fn protects_all_but(grid: Grid, policy: Policy, hopeless: Set<Position>) -> Bool {
+  opaque
+  every cell: Position {
+    if grid.has(cell) and not hopeless.has(cell) { is_protected(grid, policy, cell) }
+  }
+}
+
 pub fn advise(grid: Grid, policy: Policy, exposed: [Position]) -> Advice {
   proved require every cell in exposed { grid.has(cell) }
+  proved require every cell: Position {
+    if is_on_show(grid, cell) { exposed.has(cell) or is_protected(grid, policy, cell) }
+  }
+
   claim every suggestion in result.suggestions { is_on_show(grid, suggestion.cell) }
   claim every cell in result.hopeless { is_hopeless(grid, policy, cell) } by {
     totals_leave_no_room(grid, policy, cell)
   }
 
+  claim every accepted: Grid {
+    if accepts(grid, accepted, result.suggestions) {
+      protects_all_but(accepted, policy, result.hopeless)
+    }
+  }
+
   hopeless = hopeless_cells(grid, policy, exposed)
   on_show = exposed.filter(cell => not grid.is_hidden(cell))
-  var plan = copy grid
-  plan.set_marks(on_show, :hidden)
+  var start = copy grid
+  start.set_marks(on_show, :hidden)
+  prove only_hides(grid, start)
+  proof hiding_keeps_protection(grid, start, policy)
+  prove every cell: Position {
+    if is_on_show(start, cell) { is_protected(start, policy, cell) }
+  }
 
   // Hiding more never narrows a range, so only these cells need any further attention.
-  targets = audit.exposed_cells(plan, policy).filter(cell => not hopeless.has(cell))
-  var covers = List<Suggestion>()
-  for target in targets {
-    invariant only_hides(grid, plan)
-    invariant every cover in covers { is_on_show(grid, cover.cell) }
-
-    covers += widen(edit plan, target, policy.needed_width(plan, target))
+  targets = audit.exposed_cells(start, policy).filter(cell => not hopeless.has(cell))
+  covers = choose_covers(start, policy, targets)
+  small = on_show.map(cell => Suggestion { cell, protects: cell })
+  prove every accepted: Grid {
+    if accepts(grid, accepted, small + covers) { protects_all_but(accepted, policy, hopeless) }
+  } by {
+    accepting_in_two_steps(grid, start, accepted, on_show, covers)
+    prove also_protects(start, accepted, policy, targets)
   }
 
-  var suggestions = on_show.map(cell => Suggestion { cell, protects: cell })
-  for cover in covers.sorted_by(cover => -grid.count(cover.cell)) {
-    plan.set_mark(cover.cell, :shown)
+  Advice { suggestions: small + covers, hopeless }
+}
 
-    // The cell that it was chosen for is the likeliest to need it, so try that one first.
-    likeliest = first_exposed(plan, policy, [cover.protects])
-    protects = likeliest else first_exposed(plan, policy, targets) else continue
-    plan.set_mark(cover.cell, :hidden)
-    suggestions.push(Suggestion { cell: cover.cell, protects })
+fn choose_covers(start: Grid, policy: Policy, targets: [Position]) -> List<Suggestion> {
+  proved require are_hidden(start, targets)
+  claim every cover in result { is_on_show(start, cover.cell) }
+  claim every accepted: Grid {
+    if accepts(start, accepted, result) { also_protects(start, accepted, policy, targets) }
   }
 
-  Advice { suggestions, hopeless }
+  var plan = copy start, kept = List<Suggestion>()
+  covers = widen_all(edit plan, policy, targets).sorted_by(cover => -start.count(cover.cell))
+  for at, cover in covers {
+    invariant is_plan(start, plan, kept + covers[at..])
+    invariant are_protected(plan, policy, targets)
+    invariant every needed in kept {
+      targets.has(needed.protects) and is_needed(plan, policy, needed)
+    }
+
+    spec before = plan
+    if show_unless_needed(edit plan, policy, targets, cover) is some(needed) { kept.push(needed) }
+    prove only_hides(plan, before) and only_hides(start, plan)
+    prove every needed in kept { is_needed(plan, policy, needed) } by {
+      stays_needed(plan, before, policy, needed)
+    }
+  }
+
+  prove every accepted: Grid {
+    if accepts(start, accepted, kept) { also_protects(start, accepted, policy, targets) }
+  } by {
+    needed_covers_are_enough(start, plan, accepted, policy, targets, kept)
+  }
+
+  kept
+}
+
+// If some target needs the cover, this leaves it hidden, and says which.
+fn show_unless_needed(
+  edit plan: Grid,
+  policy: Policy,
+  targets: [Position],
+  cover: Suggestion,
+) -> Suggestion? {
+  proved require are_hidden(plan, targets) and are_protected(plan, policy, targets)
+  proved require targets.has(cover.protects) and not targets.has(cover.cell)
+  proved require plan.has(cover.cell) and plan.mark(cover.cell) != :flagged
+  claim if result is some(needed) {
+    plan == old plan
+      and needed.cell == cover.cell
+      and targets.has(needed.protects)
+      and is_needed(plan, policy, needed)
+  } else {
+    has_new_marks(old plan, plan, [cover.cell], :shown) and are_protected(plan, policy, targets)
+  }
+
+  plan.set_mark(cover.cell, :shown)
+
+  // The cell that it was chosen for is the likeliest to need it, so try that one first.
+  likeliest = first_exposed(plan, policy, [cover.protects])
+  protects = likeliest else first_exposed(plan, policy, targets) else return none
+  needed = Suggestion { cell: cover.cell, protects }
+  spec shown = plan
+  proof exposure_shows_need(old plan, shown, policy, needed)
+  plan.set_mark(cover.cell, :hidden)
+  proof hiding_undoes_showing(old plan, shown, plan, cover.cell)
+  needed
 }
 
 // With everything hidden, a cell's range is as wide as the least of four sums: its row, its column,
@@ -79,8 +169,17 @@ fn hopeless_cells(grid: Grid, policy: Policy, exposed: [Position]) -> Set<Positi
 }
 
 fn first_exposed(plan: Grid, policy: Policy, cells: [Position]) -> Position? {
+  proved require are_hidden(plan, cells)
+  claim if result is some(cell) {
+    cells.has(cell) and not is_protected(plan, policy, cell)
+  } else {
+    are_protected(plan, policy, cells)
+  }
+
   var guess = copy plan.counts
-  for cell in cells {
+  for at, cell in cells {
+    invariant fits(plan, guess) and are_protected(plan, policy, cells[..at])
+
     if not bounds.is_as_wide_as(plan, edit guess, cell, policy.needed_width(plan, cell)) {
       return cell
     }
@@ -89,10 +188,31 @@ fn first_exposed(plan: Grid, policy: Policy, cells: [Position]) -> Position? {
   none
 }
 
+fn widen_all(edit plan: Grid, policy: Policy, targets: [Position]) -> List<Suggestion> {
+  proved require are_hidden(plan, targets)
+  claim is_plan(old plan, plan, result) and are_protected(plan, policy, targets)
+  claim every cover in result { targets.has(cover.protects) }
+
+  var covers = List<Suggestion>()
+  for at, target in targets {
+    invariant is_plan(old plan, plan, covers)
+    invariant are_protected(plan, policy, targets[..at])
+    invariant every cover in covers { targets.has(cover.protects) }
+
+    spec before = plan
+    covers += widen(edit plan, target, policy.needed_width(plan, target))
+    proof hiding_keeps_protection(before, plan, policy)
+    prove is_protected(plan, policy, target)
+  }
+
+  covers
+}
+
 // Hides cells until the target's range is wide enough, and returns them.
 fn widen(edit plan: Grid, target: Position, width: Count) -> List<Suggestion> {
-  claim only_hides(old plan, plan)
-  claim every cover in result { is_on_show(old plan, cover.cell) }
+  require plan.has(target)
+  claim is_plan(old plan, plan, result) and can_vary_by(plan, target, width)
+  claim every cover in result { cover.protects == target }
 
   var covers = List<Suggestion>()
   while next_cycle(plan, target, width) is some(cycle) {
@@ -107,6 +227,9 @@ fn widen(edit plan: Grid, target: Position, width: Count) -> List<Suggestion> {
 
 // Returns the cheapest cycle that extends either end of the range, or none if it's wide enough.
 fn next_cycle(plan: Grid, target: Position, width: Count) -> Cycle? {
+  require plan.has(target)
+  claim if result is none { can_vary_by(plan, target, width) }
+
   var guess = copy plan.counts
   low = flow.move_toward(plan, edit guess, target, 0)
   lowest = copy guess

@@ -1,4 +1,4 @@
-// Why no hiding can protect a hopeless cell.
+// Why no hiding can protect a hopeless cell, and why the suggestions protect every other.
 part of suggest
 
 spec fn grand_total(counts: Counts) -> Int { counts.sum(line => line.sum()) }
@@ -50,4 +50,197 @@ proof fn totals_leave_no_room(grid: Grid, policy: Policy, cell: Position) {
       totals_limit_cell(plan, guess, cell)
     }
   }
+}
+
+spec fn are_hidden(grid: Grid, cells: [Position]) -> Bool {
+  every cell in cells { grid.has(cell) and not is_on_show(grid, cell) }
+}
+
+spec fn are_protected(grid: Grid, policy: Policy, cells: [Position]) -> Bool {
+  every cell in cells { grid.has(cell) and is_protected(grid, policy, cell) }
+}
+
+// The targets are protected, and so is every cell that was before.
+spec fn also_protects(start: Grid, plan: Grid, policy: Policy, targets: [Position]) -> Bool {
+  opaque
+  every cell: Position {
+    if start.has(cell) and (targets.has(cell) or is_protected(start, policy, cell)) {
+      is_protected(plan, policy, cell)
+    }
+  }
+}
+
+// The covers were on show at the start, and the plan hides no other cell that was.
+spec fn is_plan(start: Grid, plan: Grid, covers: [Suggestion]) -> Bool {
+  only_hides(start, plan)
+    and every cover in covers { is_on_show(start, cover.cell) }
+    and every cell: Position {
+      if is_on_show(start, cell) { is_on_show(plan, cell) or is_suggested(covers, cell) }
+    }
+}
+
+// A reader who knew the cover's count could pin down the cell that it protects too closely.
+spec fn is_needed(plan: Grid, policy: Policy, cover: Suggestion) -> Bool {
+  opaque
+  (cell, target) = (cover.cell, cover.protects)
+  plan.has(cell) and plan.has(target) and every low: Counts {
+    every high: Counts {
+      if fits(plan, low)
+          and fits(plan, high)
+          and low[cell.row][cell.column] == plan.count(cell)
+          and high[cell.row][cell.column] == plan.count(cell) {
+        high[target.row][target.column] - low[target.row][target.column]
+          < policy.needed_width(plan, target)
+      }
+    }
+  }
+}
+
+proof fn hiding_rules_nothing_out(fewer: Grid, more: Grid) {
+  require only_hides(fewer, more)
+  claim every guess: Counts {
+    if fits(fewer, guess) { fits(more, guess) }
+  }
+}
+
+proof fn hiding_keeps_width(fewer: Grid, more: Grid, cell: Position, width: Int) {
+  require only_hides(fewer, more), fewer.has(cell)
+  claim if can_vary_by(fewer, cell, width) { can_vary_by(more, cell, width) }
+
+  hiding_rules_nothing_out(fewer, more)
+}
+
+proof fn hiding_keeps_protection(fewer: Grid, more: Grid, policy: Policy) {
+  require only_hides(fewer, more)
+  claim every cell: Position {
+    if fewer.has(cell)
+        and is_protected(fewer, policy, cell)
+        and more.mark(cell) == fewer.mark(cell) {
+      is_protected(more, policy, cell)
+    }
+  } by {
+    hiding_keeps_width(fewer, more, cell, 1)
+    hiding_keeps_width(fewer, more, cell, policy.margin)
+  }
+}
+
+proof fn hiding_undoes_showing(before: Grid, shown: Grid, after: Grid, cell: Position) {
+  require before.has(cell), before.mark(cell) != :flagged, shown != before
+  require has_new_marks(before, shown, [cell], :shown), has_new_marks(shown, after, [cell], :hidden)
+  claim after == before
+
+  if before.mark(cell) == :shown {
+    prove every row in 0..before.rows { shown.marks[row] == before.marks[row] }
+    prove shown.marks == before.marks
+  }
+
+  prove every row in 0..before.rows { after.marks[row] == before.marks[row] }
+}
+
+proof fn exposure_shows_need(plan: Grid, shown: Grid, policy: Policy, cover: Suggestion) {
+  require plan.has(cover.cell), are_hidden(plan, [cover.protects]), cover.protects != cover.cell
+  require has_new_marks(plan, shown, [cover.cell], :shown),
+    not is_protected(shown, policy, cover.protects)
+  claim is_needed(plan, policy, cover)
+
+  (cell, target) = (cover.cell, cover.protects)
+  prove not can_vary_by(shown, target, policy.needed_width(plan, target))
+  prove every guess: Counts {
+    if fits(plan, guess) and guess[cell.row][cell.column] == plan.count(cell) {
+      fits(shown, guess) and is_possible(shown, target, guess[target.row][target.column])
+    }
+  }
+}
+
+proof fn stays_needed(fewer: Grid, more: Grid, policy: Policy, cover: Suggestion) {
+  require only_hides(fewer, more),
+    is_needed(more, policy, cover),
+    not is_on_show(fewer, cover.protects)
+  claim is_needed(fewer, policy, cover)
+
+  hiding_rules_nothing_out(fewer, more)
+}
+
+// If a reader could work a cover out, it would protect nothing. So a cover never needs one itself.
+proof fn needed_cover_varies(plan: Grid, policy: Policy, cover: Suggestion) {
+  require is_needed(plan, policy, cover),
+    are_hidden(plan, [cover.protects]),
+    is_protected(plan, policy, cover.protects)
+  claim plan.has(cover.cell) and can_vary_by(plan, cover.cell, 1)
+
+  cell = cover.cell
+  prove can_vary_by(plan, cover.protects, policy.needed_width(plan, cover.protects))
+  prove fits(plan, plan.counts) and is_possible(plan, cell, plan.count(cell))
+  prove every guess: Counts {
+    if fits(plan, guess) and guess[cell.row][cell.column] != plan.count(cell) {
+      can_vary_by(plan, cell, 1)
+    }
+  } by {
+    prove is_possible(plan, cell, guess[cell.row][cell.column])
+  }
+}
+
+proof fn needed_covers_are_enough(
+  start: Grid,
+  plan: Grid,
+  accepted: Grid,
+  policy: Policy,
+  targets: [Position],
+  covers: [Suggestion],
+) {
+  require is_plan(start, plan, covers), accepts(start, accepted, covers)
+  require are_hidden(start, targets), are_protected(plan, policy, targets)
+  require every cover in covers {
+    targets.has(cover.protects) and is_needed(plan, policy, cover)
+  }
+
+  claim also_protects(start, accepted, policy, targets)
+
+  prove every row in 0..start.rows {
+    every column in 0..start.columns {
+      if is_on_show(accepted, Position { row, column }) {
+        is_on_show(plan, Position { row, column })
+      }
+    }
+  }
+
+  prove only_hides(plan, accepted)
+  prove are_protected(accepted, policy, targets) by {
+    hiding_keeps_protection(plan, accepted, policy)
+  }
+
+  prove every cover in covers { can_vary_by(accepted, cover.cell, 1) } by {
+    needed_cover_varies(plan, policy, cover)
+    hiding_keeps_width(plan, accepted, cover.cell, 1)
+  }
+
+  prove every cell: Position {
+    if start.has(cell) and is_protected(start, policy, cell) {
+      is_protected(accepted, policy, cell)
+    }
+  } by {
+    hiding_keeps_width(start, accepted, cell, 1)
+    hiding_keeps_width(start, accepted, cell, policy.margin)
+    prove accepted.mark(cell) == start.mark(cell) or can_vary_by(accepted, cell, 1)
+  }
+}
+
+proof fn accepting_in_two_steps(
+  grid: Grid,
+  start: Grid,
+  accepted: Grid,
+  on_show: [Position],
+  covers: [Suggestion],
+) {
+  require only_hides(grid, start), has_new_marks(grid, start, on_show, :hidden)
+  require accepts(grid, accepted, on_show.map(cell => Suggestion { cell, protects: cell }) + covers)
+  claim accepts(start, accepted, covers)
+
+  small = on_show.map(cell => Suggestion { cell, protects: cell })
+  prove every cell: Position { is_suggested(small, cell) == on_show.has(cell) }
+  prove every cell: Position {
+    is_suggested(small + covers, cell) == (on_show.has(cell) or is_suggested(covers, cell))
+  }
+
+  prove only_hides(start, accepted)
 }
