@@ -3,8 +3,8 @@ import csv
 import ./audit { is_protected }
 import ./bounds { is_possible }
 import ./csv_file { Record, has_just }
-import ./grid { Count, Grid, Position, column_sum, fits, have_same_shape, row_sum }
-import ./sheet { Sheet, have_same_names, total_name }
+import ./grid { Count, Grid, Position, fits, have_same_shape, row_sum }
+import ./sheet { Sheet, have_same_names, is_total_row, total_fields }
 
 // Returns the published file, or none while any cell's range is too narrow.
 pub fn to_csv(sheet: Sheet) -> Text? {
@@ -92,15 +92,6 @@ spec fn is_public_row(grid: Grid, row: Int, name: Str, fields: Record) -> Bool {
     and fields[grid.columns + 1] == signed_decimal(row_sum(grid.counts, row))
 }
 
-spec fn is_total_row(grid: Grid, fields: Record) -> Bool {
-  fields.size == grid.columns + 2
-    and fields[0] == "Total"
-    and every column in 0..grid.columns {
-      fields[column + 1] == signed_decimal(column_sum(grid.counts, column))
-    }
-    and fields[grid.columns + 1] == signed_decimal(grid.counts.sum(line => line.sum()))
-}
-
 fn public_records(sheet: Sheet) -> List<Record> {
   claim is_public_table(sheet, result)
 
@@ -122,14 +113,5 @@ fn row_fields(grid: Grid, row: Size, name: Str) -> Record {
   }
 
   fields.push("{grid.row_total(row)}")
-  fields
-}
-
-fn total_fields(grid: Grid) -> Record {
-  claim is_total_row(grid, result)
-
-  var fields: Record = [total_name]
-  for column in 0..grid.columns { fields.push("{grid.column_total(column)}") }
-  fields.push("{grid.total()}")
   fields
 }

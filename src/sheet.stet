@@ -3,7 +3,8 @@ import csv
 import system
 import unicode
 import ./audit { Policy, Positive }
-import ./grid { Count, Counts, Grid, Mark, Position }
+import ./csv_file { Record, has_just }
+import ./grid { Count, Counts, Grid, Mark, Position, column_sum, row_sum }
 
 pub data Sheet {
   corner: Text,
@@ -21,13 +22,8 @@ pub Invalid is Shown {
 
 pub const total_name = "Total"
 
-// Without this at the start of a file, Excel garbles the macrons in place names.
-pub const byte_order_mark = "\u{feff}"
-
 const margin_key = "#margin"
 const threshold_key = "#threshold"
-
-type Record = List<Text>
 
 table suffix(mark: Mark) -> Str {
   :shown   => ""
@@ -43,25 +39,76 @@ pub spec fn have_same_names(first: Sheet, second: Sheet) -> Bool {
 
 pub fn Sheet.header(self) -> List<Text> { [@corner] + @column_names + [total_name] }
 
-pub fn Sheet.to_csv(self) -> Text {
-  var writer = csv.Writer.for_programs(',')
-  writer.write_row(@header())
-  for row, name in @row_names {
-    writer.write_cell(name)
-    for column, count in @grid.counts[row] {
-      writer.write_cell("{count}{suffix(@grid.marks[row][column])}")
+pub spec fn is_total_row(grid: Grid, fields: Record) -> Bool {
+  fields.size == grid.columns + 2
+    and fields[0] == "Total"
+    and every column in 0..grid.columns {
+      fields[column + 1] == signed_decimal(column_sum(grid.counts, column))
     }
+    and fields[grid.columns + 1] == signed_decimal(grid.counts.sum(line => line.sum()))
+}
 
-    writer.write_cell("{@grid.row_total(row)}")
-    writer.end_row()
+pub fn total_fields(grid: Grid) -> Record {
+  claim is_total_row(grid, result)
+
+  var fields: Record = [total_name]
+  for column in 0..grid.columns { fields.push("{grid.column_total(column)}") }
+  fields.push("{grid.total()}")
+  fields
+}
+
+// The saved file has every name, count, mark and setting.
+spec fn is_saved_table(sheet: Sheet, records: [Record]) -> Bool {
+  rows = sheet.grid.rows
+  records.size == rows + 4
+    and records[0] == [sheet.corner] + sheet.column_names + ["Total"]
+    and every row in 0..rows { is_saved_row(sheet, row, records[row + 1]) }
+    and is_total_row(sheet.grid, records[rows + 1])
+    and records[rows + 2] == ["#threshold", "{sheet.policy.threshold}"]
+    and records[rows + 3] == ["#margin", "{sheet.policy.margin}"]
+}
+
+spec fn is_saved_row(sheet: Sheet, row: Int, fields: Record) -> Bool {
+  fields.size == sheet.grid.columns + 2
+    and fields[0] == sheet.row_names[row]
+    and every column, count in sheet.grid.counts[row] {
+      match sheet.grid.marks[row][column] {
+        :shown => fields[column + 1] == signed_decimal(count)
+        :hidden => fields[column + 1] == signed_decimal(count) + "*"
+        :flagged => fields[column + 1] == signed_decimal(count) + "!"
+      }
+    }
+    and fields[sheet.grid.columns + 1] == signed_decimal(row_sum(sheet.grid.counts, row))
+}
+
+pub fn Sheet.to_csv(self) -> Text {
+  claim has_just(csv.rows(result, ','), @saved_records(), false)
+
+  csv_file.write(@saved_records(), for_people: false)
+}
+
+fn Sheet.saved_records(self) -> List<Record> {
+  claim is_saved_table(self, result)
+
+  var records: List<Record> = [@header()]
+  for row in 0..@grid.rows { records.push(@saved_fields(row)) }
+  records.push(total_fields(@grid))
+  records.push([threshold_key, "{@policy.threshold}"])
+  records.push([margin_key, "{@policy.margin}"])
+  records
+}
+
+fn Sheet.saved_fields(self, row: Size) -> Record {
+  require row < @grid.rows
+  claim is_saved_row(self, row, result)
+
+  var fields: Record = [@row_names[row]]
+  for column, count in @grid.counts[row] {
+    fields.push("{count}{suffix(@grid.marks[row][column])}")
   }
 
-  writer.write_cell(total_name)
-  for column in 0..@grid.columns { writer.write_cell("{@grid.column_total(column)}") }
-  writer.write_cell("{@grid.total()}")
-  writer.write_row([threshold_key, "{@policy.threshold}"])
-  writer.write_row([margin_key, "{@policy.margin}"])
-  byte_order_mark + writer.take_text()
+  fields.push("{@grid.row_total(row)}")
+  fields
 }
 
 pub fn Sheet.parse(text: Str) -> Sheet {

@@ -1,4 +1,4 @@
-import ./samples { SmallGrid, grid_of }
+import ./samples { SmallGrid, grid_of, sheet_of }
 
 fn refusal(text: Str) -> Text {
   _ = Sheet.parse(text) catch e { return e.reason }
@@ -83,6 +83,12 @@ test "what's saved is read back" (sample: SmallGrid, policy: Policy, name: Text)
   }
 
   expect Sheet.parse(sheet.to_csv()) == sheet
+}
+
+test "a count of any size is read back with its mark" (count: Count, mark: Mark) {
+  var wide = Grid.new([[count, Int.max_value() - count]])
+  wide.set_mark(Position { row: 0, column: 0 }, mark)
+  expect Sheet.parse(sheet_of(wide).to_csv()) == sheet_of(wide)
 }
 
 test "any file is either refused, or read and saved without loss" (picks: List<u8>) {
