@@ -1,10 +1,13 @@
 import system { FakeDisk }
-import ./grid { Count, Grid }
-import ./samples { grid_of, sheet_of }
+import ./grid { Count, Grid, Mark }
+import ./model { Action, Draft, Model }
+import ./samples { Tiny, UpToThree, grid_of, sheet_of }
 
 const down = "\x1b[B"
 const right = "\x1b[C"
+const home = "\x1b[H"
 const end = "\x1b[F"
+const page_up = "\x1b[5~"
 const page_down = "\x1b[6~"
 
 const one_small_count = "2 90 10 / 80 70 60 / 11 50 12"
@@ -15,8 +18,12 @@ with Fs, Disk, FileInfo, FileControl = FakeDisk.new()
 type Desk { app: App, session: ui.Session }
 
 fn Desk.new(start: Grid = grid_of(one_small_count), size: (Int, Int) = (80, 24)) -> Desk {
+  Desk.opening(sheet_of(start).to_csv(), size)
+}
+
+fn Desk.opening(file: Str, size: (Int, Int) = (80, 24)) -> Desk {
   paths = Files { source: "table.csv", published: "out.csv" }
-  io.save(paths.source, sheet_of(start).to_csv())
+  io.save(paths.source, file)
   Desk { app: App.new(paths.load(), paths), session: ui.Session.new(size) }
 }
 
@@ -176,4 +183,56 @@ test "Space leaves a flag alone, and says how to remove it" {
   expect desk.read_after(" e").contains("Not exported") and not Fs.files.has("out.csv")
   expect desk.app.editor.grid() == grid_of("10! 6* / 6* 6*")
   expect desk.read_after("! ").contains("R1, C1: 10 (shown)")
+}
+
+test "the screen and both files agree with a plain model, whatever is pressed" (
+  counts: [Tiny; 6],
+  marks: [Mark; 6],
+  threshold: UpToThree,
+  margin: UpToThree,
+  actions: List<Action>,
+) {
+  draft = Draft { counts, marks, threshold, margin }
+  var desk = Desk.opening(draft.saved_file()), plain = Model { draft, saved: draft }
+  for action in actions + [:export, :save] {
+    // The model makes no suggestions, so their signs are left out.
+    screen = desk.read_after(plain.keys_for(action)).replace("+", "")
+    plain.apply(action)
+    expect screen.contains(
+      "below {plain.draft.threshold} Margin {plain.draft.margin} {plain.draft.on_screen()} "
+    )
+    expect screen.contains(
+      "R{plain.cursor / 3 + 1}, C{plain.cursor % 3 + 1}: {plain.draft.counts[plain.cursor]} ("
+    )
+    expect screen.contains("(unsaved)") == (plain.draft != plain.saved)
+    expect screen.contains("Exported to") == (action == :export and plain.draft.is_safe())
+    expect Fs.files["table.csv"] == plain.saved.saved_file()
+    expect Fs.files.get("out.csv")?.utf8_lossy() == plain.published?.published_file()
+  }
+}
+
+test "a typed number changes only the selected count, or its own setting" {
+  var desk = Desk.new(grid_of("10 20 / 30 40!"))
+  expect desk.read_after("t9\rm7\r" + down + right + "\r41\r").contains("below 9 Margin 7")
+  expect desk.app.editor.grid() == grid_of("10 20 / 30 41!")
+}
+
+test "each count and total stays beside its own names as the table scrolls" {
+  counts =
+    List.filled_by(30, row => List<Count>.filled_by(9, column => 100 * (row + 1) + column + 1))
+  var desk = Desk.new(Grid.new(counts), size: (40, 12))
+  text = desk.read_after(page_down.repeat(3) + end)
+  expect text.contains("C8 C9 Total")
+    and text.contains("R30 3008 3009 27045 Total 46740 46770 419850")
+  expect desk.read_after(page_up + home).contains("C1 C2› Total R20 2001 2002 18045")
+}
+
+test "a hidden cell that isn't sensitive can be shown again if it's given away" {
+  (start, remedy) = each(
+    ("50* 60 / 70 80", "exactly 50. Show it again, or hide the cells marked +."),
+    ("50* 60", "exactly 50. No hiding can fix that, so show it again."),
+  )
+  var desk = Desk.new(grid_of(start))
+  expect desk.read_after("").contains(remedy)
+  expect desk.read_after(" ").contains("Ready to export")
 }
