@@ -14,6 +14,8 @@ pub fn write(records: [Record], for_people: Bool) -> Text {
   var writer = if for_people { csv.Writer.for_people(',') } else { csv.Writer.for_programs(',') }
   for at, record in records {
     invariant writer.separator_byte() == ',' and writer.escapes_formulas() == for_people
+
+    // The text so far is the records so far, and nothing else.
     invariant csv.is_written_table(writer.pending_text(), records[..at], ',', for_people)
 
     spec before = writer.pending_text()

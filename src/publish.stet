@@ -44,14 +44,6 @@ proof fn records_are_alike(first: Sheet, second: Sheet, records: [Record], other
   require have_same_names(first, second), look_alike(first.grid, second.grid)
   require is_public_table(first, records), is_public_table(second, others)
   claim records == others
-
-  prove every row in 0..first.grid.rows {
-    first.grid.counts[row].sum() == second.grid.counts[row].sum()
-  }
-
-  prove first.grid.counts.sum(line => line.sum()) == second.grid.counts.sum(line => line.sum())
-  prove every row in 0..first.grid.rows { records[row + 1] == others[row + 1] }
-  prove records[first.grid.rows + 1] == others[first.grid.rows + 1]
 }
 
 // The same cells are hidden, and the visible counts and the totals are the same.

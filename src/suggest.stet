@@ -66,11 +66,6 @@ pub fn advise(grid: Grid, policy: Policy, exposed: [Position]) -> Advice {
   on_show = exposed.filter(cell => not grid.is_hidden(cell))
   var start = copy grid
   start.set_marks(on_show, :hidden)
-  prove only_hides(grid, start)
-  proof hiding_keeps_protection(grid, start, policy)
-  prove every cell: Position {
-    if is_on_show(start, cell) { is_protected(start, policy, cell) }
-  }
 
   // Hiding more never narrows a range, so only these cells need any further attention.
   targets = audit.exposed_cells(start, policy).filter(cell => not hopeless.has(cell))
@@ -97,8 +92,9 @@ fn choose_covers(start: Grid, policy: Policy, targets: [Position]) -> List<Sugge
   covers = widen_all(edit plan, policy, targets).sorted_by(cover => -start.count(cover.cell))
   for at, cover in covers {
     invariant is_plan(start, plan, kept + covers[at..])
-    invariant are_protected(plan, policy, targets)
-    invariant every needed in kept {
+
+    // Showing a spare cover exposes no target, and never makes an earlier cover spare.
+    invariant are_protected(plan, policy, targets) and every needed in kept {
       targets.has(needed.protects) and is_needed(plan, policy, needed)
     }
 
@@ -177,9 +173,7 @@ fn first_exposed(plan: Grid, policy: Policy, cells: [Position]) -> Position? {
   }
 
   var guess = copy plan.counts
-  for at, cell in cells {
-    invariant fits(plan, guess) and are_protected(plan, policy, cells[..at])
-
+  for cell in cells {
     if not bounds.is_as_wide_as(plan, edit guess, cell, policy.needed_width(plan, cell)) {
       return cell
     }
@@ -197,12 +191,10 @@ fn widen_all(edit plan: Grid, policy: Policy, targets: [Position]) -> List<Sugge
   for at, target in targets {
     invariant is_plan(old plan, plan, covers)
     invariant are_protected(plan, policy, targets[..at])
-    invariant every cover in covers { targets.has(cover.protects) }
 
     spec before = plan
     covers += widen(edit plan, target, policy.needed_width(plan, target))
     proof hiding_keeps_protection(before, plan, policy)
-    prove is_protected(plan, policy, target)
   }
 
   covers

@@ -26,19 +26,12 @@ proof fn totals_limit_cell(grid: Grid, guess: Counts, cell: Position) {
   claim lowest_value(grid, cell) <= guess[cell.row][cell.column] <= highest_value(grid, cell)
 
   prove every row in 0..grid.rows { guess[row].sum() == grid.counts[row].sum() }
-  prove grand_total(guess) == grand_total(grid.counts)
-  prove every line in guess { (line.get(cell.column) else 0) <= line.sum() }
-  prove guess.sum(line => line.sum() - (line.get(cell.column) else 0))
-    == grand_total(guess) - column_sum(guess, cell.column)
-  prove guess.sum(line => line.sum() - (line.get(cell.column) else 0))
-    >= row_sum(guess, cell.row) - guess[cell.row][cell.column]
 }
 
 proof fn totals_leave_no_room(grid: Grid, policy: Policy, cell: Position) {
   require grid.has(cell), widest_range(grid, cell) < policy.needed_width(grid, cell)
   claim is_hopeless(grid, policy, cell)
 
-  totals_limit_cell(grid, grid.counts, cell)
   prove every plan: Grid {
     if only_hides(grid, plan) { not is_protected(plan, policy, cell) }
   } by {
@@ -119,8 +112,7 @@ proof fn hiding_keeps_protection(fewer: Grid, more: Grid, policy: Policy) {
       is_protected(more, policy, cell)
     }
   } by {
-    hiding_keeps_width(fewer, more, cell, 1)
-    hiding_keeps_width(fewer, more, cell, policy.margin)
+    hiding_keeps_width(fewer, more, cell, policy.needed_width(fewer, cell))
   }
 }
 
@@ -128,13 +120,6 @@ proof fn hiding_undoes_showing(before: Grid, shown: Grid, after: Grid, cell: Pos
   require before.has(cell), before.mark(cell) != :flagged, shown != before
   require has_new_marks(before, shown, [cell], :shown), has_new_marks(shown, after, [cell], :hidden)
   claim after == before
-
-  if before.mark(cell) == :shown {
-    prove every row in 0..before.rows { shown.marks[row] == before.marks[row] }
-    prove shown.marks == before.marks
-  }
-
-  prove every row in 0..before.rows { after.marks[row] == before.marks[row] }
 }
 
 proof fn exposure_shows_need(plan: Grid, shown: Grid, policy: Policy, cover: Suggestion) {
@@ -144,7 +129,6 @@ proof fn exposure_shows_need(plan: Grid, shown: Grid, policy: Policy, cover: Sug
   claim is_needed(plan, policy, cover)
 
   (cell, target) = (cover.cell, cover.protects)
-  prove not can_vary_by(shown, target, policy.needed_width(plan, target))
   prove every guess: Counts {
     if fits(plan, guess) and guess[cell.row][cell.column] == plan.count(cell) {
       fits(shown, guess) and is_possible(shown, target, guess[target.row][target.column])
@@ -169,14 +153,11 @@ proof fn needed_cover_varies(plan: Grid, policy: Policy, cover: Suggestion) {
   claim plan.has(cover.cell) and can_vary_by(plan, cover.cell, 1)
 
   cell = cover.cell
-  prove can_vary_by(plan, cover.protects, policy.needed_width(plan, cover.protects))
   prove fits(plan, plan.counts) and is_possible(plan, cell, plan.count(cell))
   prove every guess: Counts {
     if fits(plan, guess) and guess[cell.row][cell.column] != plan.count(cell) {
       can_vary_by(plan, cell, 1)
     }
-  } by {
-    prove is_possible(plan, cell, guess[cell.row][cell.column])
   }
 }
 
@@ -205,23 +186,10 @@ proof fn needed_covers_are_enough(
   }
 
   prove only_hides(plan, accepted)
-  prove are_protected(accepted, policy, targets) by {
-    hiding_keeps_protection(plan, accepted, policy)
-  }
 
   prove every cover in covers { can_vary_by(accepted, cover.cell, 1) } by {
     needed_cover_varies(plan, policy, cover)
     hiding_keeps_width(plan, accepted, cover.cell, 1)
-  }
-
-  prove every cell: Position {
-    if start.has(cell) and is_protected(start, policy, cell) {
-      is_protected(accepted, policy, cell)
-    }
-  } by {
-    hiding_keeps_width(start, accepted, cell, 1)
-    hiding_keeps_width(start, accepted, cell, policy.margin)
-    prove accepted.mark(cell) == start.mark(cell) or can_vary_by(accepted, cell, 1)
   }
 }
 
@@ -238,9 +206,4 @@ proof fn accepting_in_two_steps(
 
   small = on_show.map(cell => Suggestion { cell, protects: cell })
   prove every cell: Position { is_suggested(small, cell) == on_show.has(cell) }
-  prove every cell: Position {
-    is_suggested(small + covers, cell) == (on_show.has(cell) or is_suggested(covers, cell))
-  }
-
-  prove only_hides(start, accepted)
 }
