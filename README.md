@@ -42,21 +42,37 @@ anything else that a reader knows.
 
 ## What's proved
 
-- The bounds are exact. No table of whole, nonnegative counts with the same visible cells and totals
-  puts a cell outside them, and some such table reaches each end. Remembered bounds are never stale.
-- A cell is judged too narrow just when it's sensitive and its range is less than the margin, or it's
-  hidden and has only one possible value. An export writes the file only if no cell is too narrow.
-- The fields of each published row are `S` for every hidden cell, the exact count for every other,
-  and the true totals.
-- Hiding, showing, flagging and accepting suggestions never change a count.
+These hold for calls that return. They rely on Stet's own libraries, such as those for CSV and files.
+
+- **The bounds are exact.** No table of whole, nonnegative counts with the same visible cells and
+  totals puts a cell outside them, and some such table reaches each end. They're never stale. The
+  proof goes as far as each cell's text, and whether it's marked red. Drawing that is only tested.
+- **Export is blocked** just when some cell is sensitive and its range is less than the margin, or is
+  hidden and has only one possible value. It's the table on the screen that's judged and exported.
+- **The published file** reads back as the names, `S` for each hidden cell, the exact count for every
+  other and the true totals, with nothing else but the `'` that stops a formula. That only names get
+  a `'` is tested.
+- **Hidden values make no difference to it.** If two tables with the same names, hidden cells, visible
+  counts and totals both export, their files are the same, byte for byte. Which cells you hid, and
+  the fact that the table passed, may still tell a reader something.
+- **Each edit does just what it says.** A typed count goes to the selected cell and changes no mark.
+  Setting the margin or the threshold leaves the other alone. Apart from undo, which takes back one
+  change, only typing a count changes one, and only flagging or unflagging changes a flag. Which key
+  runs which edit is only tested.
+- **The suggestions are enough.** Accepting them only hides cells, and any cell that's then red would
+  be red whatever else you hid. So would any that the program says hiding can't fix.
+- **A save** writes every name, count, mark and setting, to your table's file alone. An export writes
+  to the published file alone. Neither writes until it has checked that those aren't one file, though
+  another program could link them just after that check.
 
 ## What's only tested
 
-- Writing those fields as CSV, reading and saving your table, and keeping both files whole in a crash.
-- The screen and the keys.
-- That the suggestions protect every cell that hiding can, and that none of them can be left out.
-  They aren't always the fewest possible.
-- That the searches finish without a panic. The bounds are also compared with trying every table.
+- Reading your table, and so that what you save comes back the same. Recognizing totals by name.
+- Keeping both files whole in a crash or on a full disk.
+- The screen, the keys, and the questions before anything is replaced or lost. On a small table, random
+  edits, saves and exports are compared with a plain model that finds bounds by trying every table.
+- That none of the suggestions can be left out. They aren't always the fewest possible.
+- That the searches finish without a panic. Indexes and sums are checked as the program runs.
 
 A change takes about a tenth of a second on a table of 67 districts by 506 industry classes, and
 about half a second there with a margin of 50.
