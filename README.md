@@ -58,7 +58,7 @@ These hold for calls that return. They rely on Stet's own libraries, such as tho
 - **Each edit does just what it says.** A typed count goes to the selected cell and changes no mark.
   Setting the margin or the threshold leaves the other alone. Apart from undo, which takes back one
   change, only typing a count changes one, and only flagging or unflagging changes a flag. Which key
-  runs which edit is only tested.
+  runs which edit, and that a valid number is accepted, are only tested.
 - **The suggestions are enough.** Accepting them only hides cells, and any cell that's then red would
   be red whatever else you hid. So would any that the program says hiding can't fix.
 - **A save** writes every name, count, mark and setting, to your table's file alone. An export writes

@@ -49,6 +49,7 @@ pub fn Files.export(self, sheet: Sheet) {
   claim before io.save(_, _, _) { were_found_distinct(self) }
   claim never uses files except [files.read, io.save]
   claim if succeeds { io.save returned _ }
+  claim (fails Refusal.blocked) == not is_releasable(sheet)
 
   published = publish.to_csv(sheet) else fail Refusal.blocked
   @check_distinct()
