@@ -97,3 +97,11 @@ test "any file is either refused, or read and saved without loss" (picks: List<u
   sheet = Sheet.parse(text) catch _ { return }
   expect Sheet.parse(sheet.to_csv()) == sheet
 }
+
+test "a total or a subtotal under another name isn't taken for counts" {
+  expect refusal(",Mining,Retail,All industries*\nGisborne,2,0,2\nOtago,70,20,90")
+    == "All industries* is the sum of other columns. If it's a total, remove it. If not, add a last column named Total"
+  expect refusal(",Mining,Retail\nGisborne,2,10\nAuckland,0,50\nNorth Island,2,60\nOtago,70,80")
+    .starts_with("North Island is the sum of other rows.")
+  expect refusal(",Mining,Sum\nGisborne,2,2\nOtago,70,70").starts_with("Sum is the sum of")
+}
