@@ -1,3 +1,4 @@
+import arrays
 import ./samples { SmallGrid, grid_of, sheet_of }
 
 fn refusal(text: Str) -> Text {
@@ -104,4 +105,38 @@ test "a total or a subtotal under another name isn't taken for counts" {
   expect refusal(",Mining,Retail\nGisborne,2,10\nAuckland,0,50\nNorth Island,2,60\nOtago,70,80")
     .starts_with("North Island is the sum of other rows.")
   expect refusal(",Mining,Sum\nGisborne,2,2\nOtago,70,70").starts_with("Sum is the sum of")
+}
+
+type Line = [u32; 3]
+type Members = List<[u8; 3]> where it.size >= 2
+type SumPlace = before_members | after_members | at_end
+
+// Line 0 is named L0, and so on. They're the table's rows, or else its columns.
+fn table_of(lines: [Line], are_rows: Bool) -> Text {
+  var records: List<Record> = [["", "A", "B", "C"]]
+  for at, [a, b, c] in lines { records.push(["L{at}", "{a}", "{b}", "{c}"]) }
+  if not are_rows {
+    records = List.filled_by(4, at => records.map(record => record[at]))
+  }
+
+  records.map(record => record.join(",")).join("\n")
+}
+
+test "a table that counts a group of rows or columns twice is refused" (
+  before: List<Line>,
+  group: Members,
+  after: List<Line>,
+  place: SumPlace,
+  are_rows: Bool,
+) {
+  members = group.map(line => arrays.map(line, count => u32(count)))
+  sum: Line = arrays.map([0, 1, 2], at => u32(members.sum(line => Int(line[at]))))
+  if sum == [0, 0, 0] { return }
+  lines = match place {
+    :before_members => before + [sum] + members + after
+    :after_members => before + members + [sum] + after
+    :at_end => members + after + [sum]
+  }
+
+  expect refusal(table_of(lines, are_rows)).contains("is the sum of other")
 }
