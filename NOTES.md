@@ -13,6 +13,9 @@
   file, or lower the margin.
 - **What does a reader know?** Just the published table, and that counts are whole and not negative.
   The bounds don't allow for subtotals, other tables, or a reader who knows the threshold.
+- **Should a table have to come with its totals?** Here they're optional, so a subtotal is looked for
+  by its name and by its counts. One of scattered rows, or of rounded counts, is missed, and can give
+  a hidden cell away. Requiring the true totals would catch those, but refuse more files.
 
 ## Rules that must always hold
 1. The range that I'm shown is exact. No table that fits the visible cells and the totals puts the
@@ -29,8 +32,10 @@
 ## Other rules
 - A name is a total's if it has the word "total" or "subtotal", or their plurals, or is "All", "All
   industries", "All regions" or "New Zealand". A word is a run of letters, so "Total*" counts. It's
-  refused anywhere but last, and is written back as "Total". A total with any other name is taken
-  for counts.
+  refused anywhere but last, and is written back as "Total".
+- A file with no Total row is refused if a row is the sum of two or more rows just above it, just
+  below it or from the first on, or matches the only other row. A row of zeros, or of one count, is
+  let off. The same goes for columns.
 - A blank cell is refused, and isn't taken for zero. The grand total has to be below 2^63.
 - A `#margin` or `#threshold` line is refused if it's repeated, or has anything after its number.
 - Suggestions prefer smaller counts, and avoid zeros, which readers may know of already.

@@ -36,6 +36,9 @@ or merge rows and columns in a spreadsheet. A last row or column named Total is 
 checked. Saving writes back the totals, the settings, and a `*` after each hidden count or a `!`
 after a flagged one. **That file has the hidden counts, so don't release it.**
 
+Leave out subtotals, such as North Island, since the bounds don't allow for them. The program refuses
+those that it recognizes, but only the table's true totals let it catch them all.
+
 The published file has `S` for each hidden cell, and every total, even a small one. The bounds are
 for that one table. They don't allow for other tables, an earlier export with other cells hidden, or
 anything else that a reader knows.
@@ -67,7 +70,7 @@ These hold for calls that return. They rely on Stet's own libraries, such as tho
 
 ## What's only tested
 
-- Reading your table, and so that what you save comes back the same. Recognizing totals by name.
+- Reading your table, and so that what you save comes back the same. Recognizing totals.
 - Keeping both files whole in a crash or on a full disk.
 - The screen, the keys, and the questions before anything is replaced or lost. On a small table, random
   edits, saves and exports are compared with a plain model that finds bounds by trying every table.

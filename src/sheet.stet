@@ -5,6 +5,7 @@ import unicode
 import ./audit { Policy, Positive }
 import ./csv_file { Record, has_just }
 import ./grid { Count, Counts, Grid, Mark, Position, column_sum, row_sum }
+import ./subtotal
 
 pub data Sheet {
   corner: Text,
@@ -135,6 +136,13 @@ pub fn Sheet.parse(text: Str) -> Sheet {
 
   parsed = parse_grid(header, body[..row_names.size], column_names.size)
   check_totals(header, body, parsed)
+
+  // Where the file has its own totals, they show that nothing is counted twice.
+  if row_names.size == body.size { check_no_subtotal(parsed.counts, row_names, "row") }
+  if column_names.size == header.size - 1 {
+    check_no_subtotal(parsed.counts_by_column(), column_names, "column")
+  }
+
   Sheet { corner: header[0], row_names, column_names, grid: parsed, policy }
 }
 
@@ -188,6 +196,13 @@ fn without_total(take names: List<Text>) -> List<Text> {
   }
 
   names
+}
+
+fn check_no_subtotal(lines: Counts, names: [Text], kind: Str) {
+  at = subtotal.find(lines) else return
+  fail Invalid {
+    reason: "{names[at]} is the sum of other {kind}s. If it's a total, remove it. If not, add a last {kind} named Total",
+  }
 }
 
 fn parse_grid(header: Record, body: [Record], columns: Size) -> Grid {

@@ -140,3 +140,25 @@ test "a table that counts a group of rows or columns twice is refused" (
 
   expect refusal(table_of(lines, are_rows)).contains("is the sum of other")
 }
+
+test "a row that adds up others by chance is accepted once the file has its totals" {
+  expect Sheet.parse(",A,B\nX,1,2\nY,3,4\nZ,4,6\nTotal,8,12").grid == grid_of("1 2 / 3 4 / 4 6")
+}
+
+test "zeros, twins, a near sum and a single column aren't taken for totals" {
+  text = each(
+    ",A,B\nW,0,0\nX,0,0\nY,0,0\nZ,1,2",
+    ",A,B\nX,1,2\nY,1,2\nZ,7,9",
+    ",A,B\nX,1,2\nY,3,4\nZ,4,7",
+    ",A\nX,10\nY,20\nZ,30",
+  )
+  expect refusal(text) == "accepted"
+}
+
+const businesses: [u8] = embed "../sample/businesses.csv"
+
+test "the sample table is read" {
+  sheet = Sheet.parse(businesses.utf8_lossy())
+  expect (sheet.grid.rows, sheet.grid.columns) == (16, 8)
+  expect sheet.row_names[4] == "Gisborne" and sheet.grid.row_total(4) == 2485
+}
