@@ -162,3 +162,9 @@ test "the sample table is read" {
   expect (sheet.grid.rows, sheet.grid.columns) == (16, 8)
   expect sheet.row_names[4] == "Gisborne" and sheet.grid.row_total(4) == 2485
 }
+
+test "a hidden count isn't taken for a name" {
+  expect refusal(each("", ",,\n") + "Gisborne,2*,10\nOtago,7,20\nNelson,8,9")
+    == "the column names look like counts, and one is hidden. Name the columns, or add a last column named Total"
+  expect refusal("Mining,Retail\n2!,10\n7,20").starts_with("the row names look like counts")
+}
