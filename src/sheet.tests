@@ -168,3 +168,17 @@ test "a hidden count isn't taken for a name" {
     == "the column names look like counts, and one is hidden. Name the columns, or add a last column named Total"
   expect refusal("Mining,Retail\n2!,10\n7,20").starts_with("the row names look like counts")
 }
+
+test "each count that's marked in a file is hidden, even if its names are missing" (
+  sample: SmallGrid,
+  has_header: Bool,
+  has_row_names: Bool,
+) {
+  small = sample.grid()
+  records = sheet_of(small).saved_records()
+  (top, left) = (if has_header { 0 } else { 1 }, if has_row_names { 0 } else { 1 })
+  lines = records[top..small.rows + 1].map(record => record[left..small.columns + 1].join(","))
+  parsed = Sheet.parse(lines.join("\n")).grid catch _ { return }
+  expect parsed.cells().count(cell => parsed.is_hidden(cell))
+    == small.cells().count(cell => small.is_hidden(cell))
+}
