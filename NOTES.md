@@ -16,6 +16,8 @@
 - **Should a table have to come with its totals?** Here they're optional, so a subtotal is looked for
   by its name and by its counts. One of scattered rows, or of rounded counts, is missed, and can give
   a hidden cell away. Requiring the true totals would catch those, but refuse more files.
+- **May a name be a bare number?** Yes, for years and region codes. So if the header or the column of
+  names is left out, unmarked counts are taken for names, and are published even if they're small.
 
 ## Rules that must always hold
 1. The range that I'm shown is exact. No table that fits the visible cells and the totals puts the
@@ -36,6 +38,7 @@
 - A file with no Total row is refused if a row is the sum of two or more rows just above it, just
   below it or from the first on, or matches the only other row. A row of zeros, or of one count, is
   let off. The same goes for columns.
+- A file is refused if all its column names, or all its row names, are numbers and one has a `*` or `!`.
 - A blank cell is refused, and isn't taken for zero. The grand total has to be below 2^63.
 - A `#margin` or `#threshold` line is refused if it's repeated, or has anything after its number.
 - Suggestions prefer smaller counts, and avoid zeros, which readers may know of already.

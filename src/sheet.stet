@@ -134,6 +134,8 @@ pub fn Sheet.parse(text: Str) -> Sheet {
     fail Invalid { reason: "the table needs a header and a row of counts, separated by commas" }
   }
 
+  check_not_counts(header, "column")
+  check_not_counts(records.map(record => record[0]), "row")
   parsed = parse_grid(header, body[..row_names.size], column_names.size)
   check_totals(header, body, parsed)
 
@@ -196,6 +198,17 @@ fn without_total(take names: List<Text>) -> List<Text> {
   }
 
   names
+}
+
+// Names are published as they are, so hidden counts mustn't be taken for them. The first field is
+// the table's corner.
+fn check_not_counts(fields: [Text], kind: Str) {
+  marks = fields.map(field => parse_cell(field).map(((_, mark)) => mark))
+  if not marks[1..].has(none) and (marks.has(Mark.hidden) or marks.has(Mark.flagged)) {
+    fail Invalid {
+      reason: "the {kind} names look like counts, and one is hidden. Name the {kind}s, or add a last {kind} named Total",
+    }
+  }
 }
 
 fn check_no_subtotal(lines: Counts, names: [Text], kind: Str) {

@@ -182,3 +182,7 @@ test "each count that's marked in a file is hidden, even if its names are missin
   expect parsed.cells().count(cell => parsed.is_hidden(cell))
     == small.cells().count(cell => small.is_hidden(cell))
 }
+
+test "years and codes can still be names" {
+  expect refusal(each(",2022,2023\n01,7,9\n02,8,20", ",2022,2023*,Total\nX,7,9,16")) == "accepted"
+}
