@@ -186,3 +186,8 @@ test "each count that's marked in a file is hidden, even if its names are missin
 test "years and codes can still be names" {
   expect refusal(each(",2022,2023\n01,7,9\n02,8,20", ",2022,2023*,Total\nX,7,9,16")) == "accepted"
 }
+
+test "a misspelled setting isn't taken for a row" {
+  expect refusal("Region,Mining\nOtago,7\nNelson,20\n#Threshold,10")
+    == "#Threshold isn't a setting. Those are #margin and #threshold"
+}
