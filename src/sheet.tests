@@ -191,3 +191,14 @@ test "a misspelled setting isn't taken for a row" {
   expect refusal("Region,Mining\nOtago,7\nNelson,20\n#Threshold,10")
     == "#Threshold isn't a setting. Those are #margin and #threshold"
 }
+
+test "a line that's written like a setting either takes effect or is refused" (
+  word: Text,
+  number: Positive,
+) {
+  name = each("", " ", "\u{a0}") + "#" + each(word, "margin", "threshold")
+  text = csv_file.write([["", "A"], ["X", "0"], [name, "{number}"]], for_people: false)
+  sheet = Sheet.parse(text) catch _ { return }
+  expect sheet.row_names == ["X"]
+  expect sheet.policy == Policy { margin: number } or sheet.policy == Policy { threshold: number }
+}
