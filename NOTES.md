@@ -40,7 +40,8 @@
   let off. The same goes for columns.
 - A file is refused if all its column names, or all its row names, are numbers and one has a `*` or `!`.
 - A blank cell is refused, and isn't taken for zero. The grand total has to be below 2^63.
-- A `#margin` or `#threshold` line is refused if it's repeated, or has anything after its number.
+- A `#margin` or `#threshold` line is refused if it's repeated, or has anything after its number. So is
+  any other line that has just a name beginning with `#` and a number.
 - Suggestions prefer smaller counts, and avoid zeros, which readers may know of already.
 - A published name that a spreadsheet would run as a formula gets a `'` before it.
 - The table and the published file can't be the same file.

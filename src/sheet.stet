@@ -120,6 +120,12 @@ pub fn Sheet.parse(text: Str) -> Sheet {
   }
 
   records = all_records.filter(is_table_row)
+  if records.first_where(looks_like_setting) is some(record) {
+    fail Invalid {
+      reason: "{record[0]} isn't a setting. Those are {margin_key} and {threshold_key}",
+    }
+  }
+
   header = records.first() else fail Invalid { reason: "the table is empty" }
   body = records[1..]
   if body.first_where(record => record.size != header.size) is some(record) {
@@ -150,6 +156,11 @@ pub fn Sheet.parse(text: Str) -> Sheet {
 
 fn is_setting(record: Record, key: Str) -> Bool {
   record.first() is some(name) and name.trim() == key
+}
+
+// In a table of one column, a misspelled setting would pass for a row.
+fn looks_like_setting(record: Record) -> Bool {
+  record is [name, value] and unicode.trim(name).starts_with("#") and parse_cell(value) is not none
 }
 
 fn is_table_row(record: Record) -> Bool {
