@@ -54,3 +54,11 @@ test "a file that isn't text counts as another program's edit, but a missing one
   io.remove(paths.source)
   expect not paths.has_changed_from(unmarked())
 }
+
+test "a save can't reach the published file once the table's file has gone" {
+  paths = Files { source: "table.csv", published: "out.csv" }
+  io.remove(paths.source)
+  file_details.make_symlink("table.csv", "out.csv")
+  paths.save(marked()) catch _ {}
+  expect io.stat(paths.published) is none
+}
