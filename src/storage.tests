@@ -62,3 +62,44 @@ test "a save can't reach the published file once the table's file has gone" {
   paths.save(marked()) catch _ {}
   expect io.stat(paths.published) is none
 }
+
+type Link = none_made | to_table | to_published | through_third | both_to_third | folder
+
+test "however the names are linked, neither file is written under the other's name" {
+  paths = Files { source: "own/t.csv", published: "web/t.csv" }
+  (link, has_table) = (each(Link.all), each(true, false))
+  io.make_folders("own")
+  if link != :folder { io.make_folders("web") }
+  match link {
+    :none_made => {}
+    :to_table => file_details.make_symlink("../own/t.csv", paths.published)
+    :to_published => file_details.make_symlink("../web/t.csv", paths.source)
+    :through_third => {
+      file_details.make_symlink("own/t.csv", "third")
+      file_details.make_symlink("../third", paths.published)
+    }
+    :both_to_third => {
+      file_details.make_symlink("../third", paths.source)
+      file_details.make_symlink("../third", paths.published)
+    }
+    :folder => file_details.make_symlink("own", "web")
+  }
+
+  if has_table { io.save(paths.source, "earlier") }
+  is_saving = each(true, false)
+  (written, other) = if is_saving {
+    (paths.source, paths.published)
+  } else {
+    (paths.published, paths.source)
+  }
+
+  before = io.read_text(other) catch io.Error { reason: :missing, .. } { "" }
+  {
+    if is_saving { paths.save(marked()) } else { paths.export(marked()) }
+  } catch Refusal(_) {}
+
+  expect (io.read_text(other) catch io.Error { reason: :missing, .. } { "" }) == before
+  if link == :none_made {
+    expect io.read_text(written).contains(if is_saving { "2*" } else { "S" })
+  }
+}
