@@ -44,7 +44,8 @@
   any other line that has just a name beginning with `#` and a number.
 - Suggestions prefer smaller counts, and avoid zeros, which readers may know of already.
 - A published name that a spreadsheet would run as a formula gets a `'` before it.
-- The table and the published file can't be the same file.
+- The table and the published file can't be the same file. While the table's file is missing, neither
+  name may be a broken link.
 - It asks before it replaces a published file, saves over another program's edit, or quits with
   unsaved changes. A second Ctrl-C, or a signal, quits without saving.
 - An export doesn't save the table.

@@ -66,7 +66,8 @@ These hold for calls that return. They rely on Stet's own libraries, such as tho
   be red whatever else you hid. So would any that the program says hiding can't fix.
 - **A save** writes every name, count, mark and setting, to your table's file alone. An export writes
   to the published file alone. Neither writes until it has checked that those aren't one file, though
-  another program could link them just after that check.
+  another program could link them just after that check. If the table's file has gone missing, the
+  check is only tested.
 
 ## What's only tested
 

@@ -8,6 +8,7 @@ pub data Files { source: Path, published: Path }
 pub table Refusal | message: LogLine {
   blocked         | "some cells are still red"
   same_file       | "the table and the published file have to be different files"
+  broken_link     | "the table's file is missing, and one of the two names is a broken link"
 }
 
 pub Refusal is Shown {
@@ -67,4 +68,11 @@ spec fn were_found_distinct(paths: Files) -> Bool {
 
 fn Files.check_distinct(self) {
   if io.is_same_file(@source, @published) { fail Refusal.same_file }
+  if io.stat(@source) is not none { return }
+
+  // A missing file is the same as no other, yet writing it could make one that has both names.
+  if is_broken_link(@source) or is_broken_link(@published) { fail Refusal.broken_link }
+  if io.is_within(@source, @published) { fail Refusal.same_file }
 }
+
+fn is_broken_link(path: Path) -> Bool { io.exists(path) and io.stat(path) is none }
