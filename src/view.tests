@@ -236,3 +236,9 @@ test "a hidden cell that isn't sensitive can be shown again if it's given away" 
   expect desk.read_after("").contains(remedy)
   expect desk.read_after(" ").contains("Ready to export")
 }
+
+test "a total doesn't lose its last digit at the edge of a narrow screen" {
+  file = "Region,Agriculture,Mining\nManawatū-Whanganui,56040,22000\nOtago,3879,64"
+  var desk = Desk.opening(file, size: (36, 24))
+  expect desk.read_after("").contains("Otago 3879 … Total 59919 …")
+}
