@@ -242,3 +242,18 @@ test "a total doesn't lose its last digit at the edge of a narrow screen" {
   var desk = Desk.opening(file, size: (36, 24))
   expect desk.read_after("").contains("Otago 3879 … Total 59919 …")
 }
+
+// Returns each count, range and total in a table of three rows.
+fn numbers_in(frame: tui.Frame) -> List<Text> {
+  words = frame.text().lines()[2..6].flat_map(line => line.words().map(word => "{word}"))
+  words.filter(word => word[0].is_digit())
+}
+
+test "at any width, a number is shown whole, with its sign, or not at all" {
+  start = grid_of("2* 91234 1056 / 8765* 7043* 604321 / 1178* 50987* 1299")
+  keys = each("", end)
+  var wide = Desk.new(start), narrow = Desk.new(start, size: (each(1..60), 60))
+  whole = numbers_in(wide.press(keys))
+  expect whole.size == 16
+  expect numbers_in(narrow.press(keys)).filter(number => not whole.has(number)) == []
+}
