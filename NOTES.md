@@ -48,4 +48,5 @@
   name may be a broken link.
 - It asks before it replaces a published file, saves over another program's edit, or quits with
   unsaved changes. A second Ctrl-C, or a signal, quits without saving.
+- A number that doesn't fit on the screen is shown as `…`.
 - An export doesn't save the table.

@@ -141,6 +141,9 @@ fn cell_text(edit editor: Editor, cell: Position) -> Text {
   "{bounds.low}–{bounds.high}"
 }
 
+// A number that ran off the screen would read as a smaller one, so it's left out altogether.
 fn Slot.put(self, edit frame: Frame, line: Int, text: Str, style: Style, sign: Str = " ") {
-  frame.put(@left + @width - 1 - tui.display_width(text), line, text + sign, style)
+  end = @left + @width
+  shown = if end <= frame.columns { text + sign } else { "…" }
+  frame.put(end - 1 - tui.display_width(text), line, shown, style)
 }
