@@ -257,3 +257,9 @@ test "at any width, a number is shown whole, with its sign, or not at all" {
   expect whole.size == 16
   expect numbers_in(narrow.press(keys)).filter(number => not whole.has(number)) == []
 }
+
+test "it doesn't point to cells marked + when only small counts need hiding" {
+  var desk = Desk.new(grid_of("2* 3 / 4 5"))
+  expect desk.read_after("")
+    .contains("exactly 2. Press a to hide the small counts and any with a +.")
+}
