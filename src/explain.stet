@@ -45,7 +45,10 @@ pub fn cell_verdict(review: Review, cell: Position, bounds: Bounds) -> Text {
 }
 
 fn remedy(review: Review, cell: Position) -> Text {
+  // The suggestions count on these being hidden, but they're red, and so have no +.
+  has_small_on_show = review.suggested.any((other, _) => review.exposed.has(other))
   match (review.hopeless.has(cell), review.sheet.policy.is_sensitive(review.sheet.grid, cell)) {
+    (false, _) if has_small_on_show => "Press a to hide the small counts and any with a +."
     (false, true) => "Hide the cells marked +."
     (false, false) => "Show it again, or hide the cells marked +."
     (true, true) =>
