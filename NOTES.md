@@ -8,16 +8,19 @@
   differ by. It's 3 unless she changes it. It doesn't ask for room on both sides of the true count.
 - **May a hidden cell that isn't sensitive be worked out?** Not exactly, since that would publish a
   hidden value. It blocks the export until it has two possible values, or she shows it again.
-- **May a total be hidden?** No, every total is published, even a small one. So some cells can't be
-  protected by any hiding, and the program says so. She then has to merge rows or columns in the
-  file, or lower the margin.
+- **May a total be hidden?** No, every total is published, even a small one: a row of 4 and 0 goes
+  out as `S,S,4`. So some cells can't be protected by any hiding, and the program says so. She then
+  has to merge rows or columns in the file, or lower the margin.
 - **What does a reader know?** Just the published table, and that counts are whole and not negative.
   The bounds don't allow for subtotals, other tables, or a reader who knows the threshold.
 - **Should a table have to come with its totals?** Here they're optional, so a subtotal is looked for
   by its name and by its counts. One of scattered rows, or of rounded counts, is missed, and can give
-  a hidden cell away. Requiring the true totals would catch those, but refuse more files.
+  a hidden cell away. Requiring the true totals would catch those, but refuse more files. Totals
+  that themselves count a subtotal twice are believed.
 - **May a name be a bare number?** Yes, for years and region codes. So if the header or the column of
   names is left out, unmarked counts are taken for names, and are published even if they're small.
+- **Should her own table always be private?** A save keeps the file's permissions, but if the file has
+  gone missing, the new one gets the system's usual ones, which may let others read it.
 
 ## Rules that must always hold
 1. The range that I'm shown is exact. No table that fits the visible cells and the totals puts the

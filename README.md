@@ -79,4 +79,6 @@ These hold for calls that return. They rely on Stet's own libraries, such as tho
 - That the searches finish without a panic. Indexes and sums are checked as the program runs.
 
 A change takes about a tenth of a second on a table of 67 districts by 506 industry classes, and
-about half a second there with a margin of 50.
+about half a second there with a margin of 50. It's much slower when there are many suggestions to
+find: 30 seconds with a margin of 200, or 5 seconds for 2,400 areas by 19 industries with a margin of
+10. Keys, even Ctrl-C, wait until it's done.

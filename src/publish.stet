@@ -11,7 +11,8 @@ pub fn to_csv(sheet: Sheet) -> Text? {
   claim (result is not none) == is_releasable(sheet)
   claim if result is some(file) { has_just(csv.rows(file, ','), public_records(sheet), true) }
 
-  // No small count is ever on show, and no hidden count is the only one that would add up.
+  // No small cell is ever on show, though a small total may be, and no hidden count is the only one
+  // that would add up.
   claim every cell: Position {
     if result is not none and sheet.grid.has(cell) and sheet.grid.mark(cell) == :shown {
       sheet.grid.count(cell) == 0 or sheet.grid.count(cell) >= sheet.policy.threshold
