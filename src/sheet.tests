@@ -1,4 +1,3 @@
-import arrays
 import ./samples { SmallGrid, grid_of, sheet_of }
 
 fn refusal(text: Str) -> Text {
@@ -111,6 +110,8 @@ type Line = [u32; 3]
 type Members = List<[u8; 3]> where it.size >= 2
 type SumPlace = before_members | after_members | at_end
 
+fn line_of(count: fn(Int) -> Int) -> Line { [u32(count(0)), u32(count(1)), u32(count(2))] }
+
 // Line 0 is named L0, and so on. They're the table's rows, or else its columns.
 fn table_of(lines: [Line], are_rows: Bool) -> Text {
   var records: List<Record> = [["", "A", "B", "C"]]
@@ -129,8 +130,8 @@ test "a table that counts a group of rows or columns twice is refused" (
   place: SumPlace,
   are_rows: Bool,
 ) {
-  members = group.map(line => arrays.map(line, count => u32(count)))
-  sum: Line = arrays.map([0, 1, 2], at => u32(members.sum(line => Int(line[at]))))
+  members = group.map(line => line_of(at => line[at]))
+  sum = line_of(at => members.sum(line => Int(line[at])))
   if sum == [0, 0, 0] { return }
   lines = match place {
     :before_members => before + [sum] + members + after
