@@ -3,7 +3,7 @@ import sockets { FakeSignals }
 import system { FakeDisk, FakeEnv, FakeLog, FakeStdin, FakeStdout }
 import unix { FakeTerminal }
 
-const table_text = "Region,Mining,Retail\nGisborne,2,10\nOtago,7,20\n"
+const table_text = "Region,Mining,Retail,Total\nGisborne,2,10,12\nOtago,7,20,27\nTotal,9,30,39\n"
 
 fn disk_with_table() -> FakeDisk {
   var disk = FakeDisk.new()

@@ -5,27 +5,28 @@ import ./samples { SmallGrid, UpToThree, sheet_of }
 fn published(text: Str) -> Text? { to_csv(Sheet.parse(text)) }
 
 test "the file has the visible counts and the totals, and no settings" {
-  expect published("Region,A,B,C\nX,2*,10*,30\nY,7!,20*,0\n#margin,4")
+  expect published("Region,A,B,C,Total\nX,2*,10*,30,42\nY,7!,20*,0,27\nTotal,9,30,30,69\n#margin,4")
     == "\u{feff}Region,A,B,C,Total\r\nX,S,S,30,42\r\nY,S,S,0,27\r\nTotal,9,30,30,69\r\n"
 }
 
 test "tables that differ only in what's hidden give the same file" {
-  first = published(",A,B\nX,2*,10*\nY,7!,20*")
-  expect first is not none and first == published(",A,B\nX,8*,4*\nY,1*,26*")
+  first = published(",A,B,Total\nX,2*,10*,12\nY,7!,20*,27\nTotal,9,30,39")
+  expect first is not none
+    and first == published(",A,B,Total\nX,8*,4*,12\nY,1*,26*,27\nTotal,9,30,39")
 }
 
 test "there's no file while a count is on show, given away or within the margin" {
-  expect published(",A,B\nX,2,10\nY,7,20") is none
-  expect published(",A,B\nX,2*,10*\nY,7*,20") is none
-  expect published(",A,B\nX,2*,10*\nY,7*,20*\n#margin,10") is none
+  expect published(",A,B,Total\nX,2,10,12\nY,7,20,27\nTotal,9,30,39") is none
+  expect published(",A,B,Total\nX,2*,10*,12\nY,7*,20,27\nTotal,9,30,39") is none
+  expect published(",A,B,Total\nX,2*,10*,12\nY,7*,20*,27\nTotal,9,30,39\n#margin,10") is none
 }
 
 test "a name can't run as a formula in a reader's spreadsheet" {
-  expect published(",A\n=1+1,10") is some(file) and file.contains("'=1+1")
+  expect published(",A,Total\n=1+1,10,10\nTotal,10,10") is some(file) and file.contains("'=1+1")
 }
 
 test "a name with commas, quotes or line breaks doesn't shift or alter a count" {
-  file = published(",\"A,\nB\"\n\"=\"\"X\"\",1\",10") else ""
+  file = published(",\"A,\nB\",Total\n\"=\"\"X\"\",1\",10,10\nTotal,10,10") else ""
   expect csv.rows(file, ',')
     == [["", "A,\nB", "Total"], ["'=\"X\",1", "10", "10"], ["Total", "10", "10"]]
 }

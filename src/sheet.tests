@@ -6,8 +6,9 @@ fn refusal(text: Str) -> Text {
 }
 
 test "names, counts, marks and settings are read" {
-  sheet =
-    Sheet.parse("Region,Mining,\"Gas, water\"\nManawatū, 2* ,10\n,,\nOtago,7!,0\n#margin,4,\n")
+  sheet = Sheet.parse(
+    "Region,Mining,\"Gas, water\",Total\nManawatū, 2* ,10,12\n,,\nOtago,7!,0,7\nTotal,9,10,19\n#margin,4,\n"
+  )
   expect sheet.header() == ["Region", "Mining", "Gas, water", "Total"]
   expect sheet.row_names == ["Manawatū", "Otago"]
   expect sheet.grid == grid_of("2* 10 / 7! 0")
@@ -16,8 +17,8 @@ test "names, counts, marks and settings are read" {
 
 test "totals are checked, and not taken for counts" {
   text = each(
-    ",A,B,TOTAL\nX,1,2,3",
-    ",A,B\nX,1,2\nTotal NZ,1,2",
+    ",A,B,TOTAL\nX,1,2,3\nTotal,1,2,3",
+    ",A,B,Total\nX,1,2,3\nTotal NZ,1,2,3",
     ",A,B,Total\nX,1,2,3\nGrand Total,1,2,3",
   )
   expect Sheet.parse(text).grid == grid_of("1 2")
@@ -25,7 +26,7 @@ test "totals are checked, and not taken for counts" {
 
 test "a total is known by its other usual names, but not by part of a word" {
   name = each("New Zealand", "All regions", "Total, all regions", "NZ (total)")
-  expect Sheet.parse(",A\nTotalisators,1\n\"{name}\",1").row_names == ["Totalisators"]
+  expect Sheet.parse(",A,Total\nTotalisators,1,1\n\"{name}\",1,1").row_names == ["Totalisators"]
 }
 
 test "a footnote's mark or an odd space doesn't disguise a total" {
@@ -38,14 +39,17 @@ test "a footnote's mark or an odd space doesn't disguise a total" {
     "New Zealand\u{a0}",
     "Subtotals",
   )
-  expect Sheet.parse(",A,B,{name}\nX,1,2,3").column_names == ["A", "B"]
-  expect refusal(",A\nX,1\n{name},1\nY,2").contains("looks like a total")
+  expect Sheet.parse(",A,B,{name}\nX,1,2,3\nTotal,1,2,3").column_names == ["A", "B"]
+  expect refusal(",A,Total\nX,1,1\n{name},1,1\nY,2,2\nTotal,4,4").contains("looks like a total")
 }
 
 test "a total that's wrong, hidden or in the middle is refused" {
-  expect refusal(",A,B,Total\nX,1,2,4") == `X, Total: expected the total 3, but found "4"`
-  expect refusal(",A,B\nX,1,2\nTotal,1*,2") == `Total, A: expected the total 1, but found "1*"`
-  expect refusal(",A\nX,1\nTotal North,1\nY,2").starts_with("Total North looks like a total")
+  expect refusal(",A,B,Total\nX,1,2,4\nTotal,1,2,3")
+    == `X, Total: expected the total 3, but found "4"`
+  expect refusal(",A,B,Total\nX,1,2,3\nTotal,1*,2,3")
+    == `Total, A: expected the total 1, but found "1*"`
+  expect refusal(",A,Total\nX,1,1\nTotal North,1,1\nY,2,2\nTotal,4,4")
+    .starts_with("Total North looks like a total")
 }
 
 test "a cell that isn't a whole count is named" {
@@ -93,7 +97,10 @@ test "a count of any size is read back with its mark" (count: Count, mark: Mark)
 
 test "any file is either refused, or read and saved without loss" (picks: List<u8>) {
   pieces = [",", ",", "\n", "1", "0", "*", "Total", "\"", "#margin", "\nX,1,2"]
-  text = ",A,B" + picks.map(pick => pieces[pick % pieces.size]).join("")
+  noise = picks.map(pick => pieces[pick % pieces.size]).join("")
+  whole = ",A,B,Total\nX,1,2,3\nTotal,1,2,3\n"
+  at = each(0..=whole.size)
+  text = each(",A,B" + noise, whole[..at] + noise + whole[at..])
   sheet = Sheet.parse(text) catch _ { return }
   expect Sheet.parse(sheet.to_csv()) == sheet
 }
@@ -143,7 +150,8 @@ test "a table that counts a group of rows or columns twice is refused" (
 }
 
 test "a row that adds up others by chance is accepted once the file has its totals" {
-  expect Sheet.parse(",A,B\nX,1,2\nY,3,4\nZ,4,6\nTotal,8,12").grid == grid_of("1 2 / 3 4 / 4 6")
+  expect Sheet.parse(",A,B,Total\nX,1,2,3\nY,3,4,7\nZ,4,6,10\nTotal,8,12,20").grid
+    == grid_of("1 2 / 3 4 / 4 6")
 }
 
 test "zeros, twins, a near sum and a single column aren't taken for totals" {
@@ -174,18 +182,25 @@ test "each count that's marked in a file is hidden, even if its names are missin
   sample: SmallGrid,
   has_header: Bool,
   has_row_names: Bool,
+  has_totals: Bool,
 ) {
   small = sample.grid()
   records = sheet_of(small).saved_records()
   (top, left) = (if has_header { 0 } else { 1 }, if has_row_names { 0 } else { 1 })
-  lines = records[top..small.rows + 1].map(record => record[left..small.columns + 1].join(","))
+  extra = if has_totals { 2 } else { 1 }
+  lines =
+    records[top..small.rows + extra].map(record => record[left..small.columns + extra].join(","))
   parsed = Sheet.parse(lines.join("\n")).grid catch _ { return }
   expect parsed.cells().count(cell => parsed.is_hidden(cell))
     == small.cells().count(cell => small.is_hidden(cell))
 }
 
 test "years and codes can still be names" {
-  expect refusal(each(",2022,2023\n01,7,9\n02,8,20", ",2022,2023*,Total\nX,7,9,16")) == "accepted"
+  text = each(
+    ",2022,2023,Total\n01,7,9,16\n02,8,20,28\nTotal,15,29,44",
+    ",2022,2023*,Total\nX,7,9,16\nTotal,7,9,16",
+  )
+  expect refusal(text) == "accepted"
 }
 
 test "a misspelled setting isn't taken for a row" {
@@ -198,7 +213,8 @@ test "a line that's written like a setting either takes effect or is refused" (
   number: Positive,
 ) {
   name = each("", " ", "\u{a0}") + "#" + each(word, "margin", "threshold")
-  text = csv_file.write([["", "A"], ["X", "0"], [name, "{number}"]], for_people: false)
+  records: List<Record> = [["", "A", "Total"], ["X", "0", "0"], ["Total", "0", "0"]]
+  text = csv_file.write(records + [[name, "{number}"]], for_people: false)
   sheet = Sheet.parse(text) catch _ { return }
   expect sheet.row_names == ["X"]
   expect sheet.policy == Policy { margin: number } or sheet.policy == Policy { threshold: number }

@@ -147,7 +147,7 @@ test "quitting asks first if there are unsaved changes" {
 
 test "another program's edit is saved over only after a yes" {
   var desk = Desk.new()
-  edited = each(",A\nX,1", "not a table")
+  edited = each(",A,Total\nX,1,1\nTotal,1,1", "not a table")
   io.save("table.csv", edited)
   expect desk.read_after("am4\rs").contains("Another program") and Fs.files["table.csv"] == edited
   expect desk.read_after("y").contains("Saved") and desk.app.paths.load() == desk.app.editor.sheet()
@@ -238,7 +238,12 @@ test "a hidden cell that isn't sensitive can be shown again if it's given away" 
 }
 
 test "a total doesn't lose its last digit at the edge of a narrow screen" {
-  file = "Region,Agriculture,Mining\nManawatū-Whanganui,56040,22000\nOtago,3879,64"
+  file = """
+    Region,Agriculture,Mining,Total
+    Manawatū-Whanganui,56040,22000,78040
+    Otago,3879,64,3943
+    Total,59919,22064,81983
+    """
   var desk = Desk.opening(file, size: (36, 24))
   expect desk.read_after("").contains("Otago 3879 … Total 59919 …")
 }

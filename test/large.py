@@ -9,10 +9,13 @@ rng = random.Random(1)
 districts = [1 + rng.lognormvariate(0, 1) for _ in range(ROWS)]
 classes = [0.5 + rng.lognormvariate(1.5, 1.5) for _ in range(COLUMNS)]
 counts = [[int(d * c * rng.lognormvariate(0, 0.7)) for c in classes] for d in districts]
+with_totals = [line + [sum(line)] for line in counts]
+with_totals.append([sum(column) for column in zip(*with_totals)])
+names = [f"District {r}" for r in range(ROWS)] + ["Total"]
 with open("table.csv", "w", newline="") as file:
     writer = csv.writer(file)
-    writer.writerow(["District"] + [f"Class {c}" for c in range(COLUMNS)])
-    writer.writerows([f"District {r}"] + line for r, line in enumerate(counts))
+    writer.writerow(["District"] + [f"Class {c}" for c in range(COLUMNS)] + ["Total"])
+    writer.writerows([name] + line for name, line in zip(names, with_totals))
     writer.writerows([["#threshold", THRESHOLD], ["#margin", MARGIN]])
 
 keyboard, terminal = pty.openpty()
@@ -37,8 +40,6 @@ with open("out.csv", encoding="utf-8-sig", newline="") as file:
 cells = [(r, c) for r in range(ROWS) for c in range(COLUMNS)]
 hidden = {(r, c) for r, c in cells if published[r][c] == "S"}
 small = [(r, c) for r, c in cells if 0 < counts[r][c] < THRESHOLD]
-with_totals = [line + [sum(line)] for line in counts]
-with_totals.append([sum(column) for column in zip(*with_totals)])
 assert hidden.issuperset(small)
 assert published == [["S" if (r, c) in hidden else str(count) for c, count in enumerate(line)]
                      for r, line in enumerate(with_totals)]

@@ -24,7 +24,10 @@ fn main() {
     input_permit: exec.any_input(),
   }
 
-  io.save("table.csv", "Region,Mining,Retail\nGisborne,2,10\nOtago,7,20\n")
+  io.save(
+    "table.csv",
+    "Region,Mining,Retail,Total\nGisborne,2,10,12\nOtago,7,20,27\nTotal,9,30,39\n",
+  )
   :started(child) = exec.start("{program} table.csv out.csv", options) else panic("it didn't start")
   terminal = Exec.stream(child, :input) else panic("it has no terminal")
   var screen = tui.Pane.new(80, 24, 0)
