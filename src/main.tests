@@ -68,3 +68,27 @@ test "the table can't be its own published file" {
   Env.arguments = ["table.csv", "./table.csv"]
   expect main() == 1 and Log.lines.any(line => line.contains("have to be different files"))
 }
+
+test "a table without both its totals isn't opened" {
+  run_as_written()
+  (lines, missing) = each(
+    (
+      "Region,Farms,Mines / Nelson,2*,30* / Otago,7*,8* / Tasman,40,50 / Southland,60,70 / Top of the South,42,80",
+      "row and column are",
+    ),
+    ("Nelson,2,30 / Otago,40,50 / Tasman,60,70", "row and column are"),
+    ("Nelson,2*,30*,32 / Tasman,40*,50*,90 / Otago,60,70,130 / Total,102,150,252", "column is"),
+    ("Farms,Mines,Total / 2*,30*,32 / 40*,50*,90 / 60,70,130 / 102,150,252", "row is"),
+    ("Region,Farms,Mines,Total / Nelson,2*,30*,32 / Tasman,40*,50*,90 / Otago,60,70,130", "row is"),
+    (
+      "Region,Farms,Mines / Nelson,2*,30* / Tasman,40*,50* / Otago,60,70 / Total,102,150",
+      "column is",
+    ),
+  )
+  Fs.files["table.csv"] = lines.replace(" / ", "\n").into_bytes()
+  Stdin.after(1s, "q")
+  expect main() == 1
+  expect Log.lines == [
+    "hidden-cells: can't open the table: the Total {missing} missing. Take the totals from the source data, since adding up the lines would count any subtotal twice",
+  ]
+}
