@@ -112,7 +112,31 @@ fn Sheet.saved_fields(self, row: Size) -> Record {
   fields
 }
 
+// The file ends in a row and a column of totals, and each is the sum of its counts.
+spec fn has_true_totals(records: [Record], grid: Grid) -> Bool {
+  (bottom, right) = (grid.rows + 1, grid.columns + 1)
+  records.size == bottom + 1
+    and every record in records { record.size == right + 1 }
+    and is_total(records[bottom][0])
+    and is_total(records[0][right])
+    and every row in 0..grid.rows {
+      is_number(records[row + 1][right], row_sum(grid.counts, row))
+    }
+    and every column in 0..grid.columns {
+      is_number(records[bottom][column + 1], column_sum(grid.counts, column))
+    }
+    and is_number(records[bottom][right], grid.counts.sum(line => line.sum()))
+}
+
+spec fn is_number(field: Str, number: Int) -> Bool {
+  field.size <= Size.max_items() and parse_cell(field) is some((count, :shown)) and count == number
+}
+
 pub fn Sheet.parse(text: Str) -> Sheet {
+  claim if succeeds {
+    csv.rows(text, ',') returns lines and has_true_totals(lines.filter(is_table_row), result.grid)
+  }
+
   all_records = csv.rows(text, ',') catch e { fail Invalid { reason: "{e}" } }
   policy = Policy {
     threshold: parse_setting(all_records, threshold_key) else Policy {}.threshold,

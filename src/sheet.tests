@@ -219,3 +219,52 @@ test "a line that's written like a setting either takes effect or is refused" (
   expect sheet.row_names == ["X"]
   expect sheet.policy == Policy { margin: number } or sheet.policy == Policy { threshold: number }
 }
+
+// Whatever goes wrong with a file here, its totals are still the source's own.
+type Damage = no_first_line | no_last_line | subtotal(members: [Bool; 3], place: u8) | lost_line(u8)
+
+fn transposed(records: [Record]) -> List<Record> {
+  List.filled_by(records[0].size, at => records.map(record => record[at]))
+}
+
+fn damaged(take records: List<Record>, damage: Damage) -> List<Record> {
+  lines = records.size - 2
+  match damage {
+    :no_first_line => _ = records.remove(0)
+    :no_last_line => _ = records.pop()
+    :lost_line(place) => _ = records.remove(1 + Int(place) % lines)
+    :subtotal(members, place) => {
+      chosen = List.filled_by(lines, line => line + 1).filter(at => at == 1 or members[at - 2])
+      sum = List.filled_by(records[0].size, field => if field == 0 {
+        "Some of them"
+      } else {
+        "{chosen.sum(at => records[at][field].to_int() else panic("not a count"))}"
+      })
+
+      records.insert(1 + Int(place) % (lines + 1), sum)
+    }
+  }
+
+  records
+}
+
+test "a file opens only while its totals show that it has each count once" (
+  sample: SmallGrid,
+  damage: Damage,
+  is_to_rows: Bool,
+  has_other_totals: Bool,
+) {
+  // A line of zeros could come or go unnoticed, and would do no harm.
+  whole = Grid.new(sample.grid().counts.map(line => line.map(count => Count(count + 1))))
+  var records = copy sheet_of(whole).saved_records()[..whole.rows + 2]
+  expect Sheet.parse(csv_file.write(records, for_people: false)).grid == whole
+
+  if not is_to_rows { records = transposed(records) }
+  records = damaged(records, damage)
+  if not has_other_totals {
+    for edit record in records { _ = record.pop() }
+  }
+
+  if not is_to_rows { records = transposed(records) }
+  expect refusal(records.map(record => record.join(",")).join("\n")) != "accepted"
+}
