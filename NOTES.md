@@ -13,12 +13,6 @@
   has to merge rows or columns in the file, or lower the margin.
 - **What does a reader know?** Just the published table, and that counts are whole and not negative.
   The bounds don't allow for subtotals, other tables, or a reader who knows the threshold.
-- **Should a table have to come with its totals?** Here they're optional, so a subtotal is looked for
-  by its name and by its counts. One of scattered rows, or of rounded counts, is missed, and can give
-  a hidden cell away. Requiring the true totals would catch those, but refuse more files. Totals
-  that themselves count a subtotal twice are believed.
-- **May a name be a bare number?** Yes, for years and region codes. So if the header or the column of
-  names is left out, unmarked counts are taken for names, and are published even if they're small.
 - **Should her own table always be private?** A save keeps the file's permissions, but if the file has
   gone missing, the new one gets the system's usual ones, which may let others read it.
 
@@ -33,15 +27,18 @@
    and an export never overwrites it.
 7. My protection is never lowered behind my back. A flag, the margin and the threshold stay as I set
    them until I change that very thing, or undo it.
+8. A table opens only if it has both its totals, and every one equals the sum of its counts. Whatever
+   the program has saved, now or earlier, still opens.
 
 ## Other rules
 - A name is a total's if it has the word "total" or "subtotal", or their plurals, or is "All", "All
   industries", "All regions" or "New Zealand". A word is a run of letters, so "Total*" counts. It's
   refused anywhere but last, and is written back as "Total".
-- A file with no Total row is refused if a row is the sum of two or more rows just above it, just
-  below it or from the first on, or matches the only other row. A row of zeros, or of one count, is
-  let off. The same goes for columns.
-- A file is refused if all its column names, or all its row names, are numbers and one has a `*` or `!`.
+- Where a total is missing or wrong, the message names as a possible subtotal each row that's the sum
+  of two or more rows just above it, just below it or from the first on, or matches the only other
+  row. A row of zeros, or of one count, is let off. The same goes for columns. A sum alone never
+  refuses a file whose totals are there and right.
+- A name may be a bare number, such as a year or a region's code.
 - A blank cell is refused, and isn't taken for zero. The grand total has to be below 2^63.
 - A `#margin` or `#threshold` line is refused if it's repeated, or has anything after its number. So is
   any other line that has just a name beginning with `#` and a number.

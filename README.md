@@ -32,12 +32,14 @@ Press `a` to hide the suggested cells, marked `+`, and then `e` to export.
 ## The files
 
 Your table is a UTF-8 CSV file with a header, and a name and whole counts in each row. Add, rename
-or merge rows and columns in a spreadsheet. A last row or column named Total is optional, and is
-checked. Saving writes back the totals, the settings, and a `*` after each hidden count or a `!`
-after a flagged one. **That file has the hidden counts, so don't release it.**
+or merge rows and columns in a spreadsheet. It needs its totals, as a last row and a last column
+named Total or the like, and is refused if one is missing or wrong. Saving writes back the totals,
+the settings, and a `*` after each hidden count or a `!` after a flagged one. **That file has the
+hidden counts, so don't release it.**
 
-Leave out subtotals, such as North Island, since the bounds don't allow for them. The program refuses
-those that it recognizes, but only the table's true totals let it catch them all.
+Leave out subtotals, such as North Island, since the bounds don't allow for them. Take the totals from
+the source data, and don't add up the lines: a subtotal is caught because it makes the true totals
+wrong, so **totals that themselves count a subtotal twice are believed.**
 
 The published file has `S` for each hidden cell, and every total, even a small one. The bounds are
 for that one table. They don't allow for other tables, an earlier export with other cells hidden, or
@@ -47,6 +49,8 @@ anything else that a reader knows.
 
 These hold for calls that return. They rely on Stet's own libraries, such as those for CSV and files.
 
+- **A table opens only with both its totals,** each equal to the sum of its counts. That a good file
+  does open, and which names are a total's, are only tested, as is reading a number from its digits.
 - **The bounds are exact.** No table of whole, nonnegative counts with the same visible cells and
   totals puts a cell outside them, and some such table reaches each end. They're never stale. The
   proof goes as far as each cell's text, and whether it's marked red. Drawing that is only tested.
@@ -71,7 +75,7 @@ These hold for calls that return. They rely on Stet's own libraries, such as tho
 
 ## What's only tested
 
-- Reading your table, and so that what you save comes back the same. Recognizing totals.
+- Reading your table, and so that what you save comes back the same. Naming a possible subtotal.
 - Keeping both files whole in a crash or on a full disk.
 - The screen, the keys, and the questions before anything is replaced or lost. On a small table, random
   edits, saves and exports are compared with a plain model that finds bounds by trying every table.

@@ -88,7 +88,15 @@ test "a table without both its totals isn't opened" {
   Fs.files["table.csv"] = lines.replace(" / ", "\n").into_bytes()
   Stdin.after(1s, "q")
   expect main() == 1
+
+  // With no header, the column of totals is named for its first number.
+  hint = if lines.starts_with("Nelson,2*") {
+    ". 32 is the sum of other columns, so it's a possible subtotal to remove"
+  } else {
+    ""
+  }
+
   expect Log.lines == [
-    "hidden-cells: can't open the table: the Total {missing} missing. Take the totals from the source data, since adding up the lines would count any subtotal twice",
+    "hidden-cells: can't open the table: the Total {missing} missing. Take the totals from the source data, since adding up the lines would count any subtotal twice{hint}",
   ]
 }

@@ -9,6 +9,11 @@ test "the file has the visible counts and the totals, and no settings" {
     == "\u{feff}Region,A,B,C,Total\r\nX,S,S,30,42\r\nY,S,S,0,27\r\nTotal,9,30,30,69\r\n"
 }
 
+test "numbers as names, and a row that adds up others by chance, go out as they are" {
+  lines = "Area,2022,2023*,Total\r\n101,10,20,30\r\n102,30,40,70\r\n103,40,60,100\r\n"
+  expect published("{lines}New Zealand,80,120,200") == "\u{feff}{lines}Total,80,120,200\r\n"
+}
+
 test "tables that differ only in what's hidden give the same file" {
   first = published(",A,B,Total\nX,2*,10*,12\nY,7!,20*,27\nTotal,9,30,39")
   expect first is not none

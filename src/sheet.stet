@@ -164,25 +164,16 @@ pub fn Sheet.parse(text: Str) -> Sheet {
     fail Invalid { reason: "the table needs a header and a row of counts, separated by commas" }
   }
 
-  check_not_counts(header, "column")
-  check_not_counts(records.map(record => record[0]), "row")
   parsed = parse_grid(header, body[..row_names.size], column_names.size)
-  check_totals(header, body, parsed)
-
-  // Where the file has its own totals, they show that nothing is counted twice.
-  if row_names.size == body.size { check_no_subtotal(parsed.counts, row_names, "row") }
-  if column_names.size == header.size - 1 {
-    check_no_subtotal(parsed.counts_by_column(), column_names, "column")
-  }
-
-  Sheet { corner: header[0], row_names, column_names, grid: parsed, policy }
+  sheet = Sheet { corner: header[0], row_names, column_names, grid: parsed, policy }
+  check_totals(header, body, sheet)
+  sheet
 }
 
 fn is_setting(record: Record, key: Str) -> Bool {
   record.first() is some(name) and name.trim() == key
 }
 
-// In a table of one column, a misspelled setting would pass for a row.
 fn looks_like_setting(record: Record) -> Bool {
   record is [name, value] and unicode.trim(name).starts_with("#") and parse_cell(value) is not none
 }
@@ -225,32 +216,9 @@ fn only_letters(name: Str) -> Text {
   letters
 }
 
-// A total that was taken for counts would tell a reader more than the bounds allow for.
 fn without_total(take names: List<Text>) -> List<Text> {
   if names.last() is some(last) and is_total(last) { _ = names.pop() }
-  if names.first_where(name => is_total(name)) is some(name) {
-    fail Invalid { reason: "{name} looks like a total, and only the last row or column may be one" }
-  }
-
   names
-}
-
-// Names are published as they are, so hidden counts mustn't be taken for them. The first field is
-// the table's corner.
-fn check_not_counts(fields: [Text], kind: Str) {
-  marks = fields.map(field => parse_cell(field).map(((_, mark)) => mark))
-  if not marks[1..].has(none) and (marks.has(Mark.hidden) or marks.has(Mark.flagged)) {
-    fail Invalid {
-      reason: "the {kind} names look like counts, and one is hidden. Name the {kind}s, or add a last {kind} named Total",
-    }
-  }
-}
-
-fn check_no_subtotal(lines: Counts, names: [Text], kind: Str) {
-  at = subtotal.find(lines) else return
-  fail Invalid {
-    reason: "{names[at]} is the sum of other {kind}s. If it's a total, remove it. If not, add a last {kind} named Total",
-  }
 }
 
 fn parse_grid(header: Record, body: [Record], columns: Size) -> Grid {
@@ -288,10 +256,58 @@ fn parse_cell(field: Str) -> (Count, Mark)? {
   none
 }
 
-// Totals are optional, but one that's wrong means that a count is wrong or missing.
-fn check_totals(header: Record, body: [Record], parsed: Grid) {
+// A subtotal that was taken for counts would tell a reader more than the bounds allow for, and a
+// count that was taken for a name would be published. Only the source's own totals rule those out.
+fn check_totals(header: Record, body: [Record], sheet: Sheet) {
+  var faults = List<Text>()
+  if (sheet.row_names + sheet.column_names).first_where(name => is_total(name)) is some(name) {
+    faults.push("{name} looks like a total, and only the last row or column may be one")
+  }
+
+  parsed = sheet.grid
+  if (missing_totals(header, body, parsed) else wrong_total(header, body, parsed)) is some(fault) {
+    faults.push(fault)
+    faults += possible_subtotals(parsed.counts, sheet.row_names, "row")
+    faults += possible_subtotals(parsed.counts_by_column(), sheet.column_names, "column")
+  }
+
+  if not faults.is_empty() { fail Invalid { reason: faults.join(". ") } }
+}
+
+fn missing_totals(header: Record, body: [Record], parsed: Grid) -> Text? {
+  missing = match (body.size > parsed.rows, header.size - 1 > parsed.columns) {
+    (true, true) => return none
+    (false, true) => "row is"
+    (true, false) => "column is"
+    (false, false) => "row and column are"
+  }
+
+  "the Total {missing} missing. Take the totals from the source data, since adding up the lines would count any subtotal twice"
+}
+
+// The fields are those after the row's name.
+spec fn has_right_totals(grid: Grid, row: Int, fields: [Text]) -> Bool {
+  every column, field in fields {
+    match (row < grid.rows, column < grid.columns) {
+      (true, true) => true
+      (true, false) => is_number(field, row_sum(grid.counts, row))
+      (false, true) => is_number(field, column_sum(grid.counts, column))
+      (false, false) => is_number(field, grid.counts.sum(line => line.sum()))
+    }
+  }
+}
+
+fn wrong_total(header: Record, body: [Record], parsed: Grid) -> Text? {
+  claim if result is none {
+    every row, record in body { has_right_totals(parsed, row, record[1..]) }
+  }
+
   for row, record in body {
+    invariant every done in 0..row { has_right_totals(parsed, done, body[done][1..]) }
+
     for column, field in record[1..] {
+      invariant has_right_totals(parsed, row, record[1..][..column])
+
       total = match (row < parsed.rows, column < parsed.columns) {
         (true, true) => continue
         (true, false) => parsed.row_total(row)
@@ -300,10 +316,15 @@ fn check_totals(header: Record, body: [Record], parsed: Grid) {
       }
 
       if parse_cell(field) != (total, :shown) {
-        fail Invalid {
-          reason: "{record[0]}, {header[column + 1]}: expected the total {total}, but found \"{field}\"",
-        }
+        return "{record[0]}, {header[column + 1]}: expected the total {total}, but found \"{field}\""
       }
     }
   }
+
+  none
+}
+
+fn possible_subtotals(lines: Counts, names: [Text], kind: Str) -> List<Text> {
+  subtotal.find_all(lines)
+    .map(at => "{names[at]} is the sum of other {kind}s, so it's a possible subtotal to remove")
 }

@@ -1,5 +1,7 @@
 import ./samples { SmallGrid, grid_of, sheet_of }
 
+const both_missing = "the Total row and column are missing. Take the totals from the source data, since adding up the lines would count any subtotal twice"
+
 fn refusal(text: Str) -> Text {
   _ = Sheet.parse(text) catch e { return e.reason }
   "accepted"
@@ -107,10 +109,10 @@ test "any file is either refused, or read and saved without loss" (picks: List<u
 
 test "a total or a subtotal under another name isn't taken for counts" {
   expect refusal(",Mining,Retail,All industries*\nGisborne,2,0,2\nOtago,70,20,90")
-    == "All industries* is the sum of other columns. If it's a total, remove it. If not, add a last column named Total"
+    == "{both_missing}. All industries* is the sum of other columns, so it's a possible subtotal to remove"
   expect refusal(",Mining,Retail\nGisborne,2,10\nAuckland,0,50\nNorth Island,2,60\nOtago,70,80")
-    .starts_with("North Island is the sum of other rows.")
-  expect refusal(",Mining,Sum\nGisborne,2,2\nOtago,70,70").starts_with("Sum is the sum of")
+    .starts_with("{both_missing}. North Island is the sum of other rows,")
+  expect refusal(",Mining,Sum\nGisborne,2,2\nOtago,70,70").contains(". Sum is the sum of")
 }
 
 type Line = [u32; 3]
@@ -140,13 +142,30 @@ test "a table that counts a group of rows or columns twice is refused" (
   members = group.map(line => line_of(at => line[at]))
   sum = line_of(at => members.sum(line => Int(line[at])))
   if sum == [0, 0, 0] { return }
-  lines = match place {
-    :before_members => before + [sum] + members + after
-    :after_members => before + members + [sum] + after
-    :at_end => members + after + [sum]
+  (above, below) = match place {
+    :before_members => (before, members + after)
+    :after_members => (before + members, after)
+    :at_end => (members + after, List<Line>())
   }
 
-  expect refusal(table_of(lines, are_rows)).contains("is the sum of other")
+  expect refusal(table_of(above + [sum] + below, are_rows))
+    .contains(". L{above.size} is the sum of other")
+}
+
+test "a subtotal is named if the totals are wrong or missing, and the file opens without it" {
+  top = "Region,Farms,Mines,Total\nNelson,2,30,32\nTasman,40,50,90\n"
+  (sum, rest) = ("Top of the South,42,80,122\n", "Otago,7,8,15\nSouthland,60,70,130\n")
+  totals = "Total,109,158,267"
+  hint = ". Top of the South is the sum of other rows, so it's a possible subtotal to remove"
+  expect refusal(top + sum + rest + totals)
+    == `Total, Farms: expected the total 151, but found "109"` + hint
+  expect refusal(top + sum + rest) == both_missing.replace("and column are", "is") + hint
+  expect refusal(top + rest + totals) == "accepted"
+}
+
+test "a total's name in the middle doesn't hide that the totals are missing" {
+  expect refusal(",A,B\nX,1,2\nSubtotal,7,7\nY,3,4")
+    == "Subtotal looks like a total, and only the last row or column may be one. {both_missing}"
 }
 
 test "a row that adds up others by chance is accepted once the file has its totals" {
@@ -161,7 +180,7 @@ test "zeros, twins, a near sum and a single column aren't taken for totals" {
     ",A,B\nX,1,2\nY,3,4\nZ,4,7",
     ",A\nX,10\nY,20\nZ,30",
   )
-  expect refusal(text) == "accepted"
+  expect refusal(text) == both_missing
 }
 
 const businesses: [u8] = embed "../sample/businesses.csv"
@@ -173,9 +192,8 @@ test "the sample table is read" {
 }
 
 test "a hidden count isn't taken for a name" {
-  expect refusal(each("", ",,\n") + "Gisborne,2*,10\nOtago,7,20\nNelson,8,9")
-    == "the column names look like counts, and one is hidden. Name the columns, or add a last column named Total"
-  expect refusal("Mining,Retail\n2!,10\n7,20").starts_with("the row names look like counts")
+  expect refusal(each("", ",,\n") + "Gisborne,2*,10\nOtago,7,20\nNelson,8,9") == both_missing
+  expect refusal("Mining,Retail\n2!,10\n7,20") == both_missing
 }
 
 test "each count that's marked in a file is hidden, even if its names are missing" (
