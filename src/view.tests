@@ -12,6 +12,14 @@ const page_down = "\x1b[6~"
 
 const one_small_count = "2 90 10 / 80 70 60 / 11 50 12"
 
+const farms_and_mines = """
+  Region,Farms,Mines,Total
+  Nelson,2*,30*,32
+  Tasman,40*,50*,90
+  Otago,60,70,130
+  Total,102,150,252
+  """
+
 with Fs, Disk, FileInfo, FileControl = FakeDisk.new()
 
 // The program on a screen of its own.
@@ -267,4 +275,31 @@ test "it doesn't point to cells marked + when only small counts need hiding" {
   var desk = Desk.new(grid_of("2* 3 / 4 5"))
   expect desk.read_after("")
     .contains("exactly 2. Press a to hide the small counts and any with a +.")
+}
+
+test "an export passes over another program's edit only after a yes" {
+  var desk = Desk.opening(farms_and_mines)
+  edited = farms_and_mines.replace("60", "60!")
+  io.save("table.csv", edited)
+  no = each("n", "\x1b")
+  expect desk.read_after("e").contains("Another program has changed")
+  expect desk.read_after("").contains("on the screen anyway?")
+  expect not desk.read_after(no).contains("Are you sure?") and not Fs.files.has("out.csv")
+  expect desk.read_after("ey").contains("Exported")
+  expect Fs.files["out.csv"].contains("\nOtago,60,70,130\r") and Fs.files["table.csv"] == edited
+  expect desk.read_after("s").contains("Save over its changes?")
+
+  io.save("out.csv", "earlier")
+  expect desk.read_after(no + "e").contains("on the screen anyway?")
+  expect desk.read_after("y").contains("already exists")
+  expect not desk.read_after(no).contains("Are you sure?") and Fs.files["out.csv"] == "earlier"
+
+  blocked = desk.read_after(right + " e")
+  expect blocked.contains("Not exported: some cells") and not blocked.contains("Are you sure?")
+  expect desk.read_after("ueyy").contains("Exported") and Fs.files["out.csv"] != "earlier"
+}
+
+test "my own save isn't taken for another program's edit" {
+  var desk = Desk.opening(farms_and_mines)
+  expect desk.read_after("!se").contains("Exported")
 }
