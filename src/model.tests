@@ -19,6 +19,7 @@ pub type Action =
   | undo
   | save
   | export
+  | edit_elsewhere
 
 // The cells are in reading order.
 pub data Draft { counts: [Tiny; 6], marks: [Mark; 6], threshold: Int, margin: Int }
@@ -26,6 +27,7 @@ pub data Draft { counts: [Tiny; 6], marks: [Mark; 6], threshold: Int, margin: In
 pub data Model {
   draft: Draft,
   saved: Draft,
+  is_edited_elsewhere: Bool = false,
   published: Draft? = none,
   cursor: Size = 0,
   history: List<(Draft, Size)> = [],
@@ -45,8 +47,10 @@ pub fn Model.keys_for(self, action: Action) -> Text {
     :margin(margin) => "m{margin}\r"
     :threshold(threshold) => "t{threshold}\r"
     :undo => "u"
-    :save => "s"
-    :export => if @published is not none and @draft.is_safe() { "ey" } else { "e" }
+    :save => if @is_edited_elsewhere { "sy" } else { "s" }
+    :export if not @draft.is_safe() => "e"
+    :export => "e" + "y".repeat([@is_edited_elsewhere, @published is not none].count(asks => asks))
+    :edit_elsewhere => "\x1b"  // This only clears the last key's notice.
   }
 }
 
@@ -73,11 +77,20 @@ pub fn Model.apply(edit self, action: Action) {
     :margin(margin) => @draft.margin = margin
     :threshold(threshold) => @draft.threshold = threshold
     :undo => (@draft, @cursor) = @history.pop() else return
-    :save => @saved = @draft
+    :save => (@saved, @is_edited_elsewhere) = (@draft, false)
     :export => if @draft.is_safe() { @published = @draft }
+    :edit_elsewhere => @is_edited_elsewhere = true
   }
 
   if action != :undo and @draft != before { @history.push((before, @cursor)) }
+}
+
+pub fn Model.table_file(self) -> Text {
+  if @is_edited_elsewhere {
+    Draft { ..@saved, margin: 99 }.saved_file()
+  } else {
+    @saved.saved_file()
+  }
 }
 
 fn Draft.is_small(self, at: Int) -> Bool { 0 < @counts[at] < @threshold }

@@ -206,6 +206,7 @@ test "the screen and both files agree with a plain model, whatever is pressed" (
     // The model makes no suggestions, so their signs are left out.
     screen = desk.read_after(plain.keys_for(action)).replace("+", "")
     plain.apply(action)
+    if action == :edit_elsewhere { io.save("table.csv", plain.table_file()) }
     expect screen.contains(
       "below {plain.draft.threshold} Margin {plain.draft.margin} {plain.draft.on_screen()} "
     )
@@ -214,7 +215,7 @@ test "the screen and both files agree with a plain model, whatever is pressed" (
     )
     expect screen.contains("(unsaved)") == (plain.draft != plain.saved)
     expect screen.contains("Exported to") == (action == :export and plain.draft.is_safe())
-    expect Fs.files["table.csv"] == plain.saved.saved_file()
+    expect Fs.files["table.csv"] == plain.table_file()
     expect Fs.files.get("out.csv")?.utf8_lossy() == plain.published?.published_file()
   }
 }
@@ -302,4 +303,58 @@ test "an export passes over another program's edit only after a yes" {
 test "my own save isn't taken for another program's edit" {
   var desk = Desk.opening(farms_and_mines)
   expect desk.read_after("!se").contains("Exported")
+}
+
+type Step =
+  | export
+  | save
+  | yes
+  | no
+  | escape
+  | interrupt
+  | flag
+  | edit_elsewhere
+  | publish_elsewhere
+
+test "whenever another program writes, an export needs its own yes to pass over that" (
+  steps: List<Step>,
+) {
+  var desk = Desk.opening(farms_and_mines), screen = desk.read_after("")
+  var is_edited = false, may_pass = false, may_replace = false
+  for step in steps.first_items(30) + [:export, :yes, :yes] {
+    if step == :edit_elsewhere {
+      io.save("table.csv", farms_and_mines.replace("60", "60!"))
+      is_edited = true
+    }
+
+    if step == :publish_elsewhere { io.save("out.csv", "earlier") }
+    if step == :yes and screen.contains("anyway?") { may_pass = true }
+    if step == :yes and screen.contains("already exists") { may_replace = true }
+    keys = match step {
+      :export => "e"
+      :save => "s"
+      :yes => "y"
+      :no => "n"
+      :escape => "\x1b"
+      :interrupt => if desk.app.is_saved() or screen.contains("Quit and") {
+        continue
+      } else {
+        "\x03"
+      }
+      :flag => "!"
+      :edit_elsewhere | :publish_elsewhere => continue
+    }
+
+    if step == :yes and screen.contains("Quit and") { return }
+    before = Fs.files.get("out.csv")?.utf8_lossy()
+    screen = desk.read_after(keys)
+    if screen.contains("Exported") {
+      expect (may_pass or not is_edited) and (may_replace or before is none)
+    } else {
+      expect Fs.files.get("out.csv")?.utf8_lossy() == before
+    }
+
+    if screen.contains("Saved") { is_edited = false }
+    if not screen.contains("Are you sure?") { (may_pass, may_replace) = (false, false) }
+  }
 }
