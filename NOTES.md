@@ -29,6 +29,7 @@
    them until I change that very thing, or undo it.
 8. A table opens only if it has both its totals, and every one equals the sum of its counts. Whatever
    the program has saved, now or earlier, still opens.
+9. An export never passes over another program's change to my table without my yes.
 
 ## Other rules
 - A name is a total's if it has the word "total" or "subtotal", or their plurals, or is "All", "All
@@ -48,5 +49,9 @@
   name may be a broken link.
 - It asks before it replaces a published file, saves over another program's edit, or quits with
   unsaved changes. A second Ctrl-C, or a signal, quits without saving.
+- Whenever a save would ask about another program's edit, an export that isn't blocked asks too, and
+  then about replacing the published file. Both need a yes, which holds for that one export. An edit
+  that's made while only the second question is open brings both. If the table's file is there but
+  can't be read, the export fails, as a save does.
 - A number that doesn't fit on the screen is shown as `…`.
 - An export doesn't save the table.

@@ -31,7 +31,8 @@ pub fn Files.save(self, sheet: Sheet) {
   io.save(@source, sheet.to_csv())
 }
 
-// Whether saving would lose an edit that was made elsewhere, as in a spreadsheet.
+// Whether a save would lose, or an export miss, an edit that was made elsewhere, as in a
+// spreadsheet.
 pub fn Files.has_changed_from(self, saved: Sheet) -> Bool {
   contents = io.read(@source) catch io.Error { reason: :missing, .. } { return false }
   text = contents.utf8() else return true

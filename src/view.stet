@@ -15,10 +15,17 @@ const page_rows = 10
 
 type Mode = browsing | reading_help | typing(NumberDialog) | confirming(Question)
 
-table Question      | wording: Str {
-  replace_published | "The published file already exists. Replace it?"
-  replace_source    | "Another program has changed the table's file. Save over its changes?"
-  discard_changes   | "You have unsaved changes. Quit and lose them?"
+type Question =
+  | pass_over_edit
+  | replace_published(may_pass_over_edit: Bool)
+  | replace_source
+  | discard_changes
+
+table wording(question: Question) -> Str {
+  :pass_over_edit       => "Another program has changed the table's file. Export the table on the screen anyway?"
+  :replace_published(_) => "The published file already exists. Replace it?"
+  :replace_source       => "Another program has changed the table's file. Save over its changes?"
+  :discard_changes      => "You have unsaved changes. Quit and lose them?"
 }
 
 // What the last key did. It takes the place of the status line until the next key.
@@ -138,20 +145,24 @@ fn App.ask_for(edit self, number: Number) { @mode = :typing(NumberDialog { numbe
 
 fn file_keys(edit app: App) {
   if ui.is_pressed(:char('s'), help: "save") { app.save(is_confirmed: false) }
-  if ui.is_pressed(:char('e'), help: "export") { app.export(is_confirmed: false) }
+  if ui.is_pressed(:char('e'), help: "export") {
+    app.export(may_pass_over_edit: false, may_replace: false)
+  }
+
   if ui.is_pressed(:char('q'), help: "quit") {
     if app.is_saved() { ui.quit() } else { app.mode = :confirming(:discard_changes) }
   }
 }
 
 fn confirm(edit app: App, question: Question) {
-  ui.dialog(question.name, "Are you sure?", gap: 1, () => {
-    ui.text(question.wording)
+  ui.dialog(wording(question), "Are you sure?", gap: 1, () => {
+    ui.text(wording(question))
     ui.key_help()
     if ui.is_pressed(:char('y'), help: "yes") {
       app.mode = :browsing
       match question {
-        :replace_published => app.export(is_confirmed: true)
+        :pass_over_edit => app.export(may_pass_over_edit: true, may_replace: false)
+        :replace_published(may_pass_over_edit) => app.export(may_pass_over_edit, may_replace: true)
         :replace_source => app.save(is_confirmed: true)
         :discard_changes => ui.quit()
       }
@@ -183,15 +194,26 @@ fn App.save(edit self, is_confirmed: Bool) {
   }
 }
 
-fn App.export(edit self, is_confirmed: Bool) {
+// This runs again after each yes, since either file may have changed while a question was open.
+fn App.export(edit self, may_pass_over_edit: Bool, may_replace: Bool) {
   // What's exported is the table on the screen, with its margin, and not the one last saved.
   claim before Files.export(paths, sheet) { paths == old @paths and sheet == (old @editor).sheet() }
-  claim before io.save(_, _, _) { is_confirmed or Files.is_published returned false }
+  claim before io.save(_, _, _) {
+    may_pass_over_edit or Files.has_changed_from(old @paths, old @saved) returned false
+  }
+
+  claim before io.save(_, _, _) { may_replace or Files.is_published returned false }
   claim Files.save never called and @saved == old @saved
 
   {
-    if not is_confirmed and @editor.review.exposed.is_empty() and @paths.is_published() {
-      @mode = :confirming(:replace_published)
+    is_blocked = not @editor.review.exposed.is_empty()
+    if not is_blocked and not may_pass_over_edit and @paths.has_changed_from(@saved) {
+      @mode = :confirming(:pass_over_edit)
+      return
+    }
+
+    if not is_blocked and not may_replace and @paths.is_published() {
+      @mode = :confirming(:replace_published(may_pass_over_edit))
       return
     }
 
