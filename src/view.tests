@@ -1,3 +1,4 @@
+import file_details
 import system { FakeDisk }
 import ./grid { Count, Grid, Mark }
 import ./model { Action, Draft, Model }
@@ -357,4 +358,16 @@ test "whenever another program writes, an export needs its own yes to pass over 
     if screen.contains("Saved") { is_edited = false }
     if not screen.contains("Are you sure?") { (may_pass, may_replace) = (false, false) }
   }
+}
+
+fn mode_of(path: Path) -> Int? { file_details.metadata(path, follow: true)?.mode }
+
+test "a table's file that a save creates is private, and one that exists keeps its mode" {
+  var desk = Desk.opening(farms_and_mines)
+  file_details.chmod("table.csv", 0o600)
+  io.rename("table.csv", "moved.csv")
+  expect desk.read_after("s").contains("Saved") and mode_of("table.csv") == 0o600
+  expect desk.read_after("e").contains("Exported") and mode_of("out.csv") == 0o644
+  file_details.chmod("table.csv", 0o640)
+  expect desk.read_after("!s").contains("Saved") and mode_of("table.csv") == 0o640
 }
