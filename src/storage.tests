@@ -2,6 +2,7 @@
 import file_details
 import sim
 import system { FakeDisk }
+import tasks
 import ./samples { grid_of, sheet_of }
 
 fn unmarked() -> Sheet { sheet_of(grid_of("2 10 / 7 20")) }
@@ -102,4 +103,42 @@ test "however the names are linked, neither file is written under the other's na
   if link == :none_made {
     expect io.read_text(written).contains(if is_saving { "2*" } else { "S" })
   }
+}
+
+// Returns the mode of each file that has hidden counts, even one that a crash has left behind.
+fn modes_of_secrets() -> List<Int> {
+  names = Fs.files.keys().filter(name => Fs.files[name].contains("2*"))
+  names.filter_map(name => file_details.metadata("./{name}", follow: true)?.mode)
+}
+
+test "a save lets no more people read the hidden counts, wherever it's cut short" {
+  paths = Files { source: "table.csv", published: "out.csv" }
+  (mode, has_gone) = (each(0o600, 0o640, 0o664), each(true, false))
+  Fs.default_umask = each(0, 0o022, 0o077)
+  file_details.chmod(paths.source, mode)
+  if has_gone { io.remove(paths.source) }
+  allowed = if has_gone { 0o600 } else { mode }
+
+  Disk.power_loss_after = each(-1..12)
+  paths.save(marked()) catch _ {
+    Disk.restart(each(0..4))
+    expect modes_of_secrets().all(found => found & ~allowed == 0)
+    return
+  }
+
+  expect modes_of_secrets() == [allowed]
+}
+
+test "a private table stays private if it's moved in the middle of a save" {
+  paths = Files { source: "table.csv", published: "out.csv" }
+  file_details.chmod(paths.source, 0o600)
+  simulate(() => {
+    _ = tasks.map([true, false], is_saver => {
+      {
+        if is_saver { paths.save(marked()) } else { io.rename("table.csv", "moved.csv") }
+      } catch _ {}
+    })
+  })
+
+  expect modes_of_secrets().all(mode => mode == 0o600)
 }
