@@ -13,8 +13,6 @@
   has to merge rows or columns in the file, or lower the margin.
 - **What does a reader know?** Just the published table, and that counts are whole and not negative.
   The bounds don't allow for subtotals, other tables, or a reader who knows the threshold.
-- **Should her own table always be private?** A save keeps the file's permissions, but if the file has
-  gone missing, the new one gets the system's usual ones, which may let others read it.
 
 ## Rules that must always hold
 1. The range that I'm shown is exact. No table that fits the visible cells and the totals puts the
@@ -30,6 +28,7 @@
 8. A table opens only if it has both its totals, and every one equals the sum of its counts. Whatever
    the program has saved, now or earlier, still opens.
 9. An export never passes over another program's change to my table without my yes.
+10. A save never lets more people read my hidden counts than could before.
 
 ## Other rules
 - A name is a total's if it has the word "total" or "subtotal", or their plurals, or is "All", "All
@@ -47,6 +46,8 @@
 - A published name that a spreadsheet would run as a formula gets a `'` before it.
 - The table and the published file can't be the same file. While the table's file is missing, neither
   name may be a broken link.
+- A table's file that a save has to create is for its owner alone (mode 600). One that exists keeps its
+  permissions. A new published file gets the system's usual ones.
 - It asks before it replaces a published file, saves over another program's edit, or quits with
   unsaved changes. A second Ctrl-C, or a signal, quits without saving.
 - Whenever a save would ask about another program's edit, an export that isn't blocked asks too, and

@@ -79,7 +79,8 @@ These hold for calls that return. They rely on Stet's own libraries, such as tho
 ## What's only tested
 
 - Reading your table, and so that what you save comes back the same. Naming a possible subtotal.
-- Keeping both files whole in a crash or on a full disk.
+- Keeping both files whole in a crash or on a full disk. That a save keeps your file's permissions,
+  and makes a new one private.
 - The screen, the keys, and the questions before anything is replaced, lost or passed over. On a small
   table, random edits, saves and exports are compared with a plain model that finds bounds by trying every table.
 - That none of the suggestions can be left out. They aren't always the fewest possible.

@@ -1,9 +1,12 @@
 // The two files: the statistician's own table, and the one that she publishes.
+import file_changes { Snapshot }
 import io
 import ./publish { is_releasable }
 import ./sheet { Sheet }
 
 pub data Files { source: Path, published: Path }
+
+const owner_only = 0o600
 
 pub table Refusal | message: LogLine {
   blocked         | "some cells are still red"
@@ -22,13 +25,19 @@ pub fn Files.load(self) -> Sheet {
 
 pub fn Files.save(self, sheet: Sheet) {
   // The hidden counts go back only to the file that they came from.
-  claim before io.save(path, contents, _) { path == @source and contents == sheet.to_csv().bytes }
-  claim before io.save(_, _, _) { were_found_distinct(self) }
-  claim never uses files except [files.read, io.save]
-  claim if succeeds { io.save returned _ }
+  claim before Snapshot.replace_if_unchanged(_, path, contents, mode) {
+    path == @source and contents == sheet.to_csv().bytes and mode == 0o600
+  }
+
+  claim before Snapshot.replace_if_unchanged(_, _, _, _) { were_found_distinct(self) }
+  claim never uses files except [files.read, Snapshot.replace_if_unchanged]
+  claim if succeeds { Snapshot.replace_if_unchanged returned _ }
 
   @check_distinct()
-  io.save(@source, sheet.to_csv())
+
+  // The mode is only for a new file. One call decides which this is, since the file could be moved
+  // between a look and a save.
+  file_changes.snapshot(@source).replace_if_unchanged(@source, sheet.to_csv(), mode: owner_only)
 }
 
 // Whether a save would lose, or an export miss, an edit that was made elsewhere, as in a

@@ -120,13 +120,11 @@ test "a save lets no more people read the hidden counts, wherever it's cut short
   allowed = if has_gone { 0o600 } else { mode }
 
   Disk.power_loss_after = each(-1..12)
-  paths.save(marked()) catch _ {
-    Disk.restart(each(0..4))
-    expect modes_of_secrets().all(found => found & ~allowed == 0)
-    return
-  }
-
-  expect modes_of_secrets() == [allowed]
+  var is_saved = true
+  paths.save(marked()) catch _ { is_saved = false }
+  Disk.restart(each(0..4))
+  expect modes_of_secrets().all(found => found & ~allowed == 0)
+  if is_saved { expect modes_of_secrets() == [allowed] }
 }
 
 test "a private table stays private if it's moved in the middle of a save" {
@@ -141,4 +139,15 @@ test "a private table stays private if it's moved in the middle of a save" {
   })
 
   expect modes_of_secrets().all(mode => mode == 0o600)
+}
+
+test "a save that was cut short doesn't stop the next, even on a disk with no locks" {
+  paths = Files { source: "table.csv", published: "out.csv" }
+  Fs.has_flock = each(true, false)
+  Disk.power_loss_after = each(0..12)
+  paths.save(marked()) catch _ {}
+  Disk.restart(each(0..4))
+  Disk.power_loss_after = -1
+  paths.save(marked())
+  expect paths.load() == marked()
 }
