@@ -371,3 +371,25 @@ test "a table's file that a save creates is private, and one that exists keeps i
   file_details.chmod("table.csv", 0o640)
   expect desk.read_after("!s").contains("Saved") and mode_of("table.csv") == 0o640
 }
+
+// Returns the lines between the rule under the table and the status line.
+fn details_in(frame: tui.Frame) -> List<Text> {
+  lines = frame.text().lines()
+  rule = lines.find_where(line => line.starts_with("──")) else panic("there's no rule")
+  lines[rule + 1..lines.size - 2].map(line => "{line}")
+}
+
+fn has_line_with(lines: [Text], text: Str) -> Bool { lines.any(line => line.contains(text)) }
+
+test "the details tell apart long names that begin alike" {
+  (row, machinery) =
+    ("Manawatū-Whanganui region, north of the river", "Other machinery and equipment")
+  file = farms_and_mines
+    .replace("Nelson", "\"{row}\"")
+    .replace("Farms,Mines", "{machinery} manufacturing,{machinery} wholesaling")
+  var desk = Desk.opening(file)
+  (keys, column, count) = each(("", "manufacturing", 2), (right, "wholesaling", 30))
+  details = details_in(desk.press(keys))
+  expect has_line_with(details, row) and has_line_with(details, "{machinery} {column}: {count} (")
+  expect has_line_with(details, "from 0 to 32")
+}
