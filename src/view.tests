@@ -1,8 +1,9 @@
 import file_details
 import system { FakeDisk }
+import ./audit { Policy }
 import ./grid { Count, Grid, Mark }
 import ./model { Action, Draft, Model }
-import ./samples { Tiny, UpToThree, grid_of, sheet_of }
+import ./samples { SmallGrid, Tiny, UpToThree, grid_of, sheet_of }
 
 const down = "\x1b[B"
 const right = "\x1b[C"
@@ -392,4 +393,63 @@ test "the details tell apart long names that begin alike" {
   details = details_in(desk.press(keys))
   expect has_line_with(details, row) and has_line_with(details, "{machinery} {column}: {count} (")
   expect has_line_with(details, "from 0 to 32")
+}
+
+type NameWidth = Int where 3 <= it <= 75
+type Digits = Int where 0 <= it <= 17
+
+// Names differ only at their ends. Some have characters that are two columns wide.
+fn name_of(width: Int, ending: Str, is_wide: Bool) -> Text {
+  start =
+    tui.truncate((if is_wide { "漢字ā" } else { "Other gas, water-" }).repeat(width), width - 2)
+  start.replace("…", "x") + "x".repeat(width - 2 - tui.display_width(start)) + ending
+}
+
+test "at 80 by 24, any cell's details are whole, and the table stays where it is" (
+  sample: SmallGrid,
+  widths: [NameWidth; 7],
+  digits: Digits,
+  is_wide: Bool,
+) {
+  scale = 10.pow(digits)
+  var scaled = sample.grid()
+  for cell in scaled.cells() { scaled.set_count(cell, scaled.count(cell) * scale) }
+  sheet = Sheet {
+    ..sheet_of(scaled, Policy { threshold: 2 * scale, margin: 2 * scale }),
+    row_names: List.filled_by(scaled.rows, row => name_of(widths[row], "R{row}", is_wide)),
+    column_names: List.filled_by(scaled.columns, at => name_of(widths[3 + at], "C{at}", is_wide)),
+  }
+
+  var desk = Desk.opening(sheet.to_csv())
+  height = details_in(desk.press("")).size
+  for cell in scaled.cells() {
+    details =
+      details_in(desk.press(page_up + home + down.repeat(cell.row) + right.repeat(cell.column)))
+    expect details.size == height and not has_line_with(details, "…")
+    expect has_line_with(details, ": {scaled.count(cell)} (")
+      or details.any(line => line.starts_with("{scaled.count(cell)} ("))
+
+    // The verdict on a suggested cell names another.
+    for named in [cell, desk.app.editor.review.suggested.get(cell) else cell] {
+      if desk.app.editor.review.exposed.has(cell) and named != cell { continue }
+      expect has_line_with(details, sheet.row_names[named.row])
+      expect has_line_with(details, sheet.column_names[named.column])
+    }
+  }
+}
+
+test "a wider screen shows more of a longer name" {
+  name = name_of(150, "R1", false)
+  columns = each(80, 120, 160)
+  var desk = Desk.opening(farms_and_mines.replace("Nelson", "\"{name}\""), size: (columns, 24))
+  details = details_in(desk.press(""))
+  expect has_line_with(details, name.first_bytes(columns - 5))
+    and has_line_with(details, "Farms: 2 (")
+  expect has_line_with(details, "from 0 to 32: 32 wide, and it needs 3.")
+}
+
+test "the question for a new count names its cell whole" {
+  var desk =
+    Desk.opening(farms_and_mines.replace("Farms", "Other machinery and equipment wholesaling"))
+  expect desk.read_after("\r").contains("│ Nelson, Other machinery and equipment wholesaling: 2")
 }
