@@ -54,5 +54,10 @@
   then about replacing the published file. Both need a yes, which holds for that one export. An edit
   that's made while only the second question is open brings both. If the table's file is there but
   can't be read, the export fails, as a save does.
+- At 80 by 24, the details under the table show the selected cell's two names whole, up to 75 wide
+  each, with its count, its state and the whole verdict, including any other cell that it names. A
+  wider screen shows more of a longer name. The table's own headings may be cut.
+- The details take six lines for every cell, so the table doesn't jump. On a screen of fewer than 16
+  lines they shrink, to no fewer than three, and may be cut short.
 - A number that doesn't fit on the screen is shown as `…`.
 - An export doesn't save the table.

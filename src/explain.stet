@@ -1,19 +1,19 @@
 // The words below the table: what a reader learns about a cell, and what to do next.
-import extra/tui
 import ./bounds { Bounds }
 import ./grid { Position }
 import ./review { Review }
 import ./sheet { Sheet }
 
-// Long names are cut, so that they don't push the rest of a line off the screen.
-const max_name_width = 24
+// A line may break between phrases but not inside one, so that a name stays in one piece.
+pub type Phrases = List<Text>
 
-pub fn cell_name(sheet: Sheet, cell: Position) -> Text {
-  names = [sheet.row_names[cell.row], sheet.column_names[cell.column]]
-  names.map(name => tui.truncate(name, max_name_width)).join(", ")
+fn words_of(prose: Str) -> Phrases { prose.words().map(word => "{word}") }
+
+fn cell_name(sheet: Sheet, cell: Position, ending: Str) -> Phrases {
+  [sheet.row_names[cell.row] + ",", sheet.column_names[cell.column] + ending]
 }
 
-pub fn cell_facts(sheet: Sheet, cell: Position) -> Text {
+pub fn cell_facts(sheet: Sheet, cell: Position) -> Phrases {
   state = match (sheet.grid.mark(cell), sheet.policy.is_sensitive(sheet.grid, cell)) {
     (:shown, false) => "shown"
     (:shown, true) => "sensitive, shown"
@@ -22,15 +22,18 @@ pub fn cell_facts(sheet: Sheet, cell: Position) -> Text {
     (:flagged, _) => "flagged, hidden"
   }
 
-  "{cell_name(sheet, cell)}: {sheet.grid.count(cell)} ({state})"
+  cell_name(sheet, cell, ":") + ["{sheet.grid.count(cell)} ({state})"]
 }
 
-pub fn cell_verdict(review: Review, cell: Position, bounds: Bounds) -> Text {
+pub fn cell_verdict(review: Review, cell: Position, bounds: Bounds) -> Phrases {
   sheet = review.sheet
   if not sheet.grid.is_hidden(cell) {
-    if review.exposed.has(cell) { return "This count is too small to publish. Space hides it." }
-    protects = review.suggested.get(cell) else return ""
-    return "Hide this to help protect {cell_name(sheet, protects)}."
+    if review.exposed.has(cell) {
+      return words_of("This count is too small to publish. Space hides it.")
+    }
+
+    protects = review.suggested.get(cell) else return []
+    return words_of("Hide this to help protect") + cell_name(sheet, protects, ".")
   }
 
   width = bounds.high - bounds.low
@@ -41,7 +44,7 @@ pub fn cell_verdict(review: Review, cell: Position, bounds: Bounds) -> Text {
     "A reader can tell that it's from {bounds.low} to {bounds.high}: {width} wide, and it needs {needed}."
   }
 
-  if review.exposed.has(cell) { "{finding} {remedy(review, cell)}" } else { finding }
+  words_of(if review.exposed.has(cell) { "{finding} {remedy(review, cell)}" } else { finding })
 }
 
 fn remedy(review: Review, cell: Position) -> Text {

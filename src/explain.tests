@@ -12,7 +12,7 @@ test "doing what it says about a hidden red cell protects that cell" (
   policy = Policy { threshold, margin }
   review = Review.new(sheet_of(start, policy))
   for cell in review.exposed.keys().filter(cell => start.is_hidden(cell)) {
-    advice = cell_verdict(review, cell, Bounds.of(start, cell)).lower_ascii()
+    advice = cell_verdict(review, cell, Bounds.of(start, cell)).join(" ").lower_ascii()
     var outcomes = List<Review>()
     if advice.contains("the cells marked +") {
       var changed = copy start

@@ -32,7 +32,7 @@ pub fn NumberDialog.show(edit self, edit editor: Editor) -> Bool {
 fn Number.current(self, editor: Editor) -> Text {
   policy = editor.sheet().policy
   match self {
-    :count => explain.cell_facts(editor.sheet(), editor.cursor)
+    :count => explain.cell_facts(editor.sheet(), editor.cursor).join(" ")
     :margin => "A sensitive cell's range now has to be at least {policy.margin} wide."
     :threshold => "Counts above 0 and below {policy.threshold} are now sensitive."
   }

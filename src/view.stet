@@ -3,7 +3,7 @@ import io
 import extra/term_ui as ui
 import extra/tui { Style }
 import ./editor { Editor }
-import ./explain
+import ./explain { Phrases }
 import ./grid { Position }
 import ./help
 import ./number_dialog { Number, NumberDialog }
@@ -47,12 +47,14 @@ pub fn App.new(sheet: Sheet, paths: Files) -> App {
 fn App.is_saved(self) -> Bool { @editor.sheet() == @saved }
 
 pub fn show(edit app: App) {
-  title_bar(app)
-  ui.canvas((edit frame) => table_view.draw(edit frame, edit app.editor, edit app.corner))
-  ui.separator()
-  cell_details(edit app.editor)
-  status_line(app)
-  ui.key_help()
+  ui.with_size((columns, rows) => {
+    title_bar(app)
+    ui.canvas((edit frame) => table_view.draw(edit frame, edit app.editor, edit app.corner))
+    ui.separator()
+    cell_details(edit app.editor, columns, details_height(rows))
+    status_line(app)
+    ui.key_help()
+  })
 
   ui.intercept_keys(event => app.before_key(event))
 
@@ -80,16 +82,32 @@ fn title_bar(app: App) {
   })
 }
 
-fn cell_details(edit editor: Editor) {
+// It's the same for every cell, so that the table doesn't jump. At 80 columns, the names and the
+// count may take three lines, and so may the verdict. A short screen keeps ten for everything else.
+fn details_height(screen_rows: Size) -> Size { (screen_rows - 10).clamp(3, 6) }
+
+fn cell_details(edit editor: Editor, columns: Size, height: Size) {
   cell = editor.cursor
   bounds = editor.bounds(cell)
-  ui.column(height: :fixed(3), () => {
-    ui.label(
-      explain.cell_facts(editor.sheet(), cell),
-      style: table_view.look_of(editor.review, cell).style,
-    )
-    ui.text(explain.cell_verdict(editor.review, cell, bounds))
+  style = table_view.look_of(editor.review, cell).style
+  ui.column(height: :fixed(height), () => {
+    paragraph(explain.cell_facts(editor.sheet(), cell), columns, style)
+    paragraph(explain.cell_verdict(editor.review, cell, bounds), columns, Style {})
   })
+}
+
+// A phrase that's wider than the screen has a line to itself, which ends in an ellipsis.
+fn paragraph(phrases: Phrases, columns: Size, style: Style) {
+  var lines = List<Text>()
+  for phrase in phrases {
+    if edit lines.last() is some(line) and tui.display_width("{line} {phrase}") <= columns {
+      line.add(" {phrase}")
+    } else {
+      lines.push(phrase)
+    }
+  }
+
+  for line in lines { ui.label(line, style: style) }
 }
 
 fn status_line(app: App) {

@@ -426,12 +426,12 @@ test "at 80 by 24, any cell's details are whole, and the table stays where it is
     details =
       details_in(desk.press(page_up + home + down.repeat(cell.row) + right.repeat(cell.column)))
     expect details.size == height and not has_line_with(details, "…")
-    expect has_line_with(details, ": {scaled.count(cell)} (")
-      or details.any(line => line.starts_with("{scaled.count(cell)} ("))
+    expect details.join(" ").contains(": {scaled.count(cell)} (")
 
-    // The verdict on a suggested cell names another.
-    for named in [cell, desk.app.editor.review.suggested.get(cell) else cell] {
-      if desk.app.editor.review.exposed.has(cell) and named != cell { continue }
+    // The verdict on a cell that's marked + names the one that it would protect.
+    review = desk.app.editor.review
+    is_suggested = table_view.look_of(review, cell) == :suggested
+    for named in [cell, if is_suggested { review.suggested[cell] } else { cell }] {
       expect has_line_with(details, sheet.row_names[named.row])
       expect has_line_with(details, sheet.column_names[named.column])
     }
@@ -444,7 +444,7 @@ test "a wider screen shows more of a longer name" {
   var desk = Desk.opening(farms_and_mines.replace("Nelson", "\"{name}\""), size: (columns, 24))
   details = details_in(desk.press(""))
   expect has_line_with(details, name.first_bytes(columns - 5))
-    and has_line_with(details, "Farms: 2 (")
+    and details.join(" ").contains("Farms: 2 (")
   expect has_line_with(details, "from 0 to 32: 32 wide, and it needs 3.")
 }
 
