@@ -302,6 +302,22 @@ test "an export passes over another program's edit only after a yes" {
   expect desk.read_after("ueyy").contains("Exported") and Fs.files["out.csv"] != "earlier"
 }
 
+test "an edit that's made while it asks about the published file is asked about too" {
+  var desk = Desk.opening(farms_and_mines)
+  io.save("out.csv", "earlier")
+  expect desk.read_after("e").contains("already exists")
+  io.save("table.csv", farms_and_mines.replace("60", "60!"))
+  expect desk.read_after("y").contains("anyway?")
+    and desk.read_after("y").contains("already exists")
+  expect Fs.files["out.csv"] == "earlier" and desk.read_after("y").contains("Exported")
+}
+
+test "nothing is exported if the table's file can't be checked for an edit" {
+  var desk = Desk.opening(farms_and_mines)
+  file_details.chmod("table.csv", 0o200)
+  expect desk.read_after("e").contains("Not exported") and not Fs.files.has("out.csv")
+}
+
 test "my own save isn't taken for another program's edit" {
   var desk = Desk.opening(farms_and_mines)
   expect desk.read_after("!se").contains("Exported")
