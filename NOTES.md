@@ -1,18 +1,10 @@
 # Notes
 
 ## Open questions
-- **Which cells are sensitive?** SPEC.md says "very small counts". Here that's a count from 1 to
-  just below a threshold, which is 6 unless she changes it, and any other cell that she flags. A
-  zero isn't sensitive unless it's flagged.
-- **What is the margin?** Here it's the least that a sensitive cell's highest and lowest values may
-  differ by. It's 3 unless she changes it. It doesn't ask for room on both sides of the true count.
-- **May a hidden cell that isn't sensitive be worked out?** Not exactly, since that would publish a
-  hidden value. It blocks the export until it has two possible values, or she shows it again.
-- **May a total be hidden?** No, every total is published, even a small one: a row of 4 and 0 goes
-  out as `S,S,4`. So some cells can't be protected by any hiding, and the program says so. She then
-  has to merge rows or columns in the file, or lower the margin.
-- **What does a reader know?** Just the published table, and that counts are whole and not negative.
-  The bounds don't allow for subtotals, other tables, or a reader who knows the threshold.
+- **Should a saved table open if it has a total's name in the middle?** The first version took a row
+  such as "Total*" or "Subtotals" for counts, and could save it. That file has been refused since, and
+  still is, despite rule 8: its bounds would be wrong, against rule 1. Removing the row and restoring
+  the true totals mends it.
 
 ## Rules that must always hold
 1. The range that I'm shown is exact. No table that fits the visible cells and the totals puts the
@@ -31,6 +23,17 @@
 10. A save never lets more people read my hidden counts than could before.
 
 ## Other rules
+- A count from 1 to just below the threshold is sensitive, and so is any cell that she flags. The
+  threshold is 6 unless she changes it. A zero isn't sensitive unless it's flagged.
+- The margin is the least that a sensitive cell's highest and lowest values may differ by. It's 3
+  unless she changes it. It doesn't ask for room on both sides of the true count.
+- A hidden cell that isn't sensitive blocks the export until it has two possible values, or she shows
+  it again.
+- Every total is published, even a small one: a row of 4 and 0 goes out as `S,S,4`. So some cells
+  can't be protected by any hiding, and the program says so. She then has to merge rows or columns in
+  the file, or lower the margin.
+- A reader knows just the published table, and that counts are whole and not negative. The bounds
+  don't allow for subtotals, other tables, or a reader who knows the threshold.
 - A name is a total's if it has the word "total" or "subtotal", or their plurals, or is "All", "All
   industries", "All regions" or "New Zealand". A word is a run of letters, so "Total*" counts. It's
   refused anywhere but last, and is written back as "Total".
