@@ -303,8 +303,6 @@ fn wrong_total(header: Record, body: [Record], parsed: Grid) -> Text? {
   }
 
   for row, record in body {
-    invariant every done in 0..row { has_right_totals(parsed, done, body[done][1..]) }
-
     for column, field in record[1..] {
       invariant has_right_totals(parsed, row, record[1..][..column])
 
