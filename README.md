@@ -41,8 +41,8 @@ Leave out subtotals, such as North Island, since the bounds don't allow for them
 the source data, and don't add up the lines: a subtotal is caught because it makes the true totals
 wrong, so **totals that themselves count a subtotal twice are believed.**
 
-If another program changes that file while it's open, a save or an export asks before it goes on with
-the table on the screen. To take up the change instead, quit and open the file again.
+If another program changes your table's file while it's open, a save or an export asks before it goes
+on with the table on the screen. To take up the change instead, quit and open the file again.
 
 The published file has `S` for each hidden cell, and every total, even a small one. The bounds are
 for that one table. They don't allow for other tables, an earlier export with other cells hidden, or
@@ -82,7 +82,8 @@ These hold for calls that return. They rely on Stet's own libraries, such as tho
 - Keeping both files whole in a crash or on a full disk. That a save keeps your file's permissions,
   and makes a new one private.
 - The screen, the keys, and the questions before anything is replaced, lost or passed over. On a small
-  table, random edits, saves and exports are compared with a plain model that finds bounds by trying every table.
+  table, random edits, saves and exports are compared with a plain model that finds bounds by trying
+  every table.
 - That none of the suggestions can be left out. They aren't always the fewest possible.
 - That the searches finish without a panic. Indexes and sums are checked as the program runs.
 
