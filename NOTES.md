@@ -1,14 +1,11 @@
 # Notes
 
 ## Open questions
-- **Should a saved table open if it has a total's name in the middle?** The first version took a row
-  such as "Total*" or "Subtotals" for counts, and could save it. That file has been refused since, and
-  still is, despite rule 8: its bounds would be wrong, against rule 1. Removing the row and restoring
-  the true totals mends it.
+None.
 
 ## Rules that must always hold
-1. The range that I'm shown is exact. No table that fits the visible cells and the totals puts the
-   cell outside it, and some such table reaches each end.
+1. The range that I'm shown is exact. No table that fits the visible cells, the subtotals and the
+   totals puts the cell outside it, and some such table reaches each end.
 2. I can't export while any sensitive cell's range is narrower than my margin.
 3. A hidden value never appears in the published file.
 4. Visible values and totals are published exactly as they are in my table.
@@ -18,9 +15,12 @@
 7. My protection is never lowered behind my back. A flag, the margin and the threshold stay as I set
    them until I change that very thing, or undo it.
 8. A table opens only if it has both its totals, and every one equals the sum of its counts. Whatever
-   the program has saved, now or earlier, still opens.
+   the program has saved, now or earlier, still opens, unless it has a total's name in the middle that
+   isn't declared as a subtotal.
 9. An export never passes over another program's change to my table without my yes.
 10. A save never lets more people read my hidden counts than could before.
+11. A subtotal always equals the sum of its rows, on the screen and in both files. Subtotals and the
+    Total row count each ordinary row once.
 
 ## Other rules
 - A count from 1 to just below the threshold is sensitive, and so is any cell that she flags. The
@@ -32,20 +32,35 @@
 - Every total is published, even a small one: a row of 4 and 0 goes out as `S,S,4`. So some cells
   can't be protected by any hiding, and the program says so. She then has to merge rows or columns in
   the file, or lower the margin.
-- A reader knows just the published table, and that counts are whole and not negative. The bounds
-  don't allow for subtotals, other tables, or a reader who knows the threshold.
+- A reader knows just the published table, which rows each subtotal adds up, even where its cells are
+  hidden, and that counts are whole and not negative. The bounds don't allow for other tables, or a
+  reader who knows the threshold.
+- A `#subtotal` line has just three names, apart from blank fields at its end, and each matches exactly
+  one row before the Total row, ignoring surrounding spaces. A blank isn't a name. The file is refused,
+  naming the subtotal, if that's not so, if it's declared twice, if its range runs backward, isn't next
+  to it or holds only part of another subtotal and its rows, or if one of its numbers isn't the sum.
+  That message names the column too. A header whose corner reads `#subtotal` is still a header.
+- A subtotal's cells are hidden, flagged and judged like any others, and its own row total is always
+  published. Enter on one changes nothing, and says that it's a sum. Typing an ordinary count updates
+  the subtotals that include it, keeps all marks, and is one step to undo.
+- A subtotal's name has `=` before it in the table, and its cells' details say "subtotal".
+- A save writes the declarations last, in the order of their rows. The published file has none.
 - A name is a total's if it has the word "total" or "subtotal", or their plurals, or is "All", "All
   industries", "All regions" or "New Zealand". A word is a run of letters, so "Total*" counts. It's
-  refused anywhere but last, and is written back as "Total".
-- Where a total is missing or wrong, the message names as a possible subtotal each row that's the sum
-  of two or more rows just above it, just below it or from the first on, or matches the only other
-  row. A row of zeros, or of one count, is let off. The same goes for columns. A sum alone never
-  refuses a file whose totals are there and right.
+  written back as "Total" if it's last, and kept if it's a declared subtotal's. Anywhere else it's
+  refused, and for a row the message says that it can be declared.
+- Where a total is missing, or a total or a subtotal is wrong, the message names as a possible subtotal
+  each ordinary row that's the sum of two or more such rows just above it, just below it or from the
+  first on, or matches the only other one. It says that the row can be removed or declared. A row of
+  zeros, or of one count, is let off. The same goes for columns, but they can only be removed. A sum
+  alone never refuses a file whose totals are there and right.
 - A name may be a bare number, such as a year or a region's code.
 - A blank cell is refused, and isn't taken for zero. The grand total has to be below 2^63.
 - A `#margin` or `#threshold` line is refused if it's repeated, or has anything after its number. So is
   any other line that has just a name beginning with `#` and a number.
 - Suggestions prefer smaller counts, and avoid zeros, which readers may know of already.
+- A subtotal's cell that isn't sensitive is suggested only if something would stay red without it, even
+  with the other suggestions and every ordinary cell hidden.
 - A published name that a spreadsheet would run as a formula gets a `'` before it.
 - The table and the published file can't be the same file. While the table's file is missing, neither
   name may be a broken link.
