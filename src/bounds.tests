@@ -1,5 +1,5 @@
 import ./reader
-import ./samples { SmallGrid, grid_of }
+import ./samples { NestedGrid, SmallGrid, grid_of }
 
 const corner = Position { row: 0, column: 0 }
 
@@ -18,6 +18,14 @@ test "hidden zeros that fill a row protect nothing" {
   expect Bounds.of(grid_of("2* 8* / 0* 0*"), corner) == Bounds { low: 2, high: 2 }
 }
 
+test "a subtotal on show gives away its only hidden cell, and a hidden one doesn't" {
+  shown = grid_of("2* 30* / 40 50 / 42 80 = 0 1 / 7* 8* / 60 70")
+  expect Bounds.of(shown, corner) == Bounds { low: 2, high: 2 }
+  hidden = grid_of("2* 30* / 40 50 / 42* 80* = 0 1 / 7* 8* / 60 70")
+  expect Bounds.of(hidden, corner) == Bounds { low: 0, high: 9 }
+  expect Bounds.of(hidden, Position { row: 2, column: 1 }) == Bounds { low: 73, high: 82 }
+}
+
 test "the largest counts and widths don't overflow" {
   quarter = Int.max_value() / 4
   huge = grid_of("{quarter + 1}* {quarter}* / {quarter}* {quarter}*")
@@ -27,8 +35,11 @@ test "the largest counts and widths don't overflow" {
   expect not is_as_wide_as(huge, edit guess, corner, Int.max_value())
 }
 
-test "the bounds are those of a reader who tries every table" (sample: SmallGrid) {
-  small = sample.grid()
+test "the bounds are those of a reader who tries every table" (
+  sample: SmallGrid,
+  nested: NestedGrid,
+) {
+  small = each(sample.grid(), nested.grid())
   var guess = copy small.counts
   for cell, (low, high) in reader.extremes(small) {
     expect Bounds.of(small, cell) == Bounds { low, high }

@@ -23,3 +23,8 @@ test "flow follows a long cycle, and adds up over several" {
   expect after_moving("1* 5* 9 / 9 1* 4* / 6* 9 1*", 99) == [[5, 1, 9], [9, 5, 0], [2, 9, 5]]
   expect after_moving("1* 2* 3* / 9* 0* 0*", 99) == [[6, 0, 0], [4, 2, 3]]
 }
+
+test "flow goes through hidden subtotals, and keeps them adding up" {
+  expect after_moving("1* 5* / 1* 5* = 0 0 / 1* 5* = 0 1 / 3* 9* = 4 4 / 3* 9*", 99)
+    == [[4, 2], [4, 2], [4, 2], [0, 12], [0, 12]]
+}

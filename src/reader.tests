@@ -2,45 +2,59 @@
 import ./grid { Grid, Position }
 
 type Reader {
+  // What's left of each total, once the ordinary cells that have been filled in are taken off.
   row_left: List<Int>,
   column_left: List<Int>,
-  filled: List<(Position, Int)> = [],
+  filled: List<List<Int>>,
   seen: Map<Position, (Int, Int)> = Map(),
 }
 
 // Returns the lowest and highest value that each cell has in any table that adds up.
 pub fn extremes(grid: Grid) -> Map<Position, (Int, Int)> {
+  cells = grid.cells().filter(cell => not grid.is_subtotal(cell))
   var reader = Reader {
     row_left: grid.counts.map(line => line.sum()),
-    column_left: List.filled_by(grid.columns, column => grid.counts.sum(line => line[column])),
+    column_left: List.filled(grid.columns, 0),
+    filled: List.filled(grid.rows, List.filled(grid.columns, 0)),
   }
 
-  reader.fill_rest(grid)
+  for cell in cells { reader.column_left[cell.column] += grid.count(cell) }
+  reader.fill(grid, cells)
   reader.seen
 }
 
-fn Reader.fill_rest(edit self, grid: Grid) {
-  (row, column) = (@filled.size / grid.columns, @filled.size % grid.columns)
-  if column == 0 and row > 0 and @row_left[row - 1] != 0 { return }
-  if row == grid.rows {
-    if @column_left.all(left => left == 0) { @note_table() }
+fn Reader.fill(edit self, grid: Grid, cells: [Position]) {
+  Position { row, column } = cells.first() else {
+    if @column_left.all(left => left == 0) { @note_table(grid) }
     return
   }
 
   for value in 0..=min(@row_left[row], @column_left[column]) {
     if grid.marks[row][column] == :shown and value != grid.counts[row][column] { continue }
+    if column == grid.columns - 1 and value != @row_left[row] { continue }
     @row_left[row] -= value
     @column_left[column] -= value
-    @filled.push((Position { row, column }, value))
-    @fill_rest(grid)
-    _ = @filled.pop()
+    @filled[row][column] = value
+    @fill(grid, cells[1..])
     @row_left[row] += value
     @column_left[column] += value
   }
 }
 
-fn Reader.note_table(edit self) {
-  for (cell, value) in @filled {
+// A subtotal's row is left as zeros, so adding up a range counts just its ordinary rows.
+fn Reader.value(self, grid: Grid, cell: Position) -> Int {
+  range = grid.outline.ranges[cell.row] else return @filled[cell.row][cell.column]
+  @filled[range.first..range.last + 1].sum(line => line[cell.column])
+}
+
+fn Reader.note_table(edit self, grid: Grid) {
+  cells = grid.cells()
+  if cells.any(cell => not grid.is_hidden(cell) and @value(grid, cell) != grid.count(cell)) {
+    return
+  }
+
+  for cell in cells {
+    value = @value(grid, cell)
     edit range = @seen.get_or_insert(cell, (value, value))
     range = (min(range.0, value), max(range.1, value))
   }

@@ -1,14 +1,20 @@
 // Grids for the other tests to use.
+import random
 import ./audit { Policy }
 import ./grid { Count, Grid, Mark, Position }
+import ./outline { Outline, Range }
 import ./sheet { Sheet }
 
-// Reads rows such as "2* 10 / 7! 0", in which * is hidden and ! is flagged.
+// Reads rows such as "2* 10 / 7! 0", in which * is hidden and ! is flagged. A subtotal's row
+// ends in its range, as in "9 10 = 0 1".
 pub fn grid_of(text: Str) -> Grid {
-  words = text.split('/').map(line => line.words().list())
-  var result = Grid.new(words.map(line => line.map(count_in)))
+  lines = text.split('/').map(line => line.cut('='))
+  words = lines.map(line => line.0.words().list())
+  ranges = lines.map(line => line.1.map(range_in))
+  var result = Grid.new(words.map(line => line.map(count_in)), Outline.new(ranges))
   for cell in result.cells() {
     word = words[cell.row][cell.column]
+    if result.count(cell) != count_in(word) { panic("{word} isn't the sum") }
     if word.ends_with("*") { result.set_mark(cell, :hidden) }
     if word.ends_with("!") { result.set_mark(cell, :flagged) }
   }
@@ -18,6 +24,11 @@ pub fn grid_of(text: Str) -> Grid {
 
 fn count_in(word: Str) -> Count {
   word.trim_chars(ascii_set("*!")).to_int() else panic("not a count")
+}
+
+fn range_in(text: Str) -> Range {
+  ends = text.words().map(count_in)
+  Range { first: ends[0], last: ends[1] }
 }
 
 // A generated grid that's small enough to solve by trying every table.
@@ -33,6 +44,48 @@ pub fn SmallGrid.grid(self) -> Grid {
     (count, mark) = @cells[at]
     result.set_count(cell, count)
     result.set_mark(cell, mark)
+  }
+
+  result
+}
+
+// Lays out this many rows, of which some are subtotals, above or below their own and to any depth.
+pub fn random_outline(edit rng: random.Rng, rows: Size) -> Outline {
+  var ranges = List<Range?>.filled(rows, none)
+  add_subtotals(edit rng, edit ranges, 0, rows)
+  Outline.new(ranges)
+}
+
+fn add_subtotals(edit rng: random.Rng, edit ranges: List<Range?>, start: Size, end: Size) {
+  if start == end { return }
+  next = start + 1 + rng.below(min(end - start, 2 + rng.below(end - start)))
+  if next - start > 1 {
+    (row, first, last) = if rng.below(2) == 0 {
+      (start, start + 1, next - 1)
+    } else {
+      (next - 1, start, next - 2)
+    }
+
+    ranges[row] = Range { first, last }
+    add_subtotals(edit rng, edit ranges, first, last + 1)
+  }
+
+  add_subtotals(edit rng, edit ranges, next, end)
+}
+
+// A generated grid that usually has subtotals, and is small enough to solve by trying every table.
+pub data NestedGrid { seed: u32 }
+
+pub fn NestedGrid.grid(self) -> Grid {
+  var rng = random.new(@seed)
+  (rows, columns) = (2 + rng.below(6), 2 + rng.below(2))
+  counts = List.filled_by(rows, _ => List<Count>.filled_by(columns, _ => rng.below(4)))
+  var result = Grid.new(counts, random_outline(edit rng, rows))
+  odds = 2 + rng.below(6)
+  for cell in result.cells() {
+    if rng.below(odds) > 0 {
+      result.set_mark(cell, if rng.below(4) == 0 { :flagged } else { :hidden })
+    }
   }
 
   result

@@ -4,7 +4,7 @@ import system
 import unicode
 import ./audit { Policy, Positive }
 import ./csv_file { Record, has_just }
-import ./grid { Count, Counts, Grid, Mark, Position, column_sum, row_sum }
+import ./grid { Count, Counts, Grid, Mark, Position, column_sum, grand_total, row_sum }
 import ./subtotal
 
 pub data Sheet {
@@ -44,9 +44,9 @@ pub spec fn is_total_row(grid: Grid, fields: Record) -> Bool {
   fields.size == grid.columns + 2
     and fields[0] == "Total"
     and every column in 0..grid.columns {
-      fields[column + 1] == signed_decimal(column_sum(grid.counts, column))
+      fields[column + 1] == signed_decimal(column_sum(grid.outline, grid.counts, column))
     }
-    and fields[grid.columns + 1] == signed_decimal(grid.counts.sum(line => line.sum()))
+    and fields[grid.columns + 1] == signed_decimal(grand_total(grid))
 }
 
 pub fn total_fields(grid: Grid) -> Record {
@@ -123,9 +123,9 @@ spec fn has_true_totals(records: [Record], grid: Grid) -> Bool {
       is_number(records[row + 1][right], row_sum(grid.counts, row))
     }
     and every column in 0..grid.columns {
-      is_number(records[bottom][column + 1], column_sum(grid.counts, column))
+      is_number(records[bottom][column + 1], column_sum(grid.outline, grid.counts, column))
     }
-    and is_number(records[bottom][right], grid.counts.sum(line => line.sum()))
+    and is_number(records[bottom][right], grand_total(grid))
 }
 
 spec fn is_number(field: Str, number: Int) -> Bool {
@@ -291,8 +291,8 @@ spec fn has_right_totals(grid: Grid, row: Int, fields: [Text]) -> Bool {
     match (row < grid.rows, column < grid.columns) {
       (true, true) => true
       (true, false) => is_number(field, row_sum(grid.counts, row))
-      (false, true) => is_number(field, column_sum(grid.counts, column))
-      (false, false) => is_number(field, grid.counts.sum(line => line.sum()))
+      (false, true) => is_number(field, column_sum(grid.outline, grid.counts, column))
+      (false, false) => is_number(field, grand_total(grid))
     }
   }
 }

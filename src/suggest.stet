@@ -3,10 +3,12 @@
 import graph
 import ./audit { Policy, is_protected }
 import ./bounds { can_vary_by, is_possible }
-import ./flow { Step }
+import ./flow
 import ./grid {
-  Count, Counts, Grid, Position, column_sum, fits, has_new_marks, is_on_show, only_hides, row_sum,
+  Count, Counts, Grid, Position, column_sum, fits, grand_total, has_new_marks, is_on_show,
+  only_hides, row_sum,
 }
+import ./network { Node, Step }
 
 part proofs/suggest
 
@@ -230,43 +232,46 @@ fn next_cycle(plan: Grid, target: Position, width: Count) -> Cycle? {
   if shortfall <= 0 { return none }
 
   cycles = [
-    cheapest_cycle(plan, guess, Step.raising(plan, target), shortfall),
-    cheapest_cycle(plan, lowest, Step.lowering(plan, target), shortfall),
+    cheapest_cycle(plan, guess, Step.raising(target), shortfall),
+    cheapest_cycle(plan, lowest, Step.lowering(target), shortfall),
   ]
   cycles.filter_map(cycle => cycle).min_by(cycle => cycle.cost)
     else panic("a cell that isn't hopeless is on some cycle")
 }
 
 fn cheapest_cycle(plan: Grid, guess: Counts, first: Step, shortfall: Count) -> Cycle? {
-  if not first.has_room(plan, guess) { return none }
+  if not first.has_room(guess) { return none }
 
-  var search = graph.Search.new(flow.node_count(plan))
+  (source, goal) = (first.to(plan).number(plan), first.from(plan).number(plan))
+  var search = graph.Search.new(network.node_count(plan))
 
   // allow(slow-guard): the list has one item.
-  search.start([graph.Step { to: first.to, cost: step_cost(plan, guess, first, shortfall) }])
-  while search.next() is some((from, _)) and from != first.from {
-    (start, end) = flow.crossing_nodes(plan, from)
-    for to in start..end {
-      step = Step { from, to }
-      if step.has_room(plan, guess) and step.cell(plan) != first.cell(plan) {
+  search.start([graph.Step { to: source, cost: step_cost(plan, guess, first, shortfall) }])
+  while search.next() is some((number, _)) and number != goal {
+    from = Node.numbered(plan, number)
+    (start, end) = from.reach(plan)
+    for at in start..end {
+      step = from.step(plan, at) else continue
+      if step.has_room(guess) and step.cell != first.cell {
+        to = step.to(plan).number(plan)
         _ = search.relax(graph.Step { to, cost: step_cost(plan, guess, step, shortfall) })
       }
     }
   }
 
-  path = try search.paths.path(first.from)
+  path = try search.paths.path(goal)
+  nodes = path.nodes.map(number => Node.numbered(plan, number))
   cells = List.filled_by(
-    path.nodes.size - 1,
-    at => Step { from: path.nodes[at], to: path.nodes[at + 1] }.cell(plan),
+    nodes.size - 1,
+    at => Step.between(plan, nodes[at], nodes[at + 1])?.cell else panic("a path is made of steps"),
   )
   Cycle { cells, cost: path.cost }
 }
 
 // A step that can't carry the whole shortfall will need another cycle beside it.
 fn step_cost(plan: Grid, guess: Counts, step: Step, shortfall: Count) -> u32 {
-  cell = step.cell(plan)
-  falls_short = step == Step.lowering(plan, cell) and guess[cell.row][cell.column] < shortfall
-  u32(hiding_cost(plan, cell) + if falls_short { cell_cost } else { 0 })
+  falls_short = not step.raises and guess[step.cell.row][step.cell.column] < shortfall
+  u32(hiding_cost(plan, step.cell) + if falls_short { cell_cost } else { 0 })
 }
 
 // A smaller count is less of a loss to readers. A zero is poor cover, since readers may well know

@@ -1,18 +1,16 @@
 // Why no hiding can protect a hopeless cell, and why the suggestions protect every other.
 part of suggest
 
-spec fn grand_total(counts: Counts) -> Int { counts.sum(line => line.sum()) }
-
 // The totals alone give these limits.
 spec fn highest_value(grid: Grid, cell: Position) -> Int {
-  min(row_sum(grid.counts, cell.row), column_sum(grid.counts, cell.column))
+  min(row_sum(grid.counts, cell.row), column_sum(grid.outline, grid.counts, cell.column))
 }
 
 spec fn lowest_value(grid: Grid, cell: Position) -> Int {
   max(
     row_sum(grid.counts, cell.row)
-      + column_sum(grid.counts, cell.column)
-      - grand_total(grid.counts),
+      + column_sum(grid.outline, grid.counts, cell.column)
+      - grand_total(grid),
     0,
   )
 }

@@ -1,0 +1,82 @@
+// The table as a network, in which flow around a cycle leaves every total and subtotal adding up.
+//
+// There's a node for each ordinary row, and one for each column of each subtotal and of the Total
+// row. Each cell joins its own node to that of the innermost sum that holds it, in its column. Flow
+// toward the Total row raises the cell, and flow the other way lowers it, as far as zero.
+import ./grid { Counts, Grid, Position }
+
+pub type Node = row(Size) | sum(Position)
+
+pub data Step { cell: Position, raises: Bool }
+
+pub fn node_count(grid: Grid) -> Size { grid.rows + grid.outline.sums.size * grid.columns }
+
+// Each node has its own number, below `node_count`.
+pub fn Node.number(self, grid: Grid) -> Size {
+  match self {
+    :row(row) => row
+    :sum(cell) => grid.rows + grid.outline.ranks[cell.row] * grid.columns + cell.column
+  }
+}
+
+pub fn Node.numbered(grid: Grid, number: Size) -> Node {
+  if number < grid.rows { return :row(number) }
+  at = number - grid.rows
+  :sum(Position { row: grid.outline.sums[at / grid.columns], column: at % grid.columns })
+}
+
+// Returns the first column or row that a step from here might use, and the one after the last.
+pub fn Node.reach(self, grid: Grid) -> (Size, Size) {
+  :sum(cell) = self else return (0, grid.columns)
+  range = grid.outline.range(cell.row)
+  (min(cell.row, range.first), min(max(cell.row, range.last) + 1, grid.rows))
+}
+
+// Returns the step from here through a row's cell in column `at`, or a sum's cell in row `at`.
+pub fn Node.step(self, grid: Grid, at: Size) -> Step? {
+  match self {
+    :row(row) => Step.raising(Position { row, column: at })
+    :sum(cell) if at == cell.row => Step.raising(cell)
+    :sum(cell) if grid.outline.parents[at] == cell.row =>
+      Step.lowering(Position { row: at, column: cell.column })
+    :sum(_) => none
+  }
+}
+
+pub fn Step.raising(cell: Position) -> Step { Step { cell, raises: true } }
+
+pub fn Step.lowering(cell: Position) -> Step { Step { cell, raises: false } }
+
+pub fn Step.between(grid: Grid, from: Node, to: Node) -> Step? {
+  if cell_joining(grid, from, to) is some(cell) { return Step.raising(cell) }
+  Step.lowering(try cell_joining(grid, to, from))
+}
+
+pub fn Step.from(self, grid: Grid) -> Node {
+  if @raises { own_node(grid, @cell) } else { parent_node(grid, @cell) }
+}
+
+pub fn Step.to(self, grid: Grid) -> Node {
+  if @raises { parent_node(grid, @cell) } else { own_node(grid, @cell) }
+}
+
+// Whether the step's cell could change by one without going negative.
+pub fn Step.has_room(self, guess: Counts) -> Bool { @raises or guess[@cell.row][@cell.column] > 0 }
+
+fn own_node(grid: Grid, cell: Position) -> Node {
+  if grid.is_subtotal(cell) { :sum(cell) } else { :row(cell.row) }
+}
+
+fn parent_node(grid: Grid, cell: Position) -> Node {
+  :sum(Position { ..cell, row: grid.outline.parents[cell.row] })
+}
+
+fn cell_joining(grid: Grid, own: Node, parent: Node) -> Position? {
+  :sum(above) = parent else return none
+  cell = match own {
+    :row(row) => Position { ..above, row }
+    :sum(cell) => cell
+  }
+
+  if cell.row < grid.rows and parent_node(grid, cell) == parent { cell } else { none }
+}
