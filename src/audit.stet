@@ -35,7 +35,15 @@ pub fn exposed_cells(grid: Grid, policy: Policy) -> List<Position> {
     result.has(cell) == (grid.has(cell) and not is_protected(grid, policy, cell))
   }
 
-  cells = grid.cells()
+  exposed_among(grid, policy, grid.cells())
+}
+
+pub fn exposed_among(grid: Grid, policy: Policy, cells: [Position]) -> List<Position> {
+  proved require every cell in cells { grid.has(cell) }
+  claim every cell: Position {
+    result.has(cell) == (cells.has(cell) and not is_protected(grid, policy, cell))
+  }
+
   var exposed = List<Position>(), guess = copy grid.counts
   for at, cell in cells {
     invariant every other: Position {

@@ -1,14 +1,15 @@
 import ./audit { Policy }
 import ./editor { Editor }
-import ./samples { SmallGrid, UpToThree, sheet_of }
+import ./samples { NestedGrid, SmallGrid, UpToThree, sheet_of }
 import ./table_view
 
 test "doing what it says about a hidden red cell protects that cell" (
   sample: SmallGrid,
+  nested: NestedGrid,
   threshold: UpToThree,
   margin: UpToThree,
 ) {
-  start = sample.grid()
+  start = each(sample.grid(), nested.grid())
   policy = Policy { threshold, margin }
   review = Review.new(sheet_of(start, policy))
   for cell in review.exposed.keys().filter(cell => start.is_hidden(cell)) {

@@ -1,6 +1,6 @@
 import ./audit { Policy }
 import ./reader
-import ./samples { SmallGrid, UpToThree, sheet_of }
+import ./samples { NestedGrid, SmallGrid, UpToThree, sheet_of }
 
 fn published(text: Str) -> Text? { to_csv(Sheet.parse(text)) }
 
@@ -38,10 +38,11 @@ test "a name with commas, quotes or line breaks doesn't shift or alter a count" 
 
 test "a table is released just when a patient reader is kept at bay" (
   sample: SmallGrid,
+  nested: NestedGrid,
   threshold: UpToThree,
   margin: UpToThree,
 ) {
-  small = sample.grid()
+  small = each(sample.grid(), nested.grid())
   is_safe = reader.extremes(small).all((cell, (low, high)) => {
     is_sensitive = small.mark(cell) == :flagged or 0 < small.count(cell) < threshold
     if is_sensitive { high - low >= margin } else { small.mark(cell) == :shown or low < high }

@@ -71,7 +71,7 @@ pub fn advise(grid: Grid, policy: Policy, exposed: [Position]) -> Advice {
 
   // Hiding more never narrows a range, so only these cells need any further attention.
   targets = audit.exposed_cells(start, policy).filter(cell => not hopeless.has(cell))
-  covers = choose_covers(start, policy, targets)
+  covers = choose_covers(start, policy, targets, subtotals_to_spare(start, policy, targets))
   small = on_show.map(cell => Suggestion { cell, protects: cell })
   prove every accepted: Grid {
     if accepts(grid, accepted, small + covers) { protects_all_but(accepted, policy, hopeless) }
@@ -83,7 +83,26 @@ pub fn advise(grid: Grid, policy: Policy, exposed: [Position]) -> Advice {
   Advice { suggestions: small + covers, hopeless }
 }
 
-fn choose_covers(start: Grid, policy: Policy, targets: [Position]) -> List<Suggestion> {
+// Returns the subtotals' cells that are on show, apart from those that some target would need even
+// if every ordinary cell were hidden.
+fn subtotals_to_spare(start: Grid, policy: Policy, targets: [Position]) -> Set<Position> {
+  proved require are_hidden(start, targets)
+
+  if not start.outline.has_subtotals() or targets.is_empty() { return Set() }
+  on_show = start.cells().filter(cell => not start.is_hidden(cell))
+  var bare = copy start
+  bare.set_marks(on_show.filter(cell => not start.is_subtotal(cell)), :hidden)
+  needed = choose_covers(bare, policy, audit.exposed_among(bare, policy, targets), Set())
+  Set.of(on_show.filter(cell => start.is_subtotal(cell)))
+    .difference(Set.of(needed.map(cover => cover.cell)))
+}
+
+fn choose_covers(
+  start: Grid,
+  policy: Policy,
+  targets: [Position],
+  spared: Set<Position>,
+) -> List<Suggestion> {
   proved require are_hidden(start, targets)
   claim every cover in result { is_on_show(start, cover.cell) }
   claim every accepted: Grid {
@@ -91,7 +110,8 @@ fn choose_covers(start: Grid, policy: Policy, targets: [Position]) -> List<Sugge
   }
 
   var plan = copy start, kept = List<Suggestion>()
-  covers = widen_all(edit plan, policy, targets).sorted_by(cover => -start.count(cover.cell))
+  covers =
+    widen_all(edit plan, policy, targets, spared).sorted_by(cover => -start.count(cover.cell))
   for at, cover in covers {
     invariant is_plan(start, plan, kept + covers[at..])
 
@@ -150,7 +170,7 @@ fn show_unless_needed(
 }
 
 // With everything hidden, a cell's range is as wide as the least of four sums: its row, its column,
-// the other rows and the other columns.
+// the other rows and the other columns. For a subtotal, the other rows are those outside its range.
 fn hopeless_cells(grid: Grid, policy: Policy, exposed: [Position]) -> Set<Position> {
   proved require every cell in exposed { grid.has(cell) }
   claim every cell in result {
@@ -184,7 +204,12 @@ fn first_exposed(plan: Grid, policy: Policy, cells: [Position]) -> Position? {
   none
 }
 
-fn widen_all(edit plan: Grid, policy: Policy, targets: [Position]) -> List<Suggestion> {
+fn widen_all(
+  edit plan: Grid,
+  policy: Policy,
+  targets: [Position],
+  spared: Set<Position>,
+) -> List<Suggestion> {
   proved require are_hidden(plan, targets)
   claim is_plan(old plan, plan, result) and are_protected(plan, policy, targets)
   claim every cover in result { targets.has(cover.protects) }
@@ -195,7 +220,7 @@ fn widen_all(edit plan: Grid, policy: Policy, targets: [Position]) -> List<Sugge
     invariant are_protected(plan, policy, targets[..at])
 
     spec before = plan
-    covers += widen(edit plan, target, policy.needed_width(plan, target))
+    covers += widen(edit plan, target, policy.needed_width(plan, target), spared)
     proof hiding_keeps_protection(before, plan, policy)
   }
 
@@ -203,13 +228,18 @@ fn widen_all(edit plan: Grid, policy: Policy, targets: [Position]) -> List<Sugge
 }
 
 // Hides cells until the target's range is wide enough, and returns them.
-fn widen(edit plan: Grid, target: Position, width: Count) -> List<Suggestion> {
+fn widen(
+  edit plan: Grid,
+  target: Position,
+  width: Count,
+  spared: Set<Position>,
+) -> List<Suggestion> {
   require plan.has(target)
   claim is_plan(old plan, plan, result) and can_vary_by(plan, target, width)
   claim every cover in result { cover.protects == target }
 
   var covers = List<Suggestion>()
-  while next_cycle(plan, target, width) is some(cycle) {
+  while next_cycle(plan, target, width, spared) is some(cycle) {
     for cell in cycle.cells.filter(cell => not plan.is_hidden(cell)) {
       plan.set_mark(cell, :hidden)
       covers.push(Suggestion { cell, protects: target })
@@ -220,7 +250,7 @@ fn widen(edit plan: Grid, target: Position, width: Count) -> List<Suggestion> {
 }
 
 // Returns the cheapest cycle that extends either end of the range, or none if it's wide enough.
-fn next_cycle(plan: Grid, target: Position, width: Count) -> Cycle? {
+fn next_cycle(plan: Grid, target: Position, width: Count, spared: Set<Position>) -> Cycle? {
   require plan.has(target)
   claim if result is none { can_vary_by(plan, target, width) }
 
@@ -232,14 +262,20 @@ fn next_cycle(plan: Grid, target: Position, width: Count) -> Cycle? {
   if shortfall <= 0 { return none }
 
   cycles = [
-    cheapest_cycle(plan, guess, Step.raising(target), shortfall),
-    cheapest_cycle(plan, lowest, Step.lowering(target), shortfall),
+    cheapest_cycle(plan, guess, Step.raising(target), shortfall, spared),
+    cheapest_cycle(plan, lowest, Step.lowering(target), shortfall, spared),
   ]
   cycles.filter_map(cycle => cycle).min_by(cycle => cycle.cost)
     else panic("a cell that isn't hopeless is on some cycle")
 }
 
-fn cheapest_cycle(plan: Grid, guess: Counts, first: Step, shortfall: Count) -> Cycle? {
+fn cheapest_cycle(
+  plan: Grid,
+  guess: Counts,
+  first: Step,
+  shortfall: Count,
+  spared: Set<Position>,
+) -> Cycle? {
   if not first.has_room(guess) { return none }
 
   (source, goal) = (first.to(plan).number(plan), first.from(plan).number(plan))
@@ -252,6 +288,7 @@ fn cheapest_cycle(plan: Grid, guess: Counts, first: Step, shortfall: Count) -> C
     (start, end) = from.reach(plan)
     for at in start..end {
       step = from.step(plan, at) else continue
+      if plan.is_subtotal(step.cell) and spared.has(step.cell) { continue }
       if step.has_room(guess) and step.cell != first.cell {
         to = step.to(plan).number(plan)
         _ = search.relax(graph.Step { to, cost: step_cost(plan, guess, step, shortfall) })
