@@ -83,10 +83,6 @@ pub fn Grid.is_hidden(self, cell: Position) -> Bool { @mark(cell) != :shown }
 
 pub fn Grid.is_subtotal(self, cell: Position) -> Bool { not @outline.is_ordinary(cell.row) }
 
-pub fn Grid.counts_by_column(self) -> Counts {
-  List.filled_by(@columns, column => @counts.map(line => line[column]))
-}
-
 // Lists every cell, in reading order.
 pub fn Grid.cells(self) -> List<Position> {
   claim every cell: Position { result.has(cell) == @has(cell) }

@@ -5,6 +5,11 @@ import ./grid { Count, Grid, Mark, Position }
 import ./outline { Outline, Range }
 import ./sheet { Sheet }
 
+// A table with a subtotal, and / between its lines.
+pub const top_of_the_south = "Region,Farms,Mines,Total / Nelson,2*,30*,32 / Tasman,40,50,90 / Top of the South,42,80,122 / Otago,7*,8*,15 / Southland,60,70,130 / Total,109,158,267 / #subtotal,Top of the South,Nelson,Tasman"
+
+pub fn file_of(lines: Str) -> Text { lines.replace(" / ", "\n") }
+
 // Reads rows such as "2* 10 / 7! 0", in which * is hidden and ! is flagged. A subtotal's row
 // ends in its range, as in "9 10 = 0 1".
 pub fn grid_of(text: Str) -> Grid {

@@ -4,7 +4,9 @@ import system
 import unicode
 import ./audit { Policy, Positive }
 import ./csv_file { Record, has_just }
+import ./declaration { is_declaration }
 import ./grid { Count, Counts, Grid, Mark, Position, column_sum, grand_total, row_sum }
+import ./outline { Outline }
 import ./subtotal
 
 pub data Sheet {
@@ -58,15 +60,18 @@ pub fn total_fields(grid: Grid) -> Record {
   fields
 }
 
-// The saved file has every name, count, mark and setting.
+// The saved file has every name, count, mark, setting and declaration.
 spec fn is_saved_table(sheet: Sheet, records: [Record]) -> Bool {
-  rows = sheet.grid.rows
-  records.size == rows + 4
+  (rows, outline) = (sheet.grid.rows, sheet.grid.outline)
+  records.size == rows + 4 + outline.subtotals().size
     and records[0] == [sheet.corner] + sheet.column_names + ["Total"]
     and every row in 0..rows { is_saved_row(sheet, row, records[row + 1]) }
     and is_total_row(sheet.grid, records[rows + 1])
     and records[rows + 2] == ["#threshold", "{sheet.policy.threshold}"]
     and records[rows + 3] == ["#margin", "{sheet.policy.margin}"]
+    and every at, row in outline.subtotals() {
+      is_declaration(outline, sheet.row_names, row, records[rows + 4 + at])
+    }
 }
 
 spec fn is_saved_row(sheet: Sheet, row: Int, fields: Record) -> Bool {
@@ -96,6 +101,10 @@ fn Sheet.saved_records(self) -> List<Record> {
   records.push(total_fields(@grid))
   records.push([threshold_key, "{@policy.threshold}"])
   records.push([margin_key, "{@policy.margin}"])
+  for row in @grid.outline.subtotals() {
+    records.push(declaration.fields(@grid.outline, @row_names, row))
+  }
+
   records
 }
 
@@ -112,7 +121,8 @@ fn Sheet.saved_fields(self, row: Size) -> Record {
   fields
 }
 
-// The file ends in a row and a column of totals, and each is the sum of its counts.
+// The file ends in a row and a column of totals, and each is the sum of its counts, as is each
+// subtotal.
 spec fn has_true_totals(records: [Record], grid: Grid) -> Bool {
   (bottom, right) = (grid.rows + 1, grid.columns + 1)
   records.size == bottom + 1
@@ -121,6 +131,11 @@ spec fn has_true_totals(records: [Record], grid: Grid) -> Bool {
     and is_total(records[0][right])
     and every row in 0..grid.rows {
       is_number(records[row + 1][right], row_sum(grid.counts, row))
+    }
+    and every row in 0..grid.rows {
+      every column in 0..grid.columns {
+        is_right_if_subtotal(grid, row, column, records[row + 1][column + 1])
+      }
     }
     and every column in 0..grid.columns {
       is_number(records[bottom][column + 1], column_sum(grid.outline, grid.counts, column))
@@ -132,9 +147,16 @@ spec fn is_number(field: Str, number: Int) -> Bool {
   field.size <= Size.max_items() and parse_cell(field) is some((count, :shown)) and count == number
 }
 
+spec fn is_right_if_subtotal(grid: Grid, row: Int, column: Int, field: Str) -> Bool {
+  grid.outline.ranges[row] is none
+    or (field.size <= Size.max_items()
+      and parse_cell(field) is some((count, _))
+      and count == grid.counts[row][column])
+}
+
 pub fn Sheet.parse(text: Str) -> Sheet {
   claim if succeeds {
-    csv.rows(text, ',') returns lines and has_true_totals(lines.filter(is_table_row), result.grid)
+    csv.rows(text, ',') returns lines and has_true_totals(table_rows(lines), result.grid)
   }
 
   all_records = csv.rows(text, ',') catch e { fail Invalid { reason: "{e}" } }
@@ -143,7 +165,7 @@ pub fn Sheet.parse(text: Str) -> Sheet {
     margin: parse_setting(all_records, margin_key) else Policy {}.margin,
   }
 
-  records = all_records.filter(is_table_row)
+  records = table_rows(all_records)
   if records.first_where(looks_like_setting) is some(record) {
     fail Invalid {
       reason: "{record[0]} isn't a setting. Those are {margin_key} and {threshold_key}",
@@ -164,7 +186,10 @@ pub fn Sheet.parse(text: Str) -> Sheet {
     fail Invalid { reason: "the table needs a header and a row of counts, separated by commas" }
   }
 
-  parsed = parse_grid(header, body[..row_names.size], column_names.size)
+  var declarations = all_records.filter(record => is_setting(record, declaration.key))
+  if is_setting(header, declaration.key) { _ = declarations.remove(0) }
+  outline = declaration.parse_all(declarations, row_names)
+  parsed = parse_grid(header, body[..row_names.size], column_names.size, outline)
   sheet = Sheet { corner: header[0], row_names, column_names, grid: parsed, policy }
   check_totals(header, body, sheet)
   sheet
@@ -183,6 +208,23 @@ fn is_table_row(record: Record) -> Bool {
     and not is_setting(record, threshold_key)
     and not is_setting(record, margin_key)
 }
+
+// Before there were declarations, a table could be saved with their key as its corner.
+fn table_rows(records: [Record]) -> List<Record> {
+  lines = records.filter(is_table_row)
+  rows = lines.filter(line => not is_setting(line, declaration.key))
+  if lines is [first, ..]
+      and is_setting(first, declaration.key)
+      and ends_in_total(first)
+      and rows is [next, ..]
+      and not ends_in_total(next) {
+    return [first] + rows
+  }
+
+  rows
+}
+
+fn ends_in_total(record: Record) -> Bool { record.last() is some(name) and is_total(name) }
 
 // A setting that could be read in two ways is refused, since the lower would protect less.
 fn parse_setting(records: [Record], key: Str) -> Positive? {
@@ -221,7 +263,7 @@ fn without_total(take names: List<Text>) -> List<Text> {
   names
 }
 
-fn parse_grid(header: Record, body: [Record], columns: Size) -> Grid {
+fn parse_grid(header: Record, body: [Record], columns: Size, outline: Outline) -> Grid {
   var counts = Counts(), marks = List<(Position, Mark)>()
   for row, record in body {
     var line = List<Count>()
@@ -237,7 +279,7 @@ fn parse_grid(header: Record, body: [Record], columns: Size) -> Grid {
     counts.push(line)
   }
 
-  var parsed = Grid.new(counts) catch _ {
+  var parsed = Grid.new(counts, outline) catch _ {
     fail Invalid { reason: "the counts are too large to add up" }
   }
 
@@ -260,15 +302,18 @@ fn parse_cell(field: Str) -> (Count, Mark)? {
 // count that was taken for a name would be published. Only the source's own totals rule those out.
 fn check_totals(header: Record, body: [Record], sheet: Sheet) {
   var faults = List<Text>()
-  if (sheet.row_names + sheet.column_names).first_where(name => is_total(name)) is some(name) {
+  parsed = sheet.grid
+  ordinary = List.filled_by(parsed.rows, row => row).filter(row => parsed.outline.is_ordinary(row))
+  row_names = ordinary.map(row => sheet.row_names[row])
+  if (row_names + sheet.column_names).first_where(name => is_total(name)) is some(name) {
     faults.push("{name} looks like a total, and only the last row or column may be one")
   }
 
-  parsed = sheet.grid
   if (missing_totals(header, body, parsed) else wrong_total(header, body, parsed)) is some(fault) {
     faults.push(fault)
-    faults += possible_subtotals(parsed.counts, sheet.row_names, "row")
-    faults += possible_subtotals(parsed.counts_by_column(), sheet.column_names, "column")
+    lines = ordinary.map(row => parsed.counts[row])
+    faults += possible_subtotals(lines, row_names, "row")
+    faults += possible_subtotals(by_column(lines), sheet.column_names, "column")
   }
 
   if not faults.is_empty() { fail Invalid { reason: faults.join(". ") } }
@@ -289,7 +334,7 @@ fn missing_totals(header: Record, body: [Record], parsed: Grid) -> Text? {
 spec fn has_right_totals(grid: Grid, row: Int, fields: [Text]) -> Bool {
   every column, field in fields {
     match (row < grid.rows, column < grid.columns) {
-      (true, true) => true
+      (true, true) => is_right_if_subtotal(grid, row, column, field)
       (true, false) => is_number(field, row_sum(grid.counts, row))
       (false, true) => is_number(field, column_sum(grid.outline, grid.counts, column))
       (false, false) => is_number(field, grand_total(grid))
@@ -307,19 +352,28 @@ fn wrong_total(header: Record, body: [Record], parsed: Grid) -> Text? {
       invariant has_right_totals(parsed, row, record[1..][..column])
 
       total = match (row < parsed.rows, column < parsed.columns) {
-        (true, true) => continue
+        (true, true) if parsed.outline.is_ordinary(row) => continue
+        (true, true) => parsed.counts[row][column]
         (true, false) => parsed.row_total(row)
         (false, true) => parsed.column_total(column)
         (false, false) => parsed.total()
       }
 
-      if parse_cell(field) != (total, :shown) {
+      // Only a subtotal's cells may be hidden.
+      may_hide = row < parsed.rows and column < parsed.columns
+      if not (parse_cell(field) is some((count, mark))
+          and count == total
+          and (may_hide or mark == :shown)) {
         return "{record[0]}, {header[column + 1]}: expected the total {total}, but found \"{field}\""
       }
     }
   }
 
   none
+}
+
+fn by_column(lines: Counts) -> Counts {
+  List.filled_by(lines[0].size, column => lines.map(line => line[column]))
 }
 
 fn possible_subtotals(lines: Counts, names: [Text], kind: Str) -> List<Text> {
