@@ -6,6 +6,8 @@ import ./sheet { Invalid }
 
 pub const key = "#subtotal"
 
+pub const form = "a line like {key},NAME,FIRST ROW,LAST ROW"
+
 pub spec fn is_declaration(outline: Outline, row_names: [Text], row: Int, fields: Record) -> Bool {
   outline.ranges[row] is some(range)
     and fields == ["#subtotal", row_names[row], row_names[range.first], row_names[range.last]]

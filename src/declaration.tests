@@ -97,3 +97,17 @@ test "a first line that declares a subtotal isn't taken for the header" {
     "#subtotal,Island,A,Total A / Area,X,Total / A,7,7 / Total A,7,7 / Island,7,7 / Total,7,7 / #subtotal,Total A,A,A"
   ) == "accepted"
 }
+
+test "an undeclared subtotal is named as one that can be declared, even among declared ones" {
+  lines = "Area,X,Y,Total / A,1,2,3 / B,3,4,7 / Region,4,6,10 / C,5,7,12 / Island,9,13,22 / D,7,7,14 / Total,16,20,36"
+  (other, undeclared) = each(("Island,A,C", "Region"), ("Region,A,B", "Island"))
+  hints = reason("{lines} / #subtotal,{other}").split_text(". ").map(hint => "{hint}")[1..]
+  expect hints == [
+    "{undeclared} is the sum of other rows, so it's a possible subtotal to remove, or to declare with {form}",
+  ]
+}
+
+test "a column can't be declared, and isn't said to be" {
+  message = reason("Area,X,Y,Subtotal,Z,Total / A,1,2,3,4,7 / B,5,7,12,1,13 / Total,6,9,15,5,20")
+  expect message.starts_with("Subtotal looks like a total") and not message.contains("declare")
+}

@@ -307,12 +307,16 @@ fn check_totals(header: Record, body: [Record], sheet: Sheet) {
   row_names = ordinary.map(row => sheet.row_names[row])
   if (row_names + sheet.column_names).first_where(name => is_total(name)) is some(name) {
     faults.push("{name} looks like a total, and only the last row or column may be one")
+    if row_names.has(name) {
+      faults.push("If it's a subtotal, you can declare it with {declaration.form}")
+    }
   }
 
   if (missing_totals(header, body, parsed) else wrong_total(header, body, parsed)) is some(fault) {
     faults.push(fault)
     lines = ordinary.map(row => parsed.counts[row])
     faults += possible_subtotals(lines, row_names, "row")
+      .map(hint => "{hint}, or to declare with {declaration.form}")
     faults += possible_subtotals(by_column(lines), sheet.column_names, "column")
   }
 
