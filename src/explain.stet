@@ -22,7 +22,8 @@ pub fn cell_facts(sheet: Sheet, cell: Position) -> Phrases {
     (:flagged, _) => "flagged, hidden"
   }
 
-  cell_name(sheet, cell, ":") + ["{sheet.grid.count(cell)} ({state})"]
+  kind = if sheet.grid.is_subtotal(cell) { "subtotal, " } else { "" }
+  cell_name(sheet, cell, ":") + ["{sheet.grid.count(cell)} ({kind}{state})"]
 }
 
 pub fn cell_verdict(review: Review, cell: Position, bounds: Bounds) -> Phrases {

@@ -1,6 +1,6 @@
 // The page of keys and colors.
 import extra/term_ui as ui
-import ./table_view { Look }
+import ./table_view { Look, subtotal_sign }
 
 const keys = [
   ("Arrows", "Move. So do Page Up, Page Down, Home and End"),
@@ -21,6 +21,11 @@ const legend = [
   (Look.protected, "0–12", "Hidden. These are the values that a reader can't rule out"),
   (Look.exposed, "2–3×", "A reader could pin this down too closely"),
   (Look.suggested, "17+", "Hiding this would help to protect a red cell"),
+  (
+    Look.shown,
+    "{subtotal_sign}Name",
+    "A subtotal: this row is the sum of the rows declared for it",
+  ),
 ]
 
 // Returns true when the page should close.

@@ -10,6 +10,8 @@ import ./sheet { Sheet, total_name }
 const max_name_width = 18
 const max_heading_width = 13
 
+pub const subtotal_sign = "="
+
 // The sign says what the color says, for a terminal or a reader without color.
 pub table Look | sign: Str | style: Style {
   shown        | " "       | Style {}
@@ -36,7 +38,7 @@ pub fn look_of(review: Review, cell: Position) -> Look {
 
 // `corner` is the first cell in view. It moves only as far as it must to show the cursor.
 pub fn draw(edit frame: Frame, edit editor: Editor, edit corner: Position) {
-  name_width = min(widest_name(editor.sheet()), max_name_width)
+  name_width = widest_name(editor.sheet())
   grand_total = "{editor.grid().total()}"
   total_width = max(grand_total.size, total_name.size) + 2
   room = frame.columns - name_width - total_width
@@ -46,7 +48,7 @@ pub fn draw(edit frame: Frame, edit editor: Editor, edit corner: Position) {
   rows = List.filled_by(height, line => corner.row + line)
   frame.put(0, 0, tui.truncate(editor.sheet().corner, name_width), heading)
   for line, row in rows {
-    name = tui.truncate(editor.sheet().row_names[row], name_width)
+    name = row_heading(editor.sheet(), row)
     frame.put(0, line + 1, name, Style { bold: row == editor.cursor.row })
   }
 
@@ -77,9 +79,21 @@ pub fn draw(edit frame: Frame, edit editor: Editor, edit corner: Position) {
   if corner.row + height < editor.grid().rows { frame.put(edge, height, "↓", arrow) }
 }
 
+fn row_heading(sheet: Sheet, row: Size) -> Text {
+  sign_of(sheet, row) + tui.truncate(sheet.row_names[row], max_name_width)
+}
+
+fn sign_of(sheet: Sheet, row: Size) -> Str {
+  if sheet.grid.outline.is_ordinary(row) { "" } else { subtotal_sign }
+}
+
+// A subtotal's sign takes none of its name's room.
 fn widest_name(sheet: Sheet) -> Size {
-  var widest = max(tui.display_width(sheet.corner), total_name.size)
-  for name in sheet.row_names { widest = max(widest, tui.display_width(name)) }
+  var widest = tui.display_width(sheet.corner).clamp(total_name.size, max_name_width)
+  for row, name in sheet.row_names {
+    widest = max(widest, sign_of(sheet, row).size + min(tui.display_width(name), max_name_width))
+  }
+
   widest
 }
 

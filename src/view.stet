@@ -159,7 +159,18 @@ fn number_keys(edit app: App) {
   if ui.is_pressed(:char('t')) { app.ask_for(:threshold) }
 }
 
-fn App.ask_for(edit self, number: Number) { @mode = :typing(NumberDialog { number }) }
+fn App.ask_for(edit self, number: Number) {
+  if number == :count and @editor.grid().is_subtotal(@editor.cursor) {
+    @notice = Notice {
+      text: "This subtotal is a sum. Change a count in one of its rows instead.",
+      color: :red,
+    }
+
+    return
+  }
+
+  @mode = :typing(NumberDialog { number })
+}
 
 fn file_keys(edit app: App) {
   if ui.is_pressed(:char('s'), help: "save") { app.save(is_confirmed: false) }
