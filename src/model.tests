@@ -1,6 +1,8 @@
-// A plain version of the whole program, for a table of two rows and three columns. It shares none
-// of the program's rules, and finds ranges by trying every table.
+// A plain version of the whole program, for a table of three columns. It has two rows, which may be
+// followed by their subtotal and one more. It shares none of the program's rules, and finds ranges
+// by trying every table.
 import ./grid { Count, Grid, Mark, Position }
+import ./outline { Outline, Range }
 import ./reader
 import ./samples { Tiny, UpToFour }
 
@@ -21,8 +23,14 @@ pub type Action =
   | export
   | edit_elsewhere
 
-// The cells are in reading order.
-pub data Draft { counts: [Tiny; 6], marks: [Mark; 6], threshold: Int, margin: Int }
+// The cells are in reading order. The counts in the subtotal's places aren't used.
+pub data Draft {
+  has_subtotal: Bool,
+  counts: [Tiny; 12],
+  marks: [Mark; 12],
+  threshold: Int,
+  margin: Int,
+}
 
 pub data Model {
   draft: Draft,
@@ -43,6 +51,7 @@ pub fn Model.keys_for(self, action: Action) -> Text {
     :space => " "
     :flag => "!"
     :hide_small => "h"
+    :count(_) if is_subtotal(@cursor) => "\r"
     :count(count) => "\r{count}\r"
     :margin(margin) => "m{margin}\r"
     :threshold(threshold) => "t{threshold}\r"
@@ -56,24 +65,25 @@ pub fn Model.keys_for(self, action: Action) -> Text {
 
 pub fn Model.apply(edit self, action: Action) {
   before = copy @draft
-  mark = @draft.marks[@cursor]
+  (mark, size) = (@draft.marks[@cursor], @draft.size())
   match action {
     :up => if @cursor >= 3 { @cursor -= 3 }
-    :down => if @cursor < 3 { @cursor += 3 }
+    :down => if @cursor < size - 3 { @cursor += 3 }
     :left => if @cursor % 3 > 0 { @cursor -= 1 }
     :right => if @cursor % 3 < 2 { @cursor += 1 }
     :next_red => {
-      onward = List.filled_by(6, step => (@cursor + 1 + step) % 6)
-      @cursor = onward.first_where(at => @draft.is_red(at)) else @cursor
+      onward = List.filled_by(size, step => (@cursor + 1 + step) % size)
+      ranges = @draft.ranges()
+      @cursor = onward.first_where(at => @draft.is_red(at, ranges[at])) else @cursor
     }
     :space => if mark != :flagged {
       @draft.marks[@cursor] = if mark == :shown { :hidden } else { :shown }
     }
     :flag => @draft.marks[@cursor] = if mark == :flagged { :hidden } else { :flagged }
-    :hide_small => for at in 0..6 {
+    :hide_small => for at in 0..size {
       if @draft.is_small(at) and @draft.marks[at] == :shown { @draft.marks[at] = :hidden }
     }
-    :count(count) => @draft.counts[@cursor] = count
+    :count(count) => if not is_subtotal(@cursor) { @draft.counts[@cursor] = count }
     :margin(margin) => @draft.margin = margin
     :threshold(threshold) => @draft.threshold = threshold
     :undo => (@draft, @cursor) = @history.pop() else return
@@ -93,50 +103,77 @@ pub fn Model.table_file(self) -> Text {
   }
 }
 
-fn Draft.is_small(self, at: Int) -> Bool { 0 < @counts[at] < @threshold }
-
-fn Draft.range(self, at: Int) -> (Int, Int) {
-  var whole = Grid.new(
-    List.filled_by(2, row => List<Count>.filled_by(3, column => @counts[3 * row + column]))
-  )
-  for index, cell in whole.cells() { whole.set_mark(cell, @marks[index]) }
-  reader.extremes(whole)[Position { row: at / 3, column: at % 3 }]
+fn Draft.size(self) -> Size {
+  if @has_subtotal { 12 } else { 6 }
 }
 
-fn Draft.is_red(self, at: Int) -> Bool {
-  (low, high) = @range(at)
+fn is_subtotal(at: Int) -> Bool { at / 3 == 2 }
+
+pub fn Draft.count(self, at: Int) -> Count {
+  if is_subtotal(at) { @counts[at - 6] + @counts[at - 3] } else { @counts[at] }
+}
+
+fn Draft.is_small(self, at: Int) -> Bool { 0 < @count(at) < @threshold }
+
+fn Draft.ranges(self) -> List<(Int, Int)> {
+  var whole = Grid.new(
+    List.filled_by(
+      @size() / 3,
+      row => List<Count>.filled_by(3, column => @count(3 * row + column)),
+    ),
+    if @has_subtotal { Outline.new([none, none, Range { first: 0, last: 1 }, none]) } else { none },
+  )
+  for index, cell in whole.cells() { whole.set_mark(cell, @marks[index]) }
+  extremes = reader.extremes(whole)
+  List.filled_by(@size(), at => extremes[Position { row: at / 3, column: at % 3 }])
+}
+
+fn Draft.is_red(self, at: Int, range: (Int, Int)) -> Bool {
+  (low, high) = range
   if @is_small(at) or @marks[at] == :flagged { return high - low < @margin }
   @marks[at] == :hidden and low == high
 }
 
-pub fn Draft.is_safe(self) -> Bool { not List.filled_by(6, at => @is_red(at)).has(true) }
+pub fn Draft.is_safe(self) -> Bool {
+  ranges = @ranges()
+  not List.filled_by(@size(), at => @is_red(at, ranges[at])).has(true)
+}
 
 // Lays the table out with its names and totals, and `field` for each cell.
 fn Draft.lines(self, separator: Str, field: fn(Int) -> Text) -> List<Text> {
-  [a, b, c, d, e, f] = @counts
-  [
-    "Region C1 C2 C3 Total",
-    "R1 {field(0)} {field(1)} {field(2)} {a + b + c}",
-    "R2 {field(3)} {field(4)} {field(5)} {d + e + f}",
-    "Total {a + d} {b + e} {c + f} {a + b + c + d + e + f}",
-  ].map(line => line.replace(" ", separator))
+  var lines: List<Text> = ["Region C1 C2 C3 Total"], totals = [0, 0, 0]
+  for at in 0..@size() by 3 {
+    sum = @count(at) + @count(at + 1) + @count(at + 2)
+    lines.push("R{at / 3 + 1} {field(at)} {field(at + 1)} {field(at + 2)} {sum}")
+    if is_subtotal(at) { continue }
+    for column in 0..3 { totals[column] += @count(at + column) }
+  }
+
+  [a, b, c] = totals
+  lines.push("Total {a} {b} {c} {a + b + c}")
+  lines.map(line => line.replace(" ", separator))
 }
 
 pub fn Draft.on_screen(self) -> Text {
+  ranges = @ranges()
   @lines(" ", at => {
-    (low, high) = @range(at)
-    text = if @marks[at] == :shown { "{@counts[at]}" } else { "{low}–{high}" }
-    if @is_red(at) { text + "×" } else { text }
-  }).join(" ")
+    (low, high) = ranges[at]
+    text = if @marks[at] == :shown { "{@count(at)}" } else { "{low}–{high}" }
+    if @is_red(at, ranges[at]) { text + "×" } else { text }
+  })
+    .join(" ")
+    .replace("R3", "=R3")
 }
 
 pub fn Draft.saved_file(self) -> Text {
-  lines = @lines(",", at => "{@counts[at]}{["", "*", "!"][Int(@marks[at])]}")
-  file_of(lines + ["#threshold,{@threshold}", "#margin,{@margin}"])
+  var lines = @lines(",", at => "{@count(at)}{["", "*", "!"][Int(@marks[at])]}")
+  lines += ["#threshold,{@threshold}", "#margin,{@margin}"]
+  if @has_subtotal { lines.push("#subtotal,R3,R1,R2") }
+  file_of(lines)
 }
 
 pub fn Draft.published_file(self) -> Text {
-  file_of(@lines(",", at => if @marks[at] == :shown { "{@counts[at]}" } else { "S" }))
+  file_of(@lines(",", at => if @marks[at] == :shown { "{@count(at)}" } else { "S" }))
 }
 
 fn file_of(lines: [Text]) -> Text { "\u{feff}{lines.join("\r\n")}\r\n" }

@@ -196,13 +196,13 @@ test "Space leaves a flag alone, and says how to remove it" {
 }
 
 test "the screen and both files agree with a plain model, whatever is pressed" (
-  counts: [Tiny; 6],
-  marks: [Mark; 6],
+  counts: [Tiny; 12],
+  marks: [Mark; 12],
   threshold: UpToThree,
   margin: UpToThree,
   actions: List<Action>,
 ) {
-  draft = Draft { counts, marks, threshold, margin }
+  draft = Draft { has_subtotal: each(false, true), counts, marks, threshold, margin }
   var desk = Desk.opening(draft.saved_file()), plain = Model { draft, saved: draft }
   for action in actions + [:export, :save] {
     // The model makes no suggestions, so their signs are left out.
@@ -213,7 +213,7 @@ test "the screen and both files agree with a plain model, whatever is pressed" (
       "below {plain.draft.threshold} Margin {plain.draft.margin} {plain.draft.on_screen()} "
     )
     expect screen.contains(
-      "R{plain.cursor / 3 + 1}, C{plain.cursor % 3 + 1}: {plain.draft.counts[plain.cursor]} ("
+      "R{plain.cursor / 3 + 1}, C{plain.cursor % 3 + 1}: {plain.draft.count(plain.cursor)} ("
     )
     expect screen.contains("(unsaved)") == (plain.draft != plain.saved)
     expect screen.contains("Exported to") == (action == :export and plain.draft.is_safe())
