@@ -10,6 +10,9 @@ type Visit { step: Step, previous: Size }
 // started, it closes a cycle. `reached` says which nodes the visits lead to, by their numbers.
 type Search { visits: List<Visit>, reached: List<Bool>, has_cycle: Bool }
 
+// Making room for this many at once is quicker than growing the list in each search.
+const usual_visits = 256
+
 // Changes `guess` so that the cell is as near to `goal` as it can be, and returns its value there.
 pub fn move_toward(grid: Grid, edit guess: Counts, cell: Position, goal: Count) -> Count {
   require grid.has(cell)
@@ -48,16 +51,22 @@ fn search(grid: Grid, guess: Counts, first: Step) -> Search {
   goal = first.from(grid)
   var reached = List.filled(network.node_count(grid), false)
   var visits: List<Visit> = [Visit { step: first, previous: 0 }], done = 0
+  visits.reserve(usual_visits)
   reached[first.to(grid).number(grid)] = true
   while done < visits.size {
     from = visits[done].step.to(grid)
     (start, end) = from.reach(grid)
+    offset = from.offset(grid)
     for at in start..end {
+      // Most steps of a long search lead nowhere new, and this rules those out quickly.
+      if reached[offset + at] { continue }
       step = from.step(grid, at) else continue
+      if not is_open(grid, guess, first, step) { continue }
       to = step.to(grid)
-      if reached[to.number(grid)] or not is_open(grid, guess, first, step) { continue }
+      number = if grid.is_subtotal(step.cell) { to.number(grid) } else { offset + at }
+      if reached[number] { continue }
 
-      reached[to.number(grid)] = true
+      reached[number] = true
       visits.push(Visit { step, previous: done })
       if to == goal { return Search { visits, reached, has_cycle: true } }
 

@@ -43,6 +43,12 @@ pub fn Node.step(self, grid: Grid, at: Size) -> Step? {
   }
 }
 
+// A step at `at` that's through an ordinary row's cell leads to the node numbered `at` plus this.
+pub fn Node.offset(self, grid: Grid) -> Size {
+  :row(row) = self else return 0
+  parent_node(grid, Position { row, column: 0 }).number(grid)
+}
+
 pub fn Step.raising(cell: Position) -> Step { Step { cell, raises: true } }
 
 pub fn Step.lowering(cell: Position) -> Step { Step { cell, raises: false } }

@@ -50,7 +50,7 @@ pub spec fn protects_all_but(grid: Grid, policy: Policy, hopeless: Set<Position>
 pub fn advise(grid: Grid, policy: Policy, exposed: [Position]) -> Advice {
   proved require every cell in exposed { grid.has(cell) }
   proved require every cell: Position {
-    if is_on_show(grid, cell) { exposed.has(cell) or is_protected(grid, policy, cell) }
+    if grid.has(cell) { exposed.has(cell) or is_protected(grid, policy, cell) }
   }
 
   claim every suggestion in result.suggestions { is_on_show(grid, suggestion.cell) }
@@ -70,7 +70,7 @@ pub fn advise(grid: Grid, policy: Policy, exposed: [Position]) -> Advice {
   start.set_marks(on_show, :hidden)
 
   // Hiding more never narrows a range, so only these cells need any further attention.
-  targets = audit.exposed_cells(start, policy).filter(cell => not hopeless.has(cell))
+  targets = audit.exposed_among(start, policy, exposed.filter(cell => not hopeless.has(cell)))
   covers = choose_covers(start, policy, targets, subtotals_to_spare(start, policy, targets))
   small = on_show.map(cell => Suggestion { cell, protects: cell })
   prove every accepted: Grid {
@@ -257,7 +257,7 @@ fn next_cycle(plan: Grid, target: Position, width: Count, spared: Set<Position>)
   var guess = copy plan.counts
   low = flow.move_toward(plan, edit guess, target, 0)
   lowest = copy guess
-  high = flow.move_toward(plan, edit guess, target, Int.max_value())
+  high = flow.move_toward(plan, edit guess, target, low.checked_add(width) else Int.max_value())
   shortfall = width - (high - low)
   if shortfall <= 0 { return none }
 
