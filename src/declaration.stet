@@ -9,11 +9,15 @@ pub const key = "#subtotal"
 pub const form = "a line like {key},NAME,FIRST ROW,LAST ROW"
 
 pub spec fn is_declaration(outline: Outline, row_names: [Text], row: Int, fields: Record) -> Bool {
-  outline.ranges[row] is some(range)
+  row_names.size == outline.rows
+    and 0 <= row < outline.rows
+    and outline.ranges[row] is some(range)
+    and range.first < outline.rows
     and fields == ["#subtotal", row_names[row], row_names[range.first], row_names[range.last]]
 }
 
 pub fn fields(outline: Outline, row_names: [Text], row: Size) -> Record {
+  require row_names.size == outline.rows and row < outline.rows
   claim is_declaration(outline, row_names, row, result)
 
   range = outline.range(row)

@@ -1,6 +1,8 @@
 // The table's counts, which of them are hidden, and what that leaves a reader to go on.
 import ./outline { Outline, holds }
 
+part proofs/grid
+
 pub type Count = Int where it >= 0
 
 // A count for each cell, row by row. Subtotals have rows here, but the totals don't.
@@ -181,22 +183,25 @@ pub spec fn counts_toward(outline: Outline, sum: Int, row: Int) -> Bool {
     and (row == sum or holds(outline.ranges, sum, row))
 }
 
+pub spec fn share(outline: Outline, counts: Counts, sum: Int, row: Int, column: Int) -> Int {
+  if counts_toward(outline, sum, row) { count_at(counts, row, column) } else { 0 }
+}
+
 pub spec fn sum_of(outline: Outline, counts: Counts, sum: Int, column: Int) -> Int {
-  range_list(0, outline.rows)
-    .sum(row => if counts_toward(outline, sum, row) { count_at(counts, row, column) } else { 0 })
+  range_list(0, outline.rows).sum(row => share(outline, counts, sum, row, column))
 }
 
 pub spec fn column_sum(outline: Outline, counts: Counts, column: Int) -> Int {
   sum_of(outline, counts, outline.rows, column)
 }
 
+pub spec fn row_share(outline: Outline, counts: Counts, sum: Int, row: Int) -> Int {
+  if counts_toward(outline, sum, row) and row < counts.size { row_sum(counts, row) } else { 0 }
+}
+
 // What all the counts in a sum's ordinary rows come to.
 pub spec fn block_sum(outline: Outline, counts: Counts, sum: Int) -> Int {
-  range_list(0, outline.rows).sum(row => if counts_toward(outline, sum, row) and row < counts.size {
-    row_sum(counts, row)
-  } else {
-    0
-  })
+  range_list(0, outline.rows).sum(row => row_share(outline, counts, sum, row))
 }
 
 pub spec fn grand_total(grid: Grid) -> Int { block_sum(grid.outline, grid.counts, grid.rows) }

@@ -5,6 +5,8 @@
 // toward the Total row raises the cell, and flow the other way lowers it, as far as zero.
 import ./grid { Counts, Grid, Position }
 
+part proofs/network
+
 pub type Node = row(Size) | sum(Position)
 
 pub data Step { cell: Position, raises: Bool }
@@ -13,6 +15,8 @@ pub fn node_count(grid: Grid) -> Size { grid.rows + grid.outline.sums.size * gri
 
 // Each node has its own number, below `node_count`.
 pub fn Node.number(self, grid: Grid) -> Size {
+  claim result == number_of(grid, self)
+
   match self {
     :row(row) => row
     :sum(cell) => grid.rows + grid.outline.ranks[cell.row] * grid.columns + cell.column

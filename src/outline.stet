@@ -1,6 +1,8 @@
 // Which rows are subtotals, and which rows each one adds up. Any two are apart or nested, so they
 // make a tree, whose root is the Total row. Here that row is numbered after the last of the others.
 
+part proofs/outline
+
 // Both ends are included.
 pub data Range { first: Size, last: Size }
 
@@ -21,6 +23,7 @@ pub type Outline {
 }
   claim @ranges.size == @rows + 1 and @ranks.size == @rows + 1 and @parents.size == @rows
   claim @ranges[@rows] is some(range) and range.first == 0 and range.last == @rows - 1
+  claim every range in @ranges { (range?.last else 0) < @rows }
   claim every parent in @parents { parent <= @rows and @ranges[parent] is not none }
   claim are_ranked(@ranges, @sums, @ranks)
   claim is_tree(@ranges, @parents)
@@ -78,13 +81,13 @@ pub fn Outline.new(declared: [Range?]) -> Outline {
 
   blocks = sums.map(row => Block { row, range: ranges[row] else panic("a sum has a range") })
   check_nesting(blocks)
-  Outline {
-    rows,
-    ranges,
-    sums,
-    ranks,
-    parents: List.filled_by(rows, row => parent_of(blocks, row)),
+  prove are_listed(ranges, blocks)
+  parents = List.filled_by(rows, row => parent_of(blocks, row))
+  prove every row, parent in parents { is_parent(ranges, parent, row) } by {
+    innermost_is_parent(ranges, blocks, parent, row)
   }
+
+  Outline { rows, ranges, sums, ranks, parents }
 }
 
 // There are no subtotals.
@@ -121,6 +124,8 @@ fn Block.splits(self, other: Block) -> Bool {
 }
 
 fn check_nesting(blocks: [Block]) {
+  claim if succeeds { are_nested(blocks) }
+
   for Block { row, range } in blocks {
     if range.first > range.last { fail Fault.backward(row) }
     if row != range.first - 1 and row != range.last + 1 { fail Fault.apart(row) }
@@ -134,6 +139,8 @@ fn check_nesting(blocks: [Block]) {
 }
 
 fn parent_of(blocks: [Block], row: Size) -> Size {
+  claim is_innermost(blocks, result, row)
+
   holders = blocks.filter(block => block.range.has(row))
   holders.min_by(block => block.range.last - block.range.first)?.row
     else panic("the Total row holds every other")

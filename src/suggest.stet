@@ -5,8 +5,8 @@ import ./audit { Policy, is_protected }
 import ./bounds { can_vary_by, is_possible }
 import ./flow
 import ./grid {
-  Count, Counts, Grid, Position, column_sum, fits, grand_total, has_new_marks, is_on_show,
-  only_hides, row_sum,
+  Count, Counts, Grid, Position, cell_is_sum, column_sum, count_at, fits, grand_total,
+  has_new_marks, is_on_show, only_hides, row_is_sum, row_share, row_sum, share,
 }
 import ./network { Node, Step }
 
@@ -73,6 +73,13 @@ pub fn advise(grid: Grid, policy: Policy, exposed: [Position]) -> Advice {
   targets = audit.exposed_among(start, policy, exposed.filter(cell => not hopeless.has(cell)))
   covers = choose_covers(start, policy, targets, subtotals_to_spare(start, policy, targets))
   small = on_show.map(cell => Suggestion { cell, protects: cell })
+  proof hiding_keeps_protection(grid, start, policy)
+  prove every cell: Position {
+    if start.has(cell) and not hopeless.has(cell) {
+      targets.has(cell) or is_protected(start, policy, cell)
+    }
+  }
+
   prove every accepted: Grid {
     if accepts(grid, accepted, small + covers) { protects_all_but(accepted, policy, hopeless) }
   } by {

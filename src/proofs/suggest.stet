@@ -23,7 +23,23 @@ proof fn totals_limit_cell(grid: Grid, guess: Counts, cell: Position) {
   require grid.has(cell), fits(grid, guess)
   claim lowest_value(grid, cell) <= guess[cell.row][cell.column] <= highest_value(grid, cell)
 
-  prove every row in 0..grid.rows { guess[row].sum() == grid.counts[row].sum() }
+  (outline, rows, column) = (grid.outline, range_list(0, grid.rows), cell.column)
+  cell_is_sum(grid, guess, cell.row, column)
+  row_is_sum(grid, guess, cell.row)
+  prove every row in rows { 0 <= count_at(guess, row, column) <= row_sum(guess, row) }
+  sum_le(
+    rows,
+    row => share(outline, guess, cell.row, row, column),
+    row => share(outline, guess, grid.rows, row, column),
+  )
+
+  // The other rows can make up no more of the column than their own totals.
+  sum_le(
+    rows,
+    row => share(outline, guess, grid.rows, row, column) + row_share(outline, guess, cell.row, row),
+    row => share(outline, guess, cell.row, row, column)
+      + row_share(outline, grid.counts, grid.rows, row),
+  )
 }
 
 proof fn totals_leave_no_room(grid: Grid, policy: Policy, cell: Position) {

@@ -1,0 +1,36 @@
+// Why no two nodes have the same number.
+part of network
+
+pub spec fn is_node(grid: Grid, node: Node) -> Bool {
+  match node {
+    :row(row) => row < grid.rows and grid.outline.ranges[row] is none
+    :sum(cell) => cell.row <= grid.rows
+      and grid.outline.ranges[cell.row] is not none
+      and cell.column < grid.columns
+  }
+}
+
+pub spec fn first_number(grid: Grid, sum: Int) -> Int {
+  opaque
+
+  claim result >= grid.rows
+
+  grid.rows + (grid.outline.ranks.get(sum) else 0) * grid.columns
+}
+
+pub spec fn number_of(grid: Grid, node: Node) -> Int {
+  match node {
+    :row(row) => row
+    :sum(cell) => first_number(grid, cell.row) + cell.column
+  }
+}
+
+pub proof fn numbers_differ(grid: Grid, first: Node, second: Node) {
+  require is_node(grid, first), is_node(grid, second)
+  claim if number_of(grid, first) == number_of(grid, second) { first == second }
+
+  if first is :sum(one) and second is :sum(other) and one.row != other.row {
+    prove grid.outline.ranks[one.row] != grid.outline.ranks[other.row]
+    prove (first_number(grid, one.row) - first_number(grid, other.row)).abs() >= grid.columns
+  }
+}
