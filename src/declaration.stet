@@ -6,8 +6,6 @@ import ./sheet { Invalid }
 
 pub const key = "#subtotal"
 
-pub const form = "a line like {key},NAME,FIRST ROW,LAST ROW"
-
 pub spec fn is_declaration(outline: Outline, row_names: [Text], row: Int, fields: Record) -> Bool {
   row_names.size == outline.rows
     and 0 <= row < outline.rows

@@ -103,7 +103,7 @@ test "an undeclared subtotal is named as one that can be declared, even among de
   (other, undeclared) = each(("Island,A,C", "Region"), ("Region,A,B", "Island"))
   hints = reason("{lines} / #subtotal,{other}").split_text(". ").map(hint => "{hint}")[1..]
   expect hints == [
-    "{undeclared} is the sum of other rows, so it's a possible subtotal to remove, or to declare with {form}",
+    "{undeclared} is the sum of other rows, so it's a possible subtotal to remove, or to declare with a #subtotal line",
   ]
 }
 

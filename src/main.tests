@@ -2,6 +2,7 @@
 import sockets { FakeSignals }
 import system { FakeDisk, FakeEnv, FakeLog, FakeStdin, FakeStdout }
 import unix { FakeTerminal }
+import ./samples { file_of, top_of_the_south }
 
 const table_text = "Region,Mining,Retail,Total\nGisborne,2,10,12\nOtago,7,20,27\nTotal,9,30,39\n"
 
@@ -99,4 +100,20 @@ test "a table without both its totals isn't opened" {
   expect Log.lines == [
     "hidden-cells: can't open the table: the Total {missing} missing. Take the totals from the source data, since adding up the lines would count any subtotal twice{hint}",
   ]
+}
+
+test "a table isn't opened while its subtotal is declared wrongly, or not at all" {
+  run_as_written()
+  (line, message) = each(
+    (
+      "#subtotal,Top of the South,Nelsen,Tasman",
+      "subtotal Top of the South: no row before the Total row is named Nelsen",
+    ),
+    (
+      "",
+      `Total, Farms: expected the total 151, but found "109". Top of the South is the sum of other rows, so it's a possible subtotal to remove, or to declare with a #subtotal line`,
+    ),
+  )
+  Fs.files["table.csv"] = file_of(top_of_the_south.cut('#').0 + line).into_bytes()
+  expect main() == 1 and Log.lines == ["hidden-cells: can't open the table: {message}"]
 }

@@ -308,7 +308,7 @@ fn check_totals(header: Record, body: [Record], sheet: Sheet) {
   if (row_names + sheet.column_names).first_where(name => is_total(name)) is some(name) {
     faults.push("{name} looks like a total, and only the last row or column may be one")
     if row_names.has(name) {
-      faults.push("If it's a subtotal, you can declare it with {declaration.form}")
+      faults.push("If it's a subtotal, you can declare it with a {declaration.key} line")
     }
   }
 
@@ -316,7 +316,7 @@ fn check_totals(header: Record, body: [Record], sheet: Sheet) {
     faults.push(fault)
     lines = ordinary.map(row => parsed.counts[row])
     faults += possible_subtotals(lines, row_names, "row")
-      .map(hint => "{hint}, or to declare with {declaration.form}")
+      .map(hint => "{hint}, or to declare with a {declaration.key} line")
     faults += possible_subtotals(by_column(lines), sheet.column_names, "column")
   }
 

@@ -156,7 +156,7 @@ test "a subtotal is named if the totals are wrong or missing, and the file opens
   top = "Region,Farms,Mines,Total\nNelson,2,30,32\nTasman,40,50,90\n"
   (sum, rest) = ("Top of the South,42,80,122\n", "Otago,7,8,15\nSouthland,60,70,130\n")
   totals = "Total,109,158,267"
-  hint = ". Top of the South is the sum of other rows, so it's a possible subtotal to remove, or to declare with a line like #subtotal,NAME,FIRST ROW,LAST ROW"
+  hint = ". Top of the South is the sum of other rows, so it's a possible subtotal to remove, or to declare with a #subtotal line"
   expect refusal(top + sum + rest + totals)
     == `Total, Farms: expected the total 151, but found "109"` + hint
   expect refusal(top + sum + rest) == both_missing.replace("and column are", "is") + hint
@@ -165,7 +165,7 @@ test "a subtotal is named if the totals are wrong or missing, and the file opens
 
 test "a total's name in the middle doesn't hide that the totals are missing" {
   expect refusal(",A,B\nX,1,2\nSubtotal,7,7\nY,3,4")
-    == "Subtotal looks like a total, and only the last row or column may be one. If it's a subtotal, you can declare it with a line like #subtotal,NAME,FIRST ROW,LAST ROW. {both_missing}"
+    == "Subtotal looks like a total, and only the last row or column may be one. If it's a subtotal, you can declare it with a #subtotal line. {both_missing}"
 }
 
 test "a row that adds up others by chance is accepted once the file has its totals" {
