@@ -25,7 +25,7 @@ pub type Outline {
   claim @ranges[@rows] is some(range) and range.first == 0 and range.last == @rows - 1
   claim every range in @ranges { (range?.last else 0) < @rows }
   claim every parent in @parents { parent <= @rows and @ranges[parent] is not none }
-  claim are_ranked(@ranges, @sums, @ranks)
+  claim are_ranked(@ranges, @sums, @ranks) and @sums.last() == @rows
   claim is_tree(@ranges, @parents)
 
 pub spec fn holds(ranges: [Range?], sum: Int, row: Int) -> Bool {
@@ -99,7 +99,13 @@ pub fn Outline.is_ordinary(self, row: Size) -> Bool { @ranges[row] is none }
 
 pub fn Outline.has_subtotals(self) -> Bool { @sums.size > 1 }
 
-pub fn Outline.subtotals(self) -> [Size] { @sums[..@sums.size - 1] }
+pub fn Outline.subtotals(self) -> [Size] {
+  claim every row in 0..@rows {
+    if @ranges[row] is not none { result.has(row) }
+  }
+
+  @sums[..@sums.size - 1]
+}
 
 pub fn Outline.range(self, sum: Size) -> Range { @ranges[sum] else panic("a sum has a range") }
 
