@@ -2,8 +2,8 @@
 
 A terminal editor for a table of counts, such as businesses by region and industry. You hide the
 small counts, and it finds by network flow the lowest and highest value that each could have, given
-the visible cells and the totals. A cell that can be pinned down too closely turns red, with
-suggestions for others to hide. You can export once nothing is red.
+the visible cells, the subtotals and the totals. A cell that can be pinned down too closely turns red,
+with suggestions for others to hide. You can export once nothing is red.
 
     stet build
     cp sample/businesses.csv tmp/
@@ -24,7 +24,7 @@ Press `a` to hide the suggested cells, marked `+`, and then `e` to export.
 | Space | Hide or show a cell. A flagged one has to be unflagged first |
 | `!` | Flag a cell as sensitive, whatever its count, or unflag it and leave it hidden |
 | `h`, `a` | Hide every small count; hide those and the suggested cells |
-| Enter | Change a count |
+| Enter | Change a count, and with it the subtotals that include it |
 | `m` | Set the margin: how far apart a sensitive cell's bounds have to be (3 at first) |
 | `t` | Set the threshold: counts above 0 and below it are sensitive (6 at first) |
 | `u`, `s`, `e`, `q`, `?` | Undo, save, export, quit, help |
@@ -37,9 +37,9 @@ named Total or the like, and is refused if one is missing or wrong. Saving write
 the settings, and a `*` after each hidden count or a `!` after a flagged one. **That file has the
 hidden counts, so don't release it.**
 
-Leave out subtotals, such as North Island, since the bounds don't allow for them. Take the totals from
-the source data, and don't add up the lines: a subtotal is caught because it makes the true totals
-wrong, so **totals that themselves count a subtotal twice are believed.**
+Take the totals from the source data, and don't add up the lines: a subtotal that you haven't declared
+is caught because it makes the true totals wrong, so **totals that themselves count it twice are
+believed.**
 
 If another program changes your table's file while it's open, a save or an export asks before it goes
 on with the table on the screen. To take up the change instead, quit and open the file again.
@@ -48,33 +48,62 @@ The published file has `S` for each hidden cell, and every total, even a small o
 for that one table. They don't allow for other tables, an earlier export with other cells hidden, or
 anything else that a reader knows.
 
+## Subtotals
+
+Give a subtotal a row, with its counts and its total, and declare it with a line that names it and the
+first and last of the rows that it adds up:
+
+    Region,Farms,Mines,Total
+    Nelson,2,30,32
+    Tasman,40,50,90
+    Top of the South,42,80,122
+    Otago,7,8,15
+    Southland,60,70,130
+    Total,109,158,267
+    #subtotal,Top of the South,Nelson,Tasman
+
+It stands just above or just below those rows. They may include other subtotals, each with all of its
+own rows, to any depth. Subtotals and the Total row count each ordinary row once. Each of the three
+names has to match just one row. The file is refused if a declaration or a sum is wrong.
+
+On the screen a subtotal has `=` before its name. You can't type over its cells, but they're hidden,
+flagged and judged like any others. One that isn't sensitive is suggested only when hiding ordinary
+cells won't do. The published file has each subtotal's row, with its own total, and no declarations.
+
+**Only rows can be subtotals.** A column of subtotals is refused, and one that you add after the export
+may give hidden counts away.
+
 ## What's proved
 
 These hold for calls that return. They rely on Stet's own libraries, such as those for CSV and files.
 
-- **A table opens only with both its totals,** each equal to the sum of its counts. That a good file
-  does open, and which names are a total's, are only tested, as is reading a number from its digits.
+- **A table opens only with both its totals,** each equal to the sum of its ordinary counts. That a
+  good file does open, and which names are a total's, are only tested, as is reading a number from its
+  digits.
+- **A subtotal always equals the sum of its rows:** in a file that opens, after any edit, and in both
+  files that are written. Reading from your declarations which rows those are is only tested.
 - **The bounds are exact.** No table of whole, nonnegative counts with the same visible cells and
-  totals puts a cell outside them, and some such table reaches each end. They're never stale. The
-  proof goes as far as each cell's text, and whether it's marked red. Drawing that is only tested.
+  totals, whose subtotals add up, puts a cell outside them, and some such table reaches each end.
+  They're never stale. The proof goes as far as each cell's text, and whether it's marked red. Drawing
+  that is only tested.
 - **Export is blocked** just when some cell is sensitive and its range is less than the margin, or is
   hidden and has only one possible value. It's the table on the screen that's judged and exported.
 - **The published file** reads back as the names, `S` for each hidden cell, the exact count for every
   other and the true totals, with nothing else but the `'` that stops a formula. That only names get
   a `'` is tested.
-- **Hidden values make no difference to it.** If two tables with the same names, hidden cells, visible
-  counts and totals both export, their files are the same, byte for byte. Which cells you hid, and
-  the fact that the table passed, may still tell a reader something.
-- **Each edit does just what it says.** A typed count goes to the selected cell and changes no mark.
-  Setting the margin or the threshold leaves the other alone. Apart from undo, which takes back one
-  change, only typing a count changes one, and only flagging or unflagging changes a flag. Which key
-  runs which edit, and that a valid number is accepted, are only tested.
+- **Hidden values make no difference to it.** If two tables with the same names, subtotals, hidden
+  cells, visible counts and totals both export, their files are the same, byte for byte. Which cells
+  you hid, and the fact that the table passed, may still tell a reader something.
+- **Each edit does just what it says.** A typed count goes to the selected cell, and changes no mark
+  and no other ordinary count. Setting the margin or the threshold leaves the other alone. Apart from
+  undo, which takes back one change, only typing a count changes one, and only flagging or unflagging
+  changes a flag. Which key runs which edit, and that a valid number is accepted, are only tested.
 - **The suggestions are enough.** Accepting them only hides cells, and any cell that's then red would
   be red whatever else you hid. So would any that the program says hiding can't fix.
-- **A save** writes every name, count, mark and setting, to your table's file alone. An export writes
-  to the published file alone. Neither writes until it has checked that those aren't one file, though
-  another program could link them just after that check. If the table's file has gone missing, the
-  check is only tested.
+- **A save** writes every name, count, mark, setting and declaration, to your table's file alone. An
+  export writes to the published file alone. Neither writes until it has checked that those aren't one
+  file, though another program could link them just after that check. If the table's file has gone
+  missing, the check is only tested.
 
 ## What's only tested
 
@@ -84,10 +113,16 @@ These hold for calls that return. They rely on Stet's own libraries, such as tho
 - The screen, the keys, and the questions before anything is replaced, lost or passed over. On a small
   table, random edits, saves and exports are compared with a plain model that finds bounds by trying
   every table.
-- That none of the suggestions can be left out. They aren't always the fewest possible.
+- That none of the suggestions can be left out, and that they spare subtotals. They aren't always the
+  fewest possible.
 - That the searches finish without a panic. Indexes and sums are checked as the program runs.
 
 A change takes about a tenth of a second on a table of 67 districts by 506 industry classes, and
 about half a second there with a margin of 50. It's much slower when there are many suggestions to
-find: 30 seconds with a margin of 200, or 5 seconds for 2,400 areas by 19 industries with a margin of
+find: 35 seconds with a margin of 200, or 5 seconds for 2,400 areas by 19 industries with a margin of
 10. Keys, even Ctrl-C, wait until it's done.
+
+With those districts in 16 regions and 2 islands, a change at the usual settings takes about a
+hundredth of a second for 19 industries. For 506 industry classes it takes 2 to 3 seconds while there
+are suggestions to find, and a third of a second once you've accepted them. With a margin of 10,
+finding them there takes over a minute.
