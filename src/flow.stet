@@ -144,7 +144,6 @@ fn send_around(grid: Grid, edit guess: Counts, visits: [Visit], amount: Count) {
   send(grid, edit guess, first, amount)
   var at = visits.size - 1
   while at > 0 {
-    invariant keeps_visible_cells(grid, guess) and 0 <= at < visits.size
     invariant has_sent(grid, old guess, guess, visits[at].step.to(grid), first.to(grid), amount)
 
     send(grid, edit guess, visits[at].step, amount)

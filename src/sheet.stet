@@ -353,8 +353,6 @@ fn wrong_total(header: Record, body: [Record], parsed: Grid) -> Text? {
 
   for row, record in body {
     for column, field in record[1..] {
-      invariant has_right_totals(parsed, row, record[1..][..column])
-
       total = match (row < parsed.rows, column < parsed.columns) {
         (true, true) if parsed.outline.is_ordinary(row) => continue
         (true, true) => parsed.counts[row][column]

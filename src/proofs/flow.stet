@@ -383,6 +383,7 @@ proof fn column_changes_cancel(
       )
     )
   } by {
+    // A subtotal changes by just as much as its ordinary rows do.
     parts_add_up(grid, guess, other, sum, column)
     inflows_add_up(
       grid,
@@ -443,9 +444,7 @@ proof fn column_changes_cancel(
       column,
       part_of_change(grid, guess, other, grid.rows, row, column),
     )
-  ) == 0 by {
-    cases if_reached(grid, reached, grid.rows, column, 1) == 1
-  }
+  ) == 0
 }
 
 proof fn row_changes_cancel(grid: Grid, guess: Counts, other: Counts, reached: [Bool], row: Int) {
@@ -464,8 +463,6 @@ proof fn row_changes_cancel(grid: Grid, guess: Counts, other: Counts, reached: [
       column => count_at(other, row, column),
       column => row_inflow(grid, guess, other, reached, row, column),
     )
-  } else {
-    sum_bounds(columns, column => row_inflow(grid, guess, other, reached, row, column), 0, 0)
   }
 }
 

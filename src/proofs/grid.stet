@@ -36,7 +36,6 @@ pub proof fn row_is_sum(grid: Grid, counts: Counts, sum: Int) {
     row_share(grid.outline, counts, sum, row)
       == columns.sum(column => share(grid.outline, counts, sum, row, column))
   } by {
-    row_is_sum_of_cells(grid, counts, row)
     cases counts_toward(grid.outline, sum, row)
   }
 
@@ -53,5 +52,4 @@ pub proof fn row_is_sum(grid: Grid, counts: Counts, sum: Int) {
     row => row_share(grid.outline, counts, sum, row),
     column => count_at(counts, sum, column),
   )
-  row_is_sum_of_cells(grid, counts, sum)
 }

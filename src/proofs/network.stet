@@ -28,9 +28,4 @@ pub spec fn number_of(grid: Grid, node: Node) -> Int {
 pub proof fn numbers_differ(grid: Grid, first: Node, second: Node) {
   require is_node(grid, first), is_node(grid, second)
   claim if number_of(grid, first) == number_of(grid, second) { first == second }
-
-  if first is :sum(one) and second is :sum(other) and one.row != other.row {
-    prove grid.outline.ranks[one.row] != grid.outline.ranks[other.row]
-    prove (first_number(grid, one.row) - first_number(grid, other.row)).abs() >= grid.columns
-  }
 }

@@ -63,7 +63,5 @@ pub proof fn rises_add_up(outline: Outline, level: fn(Int) -> Int, start: Int) {
       row => rise(outline, level, start, row),
       row => rise(outline, level, parent, row),
     )
-  } else {
-    sum_bounds(range_list(0, outline.rows), row => rise(outline, level, start, row), 0, 0)
   }
 }
