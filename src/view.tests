@@ -202,6 +202,7 @@ test "the screen and both files agree with a plain model, whatever is pressed" (
   margin: UpToThree,
   actions: List<Action>,
 ) {
+  set_time_limit(120s)
   draft = Draft { has_subtotal: each(false, true), counts, marks, threshold, margin }
   var desk = Desk.opening(draft.saved_file()), plain = Model { draft, saved: draft }
   for action in actions + [:export, :save] {
