@@ -1,13 +1,15 @@
 # Notes
 
 ## Open questions
-None.
+- What should an extract's Total row have where the subtotal's own cell is hidden? The ticket asks for
+  the totals of its rows, but that total is the hidden value, and with the published file it can give
+  away sensitive cells in other regions too. Rules 1 to 3 come first, so it has `S` there.
 
 ## Rules that must always hold
 1. The range that I'm shown is exact. No table that fits the visible cells, the subtotals and the
    totals puts the cell outside it, and some such table reaches each end.
 2. I can't export while any sensitive cell's range is narrower than my margin.
-3. A hidden value never appears in the published file.
+3. A hidden value never appears in the published file, or in an extract.
 4. Visible values and totals are published exactly as they are in my table.
 5. If I accept the suggestions, every red cell that hiding can protect is protected.
 6. My own table is never damaged. Only typing a count changes one, what I save is what I get back,
@@ -21,6 +23,10 @@ None.
 10. A save never lets more people read my hidden counts than could before.
 11. A subtotal always equals the sum of its rows, on the screen and in both files. Subtotals and the
     Total row count each ordinary row once.
+12. An extract has every row of its subtotal's range, each just as the published file would have it,
+    and no row from elsewhere.
+13. Writing an extract changes neither my table nor the published file. Rules 2 and 9 hold for it as
+    for any export.
 
 ## Other rules
 - A count from 1 to just below the threshold is sensitive, and so is any cell that she flags. The
@@ -79,3 +85,11 @@ None.
   lines they shrink, to no fewer than three, and may be cut short.
 - A number that doesn't fit on the screen is shown as `…`.
 - An export doesn't save the table.
+- In an extract's name, only a final `.csv`, in lower case, is dropped from the published file's.
+  Letters and digits may be of any script, and an accent that's stored apart stays with its letter.
+  A run of other characters at either end becomes a `-` too, so "Otago (all)" gives `p-Otago-all-.csv`.
+- Two subtotals may give the same name, as "A/B" and "A B" do. The question before an extract is
+  replaced names the file.
+- An extract is refused if its name is a symbolic link, or leads to the table's file or the published
+  file, even a missing one. It's also refused while those two are one file, or either is a broken link.
+- On an ordinary row, `x` says to move to a subtotal even if some cells are red.
