@@ -1,10 +1,10 @@
-// The file that's released to the public.
+// The files that are released to the public: the whole table, and extracts of it.
 import csv
 import ./audit { is_protected }
 import ./bounds { is_possible }
 import ./csv_file { Record, has_just }
-import ./grid { Count, Grid, Position, fits, have_same_shape, row_sum }
-import ./sheet { Sheet, have_same_names, is_total_row, total_fields }
+import ./grid { Count, Grid, Position, block_sum, fits, have_same_shape, row_sum, sum_of }
+import ./sheet { Sheet, have_same_names, is_total_row, total_fields, total_name }
 
 // Returns the published file, or none while any cell's range is too narrow.
 pub fn to_csv(sheet: Sheet) -> Text? {
@@ -107,4 +107,88 @@ fn row_fields(grid: Grid, row: Size, name: Str) -> Record {
 
   fields.push("{grid.row_total(row)}")
   fields
+}
+
+// Returns one subtotal's extract, or none while any cell's range is too narrow, even outside it.
+pub fn extract_csv(sheet: Sheet, subtotal: Size) -> Text? {
+  require subtotal < sheet.grid.rows and not sheet.grid.outline.is_ordinary(subtotal)
+  claim (result is not none) == is_releasable(sheet)
+  claim if result is some(file) {
+    has_just(csv.rows(file, ','), extract_records(sheet, subtotal), true)
+  }
+
+  if not audit.exposed_cells(sheet.grid, sheet.policy).is_empty() { return none }
+  csv_file.write(extract_records(sheet, subtotal), for_people: true)
+}
+
+pub proof fn hidden_values_make_no_difference_to_extracts(
+  first: Sheet,
+  second: Sheet,
+  subtotal: Size,
+) {
+  require have_same_names(first, second), look_alike(first.grid, second.grid)
+  require subtotal < first.grid.rows and not first.grid.outline.is_ordinary(subtotal)
+  claim if extract_csv(first, subtotal) returns some(file)
+      and extract_csv(second, subtotal) returns some(other) {
+    file == other
+  }
+
+  if extract_records(first, subtotal) returns records
+      and extract_records(second, subtotal) returns others {
+    extracts_are_alike(first, second, subtotal, records, others)
+  }
+}
+
+proof fn extracts_are_alike(
+  first: Sheet,
+  second: Sheet,
+  subtotal: Size,
+  records: [Record],
+  others: [Record],
+) {
+  require have_same_names(first, second), look_alike(first.grid, second.grid)
+  require is_extract(first, subtotal, records), is_extract(second, subtotal, others)
+  claim records == others
+}
+
+// Each total that's given counts the ordinary rows of the range once, and no subtotal within it.
+pub proof fn extract_totals_add_up(sheet: Sheet, subtotal: Size, records: [Record]) {
+  require is_extract(sheet, subtotal, records)
+  claim every column in 0..sheet.grid.columns {
+    if sheet.grid.marks[subtotal][column] == :shown {
+      records[records.size - 1][column + 1]
+        == signed_decimal(sum_of(sheet.grid.outline, sheet.grid.counts, subtotal, column))
+    }
+  }
+
+  claim records[records.size - 1][sheet.grid.columns + 1]
+    == signed_decimal(block_sum(sheet.grid.outline, sheet.grid.counts, subtotal))
+
+  grid.row_is_sum(sheet.grid, sheet.grid.counts, subtotal)
+}
+
+// The header, each row of the range, and then the subtotal's own row under the name Total.
+spec fn is_extract(sheet: Sheet, subtotal: Int, records: [Record]) -> Bool {
+  0 <= subtotal < sheet.grid.rows
+    and sheet.grid.outline.ranges[subtotal] is some(range)
+    and records.size == range_list(range.first, range.last + 1).size + 2
+    and records[0] == [sheet.corner] + sheet.column_names + ["Total"]
+    and every at, row in range_list(range.first, range.last + 1) {
+      is_public_row(sheet.grid, row, sheet.row_names[row], records[at + 1])
+    }
+    and is_public_row(sheet.grid, subtotal, "Total", records[records.size - 1])
+}
+
+fn extract_records(sheet: Sheet, subtotal: Size) -> List<Record> {
+  claim is_extract(sheet, subtotal, result)
+
+  range = sheet.grid.outline.range(subtotal)
+  var records: List<Record> = [sheet.header()]
+  for row in range.first..range.last + 1 {
+    records.push(row_fields(sheet.grid, row, sheet.row_names[row]))
+  }
+
+  // These totals are the subtotal's cells, so any that's hidden has to stay so.
+  records.push(row_fields(sheet.grid, subtotal, total_name))
+  records
 }

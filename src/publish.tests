@@ -1,6 +1,6 @@
 import ./audit { Policy }
 import ./reader
-import ./samples { NestedGrid, SmallGrid, UpToThree, sheet_of }
+import ./samples { NestedGrid, SmallGrid, UpToThree, grid_of, sheet_of }
 
 fn published(text: Str) -> Text? { to_csv(Sheet.parse(text)) }
 
@@ -55,5 +55,41 @@ test "a table is released just when a patient reader is kept at bay" (
   for cell in small.cells() {
     expected = if small.mark(cell) == :shown { "{small.count(cell)}" } else { "S" }
     expect records[cell.row + 1][cell.column + 1] == expected
+  }
+}
+
+test "an extract's Total row doesn't give away a subtotal's hidden cells" {
+  sheet = sheet_of(grid_of("2* 30* 10 / 40 50 20 / 42* 80* 30 = 0 1 / 7* 8* 9"))
+  expect extract_csv(sheet, 2)
+    == "\u{feff}Region,C1,C2,C3,Total\r\nR1,S,S,10,42\r\nR2,40,50,20,110\r\nTotal,S,S,30,152\r\n"
+}
+
+test "an extract is cut from the published file, and is blocked whenever that is" (
+  nested: NestedGrid,
+  threshold: UpToThree,
+) {
+  var small = nested.grid()
+
+  // Few tables pass until the cells that a reader can work out are shown.
+  if each(true, false) {
+    for cell, (low, high) in reader.extremes(small) {
+      if low == high { small.set_mark(cell, :shown) }
+    }
+  }
+
+  sheet = Sheet {
+    ..sheet_of(small, Policy { threshold, margin: 1 }),
+    row_names: List.filled_by(small.rows, row => "=\"R{row}\""),
+  }
+
+  whole = to_csv(sheet)
+  for subtotal in small.outline.subtotals() {
+    range = small.outline.range(subtotal)
+    expect extract_csv(sheet, subtotal) == whole.map(file => {
+      lines = file.lines()
+      rows = lines[range.first + 1..range.last + 2].join("\r\n")
+      totals = csv.rows(file, ',')[subtotal + 1][1..].join(",")
+      "\u{feff}{lines[0]}\r\n{rows}\r\nTotal,{totals}\r\n"
+    })
   }
 }
