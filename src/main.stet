@@ -35,7 +35,12 @@ fn run_on_screen(edit app: App) -> ui.Ending {
 
 fn main() -> u8 {
   options = cli.read<Options>("hidden-cells") catch e { return cli.report(e) }
-  paths = Files { source: options.source.path(), published: options.published.path() }
+  paths = Files {
+    source: options.source.path(),
+    published: options.published.path(),
+    published_folder: "{options.published.setting().parent_folder()}",
+  }
+
   loaded = paths.load() catch e {
     return io.report(1, "hidden-cells: can't open the table: {e}")
   }

@@ -1,17 +1,24 @@
-// The two files: the statistician's own table, and the one that she publishes.
+// The files: the statistician's own table, the one that she publishes, and the extracts beside
+// that.
 import file_changes { Snapshot }
 import io
+import system
+import ./extract_name
 import ./publish { is_releasable }
 import ./sheet { Sheet }
 
-pub data Files { source: Path, published: Path }
+pub data Files { source: Path, published: Path, published_folder: Path }
 
 const owner_only = 0o600
 
-pub table Refusal | message: LogLine {
-  blocked         | "some cells are still red"
-  same_file       | "the table and the published file have to be different files"
-  broken_link     | "the table's file is missing, and one of the two names is a broken link"
+pub table Refusal      | message: LogLine {
+  blocked              | "some cells are still red"
+  same_file            | "the table and the published file have to be different files"
+  broken_link          | "the table's file is missing, and one of the two names is a broken link"
+  no_name              | "the published file's name is a folder's"
+  extract_is_table     | "the extract would overwrite your table"
+  extract_is_published | "the extract would overwrite the published file"
+  published_link       | "the published file's name is a broken link, which could lead to the extract"
 }
 
 pub Refusal is Shown {
@@ -69,6 +76,45 @@ pub fn Files.export(self, sheet: Sheet) {
 
 pub fn Files.is_published(self) -> Bool { io.exists(@published) }
 
+// The name comes from her table, but it's a single name, and so can't lead out of the folder.
+pub fn Files.extract_path(self, subtotal_name: Str) -> Path {
+  published = @published.name() else fail Refusal.no_name
+  name = extract_name.of(system.decode_file_name(published.bytes), subtotal_name)
+  "{@published_folder}/{name}"
+}
+
+pub fn Files.export_extract(self, sheet: Sheet, subtotal: Size) {
+  require subtotal < sheet.grid.rows and not sheet.grid.outline.is_ordinary(subtotal)
+  claim before io.save(path, contents, _) {
+    is_releasable(sheet)
+      and Files.extract_path(self, sheet.row_names[subtotal]) returned path
+      and publish.extract_csv(sheet, subtotal) is some(text)
+      and contents == text.bytes
+  }
+
+  claim before io.save(path, _, _) {
+    io.is_same_file(path, @source) returned false
+      and io.is_same_file(path, @published) returned false
+  }
+
+  claim never uses files except [files.read, io.save]
+  claim if succeeds { io.save returned _ }
+  claim (fails Refusal.blocked) == not is_releasable(sheet)
+
+  extract = publish.extract_csv(sheet, subtotal) else fail Refusal.blocked
+  destination = @extract_path(sheet.row_names[subtotal])
+  @check_apart(destination)
+  io.save(destination, extract)
+}
+
+// This fails if what's there is the table or the published file, which she mustn't be offered to
+// replace.
+pub fn Files.has_extract(self, subtotal_name: Str) -> Bool {
+  path = @extract_path(subtotal_name)
+  @check_apart(path)
+  io.exists(path)
+}
+
 // The check at the start isn't enough, since a link may be made while the table is open.
 spec fn were_found_distinct(paths: Files) -> Bool {
   last io.is_same_file(first, second) returned false
@@ -83,6 +129,19 @@ fn Files.check_distinct(self) {
   // A missing file is the same as no other, yet writing it could make one that has both names.
   if is_broken_link(@source) or is_broken_link(@published) { fail Refusal.broken_link }
   if io.is_within(@source, @published) { fail Refusal.same_file }
+}
+
+// If the extract's own name is a link, io.save refuses it.
+fn Files.check_apart(self, extract: Path) {
+  @check_distinct()
+  if is_broken_link(@published) { fail Refusal.published_link }
+  if would_overwrite(extract, @source) { fail Refusal.extract_is_table }
+  if would_overwrite(extract, @published) { fail Refusal.extract_is_published }
+}
+
+// A file that's missing can only be known by its name.
+fn would_overwrite(path: Path, other: Path) -> Bool {
+  io.is_same_file(path, other) or io.is_within(path, other)
 }
 
 fn is_broken_link(path: Path) -> Bool { io.exists(path) and io.stat(path) is none }

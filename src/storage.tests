@@ -7,6 +7,11 @@ import ./samples { grid_of, sheet_of }
 
 fn unmarked() -> Sheet { sheet_of(grid_of("2 10 / 7 20")) }
 fn marked() -> Sheet { sheet_of(grid_of("2* 10* / 7* 20*")) }
+fn with_subtotal() -> Sheet { sheet_of(grid_of("2* 10* / 7* 20* / 9 30 = 0 1")) }
+
+fn usual_paths() -> Files {
+  Files { source: "table.csv", published: "out.csv", published_folder: "." }
+}
 
 fn disk_with_table() -> FakeDisk {
   var disk = FakeDisk.new()
@@ -21,7 +26,7 @@ fn is_one_of(name: Str, versions: [Text?]) -> Bool {
 }
 
 test "neither file is ever left half written" {
-  paths = Files { source: "table.csv", published: "out.csv" }
+  paths = usual_paths()
   sheet = marked()
   tables: List<Text?> = [unmarked().to_csv(), sheet.to_csv()]
   releases = [none, publish.to_csv(sheet)]
@@ -39,7 +44,7 @@ test "neither file is ever left half written" {
 }
 
 test "a link that's made after loading can't send either file to the other" {
-  paths = Files { source: "table.csv", published: "out.csv" }
+  paths = usual_paths()
   expect paths.load() == unmarked()
   file_details.make_symlink("table.csv", "out.csv")
   expect paths.export(marked()) fails Refusal.same_file
@@ -48,7 +53,7 @@ test "a link that's made after loading can't send either file to the other" {
 }
 
 test "a file that isn't text counts as another program's edit, but a missing one doesn't" {
-  paths = Files { source: "table.csv", published: "out.csv" }
+  paths = usual_paths()
   expect not paths.has_changed_from(unmarked()) and paths.has_changed_from(marked())
   io.save(paths.source, [0xff])
   expect paths.has_changed_from(unmarked())
@@ -57,7 +62,7 @@ test "a file that isn't text counts as another program's edit, but a missing one
 }
 
 test "a save can't reach the published file once the table's file has gone" {
-  paths = Files { source: "table.csv", published: "out.csv" }
+  paths = usual_paths()
   io.remove(paths.source)
   file_details.make_symlink("table.csv", "out.csv")
   paths.save(marked()) catch _ {}
@@ -67,7 +72,7 @@ test "a save can't reach the published file once the table's file has gone" {
 type Link = none_made | to_table | to_published | through_third | both_to_third | folder
 
 test "however the names are linked, neither file is written under the other's name" {
-  paths = Files { source: "own/t.csv", published: "web/t.csv" }
+  paths = Files { source: "own/t.csv", published: "web/t.csv", published_folder: "web" }
   (link, has_table) = (each(Link.all), each(true, false))
   io.make_folders("own")
   if link != :folder { io.make_folders("web") }
@@ -112,7 +117,7 @@ fn modes_of_secrets() -> List<Int> {
 }
 
 test "a save lets no more people read the hidden counts, wherever it's cut short" {
-  paths = Files { source: "table.csv", published: "out.csv" }
+  paths = usual_paths()
   (mode, has_gone) = (each(0o600, 0o640, 0o664), each(true, false))
   Fs.default_umask = each(0, 0o022, 0o077)
   file_details.chmod(paths.source, mode)
@@ -128,7 +133,7 @@ test "a save lets no more people read the hidden counts, wherever it's cut short
 }
 
 test "a private table stays private if it's moved in the middle of a save" {
-  paths = Files { source: "table.csv", published: "out.csv" }
+  paths = usual_paths()
   file_details.chmod(paths.source, 0o600)
   simulate(() => {
     _ = tasks.map([true, false], is_saver => {
@@ -142,7 +147,7 @@ test "a private table stays private if it's moved in the middle of a save" {
 }
 
 test "a save that was cut short doesn't stop the next, even on a disk with no locks" {
-  paths = Files { source: "table.csv", published: "out.csv" }
+  paths = usual_paths()
   Fs.has_flock = each(true, false)
   Disk.power_loss_after = each(0..12)
   paths.save(marked()) catch _ {}
@@ -150,4 +155,76 @@ test "a save that was cut short doesn't stop the next, even on a disk with no lo
   Disk.power_loss_after = -1
   paths.save(marked())
   expect paths.load() == marked()
+}
+
+test "an extract is never left half written, and never touches the other two files" {
+  sheet = with_subtotal()
+  extracts = [none, publish.extract_csv(sheet, 2)]
+  tables: List<Text?> = [unmarked().to_csv()]
+  always(
+    () => is_one_of("out-R3.csv", extracts)
+      and is_one_of("table.csv", tables)
+      and not Fs.files.has("out.csv"),
+    () => {
+      simulate(() => sim.with_crashes(() => {
+        usual_paths().export_extract(sheet, 2) catch _ {}
+      }))
+
+      Disk.restart(Sim.below(9))
+    },
+  )
+}
+
+test "an extract can't take the table's name, even if that file has gone" {
+  io.make_folders("own")
+  file_details.make_symlink(".", "here")
+  sources: List<Path> = ["out-R3.csv", "own/../out-R3.csv", "here/out-R3.csv"]
+  paths = Files { ..usual_paths(), source: sources[each(0..3)] }
+  if each(true, false) { io.rename("table.csv", paths.source) }
+  before = copy Fs.files
+  expect paths.export_extract(with_subtotal(), 2) fails Refusal.extract_is_table
+  expect Fs.files == before
+}
+
+type ExtractLink = from_extract | to_extract | to_extract_through_third | hard
+
+test "however an extract's name is linked, it changes neither of the other two files" {
+  paths = usual_paths()
+  io.save(paths.published, "earlier")
+  (other, link, has_gone) =
+    ([paths.source, paths.published][each(0, 1)], each(ExtractLink.all), each(true, false))
+  match link {
+    :from_extract => file_details.make_symlink(other, "out-R3.csv")
+    :to_extract => {
+      io.rename(other, "out-R3.csv")
+      file_details.make_symlink("out-R3.csv", other)
+    }
+    :to_extract_through_third => {
+      io.rename(other, "out-R3.csv")
+      file_details.make_symlink("out-R3.csv", "third")
+      file_details.make_symlink("third", other)
+    }
+    :hard if has_gone => return
+    :hard => file_details.make_hard_link(other, "out-R3.csv")
+  }
+
+  if has_gone {
+    io.remove(if link == :from_extract { other } else { "out-R3.csv" })
+  }
+
+  before = copy Fs.files
+  if has_gone and link == :from_extract {
+    expect paths.export_extract(with_subtotal(), 2) fails io.Error { reason: :denied, .. }
+  } else {
+    expect paths.export_extract(with_subtotal(), 2) fails Refusal(_)
+  }
+
+  expect Fs.files == before
+}
+
+test "an extract doesn't follow a link to some other file" {
+  io.save("notes.txt", "mine")
+  file_details.make_symlink("notes.txt", "out-R3.csv")
+  expect usual_paths().export_extract(with_subtotal(), 2) fails io.Error { reason: :denied, .. }
+  expect Fs.files["notes.txt"] == "mine"
 }

@@ -32,7 +32,7 @@ fn Desk.new(start: Grid = grid_of(one_small_count), size: (Int, Int) = (80, 24))
 }
 
 fn Desk.opening(file: Str, size: (Int, Int) = (80, 24)) -> Desk {
-  paths = Files { source: "table.csv", published: "out.csv" }
+  paths = Files { source: "table.csv", published: "out.csv", published_folder: "." }
   io.save(paths.source, file)
   Desk { app: App.new(paths.load(), paths), session: ui.Session.new(size) }
 }
