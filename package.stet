@@ -2,4 +2,8 @@ stet 55 sha384:26ddffcae810c9e652173bd82c143449b901fbec22662ef3d37be99e9c436ea6b
 
 // All that this program may access. If its code needs more, stet check says what to add.
 limits src/main.stet
-  may edit $1, $2
+  // Extracts go beside $2, and a limit can't name the folder that an argument is in. The claims in
+  // src/main.stet and src/storage.stet say which files are written.
+  may edit anything
+  only src/storage, test/run may use files
+  nobody may use other opt-outs

@@ -14,6 +14,7 @@ const keys = [
   ("u", "Undo"),
   ("s", "Save your own table, with its hidden counts"),
   ("e", "Export the published file"),
+  ("x", "Export an extract: just this subtotal's rows and their totals"),
   ("q", "Quit"),
 ]
 

@@ -2,7 +2,7 @@
 import sockets { FakeSignals }
 import system { FakeDisk, FakeEnv, FakeLog, FakeStdin, FakeStdout }
 import unix { FakeTerminal }
-import ./samples { file_of, top_of_the_south }
+import ./samples { file_of, south_island, top_of_the_south }
 
 const table_text = "Region,Mining,Retail,Total\nGisborne,2,10,12\nOtago,7,20,27\nTotal,9,30,39\n"
 
@@ -116,4 +116,16 @@ test "a table isn't opened while its subtotal is declared wrongly, or not at all
   )
   Fs.files["table.csv"] = file_of(top_of_the_south.cut('#').0 + line).into_bytes()
   expect main() == 1 and Log.lines == ["hidden-cells: can't open the table: {message}"]
+}
+
+test "an extract goes beside the published file, under its subtotal's name" {
+  run_as_written()
+  Env.arguments = ["table.csv", "out/2027.csv"]
+  io.make_folders("out")
+  io.save("table.csv", file_of(south_island.replace("West Coast", "Hawke's Bay/Tairāwhiti")))
+  Stdin.after(1s, "\x1b[B".repeat(4) + "x")
+  Stdin.after(2s, "q")
+  expect main() == 0 and Fs.files.size == 2
+  expect Fs.files["out/2027-Hawke-s-Bay-Tairāwhiti.csv"]
+    == "\u{feff}Area,Farms,Mines,Total\r\nBuller,30,50,80\r\nGrey,60,70,130\r\nTotal,90,120,210\r\n"
 }

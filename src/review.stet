@@ -3,6 +3,7 @@
 import ./audit { is_protected }
 import ./bounds { Bounds, are_exact }
 import ./grid { Grid, Position, has_new_marks, is_on_show }
+import ./publish { is_releasable }
 import ./sheet { Sheet }
 import ./suggest { accepts, is_hopeless, is_suggested, protects_all_but }
 
@@ -46,6 +47,13 @@ pub fn Review.new(take sheet: Sheet) -> Review {
   }
 
   Review { sheet, exposed: Set.of(exposed), hopeless: advice.hopeless, suggested }
+}
+
+pub fn Review.is_blocked(self) -> Bool {
+  claim result == not is_releasable(@sheet)
+
+  prove if @exposed.keys().first() is some(cell) { @exposed.has(cell) }
+  not @exposed.is_empty()
 }
 
 // A large table has thousands of hidden cells, so bounds are only found for those that she looks

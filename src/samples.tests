@@ -8,6 +8,9 @@ import ./sheet { Sheet }
 // A table with a subtotal, and / between its lines.
 pub const top_of_the_south = "Region,Farms,Mines,Total / Nelson,2*,30*,32 / Tasman,40,50,90 / Top of the South,42,80,122 / Otago,7*,8*,15 / Southland,60,70,130 / Total,109,158,267 / #subtotal,Top of the South,Nelson,Tasman"
 
+// One subtotal is above its rows, and holds another that's below its own.
+pub const south_island = "Area,Farms,Mines,Total / South Island,110,150,260 / Nelson,20,30,50 / Buller,30,50,80 / Grey,60,70,130 / West Coast,90,120,210 / Auckland,7,8,15 / Total,117,158,275 / #subtotal,South Island,Nelson,West Coast / #subtotal,West Coast,Buller,Grey"
+
 pub fn file_of(lines: Str) -> Text { lines.replace(" / ", "\n") }
 
 // Reads rows such as "2* 10 / 7! 0", in which * is hidden and ! is flagged. A subtotal's row

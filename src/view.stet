@@ -15,17 +15,25 @@ const page_rows = 10
 
 type Mode = browsing | reading_help | typing(NumberDialog) | confirming(Question)
 
+// What an export writes.
+type Release = whole_table | extract(subtotal: Size)
+
 type Question =
-  | pass_over_edit
-  | replace_published(may_pass_over_edit: Bool)
+  | pass_over_edit(Release)
+  | replace_earlier(Release, may_pass_over_edit: Bool, path: Path)
   | replace_source
   | discard_changes
 
-table wording(question: Question) -> Str {
-  :pass_over_edit       => "Another program has changed the table's file. Export the table on the screen anyway?"
-  :replace_published(_) => "The published file already exists. Replace it?"
-  :replace_source       => "Another program has changed the table's file. Save over its changes?"
-  :discard_changes      => "You have unsaved changes. Quit and lose them?"
+fn wording(question: Question) -> Text {
+  match question {
+    :pass_over_edit(_) =>
+      "Another program has changed the table's file. Export the table on the screen anyway?"
+    :replace_earlier(:whole_table, _, _) => "The published file already exists. Replace it?"
+    :replace_earlier(:extract(_), _, path) =>
+      "The extract {path.display()} already exists. Replace it?"
+    :replace_source => "Another program has changed the table's file. Save over its changes?"
+    :discard_changes => "You have unsaved changes. Quit and lose them?"
+  }
 }
 
 // What the last key did. It takes the place of the status line until the next key.
@@ -175,9 +183,10 @@ fn App.ask_for(edit self, number: Number) {
 fn file_keys(edit app: App) {
   if ui.is_pressed(:char('s'), help: "save") { app.save(is_confirmed: false) }
   if ui.is_pressed(:char('e'), help: "export") {
-    app.export(may_pass_over_edit: false, may_replace: false)
+    app.export(:whole_table, may_pass_over_edit: false, may_replace: false)
   }
 
+  if ui.is_pressed(:char('x')) { app.export_selected_subtotal() }
   if ui.is_pressed(:char('q'), help: "quit") {
     if app.is_saved() { ui.quit() } else { app.mode = :confirming(:discard_changes) }
   }
@@ -190,8 +199,10 @@ fn confirm(edit app: App, question: Question) {
     if ui.is_pressed(:char('y'), help: "yes") {
       app.mode = :browsing
       match question {
-        :pass_over_edit => app.export(may_pass_over_edit: true, may_replace: false)
-        :replace_published(may_pass_over_edit) => app.export(may_pass_over_edit, may_replace: true)
+        :pass_over_edit(release) =>
+          app.export(release, may_pass_over_edit: true, may_replace: false)
+        :replace_earlier(release, may_pass_over_edit, _) =>
+          app.export(release, may_pass_over_edit, may_replace: true)
         :replace_source => app.save(is_confirmed: true)
         :discard_changes => ui.quit()
       }
@@ -223,32 +234,79 @@ fn App.save(edit self, is_confirmed: Bool) {
   }
 }
 
+fn App.export_selected_subtotal(edit self) {
+  if not @editor.grid().is_subtotal(@editor.cursor) {
+    @notice = Notice {
+      text: "Not exported: move to a subtotal's row to write its extract.",
+      color: :red,
+    }
+
+    return
+  }
+
+  @export(:extract(@editor.cursor.row), may_pass_over_edit: false, may_replace: false)
+}
+
 // This runs again after each yes, since either file may have changed while a question was open.
-fn App.export(edit self, may_pass_over_edit: Bool, may_replace: Bool) {
+fn App.export(edit self, release: Release, may_pass_over_edit: Bool, may_replace: Bool) {
   // What's exported is the table on the screen, with its margin, and not the one last saved.
-  claim before Files.export(paths, sheet) { paths == old @paths and sheet == (old @editor).sheet() }
+  claim before Files.export(paths, sheet) {
+    release == :whole_table and paths == old @paths and sheet == (old @editor).sheet()
+  }
+
+  claim before Files.export_extract(paths, sheet, subtotal) {
+    release == :extract(subtotal) and paths == old @paths and sheet == (old @editor).sheet()
+  }
+
   claim before io.save(_, _, _) {
     may_pass_over_edit or Files.has_changed_from(old @paths, old @saved) returned false
   }
 
-  claim before io.save(_, _, _) { may_replace or Files.is_published returned false }
+  claim before io.save(_, _, _) {
+    may_replace
+      or if release == :whole_table {
+        Files.is_published returned false
+      } else {
+        Files.has_extract returned false
+      }
+  }
+
   claim Files.save never called and @saved == old @saved
 
   {
-    is_blocked = not @editor.review.exposed.is_empty()
+    is_blocked = @editor.review.is_blocked()
     if not is_blocked and not may_pass_over_edit and @paths.has_changed_from(@saved) {
-      @mode = :confirming(:pass_over_edit)
+      @mode = :confirming(:pass_over_edit(release))
       return
     }
 
-    if not is_blocked and not may_replace and @paths.is_published() {
-      @mode = :confirming(:replace_published(may_pass_over_edit))
+    path = @path_of(release)
+    if not is_blocked and not may_replace and @has_earlier(release) {
+      @mode = :confirming(:replace_earlier(release, may_pass_over_edit, path))
       return
     }
 
-    @paths.export(@editor.sheet())
-    @notice = Notice { text: "Exported to {@paths.published.display()}.", color: :green }
+    match release {
+      :whole_table => @paths.export(@editor.sheet())
+      :extract(row) => @paths.export_extract(@editor.sheet(), row)
+    }
+
+    @notice = Notice { text: "Exported to {path.display()}.", color: :green }
   } catch e {
     @notice = Notice { text: "Not exported: {e}.", color: :red }
+  }
+}
+
+fn App.path_of(self, release: Release) -> Path {
+  match release {
+    :whole_table => @paths.published
+    :extract(row) => @paths.extract_path(@editor.sheet().row_names[row])
+  }
+}
+
+fn App.has_earlier(self, release: Release) -> Bool {
+  match release {
+    :whole_table => @paths.is_published()
+    :extract(row) => @paths.has_extract(@editor.sheet().row_names[row])
   }
 }

@@ -3,7 +3,9 @@ import system { FakeDisk }
 import ./audit { Policy }
 import ./grid { Count, Grid, Mark }
 import ./model { Action, Draft, Model }
-import ./samples { SmallGrid, Tiny, UpToThree, file_of, grid_of, sheet_of, top_of_the_south }
+import ./samples {
+  SmallGrid, Tiny, UpToThree, file_of, grid_of, sheet_of, south_island, top_of_the_south,
+}
 
 const down = "\x1b[B"
 const right = "\x1b[C"
@@ -471,8 +473,10 @@ test "the question for a new count names its cell whole" {
   expect desk.read_after("\r").contains("│ Nelson, Other machinery and equipment wholesaling: 2")
 }
 
-fn Desk.published(self) -> Text {
-  io.read_text(@app.paths.published).trim_prefix("\u{feff}").lines().join(" / ")
+fn Desk.published(self) -> Text { lines_in(@app.paths.published) }
+
+fn lines_in(path: Path) -> Text {
+  io.read_text(path).trim_prefix("\u{feff}").lines().join(" / ")
 }
 
 test "a subtotal has a sign before its name, which the help explains, and its details say so" {
@@ -589,4 +593,101 @@ test "the islands give away the sample's mines, until ordinary cells are hidden"
   expect desk.read_after("a").contains("Ready to export")
   _ = desk.press("e")
   expect desk.published().contains(" / {north} / ") and desk.published().contains(" / {south} / ")
+}
+
+const west_coast_extract =
+  "Area,Farms,Mines,Total / Buller,30,50,80 / Grey,60,70,130 / Total,90,120,210"
+
+test "x writes the extract of the table on the screen, and no other file" {
+  var desk = Desk.opening(file_of(top_of_the_south))
+  text = desk.read_after("a" + down + down + "x")
+  expect text.contains("Exported to ./out-Top-of-the-South.csv.") and text.contains("(unsaved)")
+  expect lines_in("out-Top-of-the-South.csv")
+    == "Region,Farms,Mines,Total / Nelson,S,S,32 / Tasman,S,S,90 / Total,42,80,122"
+  expect Fs.files.size == 2 and Fs.files["table.csv"] == file_of(top_of_the_south)
+  expect desk.read_after("?").contains("x Export an extract")
+}
+
+test "a red cell in another region blocks an extract, before anything is asked" {
+  var desk = Desk.opening(file_of(top_of_the_south))
+  if each(false, true) {
+    io.save("table.csv", "edited")
+    io.save("out-Top-of-the-South.csv", "earlier")
+  }
+
+  before = copy Fs.files
+  text = desk.read_after(down + " " + right + " ")
+  expect text.contains("Otago 7–7× 8–8×") and text.contains("2 red cells")
+  expect desk.read_after("x").contains("move to a subtotal")
+  expect desk.read_after(down + "x").contains("Not exported: some cells are still red.")
+  expect Fs.files == before
+}
+
+test "an extract keeps the subtotals within it, and an ordinary row has none" {
+  var desk = Desk.opening(file_of(south_island))
+  _ = desk.press("x")
+  expect lines_in("out-South-Island.csv")
+    == "Area,Farms,Mines,Total / Nelson,20,30,50 / Buller,30,50,80 / Grey,60,70,130 / West Coast,90,120,210 / Total,110,150,260"
+  expect desk.read_after(down + down + "x").contains("move to a subtotal") and Fs.files.size == 2
+  _ = desk.press(down + down + right + "x")
+  expect lines_in("out-West-Coast.csv") == west_coast_extract
+}
+
+test "an earlier extract is replaced only after a yes" {
+  var desk = Desk.opening(file_of(south_island))
+  _ = desk.press("x")
+  before = copy Fs.files
+  _ = desk.press(down + "\r25\r" + page_up)
+  expect desk.read_after("x").contains("The extract ./out-South-Island.csv already")
+  expect not desk.read_after(each("n", "\x1b")).contains("Replace it?") and Fs.files == before
+  expect desk.read_after("x" + each("", down) + "y").contains("Exported")
+  extract = lines_in("out-South-Island.csv")
+  expect extract.contains(" / Nelson,25,30,55 / ") and extract.ends_with(" / Total,115,150,265")
+}
+
+test "an extract passes over another program's edit only after a yes of its own" {
+  var desk = Desk.opening(file_of(south_island))
+  edited = file_of(south_island.replace("Grey,60", "Grey,60!"))
+  io.save("table.csv", edited)
+  expect desk.read_after(down.repeat(4) + "x").contains("Another program has changed")
+  expect not desk.read_after("n").contains("Are you sure?") and Fs.files.size == 1
+  _ = desk.press("xy")
+  expect lines_in("out-West-Coast.csv") == west_coast_extract
+
+  expect desk.read_after("x").contains("anyway?") and desk.read_after("y").contains("Replace it?")
+  expect desk.read_after("y").contains("Exported") and desk.read_after("e").contains("anyway?")
+  expect Fs.files.size == 2 and Fs.files["table.csv"] == edited
+}
+
+test "an edit or a link that's made while it asks about an earlier extract is noticed" {
+  var desk = Desk.opening(file_of(south_island))
+  expect desk.read_after("xx").contains("Replace it?")
+  if each(true, false) {
+    io.save("table.csv", "edited")
+    expect desk.read_after("y").contains("anyway?")
+  } else {
+    file_details.make_symlink("out-South-Island.csv", "out.csv")
+    expect desk.read_after("y")
+      .contains("Not exported: the extract would overwrite the published file.")
+  }
+}
+
+test "it doesn't offer to replace the table as if it were an earlier extract" {
+  var desk = Desk.opening(file_of(south_island))
+  file_details.make_hard_link("table.csv", "out-South-Island.csv")
+  expect desk.read_after("x").contains("Not exported: the extract would overwrite your table.")
+}
+
+test "a subtotal's hidden cells stay hidden in its extract" {
+  var desk = Desk.opening(file_of(top_of_the_south))
+  _ = desk.press(down + down + " " + right + " x")
+  expect lines_in("out-Top-of-the-South.csv")
+    == "Region,Farms,Mines,Total / Nelson,S,S,32 / Tasman,40,50,90 / Total,S,S,122"
+}
+
+test "an extract that doesn't fit on the disk is reported" {
+  var desk = Desk.opening(file_of(south_island))
+  Fs.free_bytes = 0
+  expect desk.read_after("x").contains(`Not exported: "./out-South-Island.csv": `)
+    and Fs.files.size == 1
 }
