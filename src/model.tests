@@ -21,6 +21,7 @@ pub type Action =
   | undo
   | save
   | export
+  | extract
   | edit_elsewhere
 
 // The cells are in reading order. The counts in the subtotal's places aren't used.
@@ -37,6 +38,7 @@ pub data Model {
   saved: Draft,
   is_edited_elsewhere: Bool = false,
   published: Draft? = none,
+  extracted: Draft? = none,
   cursor: Size = 0,
   history: List<(Draft, Size)> = [],
 }
@@ -58,10 +60,17 @@ pub fn Model.keys_for(self, action: Action) -> Text {
     :undo => "u"
     :save => if @is_edited_elsewhere { "sy" } else { "s" }
     :export if not @draft.is_safe() => "e"
-    :export => "e" + "y".repeat([@is_edited_elsewhere, @published is not none].count(asks => asks))
+    :export => "e" + @yeses(@published)
+    :extract => if @can_extract() { "x" + @yeses(@extracted) } else { "x" }
     :edit_elsewhere => "\x1b"  // This only clears the last key's notice.
   }
 }
+
+fn Model.yeses(self, earlier: Draft?) -> Text {
+  "y".repeat([@is_edited_elsewhere, earlier is not none].count(asks => asks))
+}
+
+pub fn Model.can_extract(self) -> Bool { is_subtotal(@cursor) and @draft.is_safe() }
 
 pub fn Model.apply(edit self, action: Action) {
   before = copy @draft
@@ -89,6 +98,7 @@ pub fn Model.apply(edit self, action: Action) {
     :undo => (@draft, @cursor) = @history.pop() else return
     :save => (@saved, @is_edited_elsewhere) = (@draft, false)
     :export => if @draft.is_safe() { @published = @draft }
+    :extract => if @can_extract() { @extracted = @draft }
     :edit_elsewhere => @is_edited_elsewhere = true
   }
 
@@ -172,8 +182,12 @@ pub fn Draft.saved_file(self) -> Text {
   file_of(lines)
 }
 
-pub fn Draft.published_file(self) -> Text {
-  file_of(@lines(",", at => if @marks[at] == :shown { "{@count(at)}" } else { "S" }))
+fn Draft.published_lines(self) -> List<Text> {
+  @lines(",", at => if @marks[at] == :shown { "{@count(at)}" } else { "S" })
 }
+
+pub fn Draft.published_file(self) -> Text { file_of(@published_lines()) }
+
+pub fn Draft.extract_file(self) -> Text { file_of(@published_lines()[..4]).replace("R3", "Total") }
 
 fn file_of(lines: [Text]) -> Text { "\u{feff}{lines.join("\r\n")}\r\n" }

@@ -207,7 +207,7 @@ test "the screen and both files agree with a plain model, whatever is pressed" (
   set_time_limit(120s)
   draft = Draft { has_subtotal: each(false, true), counts, marks, threshold, margin }
   var desk = Desk.opening(draft.saved_file()), plain = Model { draft, saved: draft }
-  for action in actions + [:export, :save] {
+  for action in actions + [:export, :down, :down, :extract, :save] {
     // The model makes no suggestions, so their signs are left out.
     screen = desk.read_after(plain.keys_for(action)).replace("+", "")
     plain.apply(action)
@@ -219,9 +219,12 @@ test "the screen and both files agree with a plain model, whatever is pressed" (
       "R{plain.cursor / 3 + 1}, C{plain.cursor % 3 + 1}: {plain.draft.count(plain.cursor)} ("
     )
     expect screen.contains("(unsaved)") == (plain.draft != plain.saved)
-    expect screen.contains("Exported to") == (action == :export and plain.draft.is_safe())
+    expect screen.contains("Exported to")
+      == ((action == :export and plain.draft.is_safe())
+        or (action == :extract and plain.can_extract()))
     expect Fs.files["table.csv"] == plain.table_file()
     expect Fs.files.get("out.csv")?.utf8_lossy() == plain.published?.published_file()
+    expect Fs.files.get("out-R3.csv")?.utf8_lossy() == plain.extracted?.extract_file()
   }
 }
 

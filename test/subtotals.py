@@ -1,5 +1,8 @@
 #!/usr/bin/env python3
-"""Protects 67 districts in 16 regions and 2 islands, and then attacks the published file."""
+"""Protects 67 districts in 16 regions and 2 islands, and then attacks the published file.
+
+It also writes every extract, to a folder outside the working one, which the limits have to allow.
+"""
 import csv, fcntl, os, pty, random, signal, struct, subprocess, termios, time
 
 ISLANDS = [[3, 1, 10, 6, 1, 4, 3, 7, 8], [1, 1, 1, 3, 10, 5, 3]]  # each region's districts
@@ -29,16 +32,21 @@ def added_up(counts):
     return {row: line + [sum(line)] for row, line in lines.items()}
 
 
+def read_rows(path):
+    with open(path, encoding="utf-8-sig", newline="") as file:
+        return [(record[0], record[1:]) for record in list(csv.reader(file))[1:]]
+
+
 def publish(table, columns):
     """Returns the published rows, and how long the slower of two changes took."""
-    with open(f"table{columns}.csv", "w", newline="") as file:
+    with open(f"own/table{columns}.csv", "w", newline="") as file:
         writer = csv.writer(file)
         writer.writerow(["Area"] + [f"Class {c}" for c in range(columns)] + ["Total"])
         writer.writerows([[row] + line for row, line in table.items()] + declarations)
     keyboard, terminal = pty.openpty()
     fcntl.ioctl(terminal, termios.TIOCSWINSZ, struct.pack("HHHH", 50, 200, 0, 0))
     program = subprocess.Popen(
-        [os.environ["PROGRAM"], f"table{columns}.csv", f"out{columns}.csv"],
+        [os.environ["PROGRAM"], f"table{columns}.csv", f"../web/out{columns}.csv"], cwd="own",
         stdin=terminal, stdout=terminal, env={**os.environ, "TERM": "xterm"})
     os.close(terminal)
 
@@ -51,13 +59,13 @@ def publish(table, columns):
 
     press(b"", b"blocked")
     seconds = max(press(b"h", b"unsaved"), press(b"a", b"sensitive cell meets"))
+    extracts = b"\x1b[B".join(b"x" if children[row] else b"" for row in list(table)[:-1])
     try:
-        press(b"eqy", b"the end")
+        press(b"e" + extracts + b"qy", b"the end")
     except OSError:  # This is how Linux reports that the terminal has closed.
         pass
     assert program.wait() == 0
-    with open(f"out{columns}.csv", encoding="utf-8-sig", newline="") as file:
-        return {record[0]: record[1:] for record in list(csv.reader(file))[1:]}, seconds
+    return dict(read_rows(f"web/out{columns}.csv")), seconds
 
 
 def nudge(table, published, row, column, by):
@@ -91,7 +99,16 @@ def check_fits(table, published):
                for row in table for field, count in zip(published[row], table[row], strict=True))
 
 
+def check_extracts(published, columns):
+    names, rows = list(published), list(published.items())
+    for _, name, first, last in declarations:
+        expected = rows[names.index(first):names.index(last) + 1] + [("Total", published[name])]
+        assert read_rows(f"web/out{columns}-{name.replace(' ', '-')}.csv") == expected
+
+
 signal.alarm(120)
+os.mkdir("own")
+os.mkdir("web")
 for columns in (19, 506):
     rng = random.Random(1)
     sizes = {name: 1 + rng.lognormvariate(0, 1) for name in members["Total"]}
@@ -101,6 +118,7 @@ for columns in (19, 506):
     published, seconds = publish(truth, columns)
     assert columns > 19 or seconds < 1, f"a change took {seconds} seconds"
     check_fits(truth, published)
+    check_extracts(published, columns)
     assert "S" not in published["Total"] + [line[-1] for line in published.values()]
     small = [(row, c) for row in parent for c in range(columns) if 0 < truth[row][c] < THRESHOLD]
     assert all(published[row][c] == "S" for row, c in small)
