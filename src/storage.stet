@@ -1,6 +1,7 @@
 // The files: the statistician's own table, the one that she publishes, and the extracts beside
 // that.
 import file_changes { Snapshot }
+import file_details
 import io
 import system
 import ./extract_name
@@ -18,6 +19,7 @@ pub table Refusal      | message: LogLine {
   no_name              | "the published file's name is a folder's"
   extract_is_table     | "the extract would overwrite your table"
   extract_is_published | "the extract would overwrite the published file"
+  extract_link         | "the extract's name is a link to another file"
   published_link       | "the published file's name is a broken link, which could lead to the extract"
 }
 
@@ -131,12 +133,14 @@ fn Files.check_distinct(self) {
   if io.is_within(@source, @published) { fail Refusal.same_file }
 }
 
-// If the extract's own name is a link, io.save refuses it.
 fn Files.check_apart(self, extract: Path) {
   @check_distinct()
   if is_broken_link(@published) { fail Refusal.published_link }
   if would_overwrite(extract, @source) { fail Refusal.extract_is_table }
   if would_overwrite(extract, @published) { fail Refusal.extract_is_published }
+
+  // io.save would refuse this too, but it logs why over the screen.
+  if file_details.metadata(extract, follow: false)?.kind == :link { fail Refusal.extract_link }
 }
 
 // A file that's missing can only be known by its name.

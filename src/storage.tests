@@ -213,18 +213,13 @@ test "however an extract's name is linked, it changes neither of the other two f
   }
 
   before = copy Fs.files
-  if has_gone and link == :from_extract {
-    expect paths.export_extract(with_subtotal(), 2) fails io.Error { reason: :denied, .. }
-  } else {
-    expect paths.export_extract(with_subtotal(), 2) fails Refusal(_)
-  }
-
+  expect paths.export_extract(with_subtotal(), 2) fails Refusal(_)
   expect Fs.files == before
 }
 
 test "an extract doesn't follow a link to some other file" {
   io.save("notes.txt", "mine")
   file_details.make_symlink("notes.txt", "out-R3.csv")
-  expect usual_paths().export_extract(with_subtotal(), 2) fails io.Error { reason: :denied, .. }
+  expect usual_paths().export_extract(with_subtotal(), 2) fails Refusal.extract_link
   expect Fs.files["notes.txt"] == "mine"
 }
