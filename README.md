@@ -27,6 +27,7 @@ Press `a` to hide the suggested cells, marked `+`, and then `e` to export.
 | Enter | Change a count, and with it the subtotals that include it |
 | `m` | Set the margin: how far apart a sensitive cell's bounds have to be (3 at first) |
 | `t` | Set the threshold: counts above 0 and below it are sensitive (6 at first) |
+| `x` | On a subtotal's row, export an extract of just its rows |
 | `u`, `s`, `e`, `q`, `?` | Undo, save, export, quit, help |
 
 ## The files
@@ -73,6 +74,28 @@ cells won't do. The published file has each subtotal's row, with its own total, 
 **Only rows can be subtotals.** A column of subtotals is refused, and one that you add after the export
 may give hidden counts away.
 
+## Extracts
+
+With the cursor in a subtotal's row, `x` writes a small table of just that subtotal, in the published
+file's form. It has the header, the rows of its range, including any subtotals, and then the subtotal's
+own row under the name Total. For the table above, after `a`:
+
+    Region,Farms,Mines,Total
+    Nelson,S,S,32
+    Tasman,S,S,90
+    Total,42,80,122
+
+**Where the subtotal's own cell is hidden, the Total row has `S` too.** Don't fill it in by hand, since
+that can give away counts in other regions as well.
+
+It goes beside the published file, so `p.csv` gives `p-Top-of-the-South.csv`. Each run of characters
+other than letters and digits in the subtotal's name becomes one `-`. Like `e`, it's blocked by a red
+cell anywhere, and asks before it passes over another program's change or replaces an earlier file. It
+refuses to overwrite your table or the published file.
+
+An extract comes from the table on the screen, and not from the published file. **If you've changed the
+table since a release, the two together may give hidden counts away.**
+
 ## What's proved
 
 These hold for calls that return. They rely on Stet's own libraries, such as those for CSV and files.
@@ -94,6 +117,12 @@ These hold for calls that return. They rely on Stet's own libraries, such as tho
 - **Hidden values make no difference to it.** If two tables with the same names, subtotals, hidden
   cells, visible counts and totals both export, their files are the same, byte for byte. Which cells
   you hid, and the fact that the table passed, may still tell a reader something.
+- **An extract** has the header, every row of its subtotal's range in order, as the published file would
+  have it, a Total row, and nothing else. Each total is the sum of the range's ordinary rows, or `S`
+  where the subtotal's cell is hidden. It's blocked just when an export is, and hidden values make no
+  difference to it either. It's the only file that `x` writes, and only after a check that it isn't your
+  table or the published file, though another program could link them just after. If one of those is
+  missing, the check is only tested. So are its name and folder, and that it's the selected subtotal's.
 - **Each edit does just what it says.** A typed count goes to the selected cell, and changes no mark
   and no other ordinary count. Setting the margin or the threshold leaves the other alone. Apart from
   undo, which takes back one change, only typing a count changes one, and only flagging or unflagging
@@ -108,7 +137,7 @@ These hold for calls that return. They rely on Stet's own libraries, such as tho
 ## What's only tested
 
 - Reading your table, and so that what you save comes back the same. Naming a possible subtotal.
-- Keeping both files whole in a crash or on a full disk. That a save keeps your file's permissions,
+- Keeping both files, and each extract, whole in a crash or on a full disk. That a save keeps your file's permissions,
   and makes a new one private.
 - The screen, the keys, and the questions before anything is replaced, lost or passed over. On a small
   table, random edits, saves and exports are compared with a plain model that finds bounds by trying
