@@ -13,6 +13,7 @@ pub fn write(records: [Record], for_people: Bool) -> Text {
 
   var writer = if for_people { csv.Writer.for_people(',') } else { csv.Writer.for_programs(',') }
   for at, record in records {
+    // Writing a row doesn't change the writer's settings.
     invariant writer.separator_byte() == ',' and writer.escapes_formulas() == for_people
 
     // The text so far is the records so far, and nothing else.

@@ -52,7 +52,6 @@ pub fn Review.new(take sheet: Sheet) -> Review {
 pub fn Review.is_blocked(self) -> Bool {
   claim result == not is_releasable(@sheet)
 
-  prove if @exposed.keys().first() is some(cell) { @exposed.has(cell) }
   not @exposed.is_empty()
 }
 

@@ -32,6 +32,8 @@ pub proof fn row_is_sum(grid: Grid, counts: Counts, sum: Int) {
   claim row_sum(counts, sum) == block_sum(grid.outline, counts, sum)
 
   (rows, columns) = (range_list(0, grid.rows), range_list(0, grid.columns))
+
+  // The same cells are added up twice: first by rows, and then by columns.
   prove every row in rows {
     row_share(grid.outline, counts, sum, row)
       == columns.sum(column => share(grid.outline, counts, sum, row, column))
