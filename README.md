@@ -98,45 +98,48 @@ table since a release, the two together may give hidden counts away.**
 
 ## What's proved
 
-These hold for calls that return. They rely on Stet's own libraries, such as those for CSV and files.
+The proofs are about the table as the program read it. **Reading your counts, marks, margin, threshold
+and declarations from the file is only tested.** So are which key does what, and what's drawn on the
+screen. The proofs rely on Stet's own libraries, such as those for CSV and files, and don't promise that
+the work finishes.
 
 - **A table opens only with both its totals,** each equal to the sum of its ordinary counts. That a
-  good file does open, and which names are a total's, are only tested, as is reading a number from its
-  digits.
-- **A subtotal always equals the sum of its rows:** in a file that opens, after any edit, and in both
-  files that are written. Reading from your declarations which rows those are is only tested.
-- **The bounds are exact.** No table of whole, nonnegative counts with the same visible cells and
-  totals, whose subtotals add up, puts a cell outside them, and some such table reaches each end.
-  They're never stale. The proof goes as far as each cell's text, and whether it's marked red. Drawing
-  that is only tested.
-- **Export is blocked** just when some cell is sensitive and its range is less than the margin, or is
-  hidden and has only one possible value. It's the table on the screen that's judged and exported.
-- **The published file** reads back as the names, `S` for each hidden cell, the exact count for every
-  other and the true totals, with nothing else but the `'` that stops a formula. That only names get
-  a `'` is tested.
-- **Hidden values make no difference to it.** If two tables with the same names, subtotals, hidden
-  cells, visible counts and totals both export, their files are the same, byte for byte. Which cells
-  you hid, and the fact that the table passed, may still tell a reader something.
+  good file does open, and which names count as Total, are only tested.
+- **A subtotal always equals the sum of its rows:** in a file that opens, after any edit, and in every
+  file that's written.
+- **The bounds are exact,** and never out of date. Of all the tables of whole, nonnegative counts that
+  fit the visible cells, the subtotals and the totals, none puts a cell outside its bounds, and at least
+  one reaches each end.
+- **A cell is red** exactly when it's sensitive and its range is less than the margin, or it's hidden
+  and has only one possible value.
+- **Export is blocked** exactly when some cell is red, and so is every extract. It's the table on the
+  screen that's judged and exported.
+- **The published file** has the names, `S` for each hidden cell, the exact count for every other cell,
+  and the true totals. It has nothing else but the `'` that stops a spreadsheet from running a name as a
+  formula. That no number gets a `'` is only tested.
 - **An extract** has the header, every row of its subtotal's range in order, as the published file would
   have it, a Total row, and nothing else. Each total is the sum of the range's ordinary rows, or `S`
-  where the subtotal's cell is hidden. It's blocked just when an export is, and hidden values make no
-  difference to it either. It's the only file that `x` writes, and only after a check that it isn't your
-  table or the published file, though another program could link them just after. If one of those is
-  missing, the check is only tested. So are its name and folder, and that it's the selected subtotal's.
-- **Each edit does just what it says.** A typed count goes to the selected cell, and changes no mark
-  and no other ordinary count. Setting the margin or the threshold leaves the other alone. Apart from
-  undo, which takes back one change, only typing a count changes one, and only flagging or unflagging
-  changes a flag. Which key runs which edit, and that a valid number is accepted, are only tested.
-- **The suggestions are enough.** Accepting them only hides cells, and any cell that's then red would
-  be red whatever else you hid. So would any that the program says hiding can't fix.
-- **A save** writes every name, count, mark, setting and declaration, to your table's file alone. An
-  export writes to the published file alone. Neither writes until it has checked that those aren't one
-  file, though another program could link them just after that check. If the table's file has gone
-  missing, the check is only tested.
+  where the subtotal's cell is hidden. The file's name and folder, and that it's for the subtotal under
+  the cursor, are only tested.
+- **Hidden values make no difference to the published file or an extract.** If two tables with the same
+  names, subtotals, hidden cells, visible counts and totals both export, their files are the same, byte
+  for byte. Which cells you hid, and the fact that the table passed, may still tell a reader something.
+- **An edit changes no other count, flag or setting.** A typed count goes to the selected cell and its
+  subtotals, and changes no mark. Only typing a count changes a count, only flagging or unflagging
+  changes a flag, and the margin and the threshold each change only when you set them. The exception is
+  undo, which takes back one change. That a valid number is accepted is only tested.
+- **The suggestions are enough.** Accepting them only hides cells. Any cell that's then red, or that the
+  program says hiding can't fix, would be red whatever else you hid. That accepting hides no more than
+  the small counts and the cells marked `+` is only tested.
+- **A save** writes every name, count, mark, setting and declaration.
+- **A save, an export and an extract each write just their own file.** A save or an export first checks
+  that your table and the published file aren't one file, and an extract that it's neither of them.
+  Another program could still link them just after that check. If one of the files is missing, the check
+  is only tested.
 
 ## What's only tested
 
-- Reading your table, and so that what you save comes back the same. Naming a possible subtotal.
+- That what you save comes back the same. Naming a possible subtotal.
 - Keeping both files, and each extract, whole in a crash or on a full disk. That a save keeps your file's permissions,
   and makes a new one private.
 - The screen, the keys, and the questions before anything is replaced, lost or passed over. On a small
@@ -154,4 +157,4 @@ find: 35 seconds with a margin of 200, or 5 seconds for 2,400 areas by 19 indust
 With those districts in 16 regions and 2 islands, a change at the usual settings takes about a
 hundredth of a second for 19 industries. For 506 industry classes it takes 2 to 3 seconds while there
 are suggestions to find, and a third of a second once you've accepted them. With a margin of 10,
-finding them there takes over a minute.
+finding them there takes over a minute. It takes about 9 minutes with 15, and 22 with 20.
