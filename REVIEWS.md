@@ -61,3 +61,84 @@ These follow the rules as written, or are gaps that they name. I saw each, and e
    file were this subtotal's earlier extract, and `y` replaces the other's. Should it say so?
 8. **An extract's Total row has `S` where the subtotal's cell is hidden,** which is the open question in
    NOTES.md. I'd keep that, since the number would be the hidden value.
+
+## 2027-01-08, second review, at 934a516
+
+Two more slow cases, both without subtotals. I found no wrong bound, wrong file or panic. The code is the
+same as in the review above, so its bug and its eight points are still open.
+
+### What I tried
+All of it was on the built program, in a terminal.
+- 10,450 random moves, edits, undos and saves, on 418 tables with nested subtotals. After each, I checked
+  the ranges, red cells and totals on the screen against a separate network flow, along with each saved
+  file, what `a` hides, and that a subtotal is suggested only when it's needed. All agreed.
+- 300 kills during a save and an export, and writes that fail for lack of room. Both files stayed whole,
+  and a private table's leftover temporary file was private too. A save keeps the file's access list.
+- Two copies open on one table, linked folders, pipes and devices as files, and the published file opened
+  as a table. Pasting, resizing in a dialog, and signals while it's busy.
+- Names with control characters, wide letters and formulas. Other encodings, line ends and separators,
+  and misspelled settings in a padded file, which are all refused.
+- Sparse and dense tables from 67 by 506 to 30,000 by 19, at thresholds from 3 to 20.
+- I didn't try a power cut, a disk that's really full, or running as another user.
+
+### Bug 1: on a table of 30,000 areas, each change takes over 2 minutes, at the usual settings
+**Input.** The `table.csv` that test/large.py writes with `ROWS, COLUMNS, THRESHOLD, MARGIN = 30000, 19, 6,
+3`. That's larger than any table in README.md, but no limit rules it out, and New Zealand has about that
+many of its smallest statistical areas. Open it, and press `a`, Down, `!` and `e`.
+
+**The right answer** is each screen within seconds, as it is for the same counts with a subtotal declared
+for every 450 rows.
+
+**What it did:**
+
+| Step | Without subtotals | With them |
+|-|-|-|
+| Opening | 218 s | 12 s |
+| `a` | 148 s | 1.5 s |
+| `!` | 146 s | 1.6 s |
+| `e` | 140 s | 1.8 s |
+
+Unlike the earlier bug, it stays slow once the suggestions are accepted, and needs no wider margin.
+Opening takes about 1 s for 2,400 rows, 14 s for 7,500 and 67 s for 15,000.
+
+### Bug 2: on 2,400 areas with no subtotals, a margin of 50 takes over 3 minutes for each change
+**Input.** The same script's table with `2400, 19, 6, 3`, a size that README.md names. Press `m`, type 50,
+and press Enter. Then press `h`.
+
+**The right answer** is each screen within seconds. README.md gives half a second at that margin for 67 by
+506, which has three quarters as many cells.
+
+**What it did.** The margin took 196 s, and `h` another 214 s. After `a`, which took 3 s, it was ready to
+export. With the margin in the file, opening takes 5 s at 10, 22 s at 20, 68 s at 30 and 204 s at 50.
+README.md gives only the first of those. The earlier bug's input had subtotals, so check this one too when
+that's mended.
+
+### For the owner to decide
+These follow the rules as written, or are gaps that they name. I saw each. The numbers go on from above.
+
+9. **A reader who knows how `a` chooses can sometimes work out a hidden count exactly.** Open
+   `R,A,B,C,Total / X,5,18,30,53 / Y,28,28,26,82 / Z,30,28,15,73 / Total,63,74,71,208`, and press `a` and
+   `e`. A and B are hidden in X and Y, and the 5 is shown as 0–23. I pressed the same keys on all 24 tables
+   that fit, and only the true one gives that published file. It's rare: one of 1,837 random tables of this
+   size with one small count, though some others came down to two values. The reader needs the settings,
+   and the program or its method. README.md says only that the choice "may still tell a reader something".
+   Should it say to keep the settings secret, or should the choice be harder to retrace?
+10. **A new export leaves the old extracts beside it, with counts that are now hidden.** Open `R,A,B,Total /
+    X,7,30,37 / Y,40,50,90 / Reg,47,80,127 / Z,70,80,150 / Total,117,160,277 / #subtotal,Reg,X,Y`. Press `e`,
+    and `x` on Reg. Before sending anything, raise the threshold to 10, and press `a`, `e` and `y`. `p.csv`
+    has `X,S,S,37`, but `p-Reg.csv` still has `X,7,30,37`, and nothing mentions it. This is point 1 the other
+    way round. Should `e` name the extracts that no longer match?
+11. **The question before an export can lead her to destroy another table.** With two of her own tables in
+    a folder, run `tmp/main 2026.csv 2027.csv`, which is also what `*.csv` gives. `e` asks "The published
+    file already exists. Replace it?", without naming it. `y` replaces the 2027 table, and its counts are
+    gone. Should the question name the file, and say when it has marks or settings, as only her tables do?
+12. **Two Ctrl-Cs while it's busy lose unsaved work, with no question shown.** On bug 2's table, press `!`,
+    set the margin to 15, and press Ctrl-C twice while it works. Nothing happens for 10 seconds, and then it
+    quits. A second Ctrl-C is meant to quit, but pressing it again is natural when the first seems to do
+    nothing. Should it count only once the question has been drawn?
+13. **A range can meet the margin and still show that the count is small.** After `a`, `R,A,B,Total /
+    X,5,30,35 / Y,0,3,3 / Total,5,33,38` is ready to export with the 5 as 2–5. So a reader learns that X has
+    some, and fewer than 6. Should a sensitive cell's range have to reach the threshold?
+14. **Point 3 holds for columns too.** `R,A,B,AB,C,Total / X,2*,30,32,40*,104 / Y,40*,50,90,60*,240 /
+    Total,42,80,122,100,344` shows the 2 as 0–42, and exports `X,S,30,32,S,104`, where AB less B gives it.
+    README.md's "A column of subtotals is refused" is true only if the totals don't count that column.
