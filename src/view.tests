@@ -694,3 +694,43 @@ test "an extract that doesn't fit on the disk is reported" {
   expect desk.read_after("x").contains(`Not exported: "./out-South-Island.csv": `)
     and Fs.files.size == 1
 }
+
+const table_j = "R,A,B,C,Total / X,2*,30,40*,72 / Y,40*,50,60*,150 / Reg,42,80,100,222 / Z,70,80,90,240 / Total,112,160,190,462 / #subtotal,Reg,X,Y"
+const table_k = "R,A,B,Total / X,7,30,37 / Y,40,50,90 / Reg,47,80,127 / Z,70,80,150 / Total,117,160,277 / #subtotal,Reg,X,Y"
+
+// Returns the words of the question that's open, or "" if there's none.
+fn Desk.question_after(edit self, keys: Str) -> Text {
+  screen = @press(keys).text()
+  inside = screen.lines().filter_map(line => line.split_text("│").get(1)).join(" ")
+  inside.words().list().join(" ").cut_text(" y yes").0
+}
+
+const mismatch_question = "The published file out.csv differs from the table on the screen, so that file and this extract together may give hidden counts away. Export anyway?"
+
+test "an extract that may not match the published file is written only after a yes" {
+  var desk = Desk.opening(file_of(table_j))
+  expect desk.question_after("e") == "" and desk.published().contains("X,S,30,S,72")
+  if each(false, true) { desk = Desk.opening(file_of(table_j)) }
+  before = copy Fs.files
+  _ = desk.press("{right} {right} {down} {home}{right} {down}")
+  expect desk.question_after("x") == mismatch_question
+  expect desk.question_after("n") == "" and Fs.files == before
+  expect desk.question_after("xy") == "" and Fs.files["out.csv"] == before["out.csv"]
+  expect lines_in("out-Reg.csv")
+    == "R,A,B,C,Total / X,S,S,40,72 / Y,S,S,60,150 / Total,42,80,100,222"
+}
+
+test "an extract asks nothing if the published file matches, or there's none" {
+  var desk = Desk.opening(file_of(table_j))
+  expect desk.read_after(each("", "e") + down + down + "x").contains("Exported to ./out-Reg.csv.")
+}
+
+test "an export names an extract that no longer matches, and leaves it alone" {
+  var desk = Desk.opening(file_of(table_k))
+  expect desk.read_after("e{down}{down}xt10\raey")
+    .contains("Exported to out.csv. 1 extract differs from it: ./out-Reg.csv.")
+  expect desk.published().contains("X,S,S,37") and lines_in("out-Reg.csv").contains("X,7,30,37")
+  expect desk.question_after("x") == "The extract ./out-Reg.csv already exists. Replace it?"
+  screen = desk.read_after("yey")
+  expect screen.contains("Exported to out.csv.") and not screen.contains("extract")
+}
