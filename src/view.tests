@@ -734,3 +734,61 @@ test "an export names an extract that no longer matches, and leaves it alone" {
   screen = desk.read_after("yey")
   expect screen.contains("Exported to out.csv.") and not screen.contains("extract")
 }
+
+// The first two subtotals share their extract's file.
+const three_regions = "R,A,B,Total / X,7,30,37 / Y,40,50,90 / N/E,47,80,127 / Z,70,81,151 / N E,70,81,151 / V,8,21,29 / W,33,44,77 / S,41,65,106 / Total,158,226,384 / #subtotal,N/E,X,Y / #subtotal,N E,Z,Z / #subtotal,S,V,W"
+
+table Region | first: Size | row: Size | file: Str {
+  slashed    | 0           | 2         | "out-N-E.csv"
+  spaced     | 3           | 4         | "out-N-E.csv"
+  south      | 5           | 7         | "out-S.csv"
+}
+
+// This compares the files as a reader would, with no help from the program.
+fn Region.disagrees(self) -> Bool {
+  published = Fs.files.get("out.csv")?.utf8_lossy() else return false
+  extract = Fs.files.get(@file)?.utf8_lossy() else return false
+  lines = published.lines().map(line => "{line}")
+  not Region.all.any(other => {
+    totals = "Total," + (lines[other.row + 1].cut(',').1 else "")
+    other.file == @file
+      and extract.lines().join("\n")
+        == ([lines[0]] + lines[other.first + 1..other.row + 1] + [totals]).join("\n")
+  })
+}
+
+type Chore = export | extract(Region) | retype(Region) | flag(Region) | lose(Region) | undo | reopen
+
+test "no export leaves two files that disagree without saying so" (chores: List<Chore>) {
+  var desk = Desk.opening(file_of(three_regions))
+  for at, chore in chores.first_items(20) + [:extract(:south), :export] {
+    keys = match chore {
+      :export => "e"
+      :extract(region) => page_up + down.repeat(region.row) + "x"
+      :retype(region) => page_up + down.repeat(region.first) + "\r{100 + at}\r"
+      :flag(region) => page_up + down.repeat(region.first) + "!a"
+      :lose(region) => {
+        io.remove("./{region.file}")
+        continue
+      }
+      :undo => "ua"
+      :reopen => {
+        desk = Desk.opening(file_of(three_regions))
+        continue
+      }
+    }
+
+    var questions = [desk.question_after(keys)].filter(question => question != "")
+    while desk.question_after("") != "" { questions.push(desk.question_after("y")) }
+    screen = desk.read_after("")
+    expect screen.contains("Exported to") == (chore is :export | :extract(_))
+    if chore is :extract(region) and region.disagrees() { expect questions.has(mismatch_question) }
+    if chore == :export {
+      differing = Region.all.filter(region => region.disagrees())
+      expect screen.contains("extract") == not differing.is_empty()
+      if differing.first() is some(first) {
+        expect screen.contains(". {differing.size} extract") and screen.contains(first.file)
+      }
+    }
+  }
+}
