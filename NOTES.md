@@ -27,6 +27,7 @@
     and no row from elsewhere.
 13. Writing an extract changes neither my table nor the published file. Rules 2 and 9 hold for it as
     for any export.
+14. No export leaves the published file and an extract of this table in disagreement without telling me.
 
 ## Other rules
 - A count from 1 to just below the threshold is sensitive, and so is any cell that she flags. The
@@ -74,10 +75,12 @@
   permissions. A new published file gets the system's usual ones.
 - It asks before it replaces a published file, saves over another program's edit, or quits with
   unsaved changes. A second Ctrl-C, or a signal, quits without saving.
-- Whenever a save would ask about another program's edit, an export that isn't blocked asks too, and
-  then about replacing the published file. Both need a yes, which holds for that one export. An edit
-  that's made while only the second question is open brings both. If the table's file is there but
-  can't be read, the export fails, as a save does.
+- Whenever a save would ask about another program's edit, an export that isn't blocked asks too. If the
+  table's file is there but can't be read, the export fails, as a save does.
+- A yes to one of an export's questions holds for that one export, even over a further edit. A question
+  that comes to apply while a later one is open is asked next, and then the later ones are asked again.
+- A file differs if any byte does, if it can't be read, or if it isn't an ordinary file. Where subtotals
+  share an extract's file, matching one is enough, and if it matches none, each of them is counted.
 - At 80 by 24, the details under the table show the selected cell's two names whole, up to 75 wide
   each, with its count, its state and the whole verdict, including any other cell that it names. A
   wider screen shows more of a longer name. The table's own headings may be cut.

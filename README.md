@@ -93,8 +93,11 @@ other than letters and digits in the subtotal's name becomes one `-`. Like `e`, 
 cell anywhere, and asks before it passes over another program's change or replaces an earlier file. It
 refuses to overwrite your table or the published file.
 
-An extract comes from the table on the screen, and not from the published file. **If you've changed the
-table since a release, the two together may give hidden counts away.**
+An extract comes from the table on the screen, and not from the published file. **If they disagree, the
+two together may give hidden counts away.** So `x` asks if there's a published file that isn't exactly
+what `e` would write now. After `e`, the status line says how many of this table's subtotals have an
+extract that differs from what `x` would write now, and names the first. Those files stay as they are,
+so write them again or remove them. One that you've moved, or whose subtotal you've renamed, isn't seen.
 
 ## What's proved
 

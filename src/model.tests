@@ -60,14 +60,23 @@ pub fn Model.keys_for(self, action: Action) -> Text {
     :undo => "u"
     :save => if @is_edited_elsewhere { "sy" } else { "s" }
     :export if not @draft.is_safe() => "e"
-    :export => "e" + @yeses(@published)
-    :extract => if @can_extract() { "x" + @yeses(@extracted) } else { "x" }
+    :export => "e" + @yeses([@published is not none])
+    :extract if not @can_extract() => "x"
+    :extract => "x" + @yeses([@published_differs(), @extracted is not none])
     :edit_elsewhere => "\x1b"  // This only clears the last key's notice.
   }
 }
 
-fn Model.yeses(self, earlier: Draft?) -> Text {
-  "y".repeat([@is_edited_elsewhere, earlier is not none].count(asks => asks))
+fn Model.yeses(self, questions: [Bool]) -> Text {
+  "y".repeat(([@is_edited_elsewhere] + questions).count(asks => asks))
+}
+
+fn Model.published_differs(self) -> Bool {
+  @published is some(earlier) and earlier.published_file() != @draft.published_file()
+}
+
+pub fn Model.extract_differs(self) -> Bool {
+  @extracted is some(earlier) and earlier.extract_file() != @draft.extract_file()
 }
 
 pub fn Model.can_extract(self) -> Bool { is_subtotal(@cursor) and @draft.is_safe() }

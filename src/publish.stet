@@ -31,6 +31,13 @@ pub fn to_csv(sheet: Sheet) -> Text? {
   csv_file.write(public_records(sheet), for_people: true)
 }
 
+// Whether this is just what an export would write. It doesn't judge the table again.
+pub fn matches_table(sheet: Sheet, contents: [u8]) -> Bool {
+  claim if to_csv(sheet) is some(file) { result == (contents == file.bytes) }
+
+  contents == csv_file.write(public_records(sheet), for_people: true).bytes
+}
+
 // Whatever the hidden counts are, and whichever of them are sensitive, the file is the same.
 pub proof fn hidden_values_make_no_difference(first: Sheet, second: Sheet) {
   require have_same_names(first, second), look_alike(first.grid, second.grid)
@@ -119,6 +126,13 @@ pub fn extract_csv(sheet: Sheet, subtotal: Size) -> Text? {
 
   if not audit.exposed_cells(sheet.grid, sheet.policy).is_empty() { return none }
   csv_file.write(extract_records(sheet, subtotal), for_people: true)
+}
+
+pub fn matches_extract(sheet: Sheet, subtotal: Size, contents: [u8]) -> Bool {
+  require subtotal < sheet.grid.rows and not sheet.grid.outline.is_ordinary(subtotal)
+  claim if extract_csv(sheet, subtotal) is some(file) { result == (contents == file.bytes) }
+
+  contents == csv_file.write(extract_records(sheet, subtotal), for_people: true).bytes
 }
 
 pub proof fn hidden_values_make_no_difference_to_extracts(

@@ -117,6 +117,37 @@ pub fn Files.has_extract(self, subtotal_name: Str) -> Bool {
   io.exists(path)
 }
 
+// Whether there's a published file that isn't what an export would write now.
+pub fn Files.published_differs(self, sheet: Sheet) -> Bool {
+  differs(@published, contents => publish.matches_table(sheet, contents))
+}
+
+// Lists the file of each subtotal whose extract isn't what it would be now. A file that several
+// share may be any one's.
+pub fn Files.differing_extracts(self, sheet: Sheet) -> List<Path> {
+  var extracts = List<(Size, Path)>()
+  for row in sheet.grid.outline.subtotals() {
+    extracts.push((row, @extract_path(sheet.row_names[row])))
+  }
+
+  sharers = extracts.group_by(((_, path)) => path.display())
+  extracts.map(((_, path)) => path).filter(path => differs(path, contents => {
+    sharers[path.display()].any(((row, _)) => publish.matches_extract(sheet, row, contents))
+  }))
+}
+
+// A file that can't be read differs. One that's missing doesn't, even if its name is too long.
+fn differs(path: Path, is_expected: fn([u8]) -> Bool) -> Bool {
+  is_there = io.exists(path) catch e { e.reason != :invalid }
+  contents = (read_if_file(path) catch _ { none }) else return is_there
+  not is_expected(contents)
+}
+
+// Reading a pipe or a device could take forever.
+fn read_if_file(path: Path) -> List<u8>? {
+  if io.stat(path)?.kind == :file { io.read(path) } else { none }
+}
+
 // The check at the start isn't enough, since a link may be made while the table is open.
 spec fn were_found_distinct(paths: Files) -> Bool {
   last io.is_same_file(first, second) returned false

@@ -18,19 +18,18 @@ type Mode = browsing | reading_help | typing(NumberDialog) | confirming(Question
 // What an export writes.
 type Release = whole_table | extract(subtotal: Size)
 
+// What an export may have to ask about, in the order that it asks.
+type Concern = edited_elsewhere | published_differs | replaces_file
+
+// A yes to an export's question goes on despite all of its concerns.
 type Question =
-  | pass_over_edit(Release)
-  | replace_earlier(Release, may_pass_over_edit: Bool, path: Path)
+  | export_despite(Release, concerns: List<Concern>, text: Text)
   | replace_source
   | discard_changes
 
 fn wording(question: Question) -> Text {
   match question {
-    :pass_over_edit(_) =>
-      "Another program has changed the table's file. Export the table on the screen anyway?"
-    :replace_earlier(:whole_table, _, _) => "The published file already exists. Replace it?"
-    :replace_earlier(:extract(_), _, path) =>
-      "The extract {path.display()} already exists. Replace it?"
+    :export_despite(_, _, text) => text
     :replace_source => "Another program has changed the table's file. Save over its changes?"
     :discard_changes => "You have unsaved changes. Quit and lose them?"
   }
@@ -182,10 +181,7 @@ fn App.ask_for(edit self, number: Number) {
 
 fn file_keys(edit app: App) {
   if ui.is_pressed(:char('s'), help: "save") { app.save(is_confirmed: false) }
-  if ui.is_pressed(:char('e'), help: "export") {
-    app.export(:whole_table, may_pass_over_edit: false, may_replace: false)
-  }
-
+  if ui.is_pressed(:char('e'), help: "export") { app.export(:whole_table, agreed: []) }
   if ui.is_pressed(:char('x')) { app.export_selected_subtotal() }
   if ui.is_pressed(:char('q'), help: "quit") {
     if app.is_saved() { ui.quit() } else { app.mode = :confirming(:discard_changes) }
@@ -199,10 +195,7 @@ fn confirm(edit app: App, question: Question) {
     if ui.is_pressed(:char('y'), help: "yes") {
       app.mode = :browsing
       match question {
-        :pass_over_edit(release) =>
-          app.export(release, may_pass_over_edit: true, may_replace: false)
-        :replace_earlier(release, may_pass_over_edit, _) =>
-          app.export(release, may_pass_over_edit, may_replace: true)
+        :export_despite(release, concerns, _) => app.export(release, agreed: concerns)
         :replace_source => app.save(is_confirmed: true)
         :discard_changes => ui.quit()
       }
@@ -244,11 +237,11 @@ fn App.export_selected_subtotal(edit self) {
     return
   }
 
-  @export(:extract(@editor.cursor.row), may_pass_over_edit: false, may_replace: false)
+  @export(:extract(@editor.cursor.row), agreed: [])
 }
 
 // This runs again after each yes, since either file may have changed while a question was open.
-fn App.export(edit self, release: Release, may_pass_over_edit: Bool, may_replace: Bool) {
+fn App.export(edit self, release: Release, agreed: [Concern]) {
   // What's exported is the table on the screen, with its margin, and not the one last saved.
   claim before Files.export(paths, sheet) {
     release == :whole_table and paths == old @paths and sheet == (old @editor).sheet()
@@ -259,11 +252,17 @@ fn App.export(edit self, release: Release, may_pass_over_edit: Bool, may_replace
   }
 
   claim before io.save(_, _, _) {
-    may_pass_over_edit or Files.has_changed_from(old @paths, old @saved) returned false
+    agreed.has(:edited_elsewhere) or Files.has_changed_from(old @paths, old @saved) returned false
   }
 
   claim before io.save(_, _, _) {
-    may_replace
+    release == :whole_table
+      or agreed.has(:published_differs)
+      or Files.published_differs(old @paths, (old @editor).sheet()) returned false
+  }
+
+  claim before io.save(_, _, _) {
+    agreed.has(:replaces_file)
       or if release == :whole_table {
         Files.is_published returned false
       } else {
@@ -274,27 +273,65 @@ fn App.export(edit self, release: Release, may_pass_over_edit: Bool, may_replace
   claim Files.save never called and @saved == old @saved
 
   {
-    is_blocked = @editor.review.is_blocked()
-    if not is_blocked and not may_pass_over_edit and @paths.has_changed_from(@saved) {
-      @mode = :confirming(:pass_over_edit(release))
+    if not @editor.review.is_blocked() and @next_concern(release, agreed) is some((concern, text)) {
+      // One that has only just come up brings the later questions again.
+      earlier = agreed.filter(other => Int(other) < Int(concern))
+      @mode = :confirming(:export_despite(release, earlier + [concern], text))
       return
     }
 
-    path = @path_of(release)
-    if not is_blocked and not may_replace and @has_earlier(release) {
-      @mode = :confirming(:replace_earlier(release, may_pass_over_edit, path))
-      return
-    }
-
+    var differing = List<Path>()
     match release {
-      :whole_table => @paths.export(@editor.sheet())
+      :whole_table => {
+        @paths.export(@editor.sheet())
+        differing = @paths.differing_extracts(@editor.sheet())
+      }
       :extract(row) => @paths.export_extract(@editor.sheet(), row)
     }
 
-    @notice = Notice { text: "Exported to {path.display()}.", color: :green }
+    @notice = export_notice(@path_of(release), differing)
   } catch e {
     @notice = Notice { text: "Not exported: {e}.", color: :red }
   }
+}
+
+// Returns the first concern that still needs a yes, with its question. If the export would be
+// refused, this fails, so that nothing is asked.
+fn App.next_concern(self, release: Release, agreed: [Concern]) -> (Concern, Text)? {
+  has_earlier = @has_earlier(release)
+  if not agreed.has(:edited_elsewhere) and @paths.has_changed_from(@saved) {
+    return (
+      :edited_elsewhere,
+      "Another program has changed the table's file. Export the table on the screen anyway?",
+    )
+  }
+
+  if release != :whole_table
+      and not agreed.has(:published_differs)
+      and @paths.published_differs(@editor.sheet()) {
+    return (
+      :published_differs,
+      "The published file {@paths.published.display()} differs from the table on the screen, so that file and this extract together may give hidden counts away. Export anyway?",
+    )
+  }
+
+  if not agreed.has(:replaces_file) and has_earlier {
+    kind = if release == :whole_table { "published file" } else { "extract" }
+    return (:replaces_file, "The {kind} {@path_of(release).display()} already exists. Replace it?")
+  }
+
+  none
+}
+
+fn export_notice(written: Path, differing: [Path]) -> Notice {
+  done = "Exported to {written.display()}."
+  warning = match differing {
+    [] => return Notice { text: done, color: :green }
+    [only] => "1 extract differs from it: {only.display()}."
+    [first, ..] => "{differing.size} extracts differ from it, and the first is {first.display()}."
+  }
+
+  Notice { text: "{done} {warning} Together they may give hidden counts away.", color: :yellow }
 }
 
 fn App.path_of(self, release: Release) -> Path {

@@ -222,6 +222,8 @@ test "the screen and both files agree with a plain model, whatever is pressed" (
     expect screen.contains("Exported to")
       == ((action == :export and plain.draft.is_safe())
         or (action == :extract and plain.can_extract()))
+    expect screen.contains("1 extract differs")
+      == (action == :export and plain.draft.is_safe() and plain.extract_differs())
     expect Fs.files["table.csv"] == plain.table_file()
     expect Fs.files.get("out.csv")?.utf8_lossy() == plain.published?.published_file()
     expect Fs.files.get("out-R3.csv")?.utf8_lossy() == plain.extracted?.extract_file()
@@ -791,4 +793,32 @@ test "no export leaves two files that disagree without saying so" (chores: List<
       }
     }
   }
+}
+
+fn make_unreadable(path: Path) {
+  way = each(0..3)
+  if way == 0 { return file_details.chmod(path, 0o200) }
+  io.remove(path)
+  if way == 1 { io.make_folders(path) } else { io.save(path, [0xff]) }
+}
+
+test "a published file or an extract that can't be read differs" {
+  var desk = Desk.opening(file_of(table_k))
+  _ = desk.press("e{down}{down}x")
+  if each(true, false) {
+    make_unreadable("out.csv")
+    expect desk.question_after("x") == mismatch_question
+  } else {
+    make_unreadable("out-Reg.csv")
+    expect desk.read_after("ey").contains("Exported to out.csv. 1 extract differs")
+  }
+}
+
+test "a published file that changes while it asks about an earlier extract is asked about too" {
+  var desk = Desk.opening(file_of(table_k))
+  expect desk.question_after("e{down}{down}xx").contains("Replace it?")
+  io.save("out.csv", "earlier")
+  expect desk.question_after("y") == mismatch_question
+  expect desk.question_after("y").contains("Replace it?")
+  expect desk.read_after("y").contains("Exported")
 }
