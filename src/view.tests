@@ -822,3 +822,38 @@ test "a published file that changes while it asks about an earlier extract is as
   expect desk.question_after("y").contains("Replace it?")
   expect desk.read_after("y").contains("Exported")
 }
+
+fn subtotal_question(kind: Str, name: Str) -> Text {
+  "The {kind} {name} is the sum of other {kind}s, so it's a possible subtotal, and the ranges don't allow for it. Export anyway?"
+}
+
+test "an export asks about a row or a column that the totals may have counted twice" {
+  (lines, kind, name) = each(
+    (
+      "R,A,B,Total / X,2*,30*,32 / Y,40,50,90 / North,42,80,122 / Z,7*,8*,15 / Total,91,168,259",
+      "row",
+      "North",
+    ),
+    (
+      "R,A,B,AB,C,Total / X,2*,30,32,40*,104 / Y,40*,50,90,60*,240 / Total,42,80,122,100,344",
+      "column",
+      "AB",
+    ),
+  )
+  var desk = Desk.opening(file_of(lines))
+  expect desk.question_after("e") == subtotal_question(kind, name)
+  expect desk.read_after("ns").contains("Saved") and not Fs.files.has("out.csv")
+}
+
+const sum_by_chance = "R,A,B,Total / X,10,30,40 / Y,40,50,90 / Z,50,80,130 / Total,100,160,260"
+
+test "a sum by chance needs a yes for each export, until a count changes" {
+  var desk = Desk.opening(file_of(sum_by_chance))
+  expect desk.question_after("e") == subtotal_question("row", "Z")
+  expect desk.question_after("y") == "" and desk.published() == sum_by_chance
+  expect desk.question_after("e") == subtotal_question("row", "Z")
+  replacing = "The published file out.csv already exists. Replace it?"
+  expect desk.question_after("y") == replacing
+  expect desk.question_after("n{down}{down}\r51\re") == replacing
+  expect desk.published() == sum_by_chance and desk.read_after("y").contains("Exported")
+}
