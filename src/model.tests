@@ -1,7 +1,7 @@
 // A plain version of the whole program, for a table of three columns. It has two rows, which may be
 // followed by their subtotal and one more. It shares none of the program's rules, and finds ranges
 // by trying every table.
-import ./grid { Count, Grid, Mark, Position }
+import ./grid { Count, Counts, Grid, Mark, Position }
 import ./outline { Outline, Range }
 import ./reader
 import ./samples { Tiny, UpToFour }
@@ -68,7 +68,7 @@ pub fn Model.keys_for(self, action: Action) -> Text {
 }
 
 fn Model.yeses(self, questions: [Bool]) -> Text {
-  "y".repeat(([@is_edited_elsewhere] + questions).count(asks => asks))
+  "y".repeat(([@is_edited_elsewhere, @draft.has_possible_subtotal()] + questions).count(asks => asks))
 }
 
 fn Model.published_differs(self) -> Bool {
@@ -156,6 +156,35 @@ fn Draft.is_red(self, at: Int, range: (Int, Int)) -> Bool {
 pub fn Draft.is_safe(self) -> Bool {
   ranges = @ranges()
   not List.filled_by(@size(), at => @is_red(at, ranges[at])).has(true)
+}
+
+fn Draft.has_possible_subtotal(self) -> Bool {
+  starts = [0, 3, 9].filter(at => at < @size())
+  possible_subtotal(starts.map(at => List<Count>.filled_by(3, column => @count(at + column)))) is not none
+}
+
+// Takes the ordinary rows of any table, and returns the kind and the place of its first sum.
+pub fn possible_subtotal(rows: Counts) -> (Text, Size)? {
+  if first_sum(rows) is some(at) { return ("row", at) }
+  ("column", try first_sum(List.filled_by(rows[0].size, column => rows.map(row => row[column]))))
+}
+
+// Tries every run of lines that's just before a line, just after it, or from the first on.
+fn first_sum(lines: Counts) -> Size? {
+  for at, line in lines {
+    if line.size == 1 or line.all(count => count == 0) { continue }
+    for start in 0..lines.size {
+      for end in start + 1..=lines.size {
+        if (end == at or start == at + 1 or (start == 0 and end < at))
+            and (end - start > 1 or lines.size == 2)
+            and line == List<Count>.filled_by(line.size, place => lines[start..end].sum(other => other[place])) {
+          return at
+        }
+      }
+    }
+  }
+
+  none
 }
 
 // Lays the table out with its names and totals, and `field` for each cell.

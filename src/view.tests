@@ -4,7 +4,8 @@ import ./audit { Policy }
 import ./grid { Count, Grid, Mark }
 import ./model { Action, Draft, Model }
 import ./samples {
-  SmallGrid, Tiny, UpToThree, file_of, grid_of, sheet_of, south_island, top_of_the_south,
+  NestedGrid, SmallGrid, Tiny, UpToThree, file_of, grid_of, sheet_of, south_island,
+  top_of_the_south,
 }
 
 const down = "\x1b[B"
@@ -856,4 +857,25 @@ test "a sum by chance needs a yes for each export, until a count changes" {
   expect desk.question_after("y") == replacing
   expect desk.question_after("n{down}{down}\r51\re") == replacing
   expect desk.published() == sum_by_chance and desk.read_after("y").contains("Exported")
+}
+
+test "any export asks about the first possible subtotal, if there is one" (
+  sample: SmallGrid,
+  nested: NestedGrid,
+) {
+  var start = each(sample.grid(), nested.grid())
+  start.set_marks(start.cells(), :shown)
+  ordinary = List.filled_by(start.rows, row => row).filter(row => start.outline.is_ordinary(row))
+  expected = match model.possible_subtotal(ordinary.map(row => start.counts[row])) {
+    none => ""
+    some(("row", at)) => subtotal_question("row", "R{ordinary[at] + 1}")
+    some((_, at)) => subtotal_question("column", "C{at + 1}")
+  }
+
+  var desk = Desk.opening(sheet_of(start, Policy { threshold: 1 }).to_csv())
+  for keys in start.outline.subtotals().map(row => page_up + down.repeat(row) + "x") + ["e"] {
+    before = Fs.files.size
+    expect desk.question_after(keys) == expected and desk.question_after("n") == ""
+    expect Fs.files.size == before + if expected == "" { 1 } else { 0 }
+  }
 }
