@@ -27,7 +27,8 @@
     and no row from elsewhere.
 13. Writing an extract changes neither my table nor the published file. Rules 2 and 9 hold for it as
     for any export.
-14. No export leaves the published file and an extract of this table in disagreement without telling me.
+14. No export leaves the published file and an extract of this table in disagreement, or passes over a
+    possible subtotal, without telling me.
 
 ## Other rules
 - A count from 1 to just below the threshold is sensitive, and so is any cell that she flags. The

@@ -39,8 +39,13 @@ the settings, and a `*` after each hidden count or a `!` after a flagged one. **
 hidden counts, so don't release it.**
 
 Take the totals from the source data, and don't add up the lines: a subtotal that you haven't declared
-is caught because it makes the true totals wrong, so **totals that themselves count it twice are
-believed.**
+is caught because it makes the true totals wrong. Totals that themselves count it twice are believed, and
+the table opens and saves. So `e` and `x` ask if the table on the screen has a possible subtotal, and name
+the first, rows before columns. That's an ordinary row, or a column, that's the sum of two or more just
+before it, just after it or from the first on, or that matches the only other one. It may be so by chance.
+**The rule misses any other subtotal, and the ranges don't allow for it:** one whose parts are scattered or
+further off, one with a part that isn't in the table, or one that repeats a single line. It also lets off a
+line of zeros, or of one count.
 
 If another program changes your table's file while it's open, a save or an export asks before it goes
 on with the table on the screen. To take up the change instead, quit and open the file again.
@@ -71,8 +76,8 @@ On the screen a subtotal has `=` before its name. You can't type over its cells,
 flagged and judged like any others. One that isn't sensitive is suggested only when hiding ordinary
 cells won't do. The published file has each subtotal's row, with its own total, and no declarations.
 
-**Only rows can be subtotals.** A column of subtotals is refused, and one that you add after the export
-may give hidden counts away.
+**Only rows can be subtotals.** A column of subtotals is refused, unless your totals count it too, as
+above. One that you add after the export may give hidden counts away.
 
 ## Extracts
 

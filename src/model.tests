@@ -68,7 +68,9 @@ pub fn Model.keys_for(self, action: Action) -> Text {
 }
 
 fn Model.yeses(self, questions: [Bool]) -> Text {
-  "y".repeat(([@is_edited_elsewhere, @draft.has_possible_subtotal()] + questions).count(asks => asks))
+  "y".repeat(
+    ([@is_edited_elsewhere, @draft.has_possible_subtotal()] + questions).count(asks => asks)
+  )
 }
 
 fn Model.published_differs(self) -> Bool {
@@ -160,7 +162,8 @@ pub fn Draft.is_safe(self) -> Bool {
 
 fn Draft.has_possible_subtotal(self) -> Bool {
   starts = [0, 3, 9].filter(at => at < @size())
-  possible_subtotal(starts.map(at => List<Count>.filled_by(3, column => @count(at + column)))) is not none
+  possible_subtotal(starts.map(at => List<Count>.filled_by(3, column => @count(at + column))))
+    is not none
 }
 
 // Takes the ordinary rows of any table, and returns the kind and the place of its first sum.
@@ -177,7 +180,10 @@ fn first_sum(lines: Counts) -> Size? {
       for end in start + 1..=lines.size {
         if (end == at or start == at + 1 or (start == 0 and end < at))
             and (end - start > 1 or lines.size == 2)
-            and line == List<Count>.filled_by(line.size, place => lines[start..end].sum(other => other[place])) {
+            and line == List<Count>.filled_by(
+              line.size,
+              place => lines[start..end].sum(other => other[place]),
+            ) {
           return at
         }
       }

@@ -303,8 +303,7 @@ fn parse_cell(field: Str) -> (Count, Mark)? {
 fn check_totals(header: Record, body: [Record], sheet: Sheet) {
   var faults = List<Text>()
   parsed = sheet.grid
-  ordinary = List.filled_by(parsed.rows, row => row).filter(row => parsed.outline.is_ordinary(row))
-  row_names = ordinary.map(row => sheet.row_names[row])
+  row_names = ordinary_rows(parsed).map(row => sheet.row_names[row])
   if (row_names + sheet.column_names).first_where(name => is_total(name)) is some(name) {
     faults.push("{name} looks like a total, and only the last row or column may be one")
     if row_names.has(name) {
@@ -314,10 +313,12 @@ fn check_totals(header: Record, body: [Record], sheet: Sheet) {
 
   if (missing_totals(header, body, parsed) else wrong_total(header, body, parsed)) is some(fault) {
     faults.push(fault)
-    lines = ordinary.map(row => parsed.counts[row])
-    faults += possible_subtotals(lines, row_names, "row")
-      .map(hint => "{hint}, or to declare with a {declaration.key} line")
-    faults += possible_subtotals(by_column(lines), sheet.column_names, "column")
+    for found in sheet.possible_subtotals() {
+      faults.push(match found.kind {
+        :row => "{found} to remove, or to declare with a {declaration.key} line"
+        :column => "{found} to remove"
+      })
+    }
   }
 
   if not faults.is_empty() { fail Invalid { reason: faults.join(". ") } }
@@ -374,11 +375,26 @@ fn wrong_total(header: Record, body: [Record], parsed: Grid) -> Text? {
   none
 }
 
-fn by_column(lines: Counts) -> Counts {
-  List.filled_by(lines[0].size, column => lines.map(line => line[column]))
+pub type LineKind = row | column
+
+pub data PossibleSubtotal { kind: LineKind, name: Text }
+
+pub PossibleSubtotal is Shown {
+  fn text(self) -> Text {
+    "{@name} is the sum of other {@kind.name}s, so it's a possible subtotal"
+  }
 }
 
-fn possible_subtotals(lines: Counts, names: [Text], kind: Str) -> List<Text> {
-  subtotal.find_all(lines)
-    .map(at => "{names[at]} is the sum of other {kind}s, so it's a possible subtotal to remove")
+// Lists the rows that add up others without being declared to, and then any such columns.
+pub fn Sheet.possible_subtotals(self) -> List<PossibleSubtotal> {
+  ordinary = ordinary_rows(@grid)
+  rows = ordinary.map(row => @grid.counts[row])
+  columns = List.filled_by(@grid.columns, column => rows.map(line => line[column]))
+  subtotal.find_all(rows).map(at => PossibleSubtotal { kind: :row, name: @row_names[ordinary[at]] })
+    + subtotal.find_all(columns)
+      .map(at => PossibleSubtotal { kind: :column, name: @column_names[at] })
+}
+
+fn ordinary_rows(grid: Grid) -> List<Size> {
+  List<Size>.filled_by(grid.rows, row => row).filter(row => grid.outline.is_ordinary(row))
 }

@@ -19,7 +19,7 @@ type Mode = browsing | reading_help | typing(NumberDialog) | confirming(Question
 type Release = whole_table | extract(subtotal: Size)
 
 // What an export may have to ask about, in the order that it asks.
-type Concern = edited_elsewhere | published_differs | replaces_file
+type Concern = edited_elsewhere | possible_subtotal | published_differs | replaces_file
 
 // A yes to an export's question goes on despite all of its concerns.
 type Question =
@@ -256,6 +256,10 @@ fn App.export(edit self, release: Release, agreed: [Concern]) {
   }
 
   claim before io.save(_, _, _) {
+    agreed.has(:possible_subtotal) or (old @editor).sheet().possible_subtotals().is_empty()
+  }
+
+  claim before io.save(_, _, _) {
     release == :whole_table
       or agreed.has(:published_differs)
       or Files.published_differs(old @paths, (old @editor).sheet()) returned false
@@ -303,6 +307,13 @@ fn App.next_concern(self, release: Release, agreed: [Concern]) -> (Concern, Text
     return (
       :edited_elsewhere,
       "Another program has changed the table's file. Export the table on the screen anyway?",
+    )
+  }
+
+  if not agreed.has(:possible_subtotal) and @editor.sheet().possible_subtotals() is [first, ..] {
+    return (
+      :possible_subtotal,
+      "The {first.kind.name} {first}, and the ranges don't allow for it. Export anyway?",
     )
   }
 

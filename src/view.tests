@@ -879,3 +879,20 @@ test "any export asks about the first possible subtotal, if there is one" (
     expect Fs.files.size == before + if expected == "" { 1 } else { 0 }
   }
 }
+
+test "an export's questions come in order, and a no to any of them writes nothing" {
+  var desk = Desk.opening(
+    file_of(sum_by_chance.replace(" / Total", " / Reg,50,80,130 / Total") + " / #subtotal,Reg,Z,Z")
+  )
+  for name in ["table.csv", "out.csv", "out-Reg.csv"] { io.save("./{name}", "other") }
+  before = copy Fs.files
+  key = each("e", "x")
+  questions = ["Another program", "The row Z", "together may give", "Replace it?"].filter(
+    words => key == "x" or words != "together may give"
+  )
+  expect desk.question_after(page_down + key).contains(questions[0])
+  yeses = each(0..questions.size)
+  for words in questions[1..yeses + 1] { expect desk.question_after("y").contains(words) }
+  expect desk.question_after(each("n", "\x1b")) == "" and Fs.files == before
+  expect desk.read_after(key + "y".repeat(questions.size)).contains("Exported")
+}
