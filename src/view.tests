@@ -896,3 +896,23 @@ test "an export's questions come in order, and a no to any of them writes nothin
   expect desk.question_after(each("n", "\x1b")) == "" and Fs.files == before
   expect desk.read_after(key + "y".repeat(questions.size)).contains("Exported")
 }
+
+fn own_table_notice(name: Str) -> Text {
+  "Not exported: {name} looks like one of your tables, since it has a mark, a setting or a declaration."
+}
+
+test "an export refuses to replace another of my tables" {
+  var desk = Desk.opening(file_of(table_k))
+  (keys, name, shown) =
+    each(("e", "out.csv", "out.csv"), ("{down}{down}x", "out-Reg.csv", "./out-Reg.csv"))
+  io.save("./{name}", file_of(table_j))
+  expect desk.read_after(keys).contains(own_table_notice(shown))
+  expect desk.question_after("") == "" and Fs.files[name] == file_of(table_j)
+}
+
+test "a table with no marks or settings may be a published file, and is replaced after a yes" {
+  var desk = Desk.opening(file_of(table_k))
+  io.save("out.csv", file_of(sum_by_chance))
+  expect desk.question_after("e") == "The published file out.csv already exists. Replace it?"
+  expect desk.read_after("y").contains("Exported") and desk.published().contains("X,7,30,37")
+}
