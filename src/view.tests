@@ -916,3 +916,33 @@ test "a table with no marks or settings may be a published file, and is replaced
   expect desk.question_after("e") == "The published file out.csv already exists. Replace it?"
   expect desk.read_after("y").contains("Exported") and desk.published().contains("X,7,30,37")
 }
+
+test "no run of yeses replaces a table with any sign of my work, whenever it's put there" (
+  sample: NestedGrid,
+  place: u8,
+) {
+  var marked = sample.grid()
+  marked.set_marks(marked.cells(), :shown)
+  declared = sheet_of(marked).to_csv().replace("#threshold,6\r\n#margin,3\r\n", "")
+  marked = Grid.new(marked.counts)
+  plain = "{sheet_of(marked).to_csv().cut('#').0}"
+  marked.set_mark(marked.cells()[place % marked.cells().size], each(:hidden, :flagged))
+  other = each(
+    sheet_of(sample.grid()).to_csv(),
+    "{sheet_of(marked).to_csv().cut('#').0}",
+    plain + each("#margin,3", " #threshold ,6,,"),
+    declared,
+  )
+  if other == plain { return }
+
+  var desk = Desk.opening(file_of(table_k))
+  (keys, name) = each(("e", "out.csv"), ("{down}{down}x", "out-Reg.csv"))
+  io.save("table.csv", "edited")
+  io.save("./{name}", "earlier")
+  (before, after) = each(("", keys), (keys, "y"), (keys + "y", "y"))
+  _ = desk.press(before)
+  io.save("./{name}", other)
+  expect desk.read_after(after).contains("{name} looks like one of your tables")
+  expect desk.question_after("") == "" and desk.question_after("yy") == ""
+  expect Fs.files[name] == other
+}
