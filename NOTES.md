@@ -29,6 +29,7 @@
     for any export.
 14. No export leaves the published file and an extract of this table in disagreement, or passes over a
     possible subtotal, without telling me.
+15. No export replaces a table that I've saved.
 
 ## Other rules
 - A count from 1 to just below the threshold is sensitive, and so is any cell that she flags. The
@@ -80,6 +81,8 @@
   table's file is there but can't be read, the export fails, as a save does.
 - A yes to one of an export's questions holds for that one export, even over a further edit. A question
   that comes to apply while a later one is open is asked next, and then the later ones are asked again.
+- A `#margin` or `#threshold` line keeps a table from being replaced even if it gives the usual value. An
+  export fails if the file that it would replace can't be read, since that could be a table.
 - A file differs if any byte does, if it can't be read, or if it isn't an ordinary file. Where subtotals
   share an extract's file, matching one is enough, and if it matches none, each of them is counted.
 - At 80 by 24, the details under the table show the selected cell's two names whole, up to 75 wide

@@ -50,6 +50,13 @@ line of zeros, or of one count.
 If another program changes your table's file while it's open, a save or an export asks before it goes
 on with the table on the screen. To take up the change instead, quit and open the file again.
 
+An export asks before it replaces a file, and names it. It refuses if that file opens as a table and has a
+mark, a setting or a declaration, as every table that you've saved does.
+
+An export that's blocked or refused asks nothing. Otherwise the questions that apply come in this order:
+another program's change, a possible subtotal, a published file that differs (for an extract), and
+replacing a file. Each needs a yes, and any no writes nothing.
+
 The published file has `S` for each hidden cell, and every total, even a small one. The bounds are
 for that one table. They don't allow for other tables, an earlier export with other cells hidden, or
 anything else that a reader knows.
@@ -95,8 +102,7 @@ that can give away counts in other regions as well.
 
 It goes beside the published file, so `p.csv` gives `p-Top-of-the-South.csv`. Each run of characters
 other than letters and digits in the subtotal's name becomes one `-`. Like `e`, it's blocked by a red
-cell anywhere, and asks before it passes over another program's change or replaces an earlier file. It
-refuses to overwrite your table or the published file.
+cell anywhere, and asks the questions above. It refuses to overwrite your tables or the published file.
 
 An extract comes from the table on the screen, and not from the published file. **If they disagree, the
 two together may give hidden counts away.** So `x` asks if there's a published file that isn't exactly

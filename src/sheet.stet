@@ -195,6 +195,14 @@ pub fn Sheet.parse(text: Str) -> Sheet {
   sheet
 }
 
+// Whether the file opens as a table, and has something that no published file does.
+pub fn is_working_table(text: Str) -> Bool {
+  (sheet, records) = (Sheet.parse(text), csv.rows(text, ',')) catch _ { return false }
+  sheet.grid.marks.any(line => line.any(mark => mark != :shown))
+    or records.any(record => is_setting(record, threshold_key) or is_setting(record, margin_key))
+    or sheet.grid.outline.has_subtotals()
+}
+
 fn is_setting(record: Record, key: Str) -> Bool {
   record.first() is some(name) and name.trim() == key
 }

@@ -6,7 +6,7 @@ import io
 import system
 import ./extract_name
 import ./publish { is_releasable }
-import ./sheet { Sheet }
+import ./sheet { Sheet, is_working_table }
 
 pub data Files { source: Path, published: Path, published_folder: Path }
 
@@ -25,6 +25,17 @@ pub table Refusal      | message: LogLine {
 
 pub Refusal is Shown {
   fn text(self) -> LogLine { @message }
+}
+
+// An export would replace this table of hers.
+pub data OtherTable { name: Text }
+
+pub OtherTable is Shown {
+  fn text(self) -> LogLine {
+    system.unquoted_line(
+      "{@name} looks like one of your tables, since it has a mark, a setting or a declaration"
+    )
+  }
 }
 
 pub fn Files.load(self) -> Sheet {
@@ -67,16 +78,23 @@ pub fn Files.export(self, sheet: Sheet) {
   }
 
   claim before io.save(_, _, _) { were_found_distinct(self) }
+  claim before io.save(path, _, _) { check_not_a_table(path) returned _ }
   claim never uses files except [files.read, io.save]
   claim if succeeds { io.save returned _ }
   claim (fails Refusal.blocked) == not is_releasable(sheet)
 
   published = publish.to_csv(sheet) else fail Refusal.blocked
   @check_distinct()
+  check_not_a_table(@published)
   io.save(@published, published)
 }
 
-pub fn Files.is_published(self) -> Bool { io.exists(@published) }
+// This fails if what's there is one of her tables, which she mustn't be offered to replace.
+pub fn Files.is_published(self) -> Bool {
+  @check_distinct()
+  check_not_a_table(@published)
+  io.exists(@published)
+}
 
 // The name comes from her table, but it's a single name, and so can't lead out of the folder.
 pub fn Files.extract_path(self, subtotal_name: Str) -> Path {
@@ -99,6 +117,7 @@ pub fn Files.export_extract(self, sheet: Sheet, subtotal: Size) {
       and io.is_same_file(path, @published) returned false
   }
 
+  claim before io.save(path, _, _) { check_not_a_table(path) returned _ }
   claim never uses files except [files.read, io.save]
   claim if succeeds { io.save returned _ }
   claim (fails Refusal.blocked) == not is_releasable(sheet)
@@ -109,8 +128,8 @@ pub fn Files.export_extract(self, sheet: Sheet, subtotal: Size) {
   io.save(destination, extract)
 }
 
-// This fails if what's there is the table or the published file, which she mustn't be offered to
-// replace.
+// This fails if what's there is one of her tables or the published file, which she mustn't be
+// offered to replace.
 pub fn Files.has_extract(self, subtotal_name: Str) -> Bool {
   path = @extract_path(subtotal_name)
   @check_apart(path)
@@ -172,6 +191,15 @@ fn Files.check_apart(self, extract: Path) {
 
   // io.save would refuse this too, but it logs why over the screen.
   if file_details.metadata(extract, follow: false)?.kind == :link { fail Refusal.extract_link }
+  check_not_a_table(extract)
+}
+
+// This also fails if the file can't be read, since it could then be a table.
+fn check_not_a_table(path: Path) {
+  contents = read_if_file(path) else return
+  if contents.utf8() is some(text) and is_working_table(text) {
+    fail OtherTable { name: path.display() }
+  }
 }
 
 // A file that's missing can only be known by its name.

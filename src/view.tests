@@ -946,3 +946,19 @@ test "no run of yeses replaces a table with any sign of my work, whenever it's p
   expect desk.question_after("") == "" and desk.question_after("yy") == ""
   expect Fs.files[name] == other
 }
+
+test "an export that's refused asks nothing, and neither does one that can't read what it would replace" {
+  var desk = Desk.opening(file_of(sum_by_chance))
+  io.save("2027.csv", file_of(table_j))
+  (target, mode, refusal) = each(
+    ("table.csv", 0o600, "have to be different files"),
+    ("2027.csv", 0o600, "out.csv looks like one of your tables"),
+    ("2027.csv", 0o200, "access is denied"),
+  )
+  file_details.chmod("2027.csv", mode)
+  file_details.make_symlink(if target == "table.csv" { "table.csv" } else { "2027.csv" }, "out.csv")
+  before = copy Fs.files
+  expect desk.read_after("e").contains(refusal)
+    and desk.question_after("") == ""
+    and Fs.files == before
+}
