@@ -129,3 +129,12 @@ test "an extract goes beside the published file, under its subtotal's name" {
   expect Fs.files["out/2027-Hawke-s-Bay-Tairāwhiti.csv"]
     == "\u{feff}Area,Farms,Mines,Total\r\nBuller,30,50,80\r\nGrey,60,70,130\r\nTotal,90,120,210\r\n"
 }
+
+test "two Ctrl-Cs that wait behind a change lose nothing" {
+  run_as_written()
+  Stdin.after(1s, "!m15\r\x03\x03")
+  Stdin.after(2s, "nsq")
+  expect main() == 0
+  expect Fs.files["table.csv"].contains("Gisborne,2!")
+    and Fs.files["table.csv"].contains("#margin,15")
+}

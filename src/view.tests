@@ -962,3 +962,12 @@ test "an export that's refused asks nothing, and neither does one that can't rea
     and desk.question_after("") == ""
     and Fs.files == before
 }
+
+test "Ctrl-C quits at once if all is saved, and otherwise only asks" {
+  var saved = Desk.opening(file_of(table_k)), changed = Desk.opening(file_of(table_k))
+  expect saved.question_after("\x03") == "" and saved.session.has_quit()
+  expect changed.question_after("!\x03\x03\x03").contains("unsaved changes")
+    and not changed.session.has_quit()
+  _ = changed.press("y")
+  expect changed.session.has_quit()
+}
