@@ -971,3 +971,12 @@ test "Ctrl-C quits at once if all is saved, and otherwise only asks" {
   _ = changed.press("y")
   expect changed.session.has_quit()
 }
+
+test "with unsaved changes, no key but y quits, whatever is open and however often it's pressed" {
+  var desk = Desk.opening(file_of(sum_by_chance))
+  _ = desk.press("m4\r" + each("", "?", "m", "e", "q", "\x03"))
+  key = "{Char(u8(each(0..128)))}"
+  if key == "y" { return }
+  _ = desk.press(key.repeat(3))
+  expect not desk.session.has_quit()
+}
