@@ -29,7 +29,7 @@
     for any export.
 14. No export leaves the published file and an extract of this table in disagreement, or passes over a
     possible subtotal, without telling me.
-15. No export replaces a table that I've saved.
+15. No export replaces a table that I've saved, and no key quits with unsaved changes without my yes.
 
 ## Other rules
 - A count from 1 to just below the threshold is sensitive, and so is any cell that she flags. The
@@ -76,7 +76,7 @@
 - A table's file that a save has to create is for its owner alone (mode 600). One that exists keeps its
   permissions. A new published file gets the system's usual ones.
 - It asks before it replaces a published file, saves over another program's edit, or quits with
-  unsaved changes. A second Ctrl-C, or a signal, quits without saving.
+  unsaved changes. Ctrl-C then only asks, however often it's pressed. A signal quits without saving.
 - Whenever a save would ask about another program's edit, an export that isn't blocked asks too. If the
   table's file is there but can't be read, the export fails, as a save does.
 - A yes to one of an export's questions holds for that one export, even over a further edit. A question

@@ -127,11 +127,11 @@ fn status_line(app: App) {
   ui.label(explain.table_verdict(review), style: style)
 }
 
-// This sees every key, even in a dialog, and returns true to take it. A second Ctrl-C quits.
+// This sees every key, even in a dialog, and returns true to take it. Ctrl-C quits unless it's
+// taken.
 fn App.before_key(edit self, event: tui.Event) -> Bool {
   @notice = none
-  if event is not :key(:char('c'), :ctrl) { return false }
-  if @is_saved() or @mode is :confirming(:discard_changes) { return false }
+  if event is not :key(:char('c'), :ctrl) or @is_saved() { return false }
   @mode = :confirming(:discard_changes)
   true
 }

@@ -154,7 +154,7 @@ test "quitting asks first if there are unsaved changes" {
   var desk = Desk.new()
   expect desk.read_after(each(" q", " \x03", " m\x03")).contains("You have unsaved changes")
   expect desk.read_after("n").contains("(unsaved)") and not desk.session.has_quit()
-  _ = desk.press(each("qy", "sq", "uq", "\x03\x03"))
+  _ = desk.press(each("qy", "sq", "uq", "\x03\x03y"))
   expect desk.session.has_quit()
 }
 
@@ -363,11 +363,7 @@ test "whenever another program writes, an export needs its own yes to pass over 
       :yes => "y"
       :no => "n"
       :escape => "\x1b"
-      :interrupt => if desk.app.is_saved() or screen.contains("Quit and") {
-        continue
-      } else {
-        "\x03"
-      }
+      :interrupt => if desk.app.is_saved() { continue } else { "\x03" }
       :flag => "!"
       :edit_elsewhere | :publish_elsewhere => continue
     }
