@@ -110,6 +110,12 @@ what `e` would write now. After `e`, the status line says how many of this table
 extract that differs from what `x` would write now, and names the first. Those files stay as they are,
 so write them again or remove them. One that you've moved, or whose subtotal you've renamed, isn't seen.
 
+**Extracts are why package.stet lets the program edit any file, and that can't be narrowed.** A limit can
+name an argument's own file, or a fixed folder. It can't name the folder that an argument is in, or the
+names beside it, or CSV files wherever they are. Any narrower limit would deny the extracts of a published
+file outside the listed folders, unless you named its folder again each time you ran the program. In its
+place, only src/storage.stet may use files, and it's proved which file each of its three writes goes to.
+
 ## What's proved
 
 The proofs are about the table as the program read it. **Reading your counts, marks, margin, threshold
