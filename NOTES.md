@@ -1,10 +1,5 @@
 # Notes
 
-## Open questions
-- What should an extract's Total row have where the subtotal's own cell is hidden? The ticket asks for
-  the totals of its rows, but that total is the hidden value, and with the published file it can give
-  away sensitive cells in other regions too. Rules 1 to 3 come first, so it has `S` there.
-
 ## Rules that must always hold
 1. The range that I'm shown is exact. No table that fits the visible cells, the subtotals and the
    totals puts the cell outside it, and some such table reaches each end.

@@ -61,6 +61,10 @@ The published file has `S` for each hidden cell, and every total, even a small o
 for that one table. They don't allow for other tables, an earlier export with other cells hidden, or
 anything else that a reader knows.
 
+**A small total, or a low range, can show that a count is small,** even if it meets your margin. `S,S,3`
+says that of both its counts, and so does a range of 2–5. **Keep your margin and threshold secret.** A
+reader who knows them could retrace the suggestions, and sometimes work out a hidden count exactly.
+
 ## Subtotals
 
 Give a subtotal a row, with its counts and its total, and declare it with a line that names it and the
