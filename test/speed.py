@@ -3,6 +3,7 @@
 import csv, fcntl, os, pty, random, select, struct, subprocess, termios, time
 
 LIMIT = 10
+REDRAW = "\x0c"
 ISLANDS = [[3, 1, 10, 6, 1, 4, 3, 7, 8], [1, 1, 1, 3, 10, 5, 3]]  # each region's districts
 
 
@@ -65,13 +66,14 @@ class Program:
         while awaited.encode() not in shown:
             left = start + LIMIT - time.monotonic()
             assert left > 0 and select.select([self.keyboard], [], [], left)[0], (
-                f"{self.title}: {keys or 'opening'} took over {LIMIT} seconds")
+                f"{self.title}: {keys[:1] or 'opening'} took over {LIMIT} seconds")
             shown += os.read(self.keyboard, 65536)
 
     def change(self, keys):
-        """The help only appears once the change is done."""
-        self.press(keys + "?", "Help")
-        os.write(self.keyboard, b"?")
+        """Keys wait their turn, so what's then typed in a dialog shows that the change is done."""
+        word = f"done{time.monotonic_ns()}"
+        self.press(f"{keys}t{word}{REDRAW}", word)
+        os.write(self.keyboard, b"\x1b")
 
     def protect(self):
         self.press("", "blocked")
@@ -96,3 +98,11 @@ with Program(make_table(2400, 19), 3) as program:
     program.change("ns")
     saved = open("table.csv", encoding="utf-8").read()
     assert "!" in saved and "#margin,15" in saved
+
+# Neither the shape nor the margin should matter much. Some of these have cells that no hiding can
+# protect, so they aren't exported.
+rng = random.Random(2)
+for layout, columns in [(19, 2400), (200, 200), (8000, 5), ([[40] * 6] * 10, 19), ([2] * 400, 30),
+                        ([[[[3] * 3] * 3] * 3] * 2, 150)]:
+    with Program(make_table(layout, columns, rng.random()), rng.randint(10, 60)) as program:
+        program.protect()
