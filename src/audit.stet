@@ -1,6 +1,7 @@
 // Which cells need protecting, and which of those a reader could pin down too closely.
 import ./bounds { can_vary_by }
-import ./grid { Count, Grid, Position, fits }
+import ./grid { Count, Grid, Position }
+import ./guess { Guess }
 
 pub type Positive = Int where it >= 1
 
@@ -44,7 +45,7 @@ pub fn exposed_among(grid: Grid, policy: Policy, cells: [Position]) -> List<Posi
     result.has(cell) == (cells.has(cell) and not is_protected(grid, policy, cell))
   }
 
-  var exposed = List<Position>(), guess = copy grid.counts
+  var exposed = List<Position>(), guess = Guess.new(grid)
   for at, cell in cells {
     invariant every other: Position {
       exposed.has(other) == (cells[..at].has(other) and not is_protected(grid, policy, other))

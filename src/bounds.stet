@@ -1,6 +1,7 @@
 // How closely a reader can pin down a cell.
 import ./flow
 import ./grid { Count, Counts, Grid, Position, fits }
+import ./guess { Guess }
 
 pub data Bounds { low: Count, high: Count }
 
@@ -33,22 +34,23 @@ pub fn Bounds.of(grid: Grid, cell: Position) -> Bounds {
   // The range never rules out the truth.
   claim result.low <= grid.count(cell) <= result.high
 
-  var guess = copy grid.counts
+  var guess = Guess.new(grid)
   low = flow.move_toward(grid, edit guess, cell, 0)
   high = flow.move_toward(grid, edit guess, cell, Int.max_value())
   Bounds { low, high }
 }
 
-// This is much quicker than finding the bounds, since it stops once the range is wide enough. Any
-// `guess` that fits will do, so one copy of the counts can serve for a whole table.
-pub fn is_as_wide_as(grid: Grid, edit guess: Counts, cell: Position, width: Count) -> Bool {
+// This is much quicker than finding the bounds, since it stops once the range is wide enough. One
+// `guess` can serve for a whole table.
+pub fn is_as_wide_as(grid: Grid, edit guess: Guess, cell: Position, width: Count) -> Bool {
   require grid.has(cell)
-  proved require fits(grid, guess)
-  claim fits(grid, guess)
+  proved require guess.truth == grid.counts
+  claim guess.truth == grid.counts
   claim result == can_vary_by(grid, cell, width)
 
-  start = guess[cell.row][cell.column]
-  low = flow.move_toward(grid, edit guess, cell, max(start - width, 0))
+  // Otherwise the nearest cells would be drained to zero, and each search would have to go further.
+  guess.reset()
+  low = flow.move_toward(grid, edit guess, cell, max(grid.count(cell) - width, 0))
   goal = low.checked_add(width) else return false  // No count is that large.
   flow.move_toward(grid, edit guess, cell, goal) >= goal
 }

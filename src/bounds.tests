@@ -31,7 +31,7 @@ test "the largest counts and widths don't overflow" {
   huge = grid_of("{quarter + 1}* {quarter}* / {quarter}* {quarter}*")
   expect Bounds.of(huge, corner) == Bounds { low: 1, high: 2 * quarter + 1 }
 
-  var guess = copy huge.counts
+  var guess = Guess.new(huge)
   expect not is_as_wide_as(huge, edit guess, corner, Int.max_value())
 }
 
@@ -40,7 +40,7 @@ test "the bounds are those of a reader who tries every table" (
   nested: NestedGrid,
 ) {
   small = each(sample.grid(), nested.grid())
-  var guess = copy small.counts
+  var guess = Guess.new(small)
   for cell, (low, high) in reader.extremes(small) {
     expect Bounds.of(small, cell) == Bounds { low, high }
     expect is_as_wide_as(small, edit guess, cell, high - low)

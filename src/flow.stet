@@ -4,6 +4,7 @@ import ./grid {
   Count, Counts, Grid, Position, adds_up, cell_is_sum, count_at, counts_toward, fits, has_shape,
   keeps_visible_cells, row_is_sum, row_is_sum_of_cells, row_share, row_sum, share, sum_of,
 }
+import ./guess { Guess }
 import ./network { Node, Step, first_number, number_of, numbers_differ }
 import ./outline { holds, is_parent, rise, rises_add_up }
 
@@ -20,10 +21,10 @@ type Search { visits: List<Visit>, reached: List<Bool>, has_cycle: Bool }
 const usual_visits = 256
 
 // Changes `guess` so that the cell is as near to `goal` as it can be, and returns its value there.
-pub fn move_toward(grid: Grid, edit guess: Counts, cell: Position, goal: Count) -> Count {
+pub fn move_toward(grid: Grid, edit guess: Guess, cell: Position, goal: Count) -> Count {
   require grid.has(cell)
-  proved require fits(grid, guess)
-  claim fits(grid, guess) and result == guess[cell.row][cell.column]
+  proved require fits(grid, guess.counts)
+  claim fits(grid, guess.counts) and result == guess.count(cell)
   claim every other: Counts {
     if fits(grid, other) and result < goal { other[cell.row][cell.column] <= result }
   }
@@ -32,13 +33,13 @@ pub fn move_toward(grid: Grid, edit guess: Counts, cell: Position, goal: Count) 
     if fits(grid, other) and result > goal { other[cell.row][cell.column] >= result }
   }
 
-  if not grid.is_hidden(cell) { return guess[cell.row][cell.column] }
+  if not grid.is_hidden(cell) { return guess.count(cell) }
   loop {
-    value = guess[cell.row][cell.column]
+    value = guess.count(cell)
     if value == goal { return value }
 
     first = Step { cell, raises: value < goal }
-    found = search(grid, guess, first)
+    found = search(grid, guess.counts, first)
     if not found.has_cycle {
       // With no cycle left, the nodes that were reached form a cut, so no table goes further.
       prove every other: Counts {
@@ -50,14 +51,14 @@ pub fn move_toward(grid: Grid, edit guess: Counts, cell: Position, goal: Count) 
           }
         }
       } by {
-        cut_limits_cell(grid, guess, other, found.reached, first)
+        cut_limits_cell(grid, guess.counts, other, found.reached, first)
       }
 
       return value
     }
 
     limit = (goal - value).abs()
-    send_around(grid, edit guess, found.visits, bottleneck(guess, found.visits, limit))
+    send_around(grid, edit guess, found.visits, bottleneck(guess.counts, found.visits, limit))
   }
 }
 
@@ -136,28 +137,35 @@ fn bottleneck(guess: Counts, visits: [Visit], limit: Count) -> Count {
   amount
 }
 
-fn send_around(grid: Grid, edit guess: Counts, visits: [Visit], amount: Count) {
-  proved require fits(grid, guess) and ends_in_cycle(grid, visits)
-  claim fits(grid, guess)
+fn send_around(grid: Grid, edit guess: Guess, visits: [Visit], amount: Count) {
+  proved require fits(grid, guess.counts) and ends_in_cycle(grid, visits)
+  claim fits(grid, guess.counts)
 
   first = visits[0].step
   send(grid, edit guess, first, amount)
   var at = visits.size - 1
   while at > 0 {
-    invariant has_sent(grid, old guess, guess, visits[at].step.to(grid), first.to(grid), amount)
+    invariant has_sent(
+      grid,
+      old guess.counts,
+      guess.counts,
+      visits[at].step.to(grid),
+      first.to(grid),
+      amount,
+    )
 
     send(grid, edit guess, visits[at].step, amount)
     at = visits[at].previous
   }
 
-  proof cycle_keeps_sums(grid, old guess, guess, first.to(grid), amount)
+  proof cycle_keeps_sums(grid, old guess.counts, guess.counts, first.to(grid), amount)
 }
 
-fn send(grid: Grid, edit guess: Counts, step: Step, amount: Count) {
-  proved require keeps_visible_cells(grid, guess) and is_edge(grid, step)
-  claim keeps_visible_cells(grid, guess)
-  claim has_sent(grid, old guess, guess, step.from(grid), step.to(grid), amount)
+fn send(grid: Grid, edit guess: Guess, step: Step, amount: Count) {
+  proved require keeps_visible_cells(grid, guess.counts) and is_edge(grid, step)
+  claim keeps_visible_cells(grid, guess.counts)
+  claim has_sent(grid, old guess.counts, guess.counts, step.from(grid), step.to(grid), amount)
 
-  guess[step.cell.row][step.cell.column] += if step.raises { amount } else { -amount }
-  proof one_cell_changes_sums(grid, old guess, guess, step, amount)
+  guess.add(step.cell, if step.raises { amount } else { -amount })
+  proof one_cell_changes_sums(grid, old guess.counts, guess.counts, step, amount)
 }

@@ -4,9 +4,9 @@ const corner = Position { row: 0, column: 0 }
 
 fn after_moving(text: Str, goal: Count) -> Counts {
   start = grid_of(text)
-  var guess = copy start.counts
+  var guess = Guess.new(start)
   _ = move_toward(start, edit guess, corner, goal)
-  guess
+  guess.counts
 }
 
 test "a cell stops at its goal, or when another reaches zero" {

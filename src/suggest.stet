@@ -8,6 +8,7 @@ import ./grid {
   Count, Counts, Grid, Position, cell_is_sum, column_sum, count_at, fits, grand_total,
   has_new_marks, is_on_show, only_hides, row_is_sum, row_share, row_sum, share,
 }
+import ./guess { Guess }
 import ./network { Node, Step }
 
 part proofs/suggest
@@ -116,9 +117,9 @@ fn choose_covers(
     if accepts(start, accepted, result) { also_protects(start, accepted, policy, targets) }
   }
 
-  var plan = copy start, kept = List<Suggestion>()
-  covers =
-    widen_all(edit plan, policy, targets, spared).sorted_by(cover => -start.count(cover.cell))
+  var plan = copy start, guess = Guess.new(start), kept = List<Suggestion>()
+  covers = widen_all(edit plan, edit guess, policy, targets, spared)
+    .sorted_by(cover => -start.count(cover.cell))
   for at, cover in covers {
     invariant is_plan(start, plan, kept + covers[at..])
 
@@ -128,7 +129,10 @@ fn choose_covers(
     }
 
     spec before = plan
-    if show_unless_needed(edit plan, policy, targets, cover) is some(needed) { kept.push(needed) }
+    if show_unless_needed(edit plan, edit guess, policy, targets, cover) is some(needed) {
+      kept.push(needed)
+    }
+
     prove only_hides(plan, before) and only_hides(start, plan)
     prove every needed in kept { is_needed(plan, policy, needed) } by {
       stays_needed(plan, before, policy, needed)
@@ -147,10 +151,12 @@ fn choose_covers(
 // If some target needs the cover, this leaves it hidden, and says which.
 fn show_unless_needed(
   edit plan: Grid,
+  edit guess: Guess,
   policy: Policy,
   targets: [Position],
   cover: Suggestion,
 ) -> Suggestion? {
+  proved require guess.truth == plan.counts
   proved require are_hidden(plan, targets) and are_protected(plan, policy, targets)
   proved require targets.has(cover.protects) and not targets.has(cover.cell)
   proved require plan.has(cover.cell) and plan.mark(cover.cell) != :flagged
@@ -166,8 +172,8 @@ fn show_unless_needed(
   plan.set_mark(cover.cell, :shown)
 
   // The cell that it was chosen for is the likeliest to need it, so try that one first.
-  likeliest = first_exposed(plan, policy, [cover.protects])
-  protects = likeliest else first_exposed(plan, policy, targets) else return none
+  likeliest = first_exposed(plan, edit guess, policy, [cover.protects])
+  protects = likeliest else first_exposed(plan, edit guess, policy, targets) else return none
   needed = Suggestion { cell: cover.cell, protects }
   spec shown = plan
   proof exposure_shows_need(old plan, shown, policy, needed)
@@ -193,7 +199,8 @@ fn hopeless_cells(grid: Grid, policy: Policy, exposed: [Position]) -> Set<Positi
   }))
 }
 
-fn first_exposed(plan: Grid, policy: Policy, cells: [Position]) -> Position? {
+fn first_exposed(plan: Grid, edit guess: Guess, policy: Policy, cells: [Position]) -> Position? {
+  proved require guess.truth == plan.counts
   proved require are_hidden(plan, cells)
   claim if result is some(cell) {
     cells.has(cell) and not is_protected(plan, policy, cell)
@@ -201,7 +208,6 @@ fn first_exposed(plan: Grid, policy: Policy, cells: [Position]) -> Position? {
     are_protected(plan, policy, cells)
   }
 
-  var guess = copy plan.counts
   for cell in cells {
     if not bounds.is_as_wide_as(plan, edit guess, cell, policy.needed_width(plan, cell)) {
       return cell
@@ -213,10 +219,12 @@ fn first_exposed(plan: Grid, policy: Policy, cells: [Position]) -> Position? {
 
 fn widen_all(
   edit plan: Grid,
+  edit guess: Guess,
   policy: Policy,
   targets: [Position],
   spared: Set<Position>,
 ) -> List<Suggestion> {
+  proved require guess.truth == plan.counts
   proved require are_hidden(plan, targets)
   claim is_plan(old plan, plan, result) and are_protected(plan, policy, targets)
   claim every cover in result { targets.has(cover.protects) }
@@ -227,7 +235,7 @@ fn widen_all(
     invariant are_protected(plan, policy, targets[..at])
 
     spec before = plan
-    covers += widen(edit plan, target, policy.needed_width(plan, target), spared)
+    covers += widen(edit plan, edit guess, target, policy.needed_width(plan, target), spared)
     proof hiding_keeps_protection(before, plan, policy)
   }
 
@@ -237,16 +245,18 @@ fn widen_all(
 // Hides cells until the target's range is wide enough, and returns them.
 fn widen(
   edit plan: Grid,
+  edit guess: Guess,
   target: Position,
   width: Count,
   spared: Set<Position>,
 ) -> List<Suggestion> {
   require plan.has(target)
+  proved require guess.truth == plan.counts
   claim is_plan(old plan, plan, result) and can_vary_by(plan, target, width)
   claim every cover in result { cover.protects == target }
 
   var covers = List<Suggestion>()
-  while next_cycle(plan, target, width, spared) is some(cycle) {
+  while next_cycle(plan, edit guess, target, width, spared) is some(cycle) {
     for cell in cycle.cells.filter(cell => not plan.is_hidden(cell)) {
       plan.set_mark(cell, :hidden)
       covers.push(Suggestion { cell, protects: target })
@@ -257,22 +267,26 @@ fn widen(
 }
 
 // Returns the cheapest cycle that extends either end of the range, or none if it's wide enough.
-fn next_cycle(plan: Grid, target: Position, width: Count, spared: Set<Position>) -> Cycle? {
+fn next_cycle(
+  plan: Grid,
+  edit guess: Guess,
+  target: Position,
+  width: Count,
+  spared: Set<Position>,
+) -> Cycle? {
   require plan.has(target)
+  proved require guess.truth == plan.counts
   claim if result is none { can_vary_by(plan, target, width) }
 
-  var guess = copy plan.counts
-  low = flow.move_toward(plan, edit guess, target, 0)
-  lowest = copy guess
-  high = flow.move_toward(plan, edit guess, target, low.checked_add(width) else Int.max_value())
-  shortfall = width - (high - low)
-  if shortfall <= 0 { return none }
+  if bounds.is_as_wide_as(plan, edit guess, target, width) { return none }
 
-  cycles = [
-    cheapest_cycle(plan, guess, Step.raising(target), shortfall, spared),
-    cheapest_cycle(plan, lowest, Step.lowering(target), shortfall, spared),
-  ]
-  cycles.filter_map(cycle => cycle).min_by(cycle => cycle.cost)
+  high = flow.move_toward(plan, edit guess, target, Int.max_value())
+  low = flow.move_toward(plan, edit guess, target, 0)
+  shortfall = width - (high - low)
+  lower = cheapest_cycle(plan, guess.counts, Step.lowering(target), shortfall, spared)
+  _ = flow.move_toward(plan, edit guess, target, high)
+  higher = cheapest_cycle(plan, guess.counts, Step.raising(target), shortfall, spared)
+  [higher, lower].filter_map(cycle => cycle).min_by(cycle => cycle.cost)
     else panic("a cell that isn't hopeless is on some cycle")
 }
 
