@@ -36,6 +36,12 @@ pub fn Node.reach(self, grid: Grid) -> (Size, Size) {
   (min(cell.row, range.first), min(max(cell.row, range.last) + 1, grid.rows))
 }
 
+// How many cells it takes to read every step from here.
+pub fn Node.work(self, grid: Grid) -> Int {
+  (start, end) = @reach(grid)
+  end - start
+}
+
 // Returns the step from here through a row's cell in column `at`, or a sum's cell in row `at`.
 pub fn Node.step(self, grid: Grid, at: Size) -> Step? {
   match self {
@@ -56,6 +62,8 @@ pub fn Node.offset(self, grid: Grid) -> Size {
 pub fn Step.raising(cell: Position) -> Step { Step { cell, raises: true } }
 
 pub fn Step.lowering(cell: Position) -> Step { Step { cell, raises: false } }
+
+pub fn Step.reversed(self) -> Step { Step { ..self, raises: not @raises } }
 
 pub fn Step.between(grid: Grid, from: Node, to: Node) -> Step? {
   if cell_joining(grid, from, to) is some(cell) { return Step.raising(cell) }

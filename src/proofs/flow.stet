@@ -6,10 +6,23 @@ spec fn is_edge(grid: Grid, step: Step) -> Bool {
   grid.has(step.cell) and grid.marks[step.cell.row][step.cell.column] != :shown
 }
 
-spec fn may_step(grid: Grid, guess: Counts, first: Step, step: Step) -> Bool {
+spec fn may_step(grid: Grid, guess: Counts, first: Step, is_backward: Bool, step: Step) -> Bool {
   is_edge(grid, step)
-    and (step.raises or count_at(guess, step.cell.row, step.cell.column) > 0)
+    and (step.raises != is_backward or count_at(guess, step.cell.row, step.cell.column) > 0)
     and step.cell != first.cell
+}
+
+// In no table that fits has the cell gone further in this step's direction.
+spec fn is_at_limit(grid: Grid, guess: Counts, step: Step) -> Bool {
+  every other: Counts {
+    if fits(grid, other) {
+      if step.raises {
+        change(guess, other, step.cell.row, step.cell.column) <= 0
+      } else {
+        change(guess, other, step.cell.row, step.cell.column) >= 0
+      }
+    }
+  }
 }
 
 // Each visit is through a hidden cell, and all but the first go on from an earlier one.
@@ -22,91 +35,102 @@ spec fn follows_hidden_cells(grid: Grid, visits: [Visit]) -> Bool {
     }
 }
 
-spec fn ends_in_cycle(grid: Grid, visits: [Visit]) -> Bool {
-  follows_hidden_cells(grid, visits)
-    and visits[visits.size - 1].step.to(grid) == visits[0].step.from(grid)
-}
-
 spec fn is_reached(grid: Grid, reached: [Bool], node: Node) -> Bool {
   0 <= number_of(grid, node) < reached.size and reached[number_of(grid, node)]
 }
 
 // Every step from this node, in a column or row before `end`, leads to one that has been reached.
-spec fn is_explored(
-  grid: Grid,
-  guess: Counts,
-  first: Step,
-  reached: [Bool],
-  from: Node,
-  end: Int,
-) -> Bool {
-  every step: Step {
-    if may_step(grid, guess, first, step)
+spec fn is_explored(grid: Grid, guess: Counts, search: Search, from: Node, end: Int) -> Bool {
+  search.visits.size > 0 and every step: Step {
+    if may_step(grid, guess, search.visits[0].step, search.is_backward, step)
         and step.from(grid) == from
         and (if from is :row(_) { step.cell.column } else { step.cell.row }) < end {
-      is_reached(grid, reached, step.to(grid))
+      is_reached(grid, search.reached, step.to(grid))
     }
   }
 }
 
-spec fn is_searching(
-  grid: Grid,
-  guess: Counts,
-  first: Step,
-  reached: [Bool],
-  visits: [Visit],
-  done: Int,
-) -> Bool {
-  grid.has(first.cell)
-    and follows_hidden_cells(grid, visits)
-    and visits[0].step == first
-    and is_reached(grid, reached, first.to(grid))
-    and not is_reached(grid, reached, first.from(grid))
-    and 0 <= done <= visits.size
+// The search has reached just one end of its cell.
+spec fn is_searching(grid: Grid, guess: Counts, search: Search) -> Bool {
+  (visits, reached) = (search.visits, search.reached)
+  follows_hidden_cells(grid, visits)
+    and grid.has(visits[0].step.cell)
+    and is_reached(grid, reached, visits[0].step.to(grid))
+    and not is_reached(grid, reached, visits[0].step.from(grid))
+    and search.done <= visits.size
     and every number in 0..reached.size {
       if reached[number] {
         any visit in visits { number_of(grid, visit.step.to(grid)) == number }
       }
     }
-    and every at in 0..done {
-      is_explored(grid, guess, first, reached, visits[at].step.to(grid), grid.rows + grid.columns)
+    and every at in 0..search.done {
+      is_explored(grid, guess, search, visits[at].step.to(grid), grid.rows + grid.columns)
     }
 }
 
+spec fn begins_with(search: Search, first: Step, is_backward: Bool) -> Bool {
+  search.visits.size > 0 and search.visits[0].step == first and search.is_backward == is_backward
+}
+
 // The first step leads into the nodes that were reached, and no step leads out of them.
-spec fn is_cut(grid: Grid, guess: Counts, first: Step, reached: [Bool]) -> Bool {
+spec fn is_cut(grid: Grid, guess: Counts, first: Step, is_backward: Bool, reached: [Bool]) -> Bool {
   grid.has(first.cell)
     and is_reached(grid, reached, first.to(grid))
     and not is_reached(grid, reached, first.from(grid))
     and every step: Step {
-      if may_step(grid, guess, first, step) and is_reached(grid, reached, step.from(grid)) {
+      if may_step(grid, guess, first, is_backward, step)
+          and is_reached(grid, reached, step.from(grid)) {
         is_reached(grid, reached, step.to(grid))
       }
     }
 }
 
-proof fn search_ends_in_cut(
-  grid: Grid,
-  guess: Counts,
-  first: Step,
-  reached: [Bool],
-  visits: [Visit],
-) {
-  require is_searching(grid, guess, first, reached, visits, visits.size)
-  claim is_cut(grid, guess, first, reached)
+proof fn search_ends_in_cut(grid: Grid, guess: Counts, search: Search) {
+  require is_searching(grid, guess, search), search.is_over()
+  claim is_cut(grid, guess, search.visits[0].step, search.is_backward, search.reached)
 
   prove every step: Step {
-    if may_step(grid, guess, first, step) and is_reached(grid, reached, step.from(grid)) {
-      is_reached(grid, reached, step.to(grid))
+    if may_step(grid, guess, search.visits[0].step, search.is_backward, step)
+        and is_reached(grid, search.reached, step.from(grid)) {
+      is_reached(grid, search.reached, step.to(grid))
     }
   } by {
-    prove every visit in visits {
+    prove every visit in search.visits {
       if number_of(grid, visit.step.to(grid)) == number_of(grid, step.from(grid)) {
         visit.step.to(grid) == step.from(grid)
       }
     } by {
       numbers_differ(grid, visit.step.to(grid), step.from(grid))
     }
+  }
+}
+
+proof fn search_ends_at_limit(grid: Grid, guess: Counts, first: Step, search: Search) {
+  require fits(grid, guess), is_searching(grid, guess, search), search.is_over()
+  require begins_with(search, first, false) or begins_with(search, first.reversed(), true)
+  claim is_at_limit(grid, guess, first)
+
+  search_ends_in_cut(grid, guess, search)
+  prove every other: Counts {
+    if fits(grid, other) {
+      if first.raises {
+        change(guess, other, first.cell.row, first.cell.column) <= 0
+      } else {
+        change(guess, other, first.cell.row, first.cell.column) >= 0
+      }
+    }
+  } by {
+    // Against the flow, it's the other table that turns into the guess.
+    (before, after) = if search.is_backward { (other, guess) } else { (guess, other) }
+    nothing_leaves_cut(
+      grid,
+      before,
+      after,
+      search.reached,
+      search.visits[0].step,
+      search.is_backward,
+    )
+    cut_limits_cell(grid, before, after, search.reached, first.cell)
   }
 }
 
@@ -496,47 +520,67 @@ proof fn crossings_cancel(grid: Grid, guess: Counts, other: Counts, reached: [Bo
   )
 }
 
+// As one table turns into the other, nothing flows out of the reached nodes by any other cell.
+spec fn only_leaves_by(
+  grid: Grid,
+  before: Counts,
+  after: Counts,
+  reached: [Bool],
+  cell: Position,
+) -> Bool {
+  every row in 0..grid.rows {
+    every column in 0..grid.columns {
+      if row != cell.row or column != cell.column {
+        crossing_change(grid, before, after, reached, row, column) >= 0
+      }
+    }
+  }
+}
+
 proof fn nothing_leaves_cut(
   grid: Grid,
-  guess: Counts,
-  other: Counts,
+  before: Counts,
+  after: Counts,
   reached: [Bool],
   first: Step,
-  cell: Position,
+  is_backward: Bool,
 ) {
-  require keeps_visible_cells(grid, guess), keeps_visible_cells(grid, other)
-  require is_cut(grid, guess, first, reached), grid.has(cell), cell != first.cell
-  claim crossing_change(grid, guess, other, reached, cell.row, cell.column) >= 0
+  require keeps_visible_cells(grid, before), keeps_visible_cells(grid, after)
+  require is_cut(grid, if is_backward { after } else { before }, first, is_backward, reached)
+  claim only_leaves_by(grid, before, after, reached, first.cell)
 
-  (up, down) = (Step.raising(cell), Step.lowering(cell))
-  prove if may_step(grid, guess, first, up) and is_reached(grid, reached, up.from(grid)) {
-    is_reached(grid, reached, up.to(grid))
-  }
+  guess = if is_backward { after } else { before }
+  prove every row in 0..grid.rows {
+    every column in 0..grid.columns {
+      if row != first.cell.row or column != first.cell.column {
+        crossing_change(grid, before, after, reached, row, column) >= 0
+      }
+    }
+  } by {
+    (up, down) = (Step.raising(Position { row, column }), Step.lowering(Position { row, column }))
+    prove if may_step(grid, guess, first, is_backward, up)
+        and is_reached(grid, reached, up.from(grid)) {
+      is_reached(grid, reached, up.to(grid))
+    }
 
-  prove if may_step(grid, guess, first, down) and is_reached(grid, reached, down.from(grid)) {
-    is_reached(grid, reached, down.to(grid))
+    prove if may_step(grid, guess, first, is_backward, down)
+        and is_reached(grid, reached, down.from(grid)) {
+      is_reached(grid, reached, down.to(grid))
+    }
   }
 }
 
 // Nothing can flow out of a cut by any other cell, so nothing can flow into it by this one.
-proof fn cut_limits_cell(grid: Grid, guess: Counts, other: Counts, reached: [Bool], first: Step) {
-  require fits(grid, guess), fits(grid, other), is_cut(grid, guess, first, reached)
-  claim if first.raises {
-    change(guess, other, first.cell.row, first.cell.column) <= 0
-  } else {
-    change(guess, other, first.cell.row, first.cell.column) >= 0
-  }
-
-  cell = first.cell
-  prove every row in 0..grid.rows {
-    every column in 0..grid.columns {
-      if row != cell.row or column != cell.column {
-        crossing_change(grid, guess, other, reached, row, column) >= 0
-      }
-    }
-  } by {
-    nothing_leaves_cut(grid, guess, other, reached, first, Position { row, column })
-  }
+proof fn cut_limits_cell(
+  grid: Grid,
+  guess: Counts,
+  other: Counts,
+  reached: [Bool],
+  cell: Position,
+) {
+  require fits(grid, guess), fits(grid, other), grid.has(cell)
+  require only_leaves_by(grid, guess, other, reached, cell)
+  claim crossing_change(grid, guess, other, reached, cell.row, cell.column) <= 0
 
   term_at_most_sum(
     grid.rows,
