@@ -1,7 +1,7 @@
 // How closely a reader can pin down a cell.
 import ./flow
 import ./grid { Count, Counts, Grid, Position, fits }
-import ./guess { Guess }
+import ./guess { Guess, differ_only_at }
 
 pub data Bounds { low: Count, high: Count }
 
@@ -27,6 +27,20 @@ pub spec fn can_vary_by(grid: Grid, cell: Position, width: Int) -> Bool {
   }
 }
 
+// The same, in two tables that differ from the truth in no cells but those `used`.
+pub spec fn can_vary_using(grid: Grid, cell: Position, width: Int, used: [Position]) -> Bool {
+  opaque
+  grid.has(cell) and any low: Counts {
+    any high: Counts {
+      fits(grid, low)
+        and fits(grid, high)
+        and differ_only_at(grid.counts, low, used)
+        and differ_only_at(grid.counts, high, used)
+        and high[cell.row][cell.column] - low[cell.row][cell.column] >= width
+    }
+  }
+}
+
 pub fn Bounds.of(grid: Grid, cell: Position) -> Bounds {
   require grid.has(cell)
   claim are_exact(grid, cell, result)
@@ -47,6 +61,7 @@ pub fn is_as_wide_as(grid: Grid, edit guess: Guess, cell: Position, width: Count
   proved require guess.truth == grid.counts
   claim guess.truth == grid.counts
   claim result == can_vary_by(grid, cell, width)
+  claim if result { can_vary_using(grid, cell, width, guess.changed) }
 
   // Otherwise the nearest cells would be drained to zero, and each search would have to go further.
   guess.reset()

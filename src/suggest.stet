@@ -2,7 +2,7 @@
 // cheapest cycles, and then drops the cells that turn out not to be needed.
 import graph
 import ./audit { Policy, is_protected }
-import ./bounds { can_vary_by, is_possible }
+import ./bounds { can_vary_by, can_vary_using, is_possible }
 import ./flow
 import ./grid {
   Count, Counts, Grid, Position, cell_is_sum, column_sum, count_at, fits, grand_total,
@@ -18,6 +18,10 @@ pub data Suggestion { cell: Position, protects: Position }
 
 // A hopeless cell would be exposed even if the whole table were hidden.
 pub data Advice { suggestions: List<Suggestion>, hopeless: Set<Position> }
+
+// For each cover, the targets whose ranges have been found by moving its count. No other target can
+// need it.
+type Dependents = Map<Position, Set<Position>>
 
 type Cycle { cells: List<Position>, cost: Int }
 
@@ -120,8 +124,13 @@ fn choose_covers(
   var plan = copy start, guess = Guess.new(start), kept = List<Suggestion>()
   covers = widen_all(edit plan, edit guess, policy, targets, spared)
     .sorted_by(cover => -start.count(cover.cell))
+  var dependents: Dependents = Map.of(covers, cover => (cover.cell, Set<Position>()))
+
+  // No target is exposed now, so this notes what each one depends on.
+  _ = first_exposed(plan, edit guess, edit dependents, policy, targets)
   for at, cover in covers {
     invariant is_plan(start, plan, kept + covers[at..])
+    invariant are_noted(plan, policy, dependents, targets)
 
     // Showing a spare cover exposes no target, and never makes an earlier cover spare.
     invariant are_protected(plan, policy, targets) and every needed in kept {
@@ -129,7 +138,8 @@ fn choose_covers(
     }
 
     spec before = plan
-    if show_unless_needed(edit plan, edit guess, policy, targets, cover) is some(needed) {
+    if show_unless_needed(edit plan, edit guess, edit dependents, policy, targets, cover)
+        is some(needed) {
       kept.push(needed)
     }
 
@@ -152,6 +162,7 @@ fn choose_covers(
 fn show_unless_needed(
   edit plan: Grid,
   edit guess: Guess,
+  edit dependents: Dependents,
   policy: Policy,
   targets: [Position],
   cover: Suggestion,
@@ -160,6 +171,8 @@ fn show_unless_needed(
   proved require are_hidden(plan, targets) and are_protected(plan, policy, targets)
   proved require targets.has(cover.protects) and not targets.has(cover.cell)
   proved require plan.has(cover.cell) and plan.mark(cover.cell) != :flagged
+  proved require are_noted(plan, policy, dependents, targets)
+  claim are_noted(plan, policy, dependents, targets)
   claim if result is some(needed) {
     plan == old plan
       and needed.cell == cover.cell
@@ -169,11 +182,14 @@ fn show_unless_needed(
     has_new_marks(old plan, plan, [cover.cell], :shown) and are_protected(plan, policy, targets)
   }
 
+  at_risk = dependents[cover.cell].keys()
   plan.set_mark(cover.cell, :shown)
 
   // The cell that it was chosen for is the likeliest to need it, so try that one first.
-  likeliest = first_exposed(plan, edit guess, policy, [cover.protects])
-  protects = likeliest else first_exposed(plan, edit guess, policy, targets) else return none
+  likeliest = first_exposed(plan, edit guess, edit dependents, policy, [cover.protects])
+  protects = likeliest
+    else first_exposed(plan, edit guess, edit dependents, policy, at_risk)
+    else return none
   needed = Suggestion { cell: cover.cell, protects }
   spec shown = plan
   proof exposure_shows_need(old plan, shown, policy, needed)
@@ -199,7 +215,14 @@ fn hopeless_cells(grid: Grid, policy: Policy, exposed: [Position]) -> Set<Positi
   }))
 }
 
-fn first_exposed(plan: Grid, edit guess: Guess, policy: Policy, cells: [Position]) -> Position? {
+// Each cell that it finds protected becomes a dependent of the covers that it used.
+fn first_exposed(
+  plan: Grid,
+  edit guess: Guess,
+  edit dependents: Dependents,
+  policy: Policy,
+  cells: [Position],
+) -> Position? {
   proved require guess.truth == plan.counts
   proved require are_hidden(plan, cells)
   claim if result is some(cell) {
@@ -211,6 +234,10 @@ fn first_exposed(plan: Grid, edit guess: Guess, policy: Policy, cells: [Position
   for cell in cells {
     if not bounds.is_as_wide_as(plan, edit guess, cell, policy.needed_width(plan, cell)) {
       return cell
+    }
+
+    for used in guess.changed {
+      if edit dependents.get(used) is some(targets) { targets.add(cell) }
     }
   }
 

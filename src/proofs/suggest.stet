@@ -67,6 +67,23 @@ spec fn are_protected(grid: Grid, policy: Policy, cells: [Position]) -> Bool {
   every cell in cells { grid.has(cell) and is_protected(grid, policy, cell) }
 }
 
+// The target is protected, even without the covers that don't have it as a dependent.
+spec fn is_noted(plan: Grid, policy: Policy, dependents: Dependents, target: Position) -> Bool {
+  opaque
+  plan.has(target) and any used: List<Position> {
+    can_vary_using(plan, target, policy.needed_width(plan, target), used)
+      and every cell in used { may_depend_on(dependents, target, cell) }
+  }
+}
+
+spec fn may_depend_on(dependents: Dependents, target: Position, cell: Position) -> Bool {
+  not dependents.has(cell) or dependents[cell].has(target)
+}
+
+spec fn are_noted(plan: Grid, policy: Policy, dependents: Dependents, targets: [Position]) -> Bool {
+  every target in targets { is_noted(plan, policy, dependents, target) }
+}
+
 // The targets are protected, and so is every cell that was before.
 spec fn also_protects(start: Grid, plan: Grid, policy: Policy, targets: [Position]) -> Bool {
   opaque
