@@ -23,12 +23,6 @@ pub fn Node.number(self, grid: Grid) -> Size {
   }
 }
 
-pub fn Node.numbered(grid: Grid, number: Size) -> Node {
-  if number < grid.rows { return :row(number) }
-  at = number - grid.rows
-  :sum(Position { row: grid.outline.sums[at / grid.columns], column: at % grid.columns })
-}
-
 // Returns the first column or row that a step from here might use, and the one after the last.
 pub fn Node.reach(self, grid: Grid) -> (Size, Size) {
   :sum(cell) = self else return (0, grid.columns)
@@ -65,11 +59,6 @@ pub fn Step.lowering(cell: Position) -> Step { Step { cell, raises: false } }
 
 pub fn Step.reversed(self) -> Step { Step { ..self, raises: not @raises } }
 
-pub fn Step.between(grid: Grid, from: Node, to: Node) -> Step? {
-  if cell_joining(grid, from, to) is some(cell) { return Step.raising(cell) }
-  Step.lowering(try cell_joining(grid, to, from))
-}
-
 pub fn Step.from(self, grid: Grid) -> Node {
   if @raises { own_node(grid, @cell) } else { parent_node(grid, @cell) }
 }
@@ -87,14 +76,4 @@ fn own_node(grid: Grid, cell: Position) -> Node {
 
 fn parent_node(grid: Grid, cell: Position) -> Node {
   :sum(Position { ..cell, row: grid.outline.parents[cell.row] })
-}
-
-fn cell_joining(grid: Grid, own: Node, parent: Node) -> Position? {
-  :sum(above) = parent else return none
-  cell = match own {
-    :row(row) => Position { ..above, row }
-    :sum(cell) => cell
-  }
-
-  if cell.row < grid.rows and parent_node(grid, cell) == parent { cell } else { none }
 }

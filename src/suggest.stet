@@ -1,15 +1,15 @@
 // Chooses more cells to hide. Finding the fewest is NP-hard, so this widens each range by the
 // cheapest cycles, and then drops the cells that turn out not to be needed.
-import graph
 import ./audit { Policy, is_protected }
 import ./bounds { can_vary_by, can_vary_using, is_possible }
+import ./cheapest { Cycle, Need }
 import ./flow
 import ./grid {
   Count, Counts, Grid, Position, cell_is_sum, column_sum, count_at, fits, grand_total,
   has_new_marks, is_on_show, only_hides, row_is_sum, row_share, row_sum, share,
 }
 import ./guess { Guess }
-import ./network { Node, Step }
+import ./network { Step }
 
 part proofs/suggest
 
@@ -22,10 +22,6 @@ pub data Advice { suggestions: List<Suggestion>, hopeless: Set<Position> }
 // For each cover, the targets whose ranges have been found by moving its count. No other target can
 // need it.
 type Dependents = Map<Position, Set<Position>>
-
-type Cycle { cells: List<Position>, cost: Int }
-
-const cell_cost = 1000
 
 pub spec fn is_hopeless(grid: Grid, policy: Policy, cell: Position) -> Bool {
   opaque
@@ -310,59 +306,11 @@ fn next_cycle(
   high = flow.move_toward(plan, edit guess, target, Int.max_value())
   low = flow.move_toward(plan, edit guess, target, 0)
   shortfall = width - (high - low)
-  lower = cheapest_cycle(plan, guess.counts, Step.lowering(target), shortfall, spared)
+  lower =
+    cheapest.cycle(plan, guess.counts, Need { first: Step.lowering(target), shortfall, spared })
   _ = flow.move_toward(plan, edit guess, target, high)
-  higher = cheapest_cycle(plan, guess.counts, Step.raising(target), shortfall, spared)
+  higher =
+    cheapest.cycle(plan, guess.counts, Need { first: Step.raising(target), shortfall, spared })
   [higher, lower].filter_map(cycle => cycle).min_by(cycle => cycle.cost)
     else panic("a cell that isn't hopeless is on some cycle")
-}
-
-fn cheapest_cycle(
-  plan: Grid,
-  guess: Counts,
-  first: Step,
-  shortfall: Count,
-  spared: Set<Position>,
-) -> Cycle? {
-  if not first.has_room(guess) { return none }
-
-  (source, goal) = (first.to(plan).number(plan), first.from(plan).number(plan))
-  var search = graph.Search.new(network.node_count(plan))
-
-  // allow(slow-guard): the list has one item.
-  search.start([graph.Step { to: source, cost: step_cost(plan, guess, first, shortfall) }])
-  while search.next() is some((number, _)) and number != goal {
-    from = Node.numbered(plan, number)
-    (start, end) = from.reach(plan)
-    for at in start..end {
-      step = from.step(plan, at) else continue
-      if plan.is_subtotal(step.cell) and spared.has(step.cell) { continue }
-      if step.has_room(guess) and step.cell != first.cell {
-        to = step.to(plan).number(plan)
-        _ = search.relax(graph.Step { to, cost: step_cost(plan, guess, step, shortfall) })
-      }
-    }
-  }
-
-  path = try search.paths.path(goal)
-  nodes = path.nodes.map(number => Node.numbered(plan, number))
-  cells = List.filled_by(
-    nodes.size - 1,
-    at => Step.between(plan, nodes[at], nodes[at + 1])?.cell else panic("a path is made of steps"),
-  )
-  Cycle { cells, cost: path.cost }
-}
-
-// A step that can't carry the whole shortfall will need another cycle beside it.
-fn step_cost(plan: Grid, guess: Counts, step: Step, shortfall: Count) -> u32 {
-  falls_short = not step.raises and guess[step.cell.row][step.cell.column] < shortfall
-  u32(hiding_cost(plan, step.cell) + if falls_short { cell_cost } else { 0 })
-}
-
-// A smaller count is less of a loss to readers. A zero is poor cover, since readers may well know
-// that a region has none of some industry.
-fn hiding_cost(plan: Grid, cell: Position) -> Int {
-  if plan.is_hidden(cell) { return 0 }
-  if plan.count(cell) == 0 { return 3 * cell_cost }
-  cell_cost + min(plan.count(cell), cell_cost)
 }

@@ -1,0 +1,129 @@
+// Finds the cycle through a cell that costs least to hide. This is Dijkstra's search, from both
+// ends of the cell at once. It only proposes cells, so no proof relies on it.
+import ./grid { Count, Counts, Grid, Position }
+import ./network { Node, Step }
+
+pub data Cycle { cells: List<Position>, cost: Int }
+
+// The cycle is to begin with `first`, carry `shortfall` if it can, and use none of `spared`.
+pub data Need { first: Step, shortfall: Count, spared: read Set<Position> }
+
+// The cheapest way to a node that has been found so far, and its last step.
+type Route { cost: Int, last: Step? }
+
+// A node that still has steps to try, after its first `tried`.
+type Lead { node: Node, cost: Int, tried: Size = 0 }
+
+// A backward search goes against the flow, so its steps do the opposite of what they say.
+type Search {
+  is_backward: Bool,
+  routes: Map<Node, Route> = Map(),
+  leads: Heap<Lead> = Heap(),
+  work: Int = 0,
+}
+
+// A node that both searches have reached, and what it costs to go through it.
+type Meeting { node: Node, cost: Int }
+
+const cell_cost = 1000
+
+// Hidden cells are free, so most nodes tie. They take turns of this many steps, which lets the
+// searches meet without reading the whole of a long row or column.
+const turn = 32
+
+pub fn cycle(plan: Grid, guess: Counts, need: Need) -> Cycle? {
+  if not need.first.has_room(guess) { return none }
+
+  var ahead = Search.new(need.first.to(plan), is_backward: false)
+  var behind = Search.new(need.first.from(plan), is_backward: true)
+  var best: Meeting? = none
+  while ahead.leads.peek()?.cost is some(there) and behind.leads.peek()?.cost is some(back) {
+    if best is some(meeting) and meeting.cost <= there + back { break }
+    if ahead.work <= behind.work {
+      ahead.take_turn(plan, guess, need, behind, edit best)
+    } else {
+      behind.take_turn(plan, guess, need, ahead, edit best)
+    }
+  }
+
+  Meeting { node, cost } = try best
+  Cycle {
+    cells: ahead.cells_from(plan, node).reversed() + behind.cells_from(plan, node),
+    cost: cost + step_cost(plan, guess, need.first, need.shortfall),
+  }
+}
+
+fn Search.new(start: Node, is_backward: Bool) -> Search {
+  var search = Search { is_backward }
+  search.reach(start, Route { cost: 0, last: none })
+  search
+}
+
+fn Search.reach(edit self, node: Node, route: Route) {
+  @routes[node] = route
+  @leads.push(Lead { node, cost: route.cost }, comes_before)
+}
+
+fn comes_before(first: Lead, second: Lead) -> Bool {
+  (first.cost, first.tried) < (second.cost, second.tried)
+}
+
+fn Search.take_turn(
+  edit self,
+  plan: Grid,
+  guess: Counts,
+  need: Need,
+  other: Search,
+  edit best: Meeting?,
+) {
+  lead = @leads.pop(comes_before) else return
+  if lead.cost > @routes[lead.node].cost { return }
+
+  (first, end) = lead.node.reach(plan)
+  start = first + lead.tried
+  if start + turn < end {
+    @leads.push(Lead { ..lead, tried: lead.tried + turn }, comes_before)
+  }
+
+  for at in start..min(start + turn, end) {
+    @work += 1
+    step = lead.node.step(plan, at) else continue
+    flow = if @is_backward { step.reversed() } else { step }
+    if not flow.has_room(guess) or step.cell == need.first.cell { continue }
+    cost = lead.cost + step_cost(plan, guess, flow, need.shortfall)
+    if best is some(meeting) and cost >= meeting.cost { continue }
+    if plan.is_subtotal(step.cell) and need.spared.has(step.cell) { continue }
+
+    node = step.to(plan)
+    if @routes.get(node) is some(known) and known.cost <= cost { continue }
+    @reach(node, Route { cost, last: step })
+    rest = other.routes.get(node) else continue
+    if best is some(meeting) and meeting.cost <= cost + rest.cost { continue }
+    best = Meeting { node, cost: cost + rest.cost }
+  }
+}
+
+// Lists the cells on the way from this node back to where the search began.
+fn Search.cells_from(self, plan: Grid, node: Node) -> List<Position> {
+  var cells = List<Position>(), at = node
+  while @routes[at].last is some(step) {
+    cells.push(step.cell)
+    at = step.from(plan)
+  }
+
+  cells
+}
+
+// A step that can't carry the whole shortfall will need another cycle beside it.
+fn step_cost(plan: Grid, guess: Counts, step: Step, shortfall: Count) -> u32 {
+  falls_short = not step.raises and guess[step.cell.row][step.cell.column] < shortfall
+  u32(hiding_cost(plan, step.cell) + if falls_short { cell_cost } else { 0 })
+}
+
+// A smaller count is less of a loss to readers. A zero is poor cover, since readers may well know
+// that a region has none of some industry.
+fn hiding_cost(plan: Grid, cell: Position) -> Int {
+  if plan.is_hidden(cell) { return 0 }
+  if plan.count(cell) == 0 { return 3 * cell_cost }
+  cell_cost + min(plan.count(cell), cell_cost)
+}
