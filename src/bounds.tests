@@ -1,3 +1,4 @@
+import ./outline { Outline, Range }
 import ./reader
 import ./samples { NestedGrid, SmallGrid, grid_of }
 
@@ -46,4 +47,34 @@ test "the bounds are those of a reader who tries every table" (
     expect is_as_wide_as(small, edit guess, cell, high - low)
     expect not is_as_wide_as(small, edit guess, cell, high - low + 1)
   }
+}
+
+type Gap = Int where 1 <= it <= 50
+
+test "the bounds are the same however far apart the hidden cells are" (
+  nested: NestedGrid,
+  down: Gap,
+  across: Gap,
+) {
+  small = nested.grid()
+  var counts = List.filled(small.rows * down, List<Count>.filled(small.columns * across, 0))
+  var ranges = List<Range?>.filled(counts.size, none)
+  for cell in small.cells() {
+    counts[cell.row * down][cell.column * across] = small.count(cell)
+  }
+
+  for row in small.outline.subtotals() {
+    Range { first, last } = small.outline.range(row)
+    ranges[row * down] = if row < first {
+      Range { first: row * down + 1, last: last * down }
+    } else {
+      Range { first: first * down, last: row * down - 1 }
+    }
+  }
+
+  var spread = Grid.new(counts, Outline.new(ranges))
+  places = small.cells()
+    .map(cell => (cell, Position { row: cell.row * down, column: cell.column * across }))
+  for (cell, place) in places { spread.set_mark(place, small.mark(cell)) }
+  for (cell, place) in places { expect Bounds.of(spread, place) == Bounds.of(small, cell) }
 }

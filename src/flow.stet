@@ -1,10 +1,11 @@
 // Moves counts between hidden cells, as a reader might, without changing any total. It sends flow
 // around cycles of hidden cells in the table's network.
+import bitset { BitSet }
 import ./grid {
   Count, Counts, Grid, Position, adds_up, cell_is_sum, count_at, counts_toward, fits, has_shape,
   keeps_visible_cells, row_is_sum, row_is_sum_of_cells, row_share, row_sum, share, sum_of,
 }
-import ./guess { Guess }
+import ./guess { Guess, goes_on_from }
 import ./network { Node, Step, first_number, is_node, number_of, numbers_differ }
 import ./outline { holds, is_parent, rise, rises_add_up }
 
@@ -13,26 +14,38 @@ part proofs/flow
 // A step that a search took, and where in the search's list to find the one before it.
 type Visit { step: Step, previous: Size }
 
-// A breadth-first search from one end of a cell, whose first visit is the step through that cell to
-// that end. A backward search goes against the flow, so its steps do the opposite of what they say.
-// `reached` says which nodes the visits lead to, by their numbers. It has gone on from the first
-// `done` visits, and `work` is how many cells it would have to read to go on from the rest.
+// The cells that are at most this many rows and columns from `center`.
+type Area { center: Position, rows: Size, columns: Size }
+
+// A breadth-first search of an area, from one end of a cell. Its first visit is the step through
+// that cell to that end.
 type Search {
+  // A backward search goes against the flow, so its steps do the opposite of what they say.
   is_backward: Bool,
-  visits: List<Visit>,
-  reached: List<Bool>,
+  area: Area,
+  visits: List<Visit> = [],
+  // The numbers of the nodes that the visits lead to.
+  reached: BitSet = BitSet(),
+  // How many visits it has gone on from, and how many cells it must read to go on from the rest.
   done: Size = 0,
   work: Int = 0,
 }
 
+// A visit of one search, and a visit of the other that leads to the same node. They close a cycle.
+type Meeting { own: Size, other: Size }
+
+// The first area is taller than it's wide, since a cell's subtotals may be many rows away.
+const nearest_rows = 32
+const nearest_columns = 8
+
 // Making room for this many at once is quicker than growing the list in each search.
-const usual_visits = 256
+const usual_visits = 32
 
 // Changes `guess` so that the cell is as near to `goal` as it can be, and returns its value there.
 pub fn move_toward(grid: Grid, edit guess: Guess, cell: Position, goal: Count) -> Count {
   require grid.has(cell)
   proved require fits(grid, guess.counts)
-  claim fits(grid, guess.counts) and result == guess.count(cell)
+  claim fits(grid, guess.counts) and result == guess.count(cell) and goes_on_from(old guess, guess)
   claim every other: Counts {
     if fits(grid, other) and result < goal { other[cell.row][cell.column] <= result }
   }
@@ -42,81 +55,107 @@ pub fn move_toward(grid: Grid, edit guess: Guess, cell: Position, goal: Count) -
   }
 
   if not grid.is_hidden(cell) { return guess.count(cell) }
+
+  // The nearest cells usually have enough cycles, and are much quicker to search than the table.
+  var area = Area { center: cell, rows: nearest_rows, columns: nearest_columns }
   loop {
     value = guess.count(cell)
     if value == goal { return value }
 
     first = Step { cell, raises: value < goal }
-    if not send_around(grid, edit guess, first, (goal - value).abs()) { return value }
+    if send_around(grid, edit guess, area, first, (goal - value).abs()) { continue }
+    if area.covers(grid) { return value }
+    area = Area { center: cell, rows: 2 * area.rows, columns: 2 * area.columns }
   }
 }
 
-// Sends up to `limit` around a shortest cycle that begins with `first`, or returns false if there's
-// none. One end of a cell often leads to just a few others, and the other end to the whole table,
-// so this searches from both, and always goes on from the one that takes less work.
-fn send_around(grid: Grid, edit guess: Guess, first: Step, limit: Count) -> Bool {
+// Sends up to `limit` around the shortest cycles that begin with `first`, or returns false if there
+// are none. One end of a cell often leads to just a few others, and the other end to the whole
+// table, so this searches from both, and always goes on from the one that takes less work.
+fn send_around(grid: Grid, edit guess: Guess, area: Area, first: Step, limit: Count) -> Bool {
   proved require fits(grid, guess.counts) and is_edge(grid, first)
-  claim fits(grid, guess.counts)
-  claim if not result {
-    guess.counts == (old guess).counts and is_at_limit(grid, guess.counts, first)
+  claim fits(grid, guess.counts) and goes_on_from(old guess, guess)
+  claim if not result and area.covers(grid) {
+    guess.counts == old guess.counts and is_at_limit(grid, guess.counts, first)
   }
 
-  var ahead = Search.new(grid, first, is_backward: false)
-  var behind = Search.new(grid, first.reversed(), is_backward: true)
-  proof numbers_differ(grid, first.to(grid), first.from(grid))
-  prove is_parent(grid.outline.ranges, grid.outline.parents[first.cell.row], first.cell.row)
-  while not ahead.is_over() and not behind.is_over() {
-    invariant is_searching(grid, guess.counts, ahead) and is_searching(grid, guess.counts, behind)
-    invariant begins_with(ahead, first, false) and begins_with(behind, first.reversed(), true)
+  var search = Search.new(grid, area, first, is_backward: false)
+  var other = Search.new(grid, area, first.reversed(), is_backward: true)
+  loop {
+    invariant guess == old guess
+    invariant is_searching(grid, guess.counts, search) and is_searching(grid, guess.counts, other)
+    invariant is_for(search, first)
+      and is_for(other, first)
+      and search.is_backward != other.is_backward
+    invariant search.area == area and other.area == area
 
-    meeting = if ahead.work <= behind.work {
-      ahead.advance(grid, guess.counts, behind.reached)
-    } else {
-      behind.advance(grid, guess.counts, ahead.reached)
+    if other.work < search.work { swap(edit search, edit other) }
+    meetings = search.advance(grid, guess.counts, other, limit)
+    if not meetings.is_empty() {
+      var left = limit
+      for meeting in meetings {
+        amount = search.room(guess.counts, other, meeting, left)
+        if amount > 0 { search.send_cycle(grid, edit guess, other, meeting, amount) }
+        left -= amount
+      }
+
+      return true
     }
 
-    node = meeting else continue
-    (there, back) = (ahead.visit_to(grid, node), behind.visit_to(grid, node))
-    amount = min(ahead.bottleneck(guess, there, limit), behind.bottleneck(guess, back, limit))
-    send(grid, edit guess, first, amount)
-    send_along(grid, edit guess, ahead.visits, there, amount)
-    send_along(grid, edit guess, behind.visits, back, -amount)
-    proof cycle_keeps_sums(grid, (old guess).counts, guess.counts, node, amount)
-    return true
-  }
+    if search.is_over() {
+      // The nodes that it reached form a cut, so no table goes further.
+      prove if area.covers(grid) { is_at_limit(grid, guess.counts, first) } by {
+        search_ends_at_limit(grid, guess.counts, first, search)
+      }
 
-  // The nodes that the finished search reached form a cut, so no table goes further.
-  proof search_ends_at_limit(
-    grid,
-    guess.counts,
-    first,
-    if ahead.is_over() { ahead } else { behind },
-  )
-  false
+      return false
+    }
+  }
 }
 
-fn Search.new(grid: Grid, first: Step, is_backward: Bool) -> Search {
-  var search = Search {
-    is_backward,
-    visits: [],
-    reached: List.filled(network.node_count(grid), false),
-  }
+fn Area.covers(self, grid: Grid) -> Bool {
+  grid.has(@center) and @rows >= grid.rows and @columns >= grid.columns
+}
 
+// The part of the node's reach that's in this area.
+fn Area.reach(self, grid: Grid, node: Node) -> (Size, Size) {
+  (start, end) = node.reach(grid)
+  (middle, radius) = if node is :row(_) { (@center.column, @columns) } else { (@center.row, @rows) }
+  (max(start, middle - radius), min(end, middle + radius + 1))
+}
+
+// How many cells it takes to read every step from this node.
+fn Area.work(self, grid: Grid, node: Node) -> Int {
+  (start, end) = @reach(grid, node)
+  end - start
+}
+
+fn Search.new(grid: Grid, area: Area, first: Step, is_backward: Bool) -> Search {
+  proved require is_edge(grid, first)
+  claim every guess: Counts { is_searching(grid, guess, result) }
+  claim result.visits.first()?.step == first
+    and result.is_backward == is_backward
+    and result.area == area
+
+  var search = Search { is_backward, area }
   search.visits.reserve(usual_visits)
   search.visit(grid, first, 0)
+  proof numbers_differ(grid, first.to(grid), first.from(grid))
+  prove is_parent(grid.outline.ranges, grid.outline.parents[first.cell.row], first.cell.row)
   search
 }
 
-fn Search.visit(edit self, grid: Grid, step: Step, previous: Size) {
+inline fn Search.visit(edit self, grid: Grid, step: Step, previous: Size) {
   to = step.to(grid)
   @visits.push(Visit { step, previous })
-  @reached[to.number(grid)] = true
-  @work += to.work(grid)
+  @reached.add(to.number(grid))
+  @work += @area.work(grid, to)
 }
 
 fn Search.is_over(self) -> Bool { @done == @visits.size }
 
-fn Search.is_open(self, grid: Grid, guess: Counts, step: Step) -> Bool {
+// Whether the search may go on by this step.
+inline fn Search.is_open(self, grid: Grid, guess: Counts, step: Step) -> Bool {
   proved require keeps_visible_cells(grid, guess) and @visits.size > 0
   claim result == may_step(grid, guess, @visits[0].step, @is_backward, step)
 
@@ -125,89 +164,132 @@ fn Search.is_open(self, grid: Grid, guess: Counts, step: Step) -> Bool {
     and step.cell != @visits[0].step.cell
 }
 
-// Goes one step further in every direction, but stops at a node of `goals`, and returns that.
-fn Search.advance(edit self, grid: Grid, guess: Counts, goals: [Bool]) -> Node? {
+// Goes one step further in every direction, and returns where that meets the other search. It stops
+// once those cycles might carry `limit` between them.
+fn Search.advance(
+  edit self,
+  grid: Grid,
+  guess: Counts,
+  other: Search,
+  limit: Count,
+) -> List<Meeting> {
   proved require keeps_visible_cells(grid, guess) and is_searching(grid, guess, self)
-  proved require is_reached(grid, goals, @visits[0].step.from(grid))
-  claim begins_with(self, (old self).visits[0].step, old @is_backward)
-  claim if result is none {
-    is_searching(grid, guess, self)
-  } else {
-    follows_hidden_cells(grid, @visits)
-  }
+  proved require follows_hidden_cells(grid, other.visits)
+  proved require is_reached(grid, other.reached, @visits[0].step.from(grid))
+  claim has_same_start(old self, self) and has_found(grid, guess, self, other, result)
 
-  spec first = @visits[0].step
-  @work = 0
+  var meetings = List<Meeting>(), left = limit
   level = @visits.size
+  @work = 0
   while @done < level {
-    invariant is_searching(grid, guess, self) and begins_with(self, first, old @is_backward)
+    invariant has_same_start(old self, self) and has_found(grid, guess, self, other, meetings)
 
     from = @visits[@done].step.to(grid)
-    (start, end) = from.reach(grid)
+    (start, end) = @area.reach(grid, from)
     offset = from.offset(grid)
     for at in start..end {
-      invariant is_searching(grid, guess, self) and begins_with(self, first, old @is_backward)
+      invariant has_same_start(old self, self) and has_found(grid, guess, self, other, meetings)
       invariant @done < @visits.size and @visits[@done].step.to(grid) == from
-      invariant is_explored(grid, guess, self, from, at)
+      invariant if meetings.is_empty() { is_explored(grid, guess, self, from, at) }
 
       // Most steps of a long search lead nowhere new, and this rules those out quickly.
-      if @reached[offset + at] { continue }
+      if @reached.has(offset + at) { continue }
       step = from.step(grid, at) else continue
       if not @is_open(grid, guess, step) { continue }
       to = step.to(grid)
-      if @reached[to.number(grid)] { continue }
+      number = to.number(grid)
+      if @reached.has(number) { continue }
 
+      prove step.from(grid) == from
       @visit(grid, step, @done)
-      if goals[to.number(grid)] { return to }
-
-      // Most cycles have four cells. Looking one step ahead finds those without reading the whole
-      // of a long row or column.
-      if to.work(grid) < end - at and @step_into(grid, guess, to, goals) is some(last) {
+      if not other.reached.has(number) {
+        // Most cycles have four cells. Looking one step ahead finds those without reading the whole
+        // of a long row or column.
+        if @area.work(grid, to) >= end - start { continue }
+        last = @step_into(grid, guess, to, other.reached) else continue
         @visit(grid, last, @visits.size - 1)
-        return last.to(grid)
       }
+
+      meeting = @meeting_with(grid, other)
+      meetings.push(meeting)
+      left -= @room(guess, other, meeting, left)
+      if left == 0 { return meetings }
     }
 
     @done += 1
   }
 
-  none
+  meetings
 }
 
-fn Search.step_into(self, grid: Grid, guess: Counts, from: Node, goals: [Bool]) -> Step? {
+// Looks for a step through an ordinary row's cell to one of these nodes.
+fn Search.step_into(self, grid: Grid, guess: Counts, from: Node, goals: BitSet) -> Step? {
   proved require keeps_visible_cells(grid, guess) and @visits.size > 0 and is_node(grid, from)
   claim if result is some(step) { is_edge(grid, step) and step.from(grid) == from }
 
-  (start, end) = from.reach(grid)
+  (start, end) = @area.reach(grid, from)
+  offset = from.offset(grid)
   for at in start..end {
+    if not goals.has(offset + at) { continue }
     step = from.step(grid, at) else continue
-    if goals[step.to(grid).number(grid)] and @is_open(grid, guess, step) { return step }
+    if @is_open(grid, guess, step) { return step }
   }
 
   none
 }
 
-fn Search.visit_to(self, grid: Grid, node: Node) -> Size {
-  @visits.find_last_where(visit => visit.step.to(grid) == node)
-    else panic("both searches reached it")
+// The last visit has to lead to a node that the other search has reached.
+fn Search.meeting_with(self, grid: Grid, other: Search) -> Meeting {
+  proved require follows_hidden_cells(grid, @visits) and follows_hidden_cells(grid, other.visits)
+  claim is_meeting(grid, self, other, result)
+
+  own = @visits.size - 1
+  node = @visits[own].step.to(grid)
+  found = other.visits.find_last_where(visit => visit.step.to(grid) == node)
+  Meeting { own, other: found else panic("each node that's reached has a visit") }
 }
 
-// Returns how much of `limit` can flow along the path that ends with this visit.
-fn Search.bottleneck(self, guess: Guess, last: Size, limit: Count) -> Count {
+// Returns how much of `limit` can go around the meeting's cycle.
+fn Search.room(self, guess: Counts, other: Search, meeting: Meeting, limit: Count) -> Count {
+  other.bottleneck(guess, meeting.other, @bottleneck(guess, meeting.own, limit))
+}
+
+fn Search.bottleneck(self, guess: Counts, last: Size, limit: Count) -> Count {
   var amount = limit, at = last
   while at > 0 {
     step = @visits[at].step
-    if step.raises == @is_backward { amount = min(amount, guess.count(step.cell)) }
+    if step.raises == @is_backward { amount = min(amount, guess[step.cell.row][step.cell.column]) }
     at = @visits[at].previous
   }
 
   amount
 }
 
+fn Search.send_cycle(
+  self,
+  grid: Grid,
+  edit guess: Guess,
+  other: Search,
+  meeting: Meeting,
+  amount: Count,
+) {
+  proved require fits(grid, guess.counts) and is_meeting(grid, self, other, meeting)
+  proved require follows_hidden_cells(grid, @visits) and follows_hidden_cells(grid, other.visits)
+  proved require other.visits[0].step == @visits[0].step.reversed()
+  claim fits(grid, guess.counts) and goes_on_from(old guess, guess)
+
+  onward = if @is_backward { -amount } else { amount }
+  send(grid, edit guess, @visits[0].step, onward)
+  send_along(grid, edit guess, @visits, meeting.own, onward)
+  send_along(grid, edit guess, other.visits, meeting.other, -onward)
+  proof cycle_keeps_sums(grid, old guess.counts, guess.counts, @visits[0].step.to(grid), onward)
+}
+
+// Sends flow from the end of the first visit to the end of the `last`.
 fn send_along(grid: Grid, edit guess: Guess, visits: [Visit], last: Size, amount: Int) {
   proved require keeps_visible_cells(grid, guess.counts) and follows_hidden_cells(grid, visits)
   proved require last < visits.size
-  claim keeps_visible_cells(grid, guess.counts)
+  claim keeps_visible_cells(grid, guess.counts) and goes_on_from(old guess, guess)
   claim has_sent(
     grid,
     old guess.counts,
@@ -221,7 +303,7 @@ fn send_along(grid: Grid, edit guess: Guess, visits: [Visit], last: Size, amount
   var at = last
   while at > 0 {
     invariant at < visits.size
-      and has_sent(grid, old guess.counts, guess.counts, visits[at].step.to(grid), end, amount)
+    invariant has_sent(grid, old guess.counts, guess.counts, visits[at].step.to(grid), end, amount)
 
     send(grid, edit guess, visits[at].step, amount)
     at = visits[at].previous
@@ -230,7 +312,7 @@ fn send_along(grid: Grid, edit guess: Guess, visits: [Visit], last: Size, amount
 
 fn send(grid: Grid, edit guess: Guess, step: Step, amount: Int) {
   proved require keeps_visible_cells(grid, guess.counts) and is_edge(grid, step)
-  claim keeps_visible_cells(grid, guess.counts)
+  claim keeps_visible_cells(grid, guess.counts) and goes_on_from(old guess, guess)
   claim has_sent(grid, old guess.counts, guess.counts, step.from(grid), step.to(grid), amount)
 
   guess.add(step.cell, if step.raises { amount } else { -amount })

@@ -18,6 +18,11 @@ pub spec fn differ_only_at(first: Counts, second: Counts, cells: [Position]) -> 
   }
 }
 
+// No change has been forgotten.
+pub spec fn goes_on_from(before: Guess, after: Guess) -> Bool {
+  after.truth == before.truth and every cell in before.changed { after.changed.has(cell) }
+}
+
 pub fn Guess.new(grid: Grid) -> Guess {
   claim result.truth == grid.counts and result.counts == grid.counts
 

@@ -11,9 +11,7 @@ pub type Node = row(Size) | sum(Position)
 
 pub data Step { cell: Position, raises: Bool }
 
-pub fn node_count(grid: Grid) -> Size { grid.rows + grid.outline.sums.size * grid.columns }
-
-// Each node has its own number, below `node_count`.
+// Each node has its own number.
 pub fn Node.number(self, grid: Grid) -> Size {
   claim result == number_of(grid, self)
 
@@ -28,12 +26,6 @@ pub fn Node.reach(self, grid: Grid) -> (Size, Size) {
   :sum(cell) = self else return (0, grid.columns)
   range = grid.outline.range(cell.row)
   (min(cell.row, range.first), min(max(cell.row, range.last) + 1, grid.rows))
-}
-
-// How many cells it takes to read every step from here.
-pub fn Node.work(self, grid: Grid) -> Int {
-  (start, end) = @reach(grid)
-  end - start
 }
 
 // Returns the step from here through a row's cell in column `at`, or a sum's cell in row `at`.

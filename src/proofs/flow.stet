@@ -35,14 +35,20 @@ spec fn follows_hidden_cells(grid: Grid, visits: [Visit]) -> Bool {
     }
 }
 
-spec fn is_reached(grid: Grid, reached: [Bool], node: Node) -> Bool {
-  0 <= number_of(grid, node) < reached.size and reached[number_of(grid, node)]
+spec fn has_number(reached: BitSet, number: Int) -> Bool {
+  0 <= number <= Int.max_value() and reached.has(number)
+}
+
+spec fn is_reached(grid: Grid, reached: BitSet, node: Node) -> Bool {
+  has_number(reached, number_of(grid, node))
 }
 
 // Every step from this node, in a column or row before `end`, leads to one that has been reached.
+// That only matters when the search is of the whole table.
 spec fn is_explored(grid: Grid, guess: Counts, search: Search, from: Node, end: Int) -> Bool {
   search.visits.size > 0 and every step: Step {
-    if may_step(grid, guess, search.visits[0].step, search.is_backward, step)
+    if search.area.covers(grid)
+        and may_step(grid, guess, search.visits[0].step, search.is_backward, step)
         and step.from(grid) == from
         and (if from is :row(_) { step.cell.column } else { step.cell.row }) < end {
       is_reached(grid, search.reached, step.to(grid))
@@ -58,8 +64,8 @@ spec fn is_searching(grid: Grid, guess: Counts, search: Search) -> Bool {
     and is_reached(grid, reached, visits[0].step.to(grid))
     and not is_reached(grid, reached, visits[0].step.from(grid))
     and search.done <= visits.size
-    and every number in 0..reached.size {
-      if reached[number] {
+    and every number: Int {
+      if reached.has(number) {
         any visit in visits { number_of(grid, visit.step.to(grid)) == number }
       }
     }
@@ -68,12 +74,40 @@ spec fn is_searching(grid: Grid, guess: Counts, search: Search) -> Bool {
     }
 }
 
-spec fn begins_with(search: Search, first: Step, is_backward: Bool) -> Bool {
-  search.visits.size > 0 and search.visits[0].step == first and search.is_backward == is_backward
+// Flow around the search's cycles would go through this step.
+spec fn is_for(search: Search, first: Step) -> Bool {
+  search.visits.size > 0
+    and search.visits[0].step == if search.is_backward { first.reversed() } else { first }
+}
+
+spec fn has_same_start(before: Search, after: Search) -> Bool {
+  after.visits.first() == before.visits.first()
+    and after.is_backward == before.is_backward
+    and after.area == before.area
+}
+
+spec fn is_meeting(grid: Grid, search: Search, other: Search, meeting: Meeting) -> Bool {
+  search.visits.get(meeting.own) is some(own)
+    and other.visits.get(meeting.other) is some(theirs)
+    and grid.has(own.step.cell)
+    and grid.has(theirs.step.cell)
+    and own.step.to(grid) == theirs.step.to(grid)
+}
+
+spec fn has_found(
+  grid: Grid,
+  guess: Counts,
+  search: Search,
+  other: Search,
+  meetings: [Meeting],
+) -> Bool {
+  follows_hidden_cells(grid, search.visits)
+    and every meeting in meetings { is_meeting(grid, search, other, meeting) }
+    and (meetings.size > 0 or is_searching(grid, guess, search))
 }
 
 // The first step leads into the nodes that were reached, and no step leads out of them.
-spec fn is_cut(grid: Grid, guess: Counts, first: Step, is_backward: Bool, reached: [Bool]) -> Bool {
+spec fn is_cut(grid: Grid, guess: Counts, first: Step, is_backward: Bool, reached: BitSet) -> Bool {
   grid.has(first.cell)
     and is_reached(grid, reached, first.to(grid))
     and not is_reached(grid, reached, first.from(grid))
@@ -86,7 +120,7 @@ spec fn is_cut(grid: Grid, guess: Counts, first: Step, is_backward: Bool, reache
 }
 
 proof fn search_ends_in_cut(grid: Grid, guess: Counts, search: Search) {
-  require is_searching(grid, guess, search), search.is_over()
+  require is_searching(grid, guess, search), search.is_over(), search.area.covers(grid)
   claim is_cut(grid, guess, search.visits[0].step, search.is_backward, search.reached)
 
   prove every step: Step {
@@ -107,7 +141,7 @@ proof fn search_ends_in_cut(grid: Grid, guess: Counts, search: Search) {
 
 proof fn search_ends_at_limit(grid: Grid, guess: Counts, first: Step, search: Search) {
   require fits(grid, guess), is_searching(grid, guess, search), search.is_over()
-  require begins_with(search, first, false) or begins_with(search, first.reversed(), true)
+  require is_for(search, first), search.area.covers(grid)
   claim is_at_limit(grid, guess, first)
 
   search_ends_in_cut(grid, guess, search)
@@ -255,14 +289,14 @@ proof fn cycle_keeps_sums(grid: Grid, before: Counts, after: Counts, node: Node,
 }
 
 // This is `amount` if the cell's own node was reached. The cell may be one of the Total row's.
-spec fn if_reached(grid: Grid, reached: [Bool], row: Int, column: Int, amount: Int) -> Int {
+spec fn if_reached(grid: Grid, reached: BitSet, row: Int, column: Int, amount: Int) -> Int {
   is_ordinary = 0 <= row < grid.rows and grid.outline.ranges[row] is none
   number = if is_ordinary { row } else { first_number(grid, row) + column }
-  if 0 <= number < reached.size and reached[number] { amount } else { 0 }
+  if has_number(reached, number) { amount } else { 0 }
 }
 
 // What flows into the reached nodes when a cell rises by `amount`.
-spec fn inflow(grid: Grid, reached: [Bool], row: Int, column: Int, amount: Int) -> Int {
+spec fn inflow(grid: Grid, reached: BitSet, row: Int, column: Int, amount: Int) -> Int {
   parent = grid.outline.parents.get(row) else 0
   if_reached(grid, reached, parent, column, amount) - if_reached(grid, reached, row, column, amount)
 }
@@ -288,7 +322,7 @@ spec fn crossing_change(
   grid: Grid,
   guess: Counts,
   other: Counts,
-  reached: [Bool],
+  reached: BitSet,
   row: Int,
   column: Int,
 ) -> Int {
@@ -299,7 +333,7 @@ spec fn column_crossing(
   grid: Grid,
   guess: Counts,
   other: Counts,
-  reached: [Bool],
+  reached: BitSet,
   column: Int,
 ) -> Int {
   range_list(0, grid.rows).sum(row => crossing_change(grid, guess, other, reached, row, column))
@@ -310,7 +344,7 @@ spec fn row_inflow(
   grid: Grid,
   guess: Counts,
   other: Counts,
-  reached: [Bool],
+  reached: BitSet,
   row: Int,
   column: Int,
 ) -> Int {
@@ -342,7 +376,7 @@ proof fn parts_add_up(grid: Grid, guess: Counts, other: Counts, sum: Int, column
 
 proof fn inflows_add_up(
   grid: Grid,
-  reached: [Bool],
+  reached: BitSet,
   sum: Int,
   column: Int,
   rows: [Int],
@@ -358,7 +392,7 @@ proof fn change_reaches_total(
   grid: Grid,
   guess: Counts,
   other: Counts,
-  reached: [Bool],
+  reached: BitSet,
   row: Int,
   column: Int,
 ) {
@@ -388,7 +422,7 @@ proof fn column_changes_cancel(
   grid: Grid,
   guess: Counts,
   other: Counts,
-  reached: [Bool],
+  reached: BitSet,
   column: Int,
 ) {
   require fits(grid, guess), fits(grid, other), 0 <= column < grid.columns
@@ -471,14 +505,14 @@ proof fn column_changes_cancel(
   ) == 0
 }
 
-proof fn row_changes_cancel(grid: Grid, guess: Counts, other: Counts, reached: [Bool], row: Int) {
+proof fn row_changes_cancel(grid: Grid, guess: Counts, other: Counts, reached: BitSet, row: Int) {
   require fits(grid, guess), fits(grid, other), 0 <= row < grid.rows
   claim range_list(0, grid.columns)
       .sum(column => row_inflow(grid, guess, other, reached, row, column))
     == 0
 
   columns = range_list(0, grid.columns)
-  if grid.outline.ranges[row] is none and row < reached.size and reached[row] {
+  if grid.outline.ranges[row] is none and has_number(reached, row) {
     row_is_sum_of_cells(grid, guess, row)
     row_is_sum_of_cells(grid, other, row)
     sum_of_differences(
@@ -491,7 +525,7 @@ proof fn row_changes_cancel(grid: Grid, guess: Counts, other: Counts, reached: [
 }
 
 // Both tables have the same totals, so as much flows into the reached nodes as out of them.
-proof fn crossings_cancel(grid: Grid, guess: Counts, other: Counts, reached: [Bool]) {
+proof fn crossings_cancel(grid: Grid, guess: Counts, other: Counts, reached: BitSet) {
   require fits(grid, guess), fits(grid, other)
   claim range_list(0, grid.columns)
       .sum(column => column_crossing(grid, guess, other, reached, column))
@@ -525,7 +559,7 @@ spec fn only_leaves_by(
   grid: Grid,
   before: Counts,
   after: Counts,
-  reached: [Bool],
+  reached: BitSet,
   cell: Position,
 ) -> Bool {
   every row in 0..grid.rows {
@@ -541,7 +575,7 @@ proof fn nothing_leaves_cut(
   grid: Grid,
   before: Counts,
   after: Counts,
-  reached: [Bool],
+  reached: BitSet,
   first: Step,
   is_backward: Bool,
 ) {
@@ -575,7 +609,7 @@ proof fn cut_limits_cell(
   grid: Grid,
   guess: Counts,
   other: Counts,
-  reached: [Bool],
+  reached: BitSet,
   cell: Position,
 ) {
   require fits(grid, guess), fits(grid, other), grid.has(cell)
