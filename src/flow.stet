@@ -201,8 +201,13 @@ fn Search.advance(
       if @reached.has(number) { continue }
 
       prove step.from(grid) == from
+      spec before = self
       @visit(grid, step, @done)
       if not other.reached.has(number) {
+        prove if meetings.is_empty() { is_searching(grid, guess, self) } by {
+          visit_keeps_searching(grid, guess, before, self, step)
+        }
+
         // Most cycles have four cells. Looking one step ahead finds those without reading the whole
         // of a long row or column.
         if @area.work(grid, to) >= end - start { continue }
@@ -214,6 +219,10 @@ fn Search.advance(
       meetings.push(meeting)
       left -= @room(guess, other, meeting, left)
       if left == 0 { return meetings }
+    }
+
+    prove if meetings.is_empty() {
+      is_explored(grid, guess, self, from, grid.rows + grid.columns)
     }
 
     @done += 1

@@ -8,7 +8,7 @@ import ./grid {
   Count, Counts, Grid, Position, cell_is_sum, column_sum, count_at, fits, grand_total,
   has_new_marks, is_on_show, only_hides, row_is_sum, row_share, row_sum, share,
 }
-import ./guess { Guess }
+import ./guess { Guess, differ_only_at }
 import ./network { Step }
 
 part proofs/suggest
@@ -126,7 +126,7 @@ fn choose_covers(
   _ = first_exposed(plan, edit guess, edit dependents, policy, targets)
   for at, cover in covers {
     invariant is_plan(start, plan, kept + covers[at..])
-    invariant are_noted(plan, policy, dependents, targets)
+    invariant are_noted(plan, policy, dependents, targets) and are_among(dependents, targets)
 
     // Showing a spare cover exposes no target, and never makes an earlier cover spare.
     invariant are_protected(plan, policy, targets) and every needed in kept {
@@ -167,8 +167,8 @@ fn show_unless_needed(
   proved require are_hidden(plan, targets) and are_protected(plan, policy, targets)
   proved require targets.has(cover.protects) and not targets.has(cover.cell)
   proved require plan.has(cover.cell) and plan.mark(cover.cell) != :flagged
-  proved require are_noted(plan, policy, dependents, targets)
-  claim are_noted(plan, policy, dependents, targets)
+  proved require are_noted(plan, policy, dependents, targets) and are_among(dependents, targets)
+  claim are_noted(plan, policy, dependents, targets) and are_among(dependents, targets)
   claim if result is some(needed) {
     plan == old plan
       and needed.cell == cover.cell
@@ -179,13 +179,35 @@ fn show_unless_needed(
   }
 
   at_risk = dependents[cover.cell].keys()
+  prove every target in at_risk { targets.has(target) }
   plan.set_mark(cover.cell, :shown)
 
   // The cell that it was chosen for is the likeliest to need it, so try that one first.
-  likeliest = first_exposed(plan, edit guess, edit dependents, policy, [cover.protects])
-  protects = likeliest
-    else first_exposed(plan, edit guess, edit dependents, policy, at_risk)
-    else return none
+  suspects = [cover.protects] + at_risk.filter(target => target != cover.protects)
+  prove every target in suspects { targets.has(target) }
+  prove every target: Position {
+    if may_depend_on(dependents, target, cover.cell) { suspects.has(target) }
+  } by {
+    prove at_risk.has(target)
+  }
+
+  exposed = first_exposed(plan, edit guess, edit dependents, policy, suspects)
+  proof notes_last(old plan, policy, old dependents, dependents, suspects)
+  protects = exposed else {
+    prove every target in targets {
+      if not suspects.has(target) {
+        is_noted(plan, policy, dependents, target) and is_protected(plan, policy, target)
+      }
+    } by {
+      prove not may_depend_on(old dependents, target, cover.cell)
+      prove not may_depend_on(dependents, target, cover.cell)
+      prove is_noted(old plan, policy, dependents, target)
+      showing_spares_others(old plan, plan, policy, dependents, cover.cell, target)
+    }
+
+    return none
+  }
+
   needed = Suggestion { cell: cover.cell, protects }
   spec shown = plan
   proof exposure_shows_need(old plan, shown, policy, needed)
@@ -221,23 +243,37 @@ fn first_exposed(
 ) -> Position? {
   proved require guess.truth == plan.counts
   proved require are_hidden(plan, cells)
+  claim guess.truth == plan.counts and only_adds(old dependents, dependents, cells)
   claim if result is some(cell) {
     cells.has(cell) and not is_protected(plan, policy, cell)
   } else {
-    are_protected(plan, policy, cells)
+    are_protected(plan, policy, cells) and are_noted(plan, policy, dependents, cells)
   }
 
-  for cell in cells {
+  for at, cell in cells {
+    invariant only_adds(old dependents, dependents, cells)
+    invariant are_noted(plan, policy, dependents, cells[..at])
+
     if not bounds.is_as_wide_as(plan, edit guess, cell, policy.needed_width(plan, cell)) {
       return cell
     }
 
-    for used in guess.changed {
-      if edit dependents.get(used) is some(targets) { targets.add(cell) }
-    }
+    spec before = dependents
+    add_dependent(edit dependents, cell, guess.changed)
+    proof notes_last(plan, policy, before, dependents, [cell])
+    prove is_noted(plan, policy, dependents, cell)
   }
 
   none
+}
+
+fn add_dependent(edit dependents: Dependents, target: Position, used: [Position]) {
+  claim only_adds(old dependents, dependents, [target])
+  claim every cell in used { may_depend_on(dependents, target, cell) }
+
+  for cell in used {
+    if edit dependents.get(cell) is some(targets) { targets.add(target) }
+  }
 }
 
 fn widen_all(

@@ -74,6 +74,27 @@ spec fn is_searching(grid: Grid, guess: Counts, search: Search) -> Bool {
     }
 }
 
+proof fn visit_keeps_searching(
+  grid: Grid,
+  guess: Counts,
+  before: Search,
+  after: Search,
+  step: Step,
+) {
+  require is_searching(grid, guess, before),
+    has_same_start(before, after),
+    after.done == before.done
+  require after.visits == before.visits + [Visit { step, previous: before.done }]
+  require is_edge(grid, step), follows_hidden_cells(grid, after.visits)
+  require number_of(grid, step.to(grid)) != number_of(grid, before.visits[0].step.from(grid))
+  require every number: Int {
+    after.reached.has(number)
+      == (before.reached.has(number) or number == number_of(grid, step.to(grid)))
+  }
+
+  claim is_searching(grid, guess, after)
+}
+
 // Flow around the search's cycles would go through this step.
 spec fn is_for(search: Search, first: Step) -> Bool {
   search.visits.size > 0

@@ -84,6 +84,82 @@ spec fn are_noted(plan: Grid, policy: Policy, dependents: Dependents, targets: [
   every target in targets { is_noted(plan, policy, dependents, target) }
 }
 
+spec fn are_among(dependents: Dependents, targets: [Position]) -> Bool {
+  every cell: Position {
+    every target: Position {
+      if dependents.has(cell) and dependents[cell].has(target) { targets.has(target) }
+    }
+  }
+}
+
+// The covers are the same, and their only new dependents are among `targets`.
+spec fn only_adds(before: Dependents, after: Dependents, targets: [Position]) -> Bool {
+  every cell: Position {
+    after.has(cell) == before.has(cell) and every target: Position {
+      if may_depend_on(before, target, cell) {
+        may_depend_on(after, target, cell)
+      } else {
+        targets.has(target) or not may_depend_on(after, target, cell)
+      }
+    }
+  }
+}
+
+proof fn notes_last(
+  plan: Grid,
+  policy: Policy,
+  before: Dependents,
+  after: Dependents,
+  added: [Position],
+) {
+  require only_adds(before, after, added)
+  claim every target: Position {
+    if is_noted(plan, policy, before, target) { is_noted(plan, policy, after, target) }
+  }
+}
+
+proof fn showing_spares_range(
+  plan: Grid,
+  shown: Grid,
+  cell: Position,
+  target: Position,
+  width: Int,
+  used: [Position],
+) {
+  require has_new_marks(plan, shown, [cell], :shown)
+  require can_vary_using(plan, target, width, used), not used.has(cell)
+  claim can_vary_using(shown, target, width, used) and can_vary_by(shown, target, width)
+
+  prove every guess: Counts {
+    if fits(plan, guess) and differ_only_at(plan.counts, guess, used) { fits(shown, guess) }
+  }
+}
+
+proof fn showing_spares_others(
+  plan: Grid,
+  shown: Grid,
+  policy: Policy,
+  dependents: Dependents,
+  cell: Position,
+  target: Position,
+) {
+  require has_new_marks(plan, shown, [cell], :shown), target != cell
+  require is_noted(plan, policy, dependents, target), not may_depend_on(dependents, target, cell)
+  claim is_noted(shown, policy, dependents, target) and is_protected(shown, policy, target)
+
+  prove plan.has(target)
+
+  width = policy.needed_width(plan, target)
+  prove width == policy.needed_width(shown, target)
+  prove every used: List<Position> {
+    if can_vary_using(plan, target, width, used) and not used.has(cell) {
+      can_vary_using(shown, target, width, used) and can_vary_by(shown, target, width)
+    }
+  } by {
+    showing_spares_range(plan, shown, cell, target, width, used)
+  }
+}
+
 // The targets are protected, and so is every cell that was before.
 spec fn also_protects(start: Grid, plan: Grid, policy: Policy, targets: [Position]) -> Bool {
   opaque
