@@ -6,14 +6,29 @@ import ./grid { Count, Counts }
 pub fn find_all(lines: Counts) -> List<Size> {
   // One line may well match another, so a sum needs two, unless there's only one to add.
   least = min(lines.size - 1, 2)
-  backward = lines.reversed()
+
+  // What the lines before each place come to. That says how long a run has to be, without adding
+  // up a long table's lines again and again.
+  var running: List<Int> = [0]
+  for at, line in lines { running.push(running[at] + line.sum()) }
+
   var found = List<Size>()
   for at, line in lines {
     // Zeros add up by chance, and so does a single count, which no hiding could protect anyway.
-    if line.size == 1 or line.sum() == 0 { continue }
-    if adds_up_first(line, backward.last_items(at), least)
-        or adds_up_first(line, lines[at + 1..], least)
-        or adds_up_first(line, lines[..at], least) {
+    total = line.sum()
+    if line.size == 1 or total == 0 { continue }
+
+    // Each run is the longest that comes to no more than the line does.
+    runs = [
+      (running.partition_point(sum => running[at] - sum > total), at),
+      (at + 1, running.partition_point(sum => sum - running[at + 1] <= total) - 1),
+      (0, running[..at + 1].partition_point(sum => sum <= total) - 1),
+    ]
+    if runs.any(
+      ((start, end)) => end - start >= least
+        and running[end] - running[start] == total
+        and is_sum(line, lines[start..end])
+    ) {
       found.push(at)
     }
   }
@@ -21,14 +36,10 @@ pub fn find_all(lines: Counts) -> List<Size> {
   found
 }
 
-// Whether `line` is the sum of the first `least` or more of `others`.
-fn adds_up_first(line: [Count], others: [List<Count>], least: Int) -> Bool {
-  var left = line.map(count => Int(count))
-  for at, other in others {
-    for place, count in other { left[place] -= count }
-    if left.any(rest => rest < 0) { return false }
-    if at + 1 >= least and left.all(rest => rest == 0) { return true }
+fn is_sum(line: [Count], others: [List<Count>]) -> Bool {
+  for place, count in line {
+    if others.sum(other => other[place]) != count { return false }
   }
 
-  false
+  true
 }
