@@ -78,8 +78,9 @@
   that comes to apply while a later one is open is asked next, and then the later ones are asked again.
 - A `#margin` or `#threshold` line keeps a table from being replaced even if it gives the usual value. An
   export fails if the file that it would replace can't be read, since that could be a table.
-- A file differs if any byte does, if it can't be read, or if it isn't an ordinary file. Where subtotals
-  share an extract's file, matching one is enough, and if it matches none, each of them is counted.
+- A file differs if any byte does, if it can't be read, or if it isn't an ordinary file. So does an
+  extract whose name is a symbolic link. Where subtotals share an extract's file, matching one is enough,
+  and if it matches none, each of them is counted.
 - At 80 by 24, the details under the table show the selected cell's two names whole, up to 75 wide
   each, with its count, its state and the whole verdict, including any other cell that it names. A
   wider screen shows more of a longer name. The table's own headings may be cut.

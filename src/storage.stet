@@ -150,9 +150,16 @@ pub fn Files.differing_extracts(self, sheet: Sheet) -> List<Path> {
   }
 
   sharers = extracts.group_by(((_, path)) => path.display())
-  extracts.map(((_, path)) => path).filter(path => differs(path, contents => {
-    sharers[path.display()].any(((row, _)) => publish.matches_extract(sheet, row, contents))
-  }))
+
+  // A link isn't read, since one that leads out of the folder is denied, and logged over the
+  // screen.
+  extracts
+    .map(((_, path)) => path)
+    .filter(
+      path => (is_link(path) catch _ { false }) or differs(path, contents => {
+        sharers[path.display()].any(((row, _)) => publish.matches_extract(sheet, row, contents))
+      })
+    )
 }
 
 // A file that can't be read differs. One that's missing doesn't, even if its name is too long.
@@ -190,7 +197,7 @@ fn Files.check_apart(self, extract: Path) {
   if would_overwrite(extract, @published) { fail Refusal.extract_is_published }
 
   // io.save would refuse this too, but it logs why over the screen.
-  if file_details.metadata(extract, follow: false)?.kind == :link { fail Refusal.extract_link }
+  if is_link(extract) { fail Refusal.extract_link }
   check_not_a_table(extract)
 }
 
@@ -208,3 +215,5 @@ fn would_overwrite(path: Path, other: Path) -> Bool {
 }
 
 fn is_broken_link(path: Path) -> Bool { io.exists(path) and io.stat(path) is none }
+
+fn is_link(path: Path) -> Bool { file_details.metadata(path, follow: false)?.kind == :link }

@@ -976,3 +976,11 @@ test "with unsaved changes, no key but y quits, whatever is open and however oft
   _ = desk.press(key.repeat(3))
   expect not desk.session.has_quit()
 }
+
+test "an extract's name that's a link counts as differing, and isn't followed" {
+  var desk = Desk.opening(file_of(table_k))
+  _ = desk.press("{down}{down}x")
+  io.rename("out-Reg.csv", "moved.csv")
+  file_details.make_symlink("moved.csv", "out-Reg.csv")
+  expect desk.read_after("e").contains("1 extract differs")
+}
