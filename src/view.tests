@@ -917,6 +917,7 @@ test "no run of yeses replaces a table with any sign of my work, whenever it's p
   sample: NestedGrid,
   place: u8,
 ) {
+  set_time_limit(120s)
   var marked = sample.grid()
   marked.set_marks(marked.cells(), :shown)
   declared = sheet_of(marked).to_csv().replace("#threshold,6\r\n#margin,3\r\n", "")
