@@ -160,10 +160,16 @@ the work finishes.
   that your table and the published file aren't one file, and an extract that it's neither of them.
   Another program could still link them just after that check. If one of the files is missing, the check
   is only tested.
+- **An export looks before it writes.** It checks the file that it would replace for another of your
+  tables. Unless you've said yes to that question, it also looks for another program's change, a possible
+  subtotal, an earlier file and, for an extract, a published file that differs, and writes only if it
+  finds none. That each of those checks finds what it should, and that only `y` gives a yes, are only
+  tested.
 
 ## What's only tested
 
-- That what you save comes back the same. Naming a possible subtotal.
+- That what you save comes back the same. Naming a possible subtotal, and the extracts that differ.
+  That no key quits with unsaved changes without your yes.
 - Keeping both files, and each extract, whole in a crash or on a full disk. That a save keeps your file's permissions,
   and makes a new one private.
 - The screen, the keys, and the questions before anything is replaced, lost or passed over. On a small
@@ -173,12 +179,26 @@ the work finishes.
   fewest possible.
 - That the searches finish without a panic. Indexes and sums are checked as the program runs.
 
-A change takes about a tenth of a second on a table of 67 districts by 506 industry classes, and
-about half a second there with a margin of 50. It's much slower when there are many suggestions to
-find: 35 seconds with a margin of 200, or 5 seconds for 2,400 areas by 19 industries with a margin of
-10. Keys, even Ctrl-C, wait until it's done.
+## How long it takes
 
-With those districts in 16 regions and 2 islands, a change at the usual settings takes about a
-hundredth of a second for 19 industries. For 506 industry classes it takes 2 to 3 seconds while there
-are suggestions to find, and a third of a second once you've accepted them. With a margin of 10,
-finding them there takes over a minute. It takes about 9 minutes with 15, and 22 with 20.
+Opening a table takes about as long as any change to it. That's slowest while there are suggestions to
+find, and grows quickly with the margin. Keys, even Ctrl-C, wait until it's done.
+
+| Table | Margin | With suggestions to find | Once they're accepted, or to export |
+|-|-|-|-|
+| 67 districts by 506 industry classes | 3 | under 0.1 s | under 0.1 s |
+| | 50 | 0.6 s | 0.5 s |
+| | 200 | 7 s | 2 s |
+| The same, in 16 regions and 2 islands | 3 | 0.2 s | under 0.1 s |
+| | 10 | 1 s | 0.2 s |
+| | 20 | 4 s | 0.4 s |
+| | 50 | 30 s | 1 s |
+| 2,400 areas by 19 industries | 10 | 0.2 s | under 0.1 s |
+| | 50 | 2.5 s | 0.5 s |
+| | 200 | 11 s | 2 s |
+| 30,000 areas by 19 industries | 3 | 0.7 s | 0.7 s |
+| | 10 | 3 s | 1 s |
+| | 50 | 65 s | 7 s |
+
+`stet test --thorough --scripts` holds four of those to ten seconds a step, and slow/shapes.py times
+tables of other shapes.
