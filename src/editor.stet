@@ -115,7 +115,16 @@ pub fn Editor.hide_small_counts(edit self) {
     }
   }
 
-  @mark_cells(@review.exposed.keys().filter(cell => not @grid().is_hidden(cell)), :hidden)
+  small = @review.exposed.keys().filter(cell => not @grid().is_hidden(cell))
+
+  // Without this step, the proof needs the longer search.
+  prove every cell: Position {
+    if is_on_show(@grid(), cell) {
+      small.has(cell) == (1 <= @grid().count(cell) < @sheet().policy.threshold)
+    }
+  }
+
+  @mark_cells(small, :hidden)
 }
 
 pub fn Editor.accept_suggestions(edit self) {

@@ -87,7 +87,6 @@ fn send_around(grid: Grid, edit guess: Guess, area: Area, first: Step, limit: Co
     invariant is_for(search, first)
       and is_for(other, first)
       and search.is_backward != other.is_backward
-    invariant search.area == area and other.area == area
 
     if other.work < search.work { swap(edit search, edit other) }
     meetings = search.advance(grid, guess.counts, other, limit)
@@ -141,7 +140,6 @@ fn Search.new(grid: Grid, area: Area, first: Step, is_backward: Bool) -> Search 
   search.visits.reserve(usual_visits)
   search.visit(grid, first, 0)
   proof numbers_differ(grid, first.to(grid), first.from(grid))
-  prove is_parent(grid.outline.ranges, grid.outline.parents[first.cell.row], first.cell.row)
   search
 }
 
@@ -311,7 +309,6 @@ fn send_along(grid: Grid, edit guess: Guess, visits: [Visit], last: Size, amount
   spec end = visits[last].step.to(grid)
   var at = last
   while at > 0 {
-    invariant at < visits.size
     invariant has_sent(grid, old guess.counts, guess.counts, visits[at].step.to(grid), end, amount)
 
     send(grid, edit guess, visits[at].step, amount)

@@ -179,7 +179,6 @@ fn show_unless_needed(
   }
 
   at_risk = dependents[cover.cell].keys()
-  prove every target in at_risk { targets.has(target) }
   plan.set_mark(cover.cell, :shown)
 
   // The cell that it was chosen for is the likeliest to need it, so try that one first.
@@ -187,8 +186,6 @@ fn show_unless_needed(
   prove every target in suspects { targets.has(target) }
   prove every target: Position {
     if may_depend_on(dependents, target, cover.cell) { suspects.has(target) }
-  } by {
-    prove at_risk.has(target)
   }
 
   exposed = first_exposed(plan, edit guess, edit dependents, policy, suspects)
@@ -199,9 +196,6 @@ fn show_unless_needed(
         is_noted(plan, policy, dependents, target) and is_protected(plan, policy, target)
       }
     } by {
-      prove not may_depend_on(old dependents, target, cover.cell)
-      prove not may_depend_on(dependents, target, cover.cell)
-      prove is_noted(old plan, policy, dependents, target)
       showing_spares_others(old plan, plan, policy, dependents, cover.cell, target)
     }
 
@@ -250,10 +244,7 @@ fn first_exposed(
     are_protected(plan, policy, cells) and are_noted(plan, policy, dependents, cells)
   }
 
-  for at, cell in cells {
-    invariant only_adds(old dependents, dependents, cells)
-    invariant are_noted(plan, policy, dependents, cells[..at])
-
+  for cell in cells {
     if not bounds.is_as_wide_as(plan, edit guess, cell, policy.needed_width(plan, cell)) {
       return cell
     }
@@ -261,7 +252,6 @@ fn first_exposed(
     spec before = dependents
     add_dependent(edit dependents, cell, guess.changed)
     proof notes_last(plan, policy, before, dependents, [cell])
-    prove is_noted(plan, policy, dependents, cell)
   }
 
   none

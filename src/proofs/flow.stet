@@ -150,6 +150,7 @@ proof fn search_ends_in_cut(grid: Grid, guess: Counts, search: Search) {
       is_reached(grid, search.reached, step.to(grid))
     }
   } by {
+    // A visit to a node with the same number is a visit to this one.
     prove every visit in search.visits {
       if number_of(grid, visit.step.to(grid)) == number_of(grid, step.from(grid)) {
         visit.step.to(grid) == step.from(grid)
@@ -612,6 +613,7 @@ proof fn nothing_leaves_cut(
       }
     }
   } by {
+    // Neither step through the cell leads out of the cut.
     (up, down) = (Step.raising(Position { row, column }), Step.lowering(Position { row, column }))
     prove if may_step(grid, guess, first, is_backward, up)
         and is_reached(grid, reached, up.from(grid)) {

@@ -147,10 +147,7 @@ proof fn showing_spares_others(
   require is_noted(plan, policy, dependents, target), not may_depend_on(dependents, target, cell)
   claim is_noted(shown, policy, dependents, target) and is_protected(shown, policy, target)
 
-  prove plan.has(target)
-
   width = policy.needed_width(plan, target)
-  prove width == policy.needed_width(shown, target)
   prove every used: List<Position> {
     if can_vary_using(plan, target, width, used) and not used.has(cell) {
       can_vary_using(shown, target, width, used) and can_vary_by(shown, target, width)
