@@ -1,30 +1,29 @@
 # Notes
 
 ## Rules that must always hold
+These are in the statistician's words. An export writes either the published file or an extract.
+
 1. The range that I'm shown is exact. No table that fits the visible cells, the subtotals and the
    totals puts the cell outside it, and some such table reaches each end.
 2. I can't export while any sensitive cell's range is narrower than my margin.
-3. A hidden value never appears in the published file, or in an extract.
-4. Visible values and totals are published exactly as they are in my table.
+3. A hidden value never appears in an export.
+4. Visible values and totals are exported exactly as they are in my table. An extract has every row of
+   its subtotal's range, each just as the published file would have it, and no row from elsewhere.
 5. If I accept the suggestions, every red cell that hiding can protect is protected.
-6. My own table is never damaged. Only typing a count changes one, what I save is what I get back,
-   and an export never overwrites it.
+6. My own work is never damaged or lost. Only typing a count changes one, what I save is what I get
+   back, and no key quits with unsaved changes without my yes. No export overwrites my table, or any
+   other that I've saved, and an extract never changes the published file.
 7. My protection is never lowered behind my back. A flag, the margin and the threshold stay as I set
    them until I change that very thing, or undo it.
 8. A table opens only if it has both its totals, and every one equals the sum of its counts. Whatever
    the program has saved, now or earlier, still opens, unless it has a total's name in the middle that
    isn't declared as a subtotal.
-9. An export never passes over another program's change to my table without my yes.
+9. No export passes over another program's change to my table without my yes. Nor does one pass over a
+   possible subtotal, or leave the published file and an extract of this table in disagreement, without
+   telling me.
 10. A save never lets more people read my hidden counts than could before.
-11. A subtotal always equals the sum of its rows, on the screen and in both files. Subtotals and the
+11. A subtotal always equals the sum of its rows, on the screen and in every file. Subtotals and the
     Total row count each ordinary row once.
-12. An extract has every row of its subtotal's range, each just as the published file would have it,
-    and no row from elsewhere.
-13. Writing an extract changes neither my table nor the published file. Rules 2 and 9 hold for it as
-    for any export.
-14. No export leaves the published file and an extract of this table in disagreement, or passes over a
-    possible subtotal, without telling me.
-15. No export replaces a table that I've saved, and no key quits with unsaved changes without my yes.
 
 ## Other rules
 - A count from 1 to just below the threshold is sensitive, and so is any cell that she flags. The
