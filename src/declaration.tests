@@ -1,16 +1,11 @@
 import random
-import ./samples { NestedGrid, file_of, grid_of, sheet_of, top_of_the_south }
+import ./samples { NestedGrid, file_of, grid_of, refusal_of, sheet_of, top_of_the_south }
 import ./sheet { Sheet }
 
 const declared = "#subtotal,Top of the South,Nelson,Tasman"
 
-fn reason(lines: Str) -> Text {
-  _ = Sheet.parse(file_of(lines)) catch e { return e.reason }
-  "accepted"
-}
-
-fn reason_with(part: Str, replacement: Str) -> Text {
-  reason(top_of_the_south.replace(part, replacement))
+fn refusal_with(part: Str, replacement: Str) -> Text {
+  refusal_of(file_of(top_of_the_south.replace(part, replacement)))
 }
 
 test "a declaration may be anywhere, and have spaces around its names and blanks after them" {
@@ -54,17 +49,19 @@ test "a declaration that's wrong is refused, with its name and its fault" {
       "it isn't next to its range, just above or just below",
     ),
   )
-  expect reason_with(part, replacement) == "subtotal Top of the South: {fault}"
+  expect refusal_with(part, replacement) == "subtotal Top of the South: {fault}"
 }
 
 test "a declaration with no name is refused" {
-  expect reason_with(declared, each("#subtotal", "#subtotal,,,", "#subtotal,,Nelson,Tasman"))
+  expect refusal_with(declared, each("#subtotal", "#subtotal,,,", "#subtotal,,Nelson,Tasman"))
     .starts_with("subtotal with no name: its line")
 }
 
 test "subtotals that overlap are refused, though their sums are right" {
-  expect reason(
-    "Area,X,Y,Total / A,10,20,30 / B,30,40,70 / AB,40,60,100 / C,50,60,110 / BC,80,100,180 / Total,90,120,210 / #subtotal,AB,A,B / #subtotal,BC,B,C"
+  expect refusal_of(
+    file_of(
+      "Area,X,Y,Total / A,10,20,30 / B,30,40,70 / AB,40,60,100 / C,50,60,110 / BC,80,100,180 / Total,90,120,210 / #subtotal,AB,A,B / #subtotal,BC,B,C"
+    )
   ) == "subtotal AB: its range holds only part of BC and the rows that it adds up"
 }
 
@@ -76,7 +73,7 @@ test "a subtotal that isn't the sum is refused, and so is a total that counts it
     ("80,122", "80,122*", `Top of the South, Total: expected the total 122, but found "122*"`),
     ("109,158,267", "151,238,389", `Total, Farms: expected the total 109, but found "151"`),
   )
-  expect reason_with(part, replacement) == fault
+  expect refusal_with(part, replacement) == fault
 }
 
 test "a file is refused if any one of its numbers is changed" (sample: NestedGrid, pick: u16) {
@@ -84,7 +81,8 @@ test "a file is refused if any one of its numbers is changed" (sample: NestedGri
   var records = saved.to_csv().lines().map(line => line.split(',').map(field => "{field}"))
   edit field = records[1 + Int(pick) % (saved.grid.rows + 1)][1 + each(0..=saved.grid.columns)]
   field.insert(0, "1")
-  expect reason(records.map(record => record.join(",")).join("\n")).contains("expected the total")
+  expect refusal_of(records.map(record => record.join(",")).join("\n"))
+    .contains("expected the total")
 }
 
 test "a table that was saved with the key as its corner still opens" {
@@ -93,21 +91,26 @@ test "a table that was saved with the key as its corner still opens" {
 }
 
 test "a first line that declares a subtotal isn't taken for the header" {
-  expect reason(
-    "#subtotal,Island,A,Total A / Area,X,Total / A,7,7 / Total A,7,7 / Island,7,7 / Total,7,7 / #subtotal,Total A,A,A"
+  expect refusal_of(
+    file_of(
+      "#subtotal,Island,A,Total A / Area,X,Total / A,7,7 / Total A,7,7 / Island,7,7 / Total,7,7 / #subtotal,Total A,A,A"
+    )
   ) == "accepted"
 }
 
 test "an undeclared subtotal is named as one that can be declared, even among declared ones" {
   lines = "Area,X,Y,Total / A,1,2,3 / B,3,4,7 / Region,4,6,10 / C,5,7,12 / Island,9,13,22 / D,7,7,14 / Total,16,20,36"
   (other, undeclared) = each(("Island,A,C", "Region"), ("Region,A,B", "Island"))
-  hints = reason("{lines} / #subtotal,{other}").split_text(". ").map(hint => "{hint}")[1..]
+  hints =
+    refusal_of(file_of("{lines} / #subtotal,{other}")).split_text(". ").map(hint => "{hint}")[1..]
   expect hints == [
     "{undeclared} is the sum of other rows, so it's a possible subtotal to remove, or to declare with a #subtotal line",
   ]
 }
 
 test "a column can't be declared, and isn't said to be" {
-  message = reason("Area,X,Y,Subtotal,Z,Total / A,1,2,3,4,7 / B,5,7,12,1,13 / Total,6,9,15,5,20")
+  message = refusal_of(
+    file_of("Area,X,Y,Subtotal,Z,Total / A,1,2,3,4,7 / B,5,7,12,1,13 / Total,6,9,15,5,20")
+  )
   expect message.starts_with("Subtotal looks like a total") and not message.contains("declare")
 }

@@ -223,15 +223,18 @@ pub fn Draft.saved_file(self) -> Text {
   var lines = @lines(",", at => "{@count(at)}{["", "*", "!"][Int(@marks[at])]}")
   lines += ["#threshold,{@threshold}", "#margin,{@margin}"]
   if @has_subtotal { lines.push("#subtotal,R3,R1,R2") }
-  file_of(lines)
+  as_written(lines)
 }
 
 fn Draft.published_lines(self) -> List<Text> {
   @lines(",", at => if @marks[at] == :shown { "{@count(at)}" } else { "S" })
 }
 
-pub fn Draft.published_file(self) -> Text { file_of(@published_lines()) }
+pub fn Draft.published_file(self) -> Text { as_written(@published_lines()) }
 
-pub fn Draft.extract_file(self) -> Text { file_of(@published_lines()[..4]).replace("R3", "Total") }
+pub fn Draft.extract_file(self) -> Text {
+  as_written(@published_lines()[..4]).replace("R3", "Total")
+}
 
-fn file_of(lines: [Text]) -> Text { "\u{feff}{lines.join("\r\n")}\r\n" }
+// The program writes a byte order mark, and ends each line with CR LF.
+fn as_written(lines: [Text]) -> Text { "\u{feff}{lines.join("\r\n")}\r\n" }

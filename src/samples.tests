@@ -1,4 +1,4 @@
-// Grids for the other tests to use.
+// Tables and grids for the other tests to use.
 import random
 import ./audit { Policy }
 import ./grid { Count, Grid, Mark, Position }
@@ -11,7 +11,22 @@ pub const top_of_the_south = "Region,Farms,Mines,Total / Nelson,2*,30*,32 / Tasm
 // One subtotal is above its rows, and holds another that's below its own.
 pub const south_island = "Area,Farms,Mines,Total / South Island,110,150,260 / Nelson,20,30,50 / Buller,30,50,80 / Grey,60,70,130 / West Coast,90,120,210 / Auckland,7,8,15 / Total,117,158,275 / #subtotal,South Island,Nelson,West Coast / #subtotal,West Coast,Buller,Grey"
 
+// It has one subtotal, Reg, and nothing to hide.
+pub const one_region = "R,A,B,Total / X,7,30,37 / Y,40,50,90 / Reg,47,80,127 / Z,70,80,150 / Total,117,160,277 / #subtotal,Reg,X,Y"
+
+// Its small count is protected by hiding A and C, though A and B would do as well.
+pub const marked_region = "R,A,B,C,Total / X,2*,30,40*,72 / Y,40*,50,60*,150 / Reg,42,80,100,222 / Z,70,80,90,240 / Total,112,160,190,462 / #subtotal,Reg,X,Y"
+
+// Z is an ordinary row that happens to be the sum of X and Y.
+pub const sum_by_chance = "R,A,B,Total / X,10,30,40 / Y,40,50,90 / Z,50,80,130 / Total,100,160,260"
+
 pub fn file_of(lines: Str) -> Text { lines.replace(" / ", "\n") }
+
+// Returns why the file doesn't open, or "accepted" if it does.
+pub fn refusal_of(file: Str) -> Text {
+  _ = Sheet.parse(file) catch e { return e.reason }
+  "accepted"
+}
 
 // Reads rows such as "2* 10 / 7! 0", in which * is hidden and ! is flagged. A subtotal's row
 // ends in its range, as in "9 10 = 0 1".

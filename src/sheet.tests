@@ -1,11 +1,6 @@
-import ./samples { SmallGrid, grid_of, sheet_of }
+import ./samples { SmallGrid, grid_of, refusal_of, sheet_of }
 
 const both_missing = "the Total row and column are missing. Take the totals from the source data, since adding up the lines would count any subtotal twice"
-
-fn refusal(text: Str) -> Text {
-  _ = Sheet.parse(text) catch e { return e.reason }
-  "accepted"
-}
 
 test "names, counts, marks and settings are read" {
   sheet = Sheet.parse(
@@ -42,36 +37,36 @@ test "a footnote's mark or an odd space doesn't disguise a total" {
     "Subtotals",
   )
   expect Sheet.parse(",A,B,{name}\nX,1,2,3\nTotal,1,2,3").column_names == ["A", "B"]
-  expect refusal(",A,Total\nX,1,1\n{name},1,1\nY,2,2\nTotal,4,4").contains("looks like a total")
+  expect refusal_of(",A,Total\nX,1,1\n{name},1,1\nY,2,2\nTotal,4,4").contains("looks like a total")
 }
 
 test "a total that's wrong, hidden or in the middle is refused" {
-  expect refusal(",A,B,Total\nX,1,2,4\nTotal,1,2,3")
+  expect refusal_of(",A,B,Total\nX,1,2,4\nTotal,1,2,3")
     == `X, Total: expected the total 3, but found "4"`
-  expect refusal(",A,B,Total\nX,1,2,3\nTotal,1*,2,3")
+  expect refusal_of(",A,B,Total\nX,1,2,3\nTotal,1*,2,3")
     == `Total, A: expected the total 1, but found "1*"`
-  expect refusal(",A,Total\nX,1,1\nTotal North,1,1\nY,2,2\nTotal,4,4")
+  expect refusal_of(",A,Total\nX,1,1\nTotal North,1,1\nY,2,2\nTotal,4,4")
     .starts_with("Total North looks like a total")
 }
 
 test "a cell that isn't a whole count is named" {
   field = each("", "-1", "1.5", "S", "*", "2*!", "\"1,200\"", "9223372036854775808")
-  expect refusal(",A,B\nX,1,{field}") == "X, B: expected a whole count, in digits only"
+  expect refusal_of(",A,B\nX,1,{field}") == "X, B: expected a whole count, in digits only"
 }
 
 test "a file that isn't a table is refused" {
-  expect refusal("") == "the table is empty"
-  expect refusal(each(",A", "R;A\nX;1", ",Total\nX,1")).starts_with("the table needs a header")
-  expect refusal(",A,B\nX,1") == "the header has 3 fields, but X has 2"
-  expect refusal(",A\nX,1\n#margin,0") == "#margin needs a whole number of 1 or more"
-  expect refusal(",A,B\nX,1,9223372036854775807") == "the counts are too large to add up"
-  expect refusal(",A\nX,\"1").contains("line 2")
+  expect refusal_of("") == "the table is empty"
+  expect refusal_of(each(",A", "R;A\nX;1", ",Total\nX,1")).starts_with("the table needs a header")
+  expect refusal_of(",A,B\nX,1") == "the header has 3 fields, but X has 2"
+  expect refusal_of(",A\nX,1\n#margin,0") == "#margin needs a whole number of 1 or more"
+  expect refusal_of(",A,B\nX,1,9223372036854775807") == "the counts are too large to add up"
+  expect refusal_of(",A\nX,\"1").contains("line 2")
 }
 
 test "a setting that could be read in two ways is refused" {
   key = each("#margin", "#threshold")
-  expect refusal(",A,B\nX,1,2\n{key},1,000") == "{key} needs a whole number of 1 or more"
-  expect refusal("{key},20\n,A\nX,1\n{key},3") == "{key} is given more than once"
+  expect refusal_of(",A,B\nX,1,2\n{key},1,000") == "{key} needs a whole number of 1 or more"
+  expect refusal_of("{key},20\n,A\nX,1\n{key},3") == "{key} is given more than once"
 }
 
 test "what's saved is read back" (sample: SmallGrid, policy: Policy, name: Text) {
@@ -108,11 +103,11 @@ test "any file is either refused, or read and saved without loss" (picks: List<u
 }
 
 test "a total or a subtotal under another name isn't taken for counts" {
-  expect refusal(",Mining,Retail,All industries*\nGisborne,2,0,2\nOtago,70,20,90")
+  expect refusal_of(",Mining,Retail,All industries*\nGisborne,2,0,2\nOtago,70,20,90")
     == "{both_missing}. All industries* is the sum of other columns, so it's a possible subtotal to remove"
-  expect refusal(",Mining,Retail\nGisborne,2,10\nAuckland,0,50\nNorth Island,2,60\nOtago,70,80")
+  expect refusal_of(",Mining,Retail\nGisborne,2,10\nAuckland,0,50\nNorth Island,2,60\nOtago,70,80")
     .starts_with("{both_missing}. North Island is the sum of other rows,")
-  expect refusal(",Mining,Sum\nGisborne,2,2\nOtago,70,70").contains(". Sum is the sum of")
+  expect refusal_of(",Mining,Sum\nGisborne,2,2\nOtago,70,70").contains(". Sum is the sum of")
 }
 
 type Line = [u32; 3]
@@ -148,7 +143,7 @@ test "a table that counts a group of rows or columns twice is refused" (
     :at_end => (members + after, List<Line>())
   }
 
-  expect refusal(table_of(above + [sum] + below, are_rows))
+  expect refusal_of(table_of(above + [sum] + below, are_rows))
     .contains(". L{above.size} is the sum of other")
 }
 
@@ -157,14 +152,14 @@ test "a subtotal is named if the totals are wrong or missing, and the file opens
   (sum, rest) = ("Top of the South,42,80,122\n", "Otago,7,8,15\nSouthland,60,70,130\n")
   totals = "Total,109,158,267"
   hint = ". Top of the South is the sum of other rows, so it's a possible subtotal to remove, or to declare with a #subtotal line"
-  expect refusal(top + sum + rest + totals)
+  expect refusal_of(top + sum + rest + totals)
     == `Total, Farms: expected the total 151, but found "109"` + hint
-  expect refusal(top + sum + rest) == both_missing.replace("and column are", "is") + hint
-  expect refusal(top + rest + totals) == "accepted"
+  expect refusal_of(top + sum + rest) == both_missing.replace("and column are", "is") + hint
+  expect refusal_of(top + rest + totals) == "accepted"
 }
 
 test "a total's name in the middle doesn't hide that the totals are missing" {
-  expect refusal(",A,B\nX,1,2\nSubtotal,7,7\nY,3,4")
+  expect refusal_of(",A,B\nX,1,2\nSubtotal,7,7\nY,3,4")
     == "Subtotal looks like a total, and only the last row or column may be one. If it's a subtotal, you can declare it with a #subtotal line. {both_missing}"
 }
 
@@ -180,7 +175,7 @@ test "zeros, twins, a near sum and a single column aren't taken for totals" {
     ",A,B\nX,1,2\nY,3,4\nZ,4,7",
     ",A\nX,10\nY,20\nZ,30",
   )
-  expect refusal(text) == both_missing
+  expect refusal_of(text) == both_missing
 }
 
 const businesses: [u8] = embed "../sample/businesses.csv"
@@ -192,8 +187,8 @@ test "the sample table is read" {
 }
 
 test "a hidden count isn't taken for a name" {
-  expect refusal(each("", ",,\n") + "Gisborne,2*,10\nOtago,7,20\nNelson,8,9") == both_missing
-  expect refusal("Mining,Retail\n2!,10\n7,20") == both_missing
+  expect refusal_of(each("", ",,\n") + "Gisborne,2*,10\nOtago,7,20\nNelson,8,9") == both_missing
+  expect refusal_of("Mining,Retail\n2!,10\n7,20") == both_missing
 }
 
 test "each count that's marked in a file is hidden, even if its names are missing" (
@@ -218,11 +213,11 @@ test "years and codes can still be names" {
     ",2022,2023,Total\n01,7,9,16\n02,8,20,28\nTotal,15,29,44",
     ",2022,2023*,Total\nX,7,9,16\nTotal,7,9,16",
   )
-  expect refusal(text) == "accepted"
+  expect refusal_of(text) == "accepted"
 }
 
 test "a misspelled setting isn't taken for a row" {
-  expect refusal("Region,Mining\nOtago,7\nNelson,20\n#Threshold,10")
+  expect refusal_of("Region,Mining\nOtago,7\nNelson,20\n#Threshold,10")
     == "#Threshold isn't a setting. Those are #margin and #threshold"
 }
 
@@ -284,5 +279,5 @@ test "a file opens only while its totals show that it has each count once" (
   }
 
   if not is_to_rows { records = transposed(records) }
-  expect refusal(records.map(record => record.join(",")).join("\n")) != "accepted"
+  expect refusal_of(records.map(record => record.join(",")).join("\n")) != "accepted"
 }

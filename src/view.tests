@@ -4,8 +4,8 @@ import ./audit { Policy }
 import ./grid { Count, Grid, Mark }
 import ./model { Action, Draft, Model }
 import ./samples {
-  NestedGrid, SmallGrid, Tiny, UpToThree, file_of, grid_of, sheet_of, south_island,
-  top_of_the_south,
+  NestedGrid, SmallGrid, Tiny, UpToThree, file_of, grid_of, marked_region, one_region, sheet_of,
+  south_island, sum_by_chance, top_of_the_south,
 }
 
 const down = "\x1b[B"
@@ -694,9 +694,6 @@ test "an extract that doesn't fit on the disk is reported" {
     and Fs.files.size == 1
 }
 
-const table_j = "R,A,B,C,Total / X,2*,30,40*,72 / Y,40*,50,60*,150 / Reg,42,80,100,222 / Z,70,80,90,240 / Total,112,160,190,462 / #subtotal,Reg,X,Y"
-const table_k = "R,A,B,Total / X,7,30,37 / Y,40,50,90 / Reg,47,80,127 / Z,70,80,150 / Total,117,160,277 / #subtotal,Reg,X,Y"
-
 // Returns the words of the question that's open, or "" if there's none.
 fn Desk.question_after(edit self, keys: Str) -> Text {
   screen = @press(keys).text()
@@ -707,9 +704,9 @@ fn Desk.question_after(edit self, keys: Str) -> Text {
 const mismatch_question = "The published file out.csv differs from the table on the screen, so that file and this extract together may give hidden counts away. Export anyway?"
 
 test "an extract that may not match the published file is written only after a yes" {
-  var desk = Desk.opening(file_of(table_j))
+  var desk = Desk.opening(file_of(marked_region))
   expect desk.question_after("e") == "" and desk.published().contains("X,S,30,S,72")
-  if each(false, true) { desk = Desk.opening(file_of(table_j)) }
+  if each(false, true) { desk = Desk.opening(file_of(marked_region)) }
   before = copy Fs.files
   _ = desk.press("{right} {right} {down} {home}{right} {down}")
   expect desk.question_after("x") == mismatch_question
@@ -720,12 +717,12 @@ test "an extract that may not match the published file is written only after a y
 }
 
 test "an extract asks nothing if the published file matches, or there's none" {
-  var desk = Desk.opening(file_of(table_j))
+  var desk = Desk.opening(file_of(marked_region))
   expect desk.read_after(each("", "e") + down + down + "x").contains("Exported to ./out-Reg.csv.")
 }
 
 test "an export names an extract that no longer matches, and leaves it alone" {
-  var desk = Desk.opening(file_of(table_k))
+  var desk = Desk.opening(file_of(one_region))
   expect desk.read_after("e{down}{down}xt10\raey")
     .contains("Exported to out.csv. 1 extract differs from it: ./out-Reg.csv.")
   expect desk.published().contains("X,S,S,37") and lines_in("out-Reg.csv").contains("X,7,30,37")
@@ -800,7 +797,7 @@ fn make_unreadable(path: Path) {
 }
 
 test "a published file or an extract that can't be read differs" {
-  var desk = Desk.opening(file_of(table_k))
+  var desk = Desk.opening(file_of(one_region))
   _ = desk.press("e{down}{down}x")
   if each(true, false) {
     make_unreadable("out.csv")
@@ -812,7 +809,7 @@ test "a published file or an extract that can't be read differs" {
 }
 
 test "a published file that changes while it asks about an earlier extract is asked about too" {
-  var desk = Desk.opening(file_of(table_k))
+  var desk = Desk.opening(file_of(one_region))
   expect desk.question_after("e{down}{down}xx").contains("Replace it?")
   io.save("out.csv", "earlier")
   expect desk.question_after("y") == mismatch_question
@@ -841,8 +838,6 @@ test "an export asks about a row or a column that the totals may have counted tw
   expect desk.question_after("e") == subtotal_question(kind, name)
   expect desk.read_after("ns").contains("Saved") and not Fs.files.has("out.csv")
 }
-
-const sum_by_chance = "R,A,B,Total / X,10,30,40 / Y,40,50,90 / Z,50,80,130 / Total,100,160,260"
 
 test "a sum by chance needs a yes for each export, until a count changes" {
   var desk = Desk.opening(file_of(sum_by_chance))
@@ -898,16 +893,16 @@ fn own_table_notice(name: Str) -> Text {
 }
 
 test "an export refuses to replace another of my tables" {
-  var desk = Desk.opening(file_of(table_k))
+  var desk = Desk.opening(file_of(one_region))
   (keys, name, shown) =
     each(("e", "out.csv", "out.csv"), ("{down}{down}x", "out-Reg.csv", "./out-Reg.csv"))
-  io.save("./{name}", file_of(table_j))
+  io.save("./{name}", file_of(marked_region))
   expect desk.read_after(keys).contains(own_table_notice(shown))
-  expect desk.question_after("") == "" and Fs.files[name] == file_of(table_j)
+  expect desk.question_after("") == "" and Fs.files[name] == file_of(marked_region)
 }
 
 test "a table with no marks or settings may be a published file, and is replaced after a yes" {
-  var desk = Desk.opening(file_of(table_k))
+  var desk = Desk.opening(file_of(one_region))
   io.save("out.csv", file_of(sum_by_chance))
   expect desk.question_after("e") == "The published file out.csv already exists. Replace it?"
   expect desk.read_after("y").contains("Exported") and desk.published().contains("X,7,30,37")
@@ -932,7 +927,7 @@ test "no run of yeses replaces a table with any sign of my work, whenever it's p
   )
   if other == plain { return }
 
-  var desk = Desk.opening(file_of(table_k))
+  var desk = Desk.opening(file_of(one_region))
   (keys, name) = each(("e", "out.csv"), ("{down}{down}x", "out-Reg.csv"))
   io.save("table.csv", "edited")
   io.save("./{name}", "earlier")
@@ -946,7 +941,7 @@ test "no run of yeses replaces a table with any sign of my work, whenever it's p
 
 test "an export that's refused asks nothing, and neither does one that can't read what it would replace" {
   var desk = Desk.opening(file_of(sum_by_chance))
-  io.save("2027.csv", file_of(table_j))
+  io.save("2027.csv", file_of(marked_region))
   (target, mode, refusal) = each(
     ("table.csv", 0o600, "have to be different files"),
     ("2027.csv", 0o600, "out.csv looks like one of your tables"),
@@ -961,7 +956,7 @@ test "an export that's refused asks nothing, and neither does one that can't rea
 }
 
 test "Ctrl-C quits at once if all is saved, and otherwise only asks" {
-  var saved = Desk.opening(file_of(table_k)), changed = Desk.opening(file_of(table_k))
+  var saved = Desk.opening(file_of(one_region)), changed = Desk.opening(file_of(one_region))
   expect saved.question_after("\x03") == "" and saved.session.has_quit()
   expect changed.question_after("!\x03\x03\x03").contains("unsaved changes")
     and not changed.session.has_quit()
@@ -979,7 +974,7 @@ test "with unsaved changes, no key but y quits, whatever is open and however oft
 }
 
 test "an extract's name that's a link counts as differing, and isn't followed" {
-  var desk = Desk.opening(file_of(table_k))
+  var desk = Desk.opening(file_of(one_region))
   _ = desk.press("{down}{down}x")
   io.rename("out-Reg.csv", "moved.csv")
   file_details.make_symlink("moved.csv", "out-Reg.csv")
