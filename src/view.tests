@@ -48,6 +48,32 @@ fn Desk.press(edit self, keys: Str) -> tui.Frame {
 // Returns the screen's text, with each run of spaces and line breaks as one space.
 fn Desk.read_after(edit self, keys: Str) -> Text { @press(keys).text().words().list().join(" ") }
 
+// Returns the words of the question that's open, or "" if there's none.
+fn Desk.question_after(edit self, keys: Str) -> Text {
+  screen = @press(keys).text()
+  inside = screen.lines().filter_map(line => line.split_text("│").get(1)).join(" ")
+  expect screen.contains("Are you sure?") == not inside.is_empty()
+  inside.words().list().join(" ").cut_text(" y yes").0
+}
+
+const quit_question = "You have unsaved changes. Quit and lose them?"
+const save_question = "Another program has changed the table's file. Save over its changes?"
+
+const edit_question =
+  "Another program has changed the table's file. Export the table on the screen anyway?"
+
+const mismatch_question = "The published file out.csv differs from the table on the screen, so that file and this extract together may give hidden counts away. Export anyway?"
+
+const replace_question = "The published file out.csv already exists. Replace it?"
+
+fn replace_extract_question(name: Str) -> Text {
+  "The extract ./{name} already exists. Replace it?"
+}
+
+fn subtotal_question(kind: Str, name: Str) -> Text {
+  "The {kind} {name} is the sum of other {kind}s, so it's a possible subtotal, and the ranges don't allow for it. Export anyway?"
+}
+
 // Returns the text that has this color in the first three rows of the table.
 fn colored(frame: tui.Frame, color: tui.Color) -> Text {
   runs = frame.runs()[2..5].flat_map(line => line.filter(run => run.style.color == color))
@@ -135,7 +161,7 @@ test "export is blocked until nothing is red" {
 test "a published file is replaced only after a yes" {
   var desk = Desk.new()
   io.save("out.csv", "earlier")
-  expect desk.read_after("ae").contains("already exists")
+  expect desk.question_after("ae") == replace_question
   _ = desk.press("n")
   expect Fs.files["out.csv"] == "earlier"
   expect desk.read_after("ey").contains("Exported")
@@ -152,7 +178,7 @@ test "a full disk is reported" {
 
 test "quitting asks first if there are unsaved changes" {
   var desk = Desk.new()
-  expect desk.read_after(each(" q", " \x03", " m\x03")).contains("You have unsaved changes")
+  expect desk.question_after(each(" q", " \x03", " m\x03")) == quit_question
   expect desk.read_after("n").contains("(unsaved)") and not desk.session.has_quit()
   _ = desk.press(each("qy", "sq", "uq", "\x03\x03y"))
   expect desk.session.has_quit()
@@ -162,7 +188,7 @@ test "another program's edit is saved over only after a yes" {
   var desk = Desk.new()
   edited = each(",A,Total\nX,1,1\nTotal,1,1", "not a table")
   io.save("table.csv", edited)
-  expect desk.read_after("am4\rs").contains("Another program") and Fs.files["table.csv"] == edited
+  expect desk.question_after("am4\rs") == save_question and Fs.files["table.csv"] == edited
   expect desk.read_after("y").contains("Saved") and desk.app.paths.load() == desk.app.editor.sheet()
 }
 
@@ -294,30 +320,28 @@ test "an export passes over another program's edit only after a yes" {
   edited = farms_and_mines.replace("60", "60!")
   io.save("table.csv", edited)
   no = each("n", "\x1b")
-  expect desk.read_after("e").contains("Another program has changed")
-  expect desk.read_after("").contains("on the screen anyway?")
-  expect not desk.read_after(no).contains("Are you sure?") and not Fs.files.has("out.csv")
+  expect desk.question_after("e") == edit_question
+  expect desk.question_after(no) == "" and not Fs.files.has("out.csv")
   expect desk.read_after("ey").contains("Exported")
   expect Fs.files["out.csv"].contains("\nOtago,60,70,130\r") and Fs.files["table.csv"] == edited
   expect desk.read_after("s").contains("Save over its changes?")
 
   io.save("out.csv", "earlier")
-  expect desk.read_after(no + "e").contains("on the screen anyway?")
-  expect desk.read_after("y").contains("already exists")
-  expect not desk.read_after(no).contains("Are you sure?") and Fs.files["out.csv"] == "earlier"
+  expect desk.question_after(no + "e") == edit_question
+  expect desk.question_after("y") == replace_question
+  expect desk.question_after(no) == "" and Fs.files["out.csv"] == "earlier"
 
-  blocked = desk.read_after(right + " e")
-  expect blocked.contains("Not exported: some cells") and not blocked.contains("Are you sure?")
+  expect desk.read_after(right + " e").contains("Not exported: some cells")
+  expect desk.question_after("") == ""
   expect desk.read_after("ueyy").contains("Exported") and Fs.files["out.csv"] != "earlier"
 }
 
 test "an edit that's made while it asks about the published file is asked about too" {
   var desk = Desk.opening(farms_and_mines)
   io.save("out.csv", "earlier")
-  expect desk.read_after("e").contains("already exists")
+  expect desk.question_after("e") == replace_question
   io.save("table.csv", farms_and_mines.replace("60", "60!"))
-  expect desk.read_after("y").contains("anyway?")
-    and desk.read_after("y").contains("already exists")
+  expect desk.question_after("y") == edit_question and desk.question_after("y") == replace_question
   expect Fs.files["out.csv"] == "earlier" and desk.read_after("y").contains("Exported")
 }
 
@@ -346,7 +370,7 @@ type Step =
 test "whenever another program writes, an export needs its own yes to pass over that" (
   steps: List<Step>,
 ) {
-  var desk = Desk.opening(farms_and_mines), screen = desk.read_after("")
+  var desk = Desk.opening(farms_and_mines), question = desk.question_after("")
   var is_edited = false, may_pass = false, may_replace = false
   for step in steps.first_items(30) + [:export, :yes, :yes] {
     if step == :edit_elsewhere {
@@ -355,8 +379,8 @@ test "whenever another program writes, an export needs its own yes to pass over 
     }
 
     if step == :publish_elsewhere { io.save("out.csv", "earlier") }
-    if step == :yes and screen.contains("anyway?") { may_pass = true }
-    if step == :yes and screen.contains("already exists") { may_replace = true }
+    if step == :yes and question == edit_question { may_pass = true }
+    if step == :yes and question == replace_question { may_replace = true }
     keys = match step {
       :export => "e"
       :save => "s"
@@ -368,9 +392,10 @@ test "whenever another program writes, an export needs its own yes to pass over 
       :edit_elsewhere | :publish_elsewhere => continue
     }
 
-    if step == :yes and screen.contains("Quit and") { return }
+    if step == :yes and question == quit_question { return }
     before = Fs.files.get("out.csv")?.utf8_lossy()
-    screen = desk.read_after(keys)
+    question = desk.question_after(keys)
+    screen = desk.read_after("")
     if screen.contains("Exported") {
       expect (may_pass or not is_edited) and (may_replace or before is none)
     } else {
@@ -378,7 +403,7 @@ test "whenever another program writes, an export needs its own yes to pass over 
     }
 
     if screen.contains("Saved") { is_edited = false }
-    if not screen.contains("Are you sure?") { (may_pass, may_replace) = (false, false) }
+    if question == "" { (may_pass, may_replace) = (false, false) }
   }
 }
 
@@ -640,8 +665,8 @@ test "an earlier extract is replaced only after a yes" {
   _ = desk.press("x")
   before = copy Fs.files
   _ = desk.press(down + "\r25\r" + page_up)
-  expect desk.read_after("x").contains("The extract ./out-South-Island.csv already")
-  expect not desk.read_after(each("n", "\x1b")).contains("Replace it?") and Fs.files == before
+  expect desk.question_after("x") == replace_extract_question("out-South-Island.csv")
+  expect desk.question_after(each("n", "\x1b")) == "" and Fs.files == before
   expect desk.read_after("x" + each("", down) + "y").contains("Exported")
   extract = lines_in("out-South-Island.csv")
   expect extract.contains(" / Nelson,25,30,55 / ") and extract.ends_with(" / Total,115,150,265")
@@ -651,22 +676,23 @@ test "an extract passes over another program's edit only after a yes of its own"
   var desk = Desk.opening(file_of(south_island))
   edited = file_of(south_island.replace("Grey,60", "Grey,60!"))
   io.save("table.csv", edited)
-  expect desk.read_after(down.repeat(4) + "x").contains("Another program has changed")
-  expect not desk.read_after("n").contains("Are you sure?") and Fs.files.size == 1
+  expect desk.question_after(down.repeat(4) + "x") == edit_question
+  expect desk.question_after("n") == "" and Fs.files.size == 1
   _ = desk.press("xy")
   expect lines_in("out-West-Coast.csv") == west_coast_extract
 
-  expect desk.read_after("x").contains("anyway?") and desk.read_after("y").contains("Replace it?")
-  expect desk.read_after("y").contains("Exported") and desk.read_after("e").contains("anyway?")
+  expect desk.question_after("x") == edit_question
+  expect desk.question_after("y") == replace_extract_question("out-West-Coast.csv")
+  expect desk.read_after("y").contains("Exported") and desk.question_after("e") == edit_question
   expect Fs.files.size == 2 and Fs.files["table.csv"] == edited
 }
 
 test "an edit or a link that's made while it asks about an earlier extract is noticed" {
   var desk = Desk.opening(file_of(south_island))
-  expect desk.read_after("xx").contains("Replace it?")
+  expect desk.question_after("xx") == replace_extract_question("out-South-Island.csv")
   if each(true, false) {
     io.save("table.csv", "edited")
-    expect desk.read_after("y").contains("anyway?")
+    expect desk.question_after("y") == edit_question
   } else {
     file_details.make_symlink("out-South-Island.csv", "out.csv")
     expect desk.read_after("y")
@@ -694,15 +720,6 @@ test "an extract that doesn't fit on the disk is reported" {
     and Fs.files.size == 1
 }
 
-// Returns the words of the question that's open, or "" if there's none.
-fn Desk.question_after(edit self, keys: Str) -> Text {
-  screen = @press(keys).text()
-  inside = screen.lines().filter_map(line => line.split_text("│").get(1)).join(" ")
-  inside.words().list().join(" ").cut_text(" y yes").0
-}
-
-const mismatch_question = "The published file out.csv differs from the table on the screen, so that file and this extract together may give hidden counts away. Export anyway?"
-
 test "an extract that may not match the published file is written only after a yes" {
   var desk = Desk.opening(file_of(marked_region))
   expect desk.question_after("e") == "" and desk.published().contains("X,S,30,S,72")
@@ -726,7 +743,7 @@ test "an export names an extract that no longer matches, and leaves it alone" {
   expect desk.read_after("e{down}{down}xt10\raey")
     .contains("Exported to out.csv. 1 extract differs from it: ./out-Reg.csv.")
   expect desk.published().contains("X,S,S,37") and lines_in("out-Reg.csv").contains("X,7,30,37")
-  expect desk.question_after("x") == "The extract ./out-Reg.csv already exists. Replace it?"
+  expect desk.question_after("x") == replace_extract_question("out-Reg.csv")
   screen = desk.read_after("yey")
   expect screen.contains("Exported to out.csv.") and not screen.contains("extract")
 }
@@ -810,15 +827,11 @@ test "a published file or an extract that can't be read differs" {
 
 test "a published file that changes while it asks about an earlier extract is asked about too" {
   var desk = Desk.opening(file_of(one_region))
-  expect desk.question_after("e{down}{down}xx").contains("Replace it?")
+  expect desk.question_after("e{down}{down}xx") == replace_extract_question("out-Reg.csv")
   io.save("out.csv", "earlier")
   expect desk.question_after("y") == mismatch_question
-  expect desk.question_after("y").contains("Replace it?")
+  expect desk.question_after("y") == replace_extract_question("out-Reg.csv")
   expect desk.read_after("y").contains("Exported")
-}
-
-fn subtotal_question(kind: Str, name: Str) -> Text {
-  "The {kind} {name} is the sum of other {kind}s, so it's a possible subtotal, and the ranges don't allow for it. Export anyway?"
 }
 
 test "an export asks about a row or a column that the totals may have counted twice" {
@@ -844,9 +857,8 @@ test "a sum by chance needs a yes for each export, until a count changes" {
   expect desk.question_after("e") == subtotal_question("row", "Z")
   expect desk.question_after("y") == "" and desk.published() == sum_by_chance
   expect desk.question_after("e") == subtotal_question("row", "Z")
-  replacing = "The published file out.csv already exists. Replace it?"
-  expect desk.question_after("y") == replacing
-  expect desk.question_after("n{down}{down}\r51\re") == replacing
+  expect desk.question_after("y") == replace_question
+  expect desk.question_after("n{down}{down}\r51\re") == replace_question
   expect desk.published() == sum_by_chance and desk.read_after("y").contains("Exported")
 }
 
@@ -878,12 +890,20 @@ test "an export's questions come in order, and a no to any of them writes nothin
   for name in ["table.csv", "out.csv", "out-Reg.csv"] { io.save("./{name}", "other") }
   before = copy Fs.files
   key = each("e", "x")
-  questions = ["Another program", "The row Z", "together may give", "Replace it?"].filter(
-    words => key == "x" or words != "together may give"
-  )
-  expect desk.question_after(page_down + key).contains(questions[0])
+  questions: List<Text> = if key == "e" {
+    [edit_question, subtotal_question("row", "Z"), replace_question]
+  } else {
+    [
+      edit_question,
+      subtotal_question("row", "Z"),
+      mismatch_question,
+      replace_extract_question("out-Reg.csv"),
+    ]
+  }
+
+  expect desk.question_after(page_down + key) == questions[0]
   yeses = each(0..questions.size)
-  for words in questions[1..yeses + 1] { expect desk.question_after("y").contains(words) }
+  for question in questions[1..yeses + 1] { expect desk.question_after("y") == question }
   expect desk.question_after(each("n", "\x1b")) == "" and Fs.files == before
   expect desk.read_after(key + "y".repeat(questions.size)).contains("Exported")
 }
@@ -904,7 +924,7 @@ test "an export refuses to replace another of my tables" {
 test "a table with no marks or settings may be a published file, and is replaced after a yes" {
   var desk = Desk.opening(file_of(one_region))
   io.save("out.csv", file_of(sum_by_chance))
-  expect desk.question_after("e") == "The published file out.csv already exists. Replace it?"
+  expect desk.question_after("e") == replace_question
   expect desk.read_after("y").contains("Exported") and desk.published().contains("X,7,30,37")
 }
 
@@ -958,8 +978,7 @@ test "an export that's refused asks nothing, and neither does one that can't rea
 test "Ctrl-C quits at once if all is saved, and otherwise only asks" {
   var saved = Desk.opening(file_of(one_region)), changed = Desk.opening(file_of(one_region))
   expect saved.question_after("\x03") == "" and saved.session.has_quit()
-  expect changed.question_after("!\x03\x03\x03").contains("unsaved changes")
-    and not changed.session.has_quit()
+  expect changed.question_after("!\x03\x03\x03") == quit_question and not changed.session.has_quit()
   _ = changed.press("y")
   expect changed.session.has_quit()
 }
