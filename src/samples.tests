@@ -5,6 +5,18 @@ import ./grid { Count, Grid, Mark, Position }
 import ./outline { Outline, Range }
 import ./sheet { Sheet }
 
+// The 2 is protected by hiding the other three corners.
+pub const one_small_count = "2 90 10 / 80 70 60 / 11 50 12"
+
+// It has no subtotal, and is ready to export.
+pub const farms_and_mines = """
+  Region,Farms,Mines,Total
+  Nelson,2*,30*,32
+  Tasman,40*,50*,90
+  Otago,60,70,130
+  Total,102,150,252
+  """
+
 // A table with a subtotal, and / between its lines.
 pub const top_of_the_south = "Region,Farms,Mines,Total / Nelson,2*,30*,32 / Tasman,40,50,90 / Top of the South,42,80,122 / Otago,7*,8*,15 / Southland,60,70,130 / Total,109,158,267 / #subtotal,Top of the South,Nelson,Tasman"
 

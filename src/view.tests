@@ -4,148 +4,81 @@ import ./audit { Policy }
 import ./grid { Count, Grid, Mark }
 import ./model { Action, Draft, Model }
 import ./samples {
-  NestedGrid, SmallGrid, Tiny, UpToThree, file_of, grid_of, marked_region, one_region, sheet_of,
-  south_island, sum_by_chance, top_of_the_south,
+  NestedGrid, SmallGrid, Tiny, UpToThree, farms_and_mines, file_of, grid_of, marked_region,
+  one_region, one_small_count, sheet_of, south_island, sum_by_chance, top_of_the_south,
 }
 
-const down = "\x1b[B"
-const right = "\x1b[C"
-const home = "\x1b[H"
-const end = "\x1b[F"
-const page_up = "\x1b[5~"
-const page_down = "\x1b[6~"
-
-const one_small_count = "2 90 10 / 80 70 60 / 11 50 12"
-
-const farms_and_mines = """
-  Region,Farms,Mines,Total
-  Nelson,2*,30*,32
-  Tasman,40*,50*,90
-  Otago,60,70,130
-  Total,102,150,252
-  """
+pub const down = "\x1b[B"
+pub const right = "\x1b[C"
+pub const home = "\x1b[H"
+pub const end = "\x1b[F"
+pub const page_up = "\x1b[5~"
+pub const page_down = "\x1b[6~"
 
 with Fs, Disk, FileInfo, FileControl = FakeDisk.new()
 
 // The program on a screen of its own.
-type Desk { app: App, session: ui.Session }
+pub type Desk { app: App, session: ui.Session }
 
-fn Desk.new(start: Grid = grid_of(one_small_count), size: (Int, Int) = (80, 24)) -> Desk {
+pub fn Desk.new(start: Grid = grid_of(one_small_count), size: (Int, Int) = (80, 24)) -> Desk {
   Desk.opening(sheet_of(start).to_csv(), size)
 }
 
-fn Desk.opening(file: Str, size: (Int, Int) = (80, 24)) -> Desk {
+pub fn Desk.opening(file: Str, size: (Int, Int) = (80, 24)) -> Desk {
   paths = Files { source: "table.csv", published: "out.csv", published_folder: "." }
   io.save(paths.source, file)
   Desk { app: App.new(paths.load(), paths), session: ui.Session.new(size) }
 }
 
-fn Desk.press(edit self, keys: Str) -> tui.Frame {
+pub fn Desk.press(edit self, keys: Str) -> tui.Frame {
   @session.send_keys(keys, uses_alt: false)
   @session.render((edit provider) => with ui.View = edit provider { show(edit @app) })
 }
 
 // Returns the screen's text, with each run of spaces and line breaks as one space.
-fn Desk.read_after(edit self, keys: Str) -> Text { @press(keys).text().words().list().join(" ") }
+pub fn Desk.read_after(edit self, keys: Str) -> Text {
+  @press(keys).text().words().list().join(" ")
+}
 
 // Returns the words of the question that's open, or "" if there's none.
-fn Desk.question_after(edit self, keys: Str) -> Text {
+pub fn Desk.question_after(edit self, keys: Str) -> Text {
   screen = @press(keys).text()
   inside = screen.lines().filter_map(line => line.split_text("│").get(1)).join(" ")
   expect screen.contains("Are you sure?") == not inside.is_empty()
   inside.words().list().join(" ").cut_text(" y yes").0
 }
 
-const quit_question = "You have unsaved changes. Quit and lose them?"
-const save_question = "Another program has changed the table's file. Save over its changes?"
+pub fn Desk.editor(self) -> read Editor { @app.editor }
 
-const edit_question =
+pub fn Desk.is_saved(self) -> Bool { @app.is_saved() }
+
+pub fn Desk.has_quit(self) -> Bool { @session.has_quit() }
+
+pub fn Desk.table_on_disk(self) -> Sheet { @app.paths.load() }
+
+pub fn Desk.published(self) -> Text { lines_in(@app.paths.published) }
+
+// Returns the file with / between its lines.
+pub fn lines_in(path: Path) -> Text {
+  io.read_text(path).trim_prefix("\u{feff}").lines().join(" / ")
+}
+
+pub const quit_question = "You have unsaved changes. Quit and lose them?"
+pub const save_question = "Another program has changed the table's file. Save over its changes?"
+
+pub const edit_question =
   "Another program has changed the table's file. Export the table on the screen anyway?"
 
-const mismatch_question = "The published file out.csv differs from the table on the screen, so that file and this extract together may give hidden counts away. Export anyway?"
+pub const mismatch_question = "The published file out.csv differs from the table on the screen, so that file and this extract together may give hidden counts away. Export anyway?"
 
-const replace_question = "The published file out.csv already exists. Replace it?"
+pub const replace_question = "The published file out.csv already exists. Replace it?"
 
-fn replace_extract_question(name: Str) -> Text {
+pub fn replace_extract_question(name: Str) -> Text {
   "The extract ./{name} already exists. Replace it?"
 }
 
-fn subtotal_question(kind: Str, name: Str) -> Text {
+pub fn subtotal_question(kind: Str, name: Str) -> Text {
   "The {kind} {name} is the sum of other {kind}s, so it's a possible subtotal, and the ranges don't allow for it. Export anyway?"
-}
-
-// Returns the text that has this color in the first three rows of the table.
-fn colored(frame: tui.Frame, color: tui.Color) -> Text {
-  runs = frame.runs()[2..5].flat_map(line => line.filter(run => run.style.color == color))
-  runs.map(run => run.text.trim()).join(" ")
-}
-
-test "the table is shown with its names and totals" {
-  var desk = Desk.new(grid_of("10 20 / 30 40"))
-  expect desk.read_after("").contains("Region C1 C2 Total R1 10 20 30 R2 30 40 70 Total 40 60 100")
-}
-
-test "a cell is red until the suggested ones are hidden too" {
-  var desk = Desk.new()
-  expect colored(desk.press(""), :red) == "2×"
-  expect colored(desk.press(each(" ", "h", "!")), :red) == "2–2×"
-  expect colored(desk.press(""), :yellow) == "10+ 11+ 12+"
-  expect colored(desk.press("a"), :green) == "0–12 0–12 1–13 10–22"
-  expect colored(desk.press(""), :red) == ""
-  expect colored(desk.press("u"), :red) == "2–2×"
-}
-
-test "a large table scrolls to the cursor, and keeps its names and totals in view" {
-  var large = Grid.new(List.filled(40, List<Count>.filled(30, 10)))
-  large.set_count(Position { row: 39, column: 29 }, 77)
-  var desk = Desk.new(large)
-  expect ui.highlighted_text(desk.press(page_down.repeat(4) + end)).trim() == "77"
-
-  text = desk.read_after(down + right)
-  expect text.contains("C30 Total") and text.contains("77 367 Total 400") and text.contains("R40")
-}
-
-test "a tiny screen is drawn without a panic" {
-  var desk = Desk.new(size: (each(0, 1, 20), each(0, 1, 8)))
-  _ = desk.press("a" + end + page_down)
-  expect desk.app.editor.cursor == Position { row: 2, column: 2 }
-}
-
-test "the lines below the table explain the selected cell" {
-  var desk = Desk.new()
-  expect desk.read_after("").contains("R1, C1: 2 (sensitive, shown) This count is too small")
-  expect desk.read_after(" ").contains("it's exactly 2. Hide the cells marked +.")
-  expect desk.read_after("").contains("Export blocked: 1 red cell. Press a to hide 3 more.")
-  expect desk.read_after(end).contains("Hide this to help protect R1, C1.")
-  expect desk.read_after("na").contains("from 0 to 12: 12 wide, and it needs 3. Ready to export")
-}
-
-test "it says when no hiding can protect a cell" {
-  var desk = Desk.new(grid_of("2* 0 / 50 60"))
-  expect desk.read_after("").contains("merge its row or column in the file, or review the margin.")
-  expect desk.read_after("").contains("1 red cell (1 that hiding can't fix).")
-}
-
-test "a count, the margin and the threshold can be typed" {
-  var desk = Desk.new()
-  expect desk.read_after("\r4\r").contains("R1 4× 90 10+ 104")
-  expect desk.read_after("am15\r").contains("14 wide, and it needs 15.")
-  expect desk.read_after("t4\r").contains("Sensitive below 4 Margin 15")
-  expect desk.read_after("").contains("Ready to export")
-}
-
-test "a number that's refused or canceled changes nothing" {
-  var desk = Desk.new()
-  (keys, problem) = each(
-    ("\r-1\r", "Type a whole number of 0 or more."),
-    ("\rah \r", "Type a whole number of 0 or more."),
-    ("\r9223372036854775807\r", "too large"),
-    ("m0\r", "Type a whole number of 1 or more."),
-    ("t\r", "Type a whole number of 1 or more."),
-  )
-  expect desk.read_after(keys).contains(problem)
-  expect not desk.read_after("\x1b").contains("Change the")
-  expect desk.app.editor.sheet() == sheet_of(grid_of(one_small_count))
 }
 
 test "export is blocked until nothing is red" {
@@ -168,60 +101,15 @@ test "a published file is replaced only after a yes" {
     and Fs.files["out.csv"].contains("R1,S,90,S,102")
 }
 
-test "a full disk is reported" {
-  var desk = Desk.new()
-  Fs.free_bytes = 0
-  expect desk.read_after("ae").contains("Not exported") and not Fs.files.has("out.csv")
-  expect desk.read_after("s").contains("Not saved") and not desk.app.is_saved()
-  expect desk.app.paths.load() == sheet_of(grid_of(one_small_count))
-}
-
-test "quitting asks first if there are unsaved changes" {
-  var desk = Desk.new()
-  expect desk.question_after(each(" q", " \x03", " m\x03")) == quit_question
-  expect desk.read_after("n").contains("(unsaved)") and not desk.session.has_quit()
-  _ = desk.press(each("qy", "sq", "uq", "\x03\x03y"))
-  expect desk.session.has_quit()
-}
-
-test "another program's edit is saved over only after a yes" {
-  var desk = Desk.new()
-  edited = each(",A,Total\nX,1,1\nTotal,1,1", "not a table")
-  io.save("table.csv", edited)
-  expect desk.question_after("am4\rs") == save_question and Fs.files["table.csv"] == edited
-  expect desk.read_after("y").contains("Saved") and desk.app.paths.load() == desk.app.editor.sheet()
-}
-
-test "? opens the help, and keys don't reach the table until it's closed" {
-  var desk = Desk.new()
-  expect desk.read_after("?a").contains("Hide every small count") and desk.app.is_saved()
-  expect not desk.read_after(each("?", "q", "\x1b")).contains("Hide every small count")
-}
-
-test "arrows point to whatever is off the screen" {
-  var desk = Desk.new(Grid.new(List.filled(20, List<Count>.filled(20, 10))))
-  expect desk.read_after("").char_list().filter(c => Int(c) > 127 and c != '─') == ['›', '↓']
-  text = desk.read_after(page_down.repeat(2) + end)
-  expect text.char_list().filter(c => Int(c) > 127 and c != '─') == ['‹', '↑']
-}
-
 test "whatever is pressed, no count changes and no small one is published" (picks: List<u8>) {
   keys = [" ", "!", "h", "a", "n", "u", "s", "e", "y", "m7\r", "m40\r", down, right]
   var desk = Desk.new()
   counts = grid_of(one_small_count).counts
   for pick in picks.first_items(30) {
     _ = desk.press(keys[pick % keys.size])
-    expect desk.app.editor.grid().counts == counts and desk.app.paths.load().grid.counts == counts
+    expect desk.editor().grid().counts == counts and desk.table_on_disk().grid.counts == counts
     if Fs.files.get("out.csv") is some(published) { expect published.contains("\nR1,S,") }
   }
-}
-
-test "Space leaves a flag alone, and says how to remove it" {
-  var desk = Desk.new(grid_of("10! 6* / 6* 6*"))
-  expect desk.read_after("m20\r ").contains("This cell is flagged. Press ! to unflag it first.")
-  expect desk.read_after(" e").contains("Not exported") and not Fs.files.has("out.csv")
-  expect desk.app.editor.grid() == grid_of("10! 6* / 6* 6*")
-  expect desk.read_after("! ").contains("R1, C1: 10 (shown)")
 }
 
 test "the screen and both files agree with a plain model, whatever is pressed" (
@@ -255,64 +143,6 @@ test "the screen and both files agree with a plain model, whatever is pressed" (
     expect Fs.files.get("out.csv")?.utf8_lossy() == plain.published?.published_file()
     expect Fs.files.get("out-R3.csv")?.utf8_lossy() == plain.extracted?.extract_file()
   }
-}
-
-test "a typed number changes only the selected count, or its own setting" {
-  var desk = Desk.new(grid_of("10 20 / 30 40!"))
-  expect desk.read_after("t9\rm7\r" + down + right + "\r41\r").contains("below 9 Margin 7")
-  expect desk.app.editor.grid() == grid_of("10 20 / 30 41!")
-}
-
-test "each count and total stays beside its own names as the table scrolls" {
-  counts =
-    List.filled_by(30, row => List<Count>.filled_by(9, column => 100 * (row + 1) + column + 1))
-  var desk = Desk.new(Grid.new(counts), size: (40, 12))
-  text = desk.read_after(page_down.repeat(3) + end)
-  expect text.contains("C8 C9 Total")
-    and text.contains("R30 3008 3009 27045 Total 46740 46770 419850")
-  expect desk.read_after(page_up + home).contains("C1 C2› Total R20 2001 2002 18045")
-}
-
-test "a hidden cell that isn't sensitive can be shown again if it's given away" {
-  (start, remedy) = each(
-    ("50* 60 / 70 80", "exactly 50. Show it again, or hide the cells marked +."),
-    ("50* 60", "exactly 50. No hiding can fix that, so show it again."),
-  )
-  var desk = Desk.new(grid_of(start))
-  expect desk.read_after("").contains(remedy)
-  expect desk.read_after(" ").contains("Ready to export")
-}
-
-test "a total doesn't lose its last digit at the edge of a narrow screen" {
-  file = """
-    Region,Agriculture,Mining,Total
-    Manawatū-Whanganui,56040,22000,78040
-    Otago,3879,64,3943
-    Total,59919,22064,81983
-    """
-  var desk = Desk.opening(file, size: (36, 24))
-  expect desk.read_after("").contains("Otago 3879 … Total 59919 …")
-}
-
-// Returns each count, range and total in a table of three rows.
-fn numbers_in(frame: tui.Frame) -> List<Text> {
-  words = frame.text().lines()[2..6].flat_map(line => line.words().map(word => "{word}"))
-  words.filter(word => word[0].is_digit())
-}
-
-test "at any width, a number is shown whole, with its sign, or not at all" {
-  start = grid_of("2* 91234 1056 / 8765* 7043* 604321 / 1178* 50987* 1299")
-  keys = each("", end)
-  var wide = Desk.new(start), narrow = Desk.new(start, size: (each(1..60), 60))
-  whole = numbers_in(wide.press(keys))
-  expect whole.size == 16
-  expect numbers_in(narrow.press(keys)).filter(number => not whole.has(number)) == []
-}
-
-test "it doesn't point to cells marked + when only small counts need hiding" {
-  var desk = Desk.new(grid_of("2* 3 / 4 5"))
-  expect desk.read_after("")
-    .contains("exactly 2. Press a to hide the small counts and any with a +.")
 }
 
 test "an export passes over another program's edit only after a yes" {
@@ -387,7 +217,7 @@ test "whenever another program writes, an export needs its own yes to pass over 
       :yes => "y"
       :no => "n"
       :escape => "\x1b"
-      :interrupt => if desk.app.is_saved() { continue } else { "\x03" }
+      :interrupt => if desk.is_saved() { continue } else { "\x03" }
       :flag => "!"
       :edit_elsewhere | :publish_elsewhere => continue
     }
@@ -405,105 +235,6 @@ test "whenever another program writes, an export needs its own yes to pass over 
     if screen.contains("Saved") { is_edited = false }
     if question == "" { (may_pass, may_replace) = (false, false) }
   }
-}
-
-fn mode_of(path: Path) -> Int? { file_details.metadata(path, follow: true)?.mode }
-
-test "a table's file that a save creates is private, and one that exists keeps its mode" {
-  var desk = Desk.opening(farms_and_mines)
-  file_details.chmod("table.csv", 0o600)
-  io.rename("table.csv", "moved.csv")
-  expect desk.read_after("s").contains("Saved") and mode_of("table.csv") == 0o600
-  expect desk.read_after("e").contains("Exported") and mode_of("out.csv") == 0o644
-  file_details.chmod("table.csv", 0o640)
-  expect desk.read_after("!s").contains("Saved") and mode_of("table.csv") == 0o640
-}
-
-// Returns the lines between the rule under the table and the status line.
-fn details_in(frame: tui.Frame) -> List<Text> {
-  lines = frame.text().lines()
-  rule = lines.find_where(line => line.starts_with("──")) else panic("there's no rule")
-  lines[rule + 1..lines.size - 2].map(line => "{line}")
-}
-
-fn has_line_with(lines: [Text], text: Str) -> Bool { lines.any(line => line.contains(text)) }
-
-test "the details tell apart long names that begin alike" {
-  (row, machinery) =
-    ("Manawatū-Whanganui region, north of the river", "Other machinery and equipment")
-  file = farms_and_mines
-    .replace("Nelson", "\"{row}\"")
-    .replace("Farms,Mines", "{machinery} manufacturing,{machinery} wholesaling")
-  var desk = Desk.opening(file)
-  (keys, column, count) = each(("", "manufacturing", 2), (right, "wholesaling", 30))
-  details = details_in(desk.press(keys))
-  expect has_line_with(details, row) and has_line_with(details, "{machinery} {column}: {count} (")
-  expect has_line_with(details, "from 0 to 32")
-}
-
-type NameWidth = Int where 3 <= it <= 75
-type Digits = Int where 0 <= it <= 17
-
-// Names differ only at their ends. Some have characters that are two columns wide.
-fn name_of(width: Int, ending: Str, is_wide: Bool) -> Text {
-  start =
-    tui.truncate((if is_wide { "漢字ā" } else { "Other gas, water-" }).repeat(width), width - 2)
-  start.replace("…", "x") + "x".repeat(width - 2 - tui.display_width(start)) + ending
-}
-
-test "at 80 by 24, any cell's details are whole, and the table stays where it is" (
-  sample: SmallGrid,
-  widths: [NameWidth; 7],
-  digits: Digits,
-  is_wide: Bool,
-) {
-  scale = 10.pow(digits)
-  var scaled = sample.grid()
-  for cell in scaled.cells() { scaled.set_count(cell, scaled.count(cell) * scale) }
-  sheet = Sheet {
-    ..sheet_of(scaled, Policy { threshold: 2 * scale, margin: 2 * scale }),
-    row_names: List.filled_by(scaled.rows, row => name_of(widths[row], "R{row}", is_wide)),
-    column_names: List.filled_by(scaled.columns, at => name_of(widths[3 + at], "C{at}", is_wide)),
-  }
-
-  var desk = Desk.opening(sheet.to_csv())
-  height = details_in(desk.press("")).size
-  for cell in scaled.cells() {
-    details =
-      details_in(desk.press(page_up + home + down.repeat(cell.row) + right.repeat(cell.column)))
-    expect details.size == height and not has_line_with(details, "…")
-    expect details.join(" ").contains(": {scaled.count(cell)} (")
-
-    // The verdict on a cell that's marked + names the one that it would protect.
-    review = desk.app.editor.review
-    is_suggested = table_view.look_of(review, cell) == :suggested
-    for named in [cell, if is_suggested { review.suggested[cell] } else { cell }] {
-      expect has_line_with(details, sheet.row_names[named.row])
-      expect has_line_with(details, sheet.column_names[named.column])
-    }
-  }
-}
-
-test "a wider screen shows more of a longer name" {
-  name = name_of(150, "R1", false)
-  columns = each(80, 120, 160)
-  var desk = Desk.opening(farms_and_mines.replace("Nelson", "\"{name}\""), size: (columns, 24))
-  details = details_in(desk.press(""))
-  expect has_line_with(details, name.first_bytes(columns - 5))
-    and details.join(" ").contains("Farms: 2 (")
-  expect has_line_with(details, "from 0 to 32: 32 wide, and it needs 3.")
-}
-
-test "the question for a new count names its cell whole" {
-  var desk =
-    Desk.opening(farms_and_mines.replace("Farms", "Other machinery and equipment wholesaling"))
-  expect desk.read_after("\r").contains("│ Nelson, Other machinery and equipment wholesaling: 2")
-}
-
-fn Desk.published(self) -> Text { lines_in(@app.paths.published) }
-
-fn lines_in(path: Path) -> Text {
-  io.read_text(path).trim_prefix("\u{feff}").lines().join(" / ")
 }
 
 test "a subtotal has a sign before its name, which the help explains, and its details say so" {
@@ -547,10 +278,10 @@ test "a subtotal follows a typed count, but can't be typed over" {
   var desk = Desk.opening(file_of(top_of_the_south))
   text = desk.read_after(down + "\r45\r")
   expect text.contains("South 47 80 127") and text.contains("Total 114 158 272")
-  expect desk.read_after("u").contains("South 42 80 122") and desk.app.is_saved()
+  expect desk.read_after("u").contains("South 42 80 122") and desk.is_saved()
   expect desk.read_after("\r0\rs").contains("South 2× 80+ 82")
   expect desk.read_after(down + "\r").contains("This subtotal is a sum.")
-  expect desk.read_after("9\r").contains("South 2× 80+ 82") and desk.app.is_saved()
+  expect desk.read_after("9\r").contains("South 2× 80+ 82") and desk.is_saved()
 }
 
 test "the cursor can't reach a subtotal while a count is being typed" {
@@ -565,7 +296,7 @@ test "a small subtotal is hidden, and so is another that's needed to protect it"
     )
   )
   _ = desk.press("h")
-  expect desk.app.editor.grid() == grid_of("20 1* / 30 1* / 50 2* = 0 1 / 60 70")
+  expect desk.editor().grid() == grid_of("20 1* / 30 1* / 50 2* = 0 1 / 60 70")
   expect desk.read_after("a").contains(
     "Buller 0–21 0–21 21 Grey 0–31 0–31 31 =West Coast 0–52 0–52 52 Otago 58–110 20–72 130"
   )
@@ -973,23 +704,6 @@ test "an export that's refused asks nothing, and neither does one that can't rea
   expect desk.read_after("e").contains(refusal)
     and desk.question_after("") == ""
     and Fs.files == before
-}
-
-test "Ctrl-C quits at once if all is saved, and otherwise only asks" {
-  var saved = Desk.opening(file_of(one_region)), changed = Desk.opening(file_of(one_region))
-  expect saved.question_after("\x03") == "" and saved.session.has_quit()
-  expect changed.question_after("!\x03\x03\x03") == quit_question and not changed.session.has_quit()
-  _ = changed.press("y")
-  expect changed.session.has_quit()
-}
-
-test "with unsaved changes, no key but y quits, whatever is open and however often it's pressed" {
-  var desk = Desk.opening(file_of(sum_by_chance))
-  _ = desk.press("m4\r" + each("", "?", "m", "e", "q", "\x03"))
-  key = "{Char(u8(each(0..128)))}"
-  if key == "y" { return }
-  _ = desk.press(key.repeat(3))
-  expect not desk.session.has_quit()
 }
 
 test "an extract's name that's a link counts as differing, and isn't followed" {
