@@ -23,6 +23,9 @@ pub const top_of_the_south = "Region,Farms,Mines,Total / Nelson,2*,30*,32 / Tasm
 // One subtotal is above its rows, and holds another that's below its own.
 pub const south_island = "Area,Farms,Mines,Total / South Island,110,150,260 / Nelson,20,30,50 / Buller,30,50,80 / Grey,60,70,130 / West Coast,90,120,210 / Auckland,7,8,15 / Total,117,158,275 / #subtotal,South Island,Nelson,West Coast / #subtotal,West Coast,Buller,Grey"
 
+pub const west_coast_extract =
+  "Area,Farms,Mines,Total / Buller,30,50,80 / Grey,60,70,130 / Total,90,120,210"
+
 // It has one subtotal, Reg, and nothing to hide.
 pub const one_region = "R,A,B,Total / X,7,30,37 / Y,40,50,90 / Reg,47,80,127 / Z,70,80,150 / Total,117,160,277 / #subtotal,Reg,X,Y"
 

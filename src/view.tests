@@ -6,6 +6,7 @@ import ./model { Action, Draft, Model }
 import ./samples {
   NestedGrid, SmallGrid, Tiny, UpToThree, farms_and_mines, file_of, grid_of, marked_region,
   one_region, one_small_count, sheet_of, south_island, sum_by_chance, top_of_the_south,
+  west_coast_extract,
 }
 
 pub const down = "\x1b[B"
@@ -101,50 +102,6 @@ test "a published file is replaced only after a yes" {
     and Fs.files["out.csv"].contains("R1,S,90,S,102")
 }
 
-test "whatever is pressed, no count changes and no small one is published" (picks: List<u8>) {
-  keys = [" ", "!", "h", "a", "n", "u", "s", "e", "y", "m7\r", "m40\r", down, right]
-  var desk = Desk.new()
-  counts = grid_of(one_small_count).counts
-  for pick in picks.first_items(30) {
-    _ = desk.press(keys[pick % keys.size])
-    expect desk.editor().grid().counts == counts and desk.table_on_disk().grid.counts == counts
-    if Fs.files.get("out.csv") is some(published) { expect published.contains("\nR1,S,") }
-  }
-}
-
-test "the screen and both files agree with a plain model, whatever is pressed" (
-  counts: [Tiny; 12],
-  marks: [Mark; 12],
-  threshold: UpToThree,
-  margin: UpToThree,
-  actions: List<Action>,
-) {
-  set_time_limit(120s)
-  draft = Draft { has_subtotal: each(false, true), counts, marks, threshold, margin }
-  var desk = Desk.opening(draft.saved_file()), plain = Model { draft, saved: draft }
-  for action in actions + [:export, :down, :down, :extract, :save] {
-    // The model makes no suggestions, so their signs are left out.
-    screen = desk.read_after(plain.keys_for(action)).replace("+", "")
-    plain.apply(action)
-    if action == :edit_elsewhere { io.save("table.csv", plain.table_file()) }
-    expect screen.contains(
-      "below {plain.draft.threshold} Margin {plain.draft.margin} {plain.draft.on_screen()} "
-    )
-    expect screen.contains(
-      "R{plain.cursor / 3 + 1}, C{plain.cursor % 3 + 1}: {plain.draft.count(plain.cursor)} ("
-    )
-    expect screen.contains("(unsaved)") == (plain.draft != plain.saved)
-    expect screen.contains("Exported to")
-      == ((action == :export and plain.draft.is_safe())
-        or (action == :extract and plain.can_extract()))
-    expect screen.contains("1 extract differs")
-      == (action == :export and plain.draft.is_safe() and plain.extract_differs())
-    expect Fs.files["table.csv"] == plain.table_file()
-    expect Fs.files.get("out.csv")?.utf8_lossy() == plain.published?.published_file()
-    expect Fs.files.get("out-R3.csv")?.utf8_lossy() == plain.extracted?.extract_file()
-  }
-}
-
 test "an export passes over another program's edit only after a yes" {
   var desk = Desk.opening(farms_and_mines)
   edited = farms_and_mines.replace("60", "60!")
@@ -237,135 +194,6 @@ test "whenever another program writes, an export needs its own yes to pass over 
   }
 }
 
-test "a subtotal has a sign before its name, which the help explains, and its details say so" {
-  var desk = Desk.opening(file_of(top_of_the_south))
-  expect desk.read_after("").contains("90 =Top of the South 42 80 122 Otago")
-  expect not desk.read_after(down).contains("subtotal")
-  expect desk.read_after(down).contains("Top of the South, Farms: 42 (subtotal, shown)")
-  expect desk.read_after("!").contains("Top of the South, Farms: 42 (subtotal, flagged, hidden)")
-  expect desk.read_after("?")
-    .contains("=Name A subtotal: this row is the sum of the rows declared for it")
-}
-
-test "a subtotal on show gives cells away, and ordinary cells are hidden to protect them" {
-  var desk = Desk.opening(file_of(top_of_the_south))
-  expect desk.read_after("").contains(
-    "Nelson 2–2× 30–30× 32 Tasman 40+ 50+ 90 =Top of the South 42 80 122 Otago 7–7× 8–8× 15 Southland 60+ 70+"
-  )
-  expect desk.read_after("e").contains("Not exported") and not Fs.files.has("out.csv")
-  text = desk.read_after("ae")
-  expect text.contains("Nelson 0–32 ") and text.contains("Otago 0–15 ")
-  expect desk.published()
-    == "Region,Farms,Mines,Total / Nelson,S,S,32 / Tasman,S,S,90 / Top of the South,42,80,122 / Otago,S,S,15 / Southland,S,S,130 / Total,109,158,267"
-}
-
-test "a subtotal's cells can be hidden, exported and saved" {
-  var desk = Desk.opening(file_of(top_of_the_south))
-  ranges = "Nelson 0–9 23–32 32 Tasman 40 50 90 =Top of the South 40–49 73–82 122"
-  text = desk.read_after(down + down + " " + right + " ")
-  expect text.contains(ranges) and text.contains("Ready to export")
-
-  _ = desk.press("es")
-  expect desk.published().contains("Tasman,40,50,90 / Top of the South,S,S,122")
-  saved = io.read_text("table.csv")
-  expect saved.lines().has("Top of the South,42*,80*,122")
-    and saved.lines().has("#subtotal,Top of the South,Nelson,Tasman")
-  var reopened = Desk.opening(saved)
-  expect reopened.read_after("").contains(ranges)
-}
-
-test "a subtotal follows a typed count, but can't be typed over" {
-  var desk = Desk.opening(file_of(top_of_the_south))
-  text = desk.read_after(down + "\r45\r")
-  expect text.contains("South 47 80 127") and text.contains("Total 114 158 272")
-  expect desk.read_after("u").contains("South 42 80 122") and desk.is_saved()
-  expect desk.read_after("\r0\rs").contains("South 2× 80+ 82")
-  expect desk.read_after(down + "\r").contains("This subtotal is a sum.")
-  expect desk.read_after("9\r").contains("South 2× 80+ 82") and desk.is_saved()
-}
-
-test "the cursor can't reach a subtotal while a count is being typed" {
-  var desk = Desk.opening(file_of(top_of_the_south))
-  expect desk.read_after(down + "\r" + each(down, page_down) + "45\r").contains("Tasman 45+")
-}
-
-test "a small subtotal is hidden, and so is another that's needed to protect it" {
-  var desk = Desk.opening(
-    file_of(
-      "Region,Farms,Mines,Total / Buller,20,1,21 / Grey,30,1,31 / West Coast,50,2,52 / Otago,60,70,130 / Total,110,72,182 / #subtotal,West Coast,Buller,Grey"
-    )
-  )
-  _ = desk.press("h")
-  expect desk.editor().grid() == grid_of("20 1* / 30 1* / 50 2* = 0 1 / 60 70")
-  expect desk.read_after("a").contains(
-    "Buller 0–21 0–21 21 Grey 0–31 0–31 31 =West Coast 0–52 0–52 52 Otago 58–110 20–72 130"
-  )
-}
-
-test "the ranges allow for nested subtotals, above their rows or below" {
-  var desk = Desk.opening(
-    file_of(
-      "Area,Farms,Mines,Total / Total South Island,102,150,252 / Nelson City,2*,30*,32 / Nelson Region,2*,30*,32 / Buller,40*,50*,90 / Grey,60,70,130 / West Coast,100*,120*,220 / Auckland,7,8,15 / Total,109,158,267 / #subtotal,Total South Island,Nelson City,West Coast / #subtotal,Nelson Region,Nelson City,Nelson City / #subtotal,West Coast,Buller,Grey"
-    )
-  )
-  text = desk.read_after("")
-  expect text.contains("Ready to export")
-    and text.contains(
-      "=Total South Island 102 150 252 Nelson City 0–32 0–32 32 =Nelson Region 0–32 0–32 32 Buller 10–42 48–80 90 Grey 60 70 130 =West Coast 70–102 "
-    )
-  _ = desk.press("e")
-  expect desk.published().starts_with("Area,Farms,Mines,Total / Total South Island,102,150,252 / ")
-  expect desk.read_after(down.repeat(5) + " ").contains(
-    "City 2–2× 30–30× 32 =Nelson Region 2–2× 30–30× 32 Buller 40–40× 50–50× 90 Grey 60 70 130 =West Coast 100+ 120–120× 220"
-  )
-}
-
-test "no hiding can protect a subtotal of every row" {
-  var desk = Desk.opening(
-    file_of(
-      "Region,Farms,Mines,Total / Nelson,20,30,50 / Tasman,40,50,90 / Top of the South,60!,80,140 / Total,60,80,140 / #subtotal,Top of the South,Nelson,Tasman"
-    )
-  )
-  text = desk.read_after("n")
-  expect text.contains("South 60–60×") and text.contains("exactly 60. No hiding can fix that")
-  expect desk.read_after("ae").contains("Not exported") and not Fs.files.has("out.csv")
-}
-
-const businesses: [u8] = embed "../sample/businesses.csv"
-
-test "the islands give away the sample's mines, until ordinary cells are hidden" {
-  north = "North Island,43420,422,17200,1061,57585,29089,5961,28074,182812"
-  south = "South Island,21315,332,5651,453,17335,8146,853,7972,62057"
-  file = businesses.utf8_lossy()
-    .replace("\nTasman", "\n{north}\nTasman")
-    .replace("\nTotal", "\n{south}\nTotal")
-    .replace("1398,2,161,9,", "1398,2*,161,9*,")
-    .replace("214,4,281,11,", "214,4*,281,11*,")
-  var desk = Desk.opening(
-    file + "#subtotal,North Island,Northland,Wellington\n#subtotal,South Island,Tasman,Southland",
-    size: (120, 40),
-  )
-  text = desk.read_after("")
-  expect text.contains("Gisborne 1398 2–2× 161 9–9×")
-    and text.contains("Nelson 214 4–4× 281 11–11×")
-  expect desk.read_after("a").contains("Ready to export")
-  _ = desk.press("e")
-  expect desk.published().contains(" / {north} / ") and desk.published().contains(" / {south} / ")
-}
-
-const west_coast_extract =
-  "Area,Farms,Mines,Total / Buller,30,50,80 / Grey,60,70,130 / Total,90,120,210"
-
-test "x writes the extract of the table on the screen, and no other file" {
-  var desk = Desk.opening(file_of(top_of_the_south))
-  text = desk.read_after("a" + down + down + "x")
-  expect text.contains("Exported to ./out-Top-of-the-South.csv.") and text.contains("(unsaved)")
-  expect lines_in("out-Top-of-the-South.csv")
-    == "Region,Farms,Mines,Total / Nelson,S,S,32 / Tasman,S,S,90 / Total,42,80,122"
-  expect Fs.files.size == 2 and Fs.files["table.csv"] == file_of(top_of_the_south)
-  expect desk.read_after("?").contains("x Export an extract")
-}
-
 test "a red cell in another region blocks an extract, before anything is asked" {
   var desk = Desk.opening(file_of(top_of_the_south))
   if each(false, true) {
@@ -379,16 +207,6 @@ test "a red cell in another region blocks an extract, before anything is asked" 
   expect desk.read_after("x").contains("move to a subtotal")
   expect desk.read_after(down + "x").contains("Not exported: some cells are still red.")
   expect Fs.files == before
-}
-
-test "an extract keeps the subtotals within it, and an ordinary row has none" {
-  var desk = Desk.opening(file_of(south_island))
-  _ = desk.press("x")
-  expect lines_in("out-South-Island.csv")
-    == "Area,Farms,Mines,Total / Nelson,20,30,50 / Buller,30,50,80 / Grey,60,70,130 / West Coast,90,120,210 / Total,110,150,260"
-  expect desk.read_after(down + down + "x").contains("move to a subtotal") and Fs.files.size == 2
-  _ = desk.press(down + down + right + "x")
-  expect lines_in("out-West-Coast.csv") == west_coast_extract
 }
 
 test "an earlier extract is replaced only after a yes" {
@@ -435,13 +253,6 @@ test "it doesn't offer to replace the table as if it were an earlier extract" {
   var desk = Desk.opening(file_of(south_island))
   file_details.make_hard_link("table.csv", "out-South-Island.csv")
   expect desk.read_after("x").contains("Not exported: the extract would overwrite your table.")
-}
-
-test "a subtotal's hidden cells stay hidden in its extract" {
-  var desk = Desk.opening(file_of(top_of_the_south))
-  _ = desk.press(down + down + " " + right + " x")
-  expect lines_in("out-Top-of-the-South.csv")
-    == "Region,Farms,Mines,Total / Nelson,S,S,32 / Tasman,40,50,90 / Total,S,S,122"
 }
 
 test "an extract that doesn't fit on the disk is reported" {
