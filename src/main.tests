@@ -2,7 +2,7 @@
 import sockets { FakeSignals }
 import system { FakeDisk, FakeEnv, FakeLog, FakeStdin, FakeStdout }
 import unix { FakeTerminal }
-import ./samples { file_of, south_island, top_of_the_south }
+import ./samples { file_of, one_region, south_island, top_of_the_south }
 
 const table_text = "Region,Mining,Retail,Total\nGisborne,2,10,12\nOtago,7,20,27\nTotal,9,30,39\n"
 
@@ -128,6 +128,17 @@ test "an extract goes beside the published file, under its subtotal's name" {
   expect main() == 0 and Fs.files.size == 2
   expect Fs.files["out/2027-Hawke-s-Bay-Tairāwhiti.csv"]
     == "\u{feff}Area,Farms,Mines,Total\r\nBuller,30,50,80\r\nGrey,60,70,130\r\nTotal,90,120,210\r\n"
+}
+
+test "an extract's name keeps a .CSV that's in capitals" {
+  run_as_written()
+  Env.arguments = ["table.csv", "P.CSV"]
+  io.save("table.csv", file_of(one_region))
+  Stdin.after(1s, "\x1b[B".repeat(2) + "x")
+  Stdin.after(2s, "q")
+  expect main() == 0 and Fs.files.size == 2
+  expect Fs.files["P.CSV-Reg.csv"]
+    == "\u{feff}R,A,B,Total\r\nX,7,30,37\r\nY,40,50,90\r\nTotal,47,80,127\r\n"
 }
 
 test "two Ctrl-Cs that wait behind a change lose nothing" {

@@ -2,7 +2,7 @@
 import file_details
 import io
 import system { FakeDisk }
-import /src/samples { file_of, marked_region, one_region }
+import /src/samples { file_of, marked_region, one_region, south_island }
 import /src/view {
   Desk, down, home, lines_in, mismatch_question, page_up, replace_extract_question, right,
 }
@@ -27,6 +27,18 @@ test "an extract asks nothing if the published file matches, or there's none" {
   expect desk.read_after(each("", "e") + down + down + "x").contains("Exported to ./out-Reg.csv.")
 }
 
+test "the published file differs by its bytes, and not by the margin that it was written for" {
+  var desk = Desk.opening(file_of(one_region))
+  _ = desk.press("em9\r")
+  is_altered = each(false, true)
+  if is_altered {
+    io.save("out.csv", io.read_text("out.csv").replace("\r", ""))
+  }
+
+  expect desk.question_after("{down}{down}x") == if is_altered { mismatch_question } else { "" }
+  expect Fs.files.has("out-Reg.csv") == not is_altered
+}
+
 test "a published file that changes while it asks about an earlier extract is asked about too" {
   var desk = Desk.opening(file_of(one_region))
   expect desk.question_after("e{down}{down}xx") == replace_extract_question("out-Reg.csv")
@@ -43,6 +55,15 @@ test "an export names an extract that no longer matches, and leaves it alone" {
   expect desk.published().contains("X,S,S,37") and lines_in("out-Reg.csv").contains("X,7,30,37")
   expect desk.question_after("x") == replace_extract_question("out-Reg.csv")
   screen = desk.read_after("yey")
+  expect screen.contains("Exported to out.csv.") and not screen.contains("extract")
+}
+
+test "an edit makes the extract of each subtotal that holds it differ, until it's undone" {
+  var desk = Desk.opening(file_of(south_island))
+  _ = desk.press("ex" + down.repeat(4) + "x")
+  expect desk.read_after("{page_up}{down}{down}\r31\rey")
+    .contains("2 extracts differ from it, and the first is ./out-South-Island.csv.")
+  screen = desk.read_after("uey")
   expect screen.contains("Exported to out.csv.") and not screen.contains("extract")
 }
 

@@ -2,7 +2,7 @@
 import file_details
 import io
 import system { FakeDisk }
-import /src/samples { farms_and_mines, file_of, south_island, west_coast_extract }
+import /src/samples { farms_and_mines, file_of, one_region, south_island, west_coast_extract }
 import /src/view {
   Desk, down, edit_question, lines_in, quit_question, replace_extract_question, replace_question,
   right,
@@ -49,6 +49,12 @@ test "an extract passes over another program's edit only after a yes of its own"
 test "my own save isn't taken for another program's edit" {
   var desk = Desk.opening(farms_and_mines)
   expect desk.read_after("!se").contains("Exported")
+}
+
+test "the same table, written another way, isn't taken for an edit" {
+  var desk = Desk.opening(file_of(one_region))
+  io.save("table.csv", file_of(one_region.replace("X,7", "X, 7") + " / #margin,3"))
+  expect desk.read_after("e").contains("Exported") and desk.read_after("s").contains("Saved")
 }
 
 test "nothing is exported if the table's file can't be checked for an edit" {

@@ -5,8 +5,8 @@ import /src/audit { Policy }
 import /src/model
 import /src/samples { NestedGrid, SmallGrid, file_of, sheet_of, south_island, sum_by_chance }
 import /src/view {
-  Desk, down, edit_question, lines_in, mismatch_question, page_down, page_up,
-  replace_extract_question, replace_question, subtotal_question,
+  Desk, down, edit_question, lines_in, mismatch_question, page_down, page_up, quit_question,
+  replace_extract_question, replace_question, right, subtotal_question,
 }
 
 with Fs, Disk, FileInfo, FileControl = FakeDisk.new()
@@ -84,6 +84,25 @@ test "a sum by chance needs a yes for each export, until a count changes" {
   expect desk.question_after("y") == replace_question
   expect desk.question_after("n{down}{down}\r51\re") == replace_question
   expect desk.published() == sum_by_chance and desk.read_after("y").contains("Exported")
+}
+
+const row_and_column_sums =
+  "R,A,B,AB,Total / X,10,20,30,60 / Y,30,50,80,160 / XY,40,70,110,220 / Total,80,140,220,440"
+
+test "a row is asked about before a column" {
+  var desk = Desk.opening(file_of(row_and_column_sums))
+  expect desk.question_after("e") == subtotal_question("row", "XY")
+  _ = desk.press("n{down}{down}\r41\r{right}{right}\r111\r")
+  expect desk.question_after("e") == subtotal_question("column", "AB")
+  expect desk.question_after("y") == "" and desk.published().contains(" / XY,41,70,111,222 / ")
+}
+
+test "Ctrl-C drops an export's question, so a later yes writes nothing" {
+  var desk = Desk.opening(file_of(row_and_column_sums))
+  expect desk.question_after("m4\re") == subtotal_question("row", "XY")
+  expect desk.question_after("\x03") == quit_question
+  expect desk.question_after("n") == "" and desk.question_after("y") == ""
+  expect Fs.files.keys() == ["table.csv"] and not desk.has_quit()
 }
 
 test "any export asks about the first possible subtotal, if there is one" (

@@ -42,6 +42,16 @@ test "it doesn't offer to replace the table as if it were an earlier extract" {
   expect desk.read_after("x").contains("Not exported: the extract would overwrite your table.")
 }
 
+test "an extract is refused while the published file's name is a broken link" {
+  file_details.make_symlink("missing.csv", "out.csv")
+  var desk = Desk.opening(file_of(one_region))
+  before = copy Fs.files
+  expect desk.read_after("{down}{down}x").contains(
+    "Not exported: the published file's name is a broken link, which could lead to the extract."
+  )
+  expect Fs.files == before
+}
+
 fn own_table_notice(name: Str) -> Text {
   "Not exported: {name} looks like one of your tables, since it has a mark, a setting or a declaration."
 }

@@ -45,6 +45,13 @@ test "quitting asks first if there are unsaved changes" {
   expect desk.has_quit()
 }
 
+test "undoing a saved change leaves the table unsaved, until it's made again" {
+  var desk = Desk.opening(file_of(one_region))
+  expect desk.read_after("!su").contains("(unsaved)") and desk.question_after("q") == quit_question
+  expect not desk.read_after("n!").contains("(unsaved)")
+  expect desk.question_after("q") == "" and desk.has_quit()
+}
+
 test "Ctrl-C quits at once if all is saved, and otherwise only asks" {
   var saved = Desk.opening(file_of(one_region)), changed = Desk.opening(file_of(one_region))
   expect saved.question_after("\x03") == "" and saved.has_quit()
