@@ -9,7 +9,7 @@ import extra/term_ui as ui
 import ./storage { Files }
 import ./view { App }
 
-claim never uses files except [files.read, Files.save, Files.export, Files.export_extract]
+claim never uses files except [files.read, Files.save, Files.export]
 
 // Edits TABLE, a CSV file of counts, and exports it to PUBLISHED once its small counts are safe.
 data Options { source: cli.File, published: cli.File }

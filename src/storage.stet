@@ -1,5 +1,5 @@
 // The files: the statistician's own table, the one that she publishes, and the extracts beside
-// that.
+// that. Nothing here asks her anything, and a write that would harm another of them is refused.
 import file_changes { Snapshot }
 import file_details
 import io
@@ -8,7 +8,22 @@ import ./extract_name
 import ./publish { is_releasable }
 import ./sheet { Sheet, is_working_table }
 
-pub data Files { source: Path, published: Path, published_folder: Path }
+pub data Files {
+  source: Path,
+  published: Path,
+  // Extracts go here. Taking a Path's parent is an opt-out that package.stet forbids, so main has
+  // to find this from the command line.
+  published_folder: Path,
+}
+
+// What an export writes: the published file, or the extract of the subtotal in this row.
+pub type Release = whole_table | extract(subtotal: Size)
+
+// Only a subtotal has an extract.
+pub fn Release.is_in(self, sheet: Sheet) -> Bool {
+  :extract(row) = self else return true
+  row < sheet.grid.rows and not sheet.grid.outline.is_ordinary(row)
+}
 
 const owner_only = 0o600
 
@@ -69,72 +84,62 @@ pub fn Files.has_changed_from(self, saved: Sheet) -> Bool {
   current != saved
 }
 
-pub fn Files.export(self, sheet: Sheet) {
+pub fn Files.export(self, sheet: Sheet, release: Release) {
+  require release.is_in(sheet)
   claim before io.save(path, contents, _) {
-    is_releasable(sheet)
-      and path == @published
-      and publish.to_csv(sheet) is some(text)
-      and contents == text.bytes
+    is_releasable(sheet) and match release {
+      :whole_table =>
+        path == @published and publish.to_csv(sheet) is some(text) and contents == text.bytes
+      :extract(subtotal) => Files.extract_path(self, sheet.row_names[subtotal]) returned path
+        and publish.extract_csv(sheet, subtotal) is some(text)
+        and contents == text.bytes
+    }
   }
 
-  claim before io.save(_, _, _) { were_found_distinct(self) }
+  claim before io.save(path, _, _) {
+    match release {
+      :whole_table => were_found_distinct(self)
+      :extract(_) => io.is_same_file(path, @source) returned false
+        and io.is_same_file(path, @published) returned false
+    }
+  }
+
   claim before io.save(path, _, _) { check_not_a_table(path) returned _ }
   claim never uses files except [files.read, io.save]
   claim if succeeds { io.save returned _ }
   claim (fails Refusal.blocked) == not is_releasable(sheet)
 
-  published = publish.to_csv(sheet) else fail Refusal.blocked
-  @check_distinct()
-  check_not_a_table(@published)
-  io.save(@published, published)
+  file = match release {
+    :whole_table => publish.to_csv(sheet)
+    :extract(subtotal) => publish.extract_csv(sheet, subtotal)
+  }
+
+  contents = file else fail Refusal.blocked
+  io.save(@check_destination(sheet, release), contents)
 }
 
-// This fails if what's there is one of her tables, which she mustn't be offered to replace.
-pub fn Files.is_published(self) -> Bool {
+// Returns the file that the release goes to. It fails if she mustn't replace what's there, even
+// with a yes.
+pub fn Files.check_destination(self, sheet: Sheet, release: Release) -> Path {
+  path = match release {
+    :whole_table => @published
+    :extract(subtotal) => @extract_path(sheet.row_names[subtotal])
+  }
+
   @check_distinct()
-  check_not_a_table(@published)
-  io.exists(@published)
+  if release is :extract(_) { @check_apart(path) }
+  check_not_a_table(path)
+  path
 }
 
 // The name comes from her table, but it's a single name, and so can't lead out of the folder.
-pub fn Files.extract_path(self, subtotal_name: Str) -> Path {
+fn Files.extract_path(self, subtotal_name: Str) -> Path {
   published = @published.name() else fail Refusal.no_name
   name = extract_name.of(system.decode_file_name(published.bytes), subtotal_name)
   "{@published_folder}/{name}"
 }
 
-pub fn Files.export_extract(self, sheet: Sheet, subtotal: Size) {
-  require subtotal < sheet.grid.rows and not sheet.grid.outline.is_ordinary(subtotal)
-  claim before io.save(path, contents, _) {
-    is_releasable(sheet)
-      and Files.extract_path(self, sheet.row_names[subtotal]) returned path
-      and publish.extract_csv(sheet, subtotal) is some(text)
-      and contents == text.bytes
-  }
-
-  claim before io.save(path, _, _) {
-    io.is_same_file(path, @source) returned false
-      and io.is_same_file(path, @published) returned false
-  }
-
-  claim before io.save(path, _, _) { check_not_a_table(path) returned _ }
-  claim never uses files except [files.read, io.save]
-  claim if succeeds { io.save returned _ }
-  claim (fails Refusal.blocked) == not is_releasable(sheet)
-
-  extract = publish.extract_csv(sheet, subtotal) else fail Refusal.blocked
-  destination = @extract_path(sheet.row_names[subtotal])
-  @check_apart(destination)
-  io.save(destination, extract)
-}
-
-// This fails if what's there is one of her tables or the published file, which she mustn't be
-// offered to replace.
-pub fn Files.has_extract(self, subtotal_name: Str) -> Bool {
-  path = @extract_path(subtotal_name)
-  @check_apart(path)
-  io.exists(path)
-}
+pub fn exists(path: Path) -> Bool { io.exists(path) }
 
 // Whether there's a published file that isn't what an export would write now.
 pub fn Files.published_differs(self, sheet: Sheet) -> Bool {
@@ -190,15 +195,14 @@ fn Files.check_distinct(self) {
   if io.is_within(@source, @published) { fail Refusal.same_file }
 }
 
+// An extract's name mustn't lead to her table, the published file or any other.
 fn Files.check_apart(self, extract: Path) {
-  @check_distinct()
   if is_broken_link(@published) { fail Refusal.published_link }
   if would_overwrite(extract, @source) { fail Refusal.extract_is_table }
   if would_overwrite(extract, @published) { fail Refusal.extract_is_published }
 
   // io.save would refuse this too, but it logs why over the screen.
   if is_link(extract) { fail Refusal.extract_link }
-  check_not_a_table(extract)
 }
 
 // This also fails if the file can't be read, since it could then be a table.

@@ -35,7 +35,7 @@ test "neither file is ever left half written" {
     () => {
       simulate(() => sim.with_crashes(() => {
         paths.save(sheet) catch _ {}
-        paths.export(sheet) catch _ {}
+        paths.export(sheet, :whole_table) catch _ {}
       }))
 
       Disk.restart(Sim.below(9))
@@ -47,7 +47,7 @@ test "a link that's made after loading can't send either file to the other" {
   paths = usual_paths()
   expect paths.load() == unmarked()
   file_details.make_symlink("table.csv", "out.csv")
-  expect paths.export(marked()) fails Refusal.same_file
+  expect paths.export(marked(), :whole_table) fails Refusal.same_file
   expect paths.save(marked()) fails Refusal.same_file
   expect Fs.files["table.csv"] == unmarked().to_csv()
 }
@@ -101,7 +101,7 @@ test "however the names are linked, neither file is written under the other's na
 
   before = io.read_text(other) catch io.Error { reason: :missing, .. } { "" }
   {
-    if is_saving { paths.save(marked()) } else { paths.export(marked()) }
+    if is_saving { paths.save(marked()) } else { paths.export(marked(), :whole_table) }
   } catch Refusal(_) {}
 
   expect (io.read_text(other) catch io.Error { reason: :missing, .. } { "" }) == before
@@ -167,7 +167,7 @@ test "an extract is never left half written, and never touches the other two fil
       and not Fs.files.has("out.csv"),
     () => {
       simulate(() => sim.with_crashes(() => {
-        usual_paths().export_extract(sheet, 2) catch _ {}
+        usual_paths().export(sheet, :extract(2)) catch _ {}
       }))
 
       Disk.restart(Sim.below(9))
@@ -182,7 +182,7 @@ test "an extract can't take the table's name, even if that file has gone" {
   paths = Files { ..usual_paths(), source: sources[each(0..3)] }
   if each(true, false) { io.rename("table.csv", paths.source) }
   before = copy Fs.files
-  expect paths.export_extract(with_subtotal(), 2) fails Refusal.extract_is_table
+  expect paths.export(with_subtotal(), :extract(2)) fails Refusal.extract_is_table
   expect Fs.files == before
 }
 
@@ -213,13 +213,13 @@ test "however an extract's name is linked, it changes neither of the other two f
   }
 
   before = copy Fs.files
-  expect paths.export_extract(with_subtotal(), 2) fails Refusal(_)
+  expect paths.export(with_subtotal(), :extract(2)) fails Refusal(_)
   expect Fs.files == before
 }
 
 test "an extract doesn't follow a link to some other file" {
   io.save("notes.txt", "mine")
   file_details.make_symlink("notes.txt", "out-R3.csv")
-  expect usual_paths().export_extract(with_subtotal(), 2) fails Refusal.extract_link
+  expect usual_paths().export(with_subtotal(), :extract(2)) fails Refusal.extract_link
   expect Fs.files["notes.txt"] == "mine"
 }

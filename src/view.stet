@@ -8,15 +8,12 @@ import ./grid { Position }
 import ./help
 import ./number_dialog { Number, NumberDialog }
 import ./sheet { Sheet }
-import ./storage { Files }
+import ./storage { Files, Refusal, Release }
 import ./table_view
 
 const page_rows = 10
 
 type Mode = browsing | reading_help | typing(NumberDialog) | confirming(Question)
-
-// What an export writes.
-type Release = whole_table | extract(subtotal: Size)
 
 // What an export may have to ask about, in the order that it asks.
 type Concern = edited_elsewhere | possible_subtotal | published_differs | replaces_file
@@ -243,12 +240,8 @@ fn App.export_selected_subtotal(edit self) {
 // This runs again after each yes, since either file may have changed while a question was open.
 fn App.export(edit self, release: Release, agreed: [Concern]) {
   // What's exported is the table on the screen, with its margin, and not the one last saved.
-  claim before Files.export(paths, sheet) {
-    release == :whole_table and paths == old @paths and sheet == (old @editor).sheet()
-  }
-
-  claim before Files.export_extract(paths, sheet, subtotal) {
-    release == :extract(subtotal) and paths == old @paths and sheet == (old @editor).sheet()
+  claim before Files.export(paths, sheet, written) {
+    written == release and paths == old @paths and sheet == (old @editor).sheet()
   }
 
   claim before io.save(_, _, _) {
@@ -265,44 +258,40 @@ fn App.export(edit self, release: Release, agreed: [Concern]) {
       or Files.published_differs(old @paths, (old @editor).sheet()) returned false
   }
 
-  claim before io.save(_, _, _) {
-    agreed.has(:replaces_file)
-      or if release == :whole_table {
-        Files.is_published returned false
-      } else {
-        Files.has_extract returned false
-      }
-  }
+  claim before io.save(_, _, _) { agreed.has(:replaces_file) or storage.exists returned false }
 
   claim Files.save never called and @saved == old @saved
 
   {
-    if not @editor.review.is_blocked() and @next_concern(release, agreed) is some((concern, text)) {
+    if @editor.review.is_blocked() { fail Refusal.blocked }
+    destination = @paths.check_destination(@editor.sheet(), release)
+    if @next_concern(release, destination, agreed) is some((concern, text)) {
       // One that has only just come up brings the later questions again.
       earlier = agreed.filter(other => Int(other) < Int(concern))
       @mode = :confirming(:export_despite(release, earlier + [concern], text))
       return
     }
 
-    var differing = List<Path>()
-    match release {
-      :whole_table => {
-        @paths.export(@editor.sheet())
-        differing = @paths.differing_extracts(@editor.sheet())
-      }
-      :extract(row) => @paths.export_extract(@editor.sheet(), row)
+    @paths.export(@editor.sheet(), release)
+    differing = if release == :whole_table {
+      @paths.differing_extracts(@editor.sheet())
+    } else {
+      []
     }
 
-    @notice = export_notice(@path_of(release), differing)
+    @notice = export_notice(destination, differing)
   } catch e {
     @notice = Notice { text: "Not exported: {e}.", color: :red }
   }
 }
 
-// Returns the first concern that still needs a yes, with its question. If the export would be
-// refused, this fails, so that nothing is asked.
-fn App.next_concern(self, release: Release, agreed: [Concern]) -> (Concern, Text)? {
-  has_earlier = @has_earlier(release)
+// Returns the first concern that still needs a yes, with its question.
+fn App.next_concern(
+  self,
+  release: Release,
+  destination: Path,
+  agreed: [Concern],
+) -> (Concern, Text)? {
   if not agreed.has(:edited_elsewhere) and @paths.has_changed_from(@saved) {
     return (
       :edited_elsewhere,
@@ -326,9 +315,9 @@ fn App.next_concern(self, release: Release, agreed: [Concern]) -> (Concern, Text
     )
   }
 
-  if not agreed.has(:replaces_file) and has_earlier {
+  if not agreed.has(:replaces_file) and storage.exists(destination) {
     kind = if release == :whole_table { "published file" } else { "extract" }
-    return (:replaces_file, "The {kind} {@path_of(release).display()} already exists. Replace it?")
+    return (:replaces_file, "The {kind} {destination.display()} already exists. Replace it?")
   }
 
   none
@@ -343,18 +332,4 @@ fn export_notice(written: Path, differing: [Path]) -> Notice {
   }
 
   Notice { text: "{done} {warning} Together they may give hidden counts away.", color: :yellow }
-}
-
-fn App.path_of(self, release: Release) -> Path {
-  match release {
-    :whole_table => @paths.published
-    :extract(row) => @paths.extract_path(@editor.sheet().row_names[row])
-  }
-}
-
-fn App.has_earlier(self, release: Release) -> Bool {
-  match release {
-    :whole_table => @paths.is_published()
-    :extract(row) => @paths.has_extract(@editor.sheet().row_names[row])
-  }
 }
