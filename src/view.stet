@@ -1,22 +1,19 @@
 // What the screen shows, and what each key does.
-import io
 import extra/term_ui as ui
 import extra/tui { Style }
 import ./editor { Editor }
 import ./explain { Phrases }
+import ./export { Concern, Export }
 import ./grid { Position }
 import ./help
 import ./number_dialog { Number, NumberDialog }
 import ./sheet { Sheet }
-import ./storage { Files, Refusal, Release }
+import ./storage { Files, Release }
 import ./table_view
 
 const page_rows = 10
 
 type Mode = browsing | reading_help | typing(NumberDialog) | confirming(Question)
-
-// What an export may have to ask about, in the order that it asks.
-type Concern = edited_elsewhere | possible_subtotal | published_differs | replaces_file
 
 // A yes to an export's question goes on despite all of its concerns.
 type Question =
@@ -237,99 +234,33 @@ fn App.export_selected_subtotal(edit self) {
   @export(:extract(@editor.cursor.row), agreed: [])
 }
 
-// This runs again after each yes, since either file may have changed while a question was open.
 fn App.export(edit self, release: Release, agreed: [Concern]) {
   // What's exported is the table on the screen, with its margin, and not the one last saved.
-  claim before Files.export(paths, sheet, written) {
-    written == release and paths == old @paths and sheet == (old @editor).sheet()
+  claim before Export.attempt(export, concerns) {
+    export.release == release
+      and export.paths == old @paths
+      and export.review.sheet == (old @editor).sheet()
+      and export.saved == old @saved
+      and concerns == agreed
   }
 
-  claim before io.save(_, _, _) {
-    agreed.has(:edited_elsewhere) or Files.has_changed_from(old @paths, old @saved) returned false
-  }
-
-  claim before io.save(_, _, _) {
-    agreed.has(:possible_subtotal) or (old @editor).sheet().possible_subtotals().is_empty()
-  }
-
-  claim before io.save(_, _, _) {
-    release == :whole_table
-      or agreed.has(:published_differs)
-      or Files.published_differs(old @paths, (old @editor).sheet()) returned false
-  }
-
-  claim before io.save(_, _, _) { agreed.has(:replaces_file) or storage.exists returned false }
-
+  claim never uses files except [Export.attempt]
   claim Files.save never called and @saved == old @saved
 
-  {
-    if @editor.review.is_blocked() { fail Refusal.blocked }
-    destination = @paths.check_destination(@editor.sheet(), release)
-    if @next_concern(release, destination, agreed) is some((concern, text)) {
-      // One that has only just come up brings the later questions again.
-      earlier = agreed.filter(other => Int(other) < Int(concern))
-      @mode = :confirming(:export_despite(release, earlier + [concern], text))
-      return
-    }
-
-    @paths.export(@editor.sheet(), release)
-    differing = if release == :whole_table {
-      @paths.differing_extracts(@editor.sheet())
-    } else {
-      []
-    }
-
-    @notice = export_notice(destination, differing)
-  } catch e {
+  export = Export { release, paths: @paths, review: @editor.review, saved: @saved }
+  outcome = export.attempt(agreed) catch e {
     @notice = Notice { text: "Not exported: {e}.", color: :red }
+    return
+  }
+
+  match outcome {
+    :asks(text, concerns) => @mode = :confirming(:export_despite(release, concerns, text))
+    :wrote(path, warning) => @notice = export_notice(path, warning)
   }
 }
 
-// Returns the first concern that still needs a yes, with its question.
-fn App.next_concern(
-  self,
-  release: Release,
-  destination: Path,
-  agreed: [Concern],
-) -> (Concern, Text)? {
-  if not agreed.has(:edited_elsewhere) and @paths.has_changed_from(@saved) {
-    return (
-      :edited_elsewhere,
-      "Another program has changed the table's file. Export the table on the screen anyway?",
-    )
-  }
-
-  if not agreed.has(:possible_subtotal) and @editor.sheet().possible_subtotals() is [first, ..] {
-    return (
-      :possible_subtotal,
-      "The {first.kind.name} {first}, and the ranges don't allow for it. Export anyway?",
-    )
-  }
-
-  if release != :whole_table
-      and not agreed.has(:published_differs)
-      and @paths.published_differs(@editor.sheet()) {
-    return (
-      :published_differs,
-      "The published file {@paths.published.display()} differs from the table on the screen, so that file and this extract together may give hidden counts away. Export anyway?",
-    )
-  }
-
-  if not agreed.has(:replaces_file) and storage.exists(destination) {
-    kind = if release == :whole_table { "published file" } else { "extract" }
-    return (:replaces_file, "The {kind} {destination.display()} already exists. Replace it?")
-  }
-
-  none
-}
-
-fn export_notice(written: Path, differing: [Path]) -> Notice {
-  done = "Exported to {written.display()}."
-  warning = match differing {
-    [] => return Notice { text: done, color: :green }
-    [only] => "1 extract differs from it: {only.display()}."
-    [first, ..] => "{differing.size} extracts differ from it, and the first is {first.display()}."
-  }
-
-  Notice { text: "{done} {warning} Together they may give hidden counts away.", color: :yellow }
+fn export_notice(path: Path, warning: Text?) -> Notice {
+  done = "Exported to {path.display()}."
+  if warning is some(text) { return Notice { text: "{done} {text}", color: :yellow } }
+  Notice { text: done, color: :green }
 }

@@ -1,4 +1,5 @@
 // Runs the program on a fake screen, for the tests in view_tests/, which has a file for each topic.
+import io
 import ./grid { Grid }
 import ./samples { grid_of, one_small_count, sheet_of }
 
