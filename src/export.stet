@@ -1,6 +1,7 @@
 // An export from start to end. It may be blocked or refused. Otherwise it asks its questions, one
 // at a time, writes its file, and warns of any extracts that then differ.
 import io
+import ./possible_subtotal
 import ./review { Review }
 import ./sheet { Sheet }
 import ./storage { Files, Refusal, Release }
@@ -20,7 +21,7 @@ pub type Outcome =
 spec fn is_ruled_out(export: Export, concern: Concern) -> Bool {
   match concern {
     :edited_elsewhere => Files.has_changed_from(export.paths, export.saved) returned false
-    :possible_subtotal => export.review.sheet.possible_subtotals().is_empty()
+    :possible_subtotal => possible_subtotal.find_all(export.review.sheet).is_empty()
     :published_differs => export.release == :whole_table
       or Files.published_differs(export.paths, export.review.sheet) returned false
     :replaces_file => storage.exists returned false
@@ -62,7 +63,7 @@ fn Export.question_about(self, concern: Concern, destination: Path) -> Text? {
       "Another program has changed the table's file. Export the table on the screen anyway?"
     }
     :possible_subtotal => {
-      first = try sheet.possible_subtotals().first()
+      first = try possible_subtotal.find_all(sheet).first()
       "The {first.kind.name} {first}, and the ranges don't allow for it. Export anyway?"
     }
     :published_differs => {

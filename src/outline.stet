@@ -97,6 +97,10 @@ pub fn Outline.flat(rows: Size) -> Outline {
 
 pub fn Outline.is_ordinary(self, row: Size) -> Bool { @ranges[row] is none }
 
+pub fn Outline.ordinary_rows(self) -> List<Size> {
+  List<Size>.filled_by(@rows, row => row).filter(row => @is_ordinary(row))
+}
+
 pub fn Outline.has_subtotals(self) -> Bool { @sums.size > 1 }
 
 pub fn Outline.subtotals(self) -> [Size] {

@@ -7,7 +7,7 @@ import ./csv_file { Record, has_just }
 import ./declaration { is_declaration }
 import ./grid { Count, Counts, Grid, Mark, Position, column_sum, grand_total, row_sum }
 import ./outline { Outline }
-import ./subtotal
+import ./possible_subtotal
 
 pub data Sheet {
   corner: Text,
@@ -311,7 +311,7 @@ fn parse_cell(field: Str) -> (Count, Mark)? {
 fn check_totals(header: Record, body: [Record], sheet: Sheet) {
   var faults = List<Text>()
   parsed = sheet.grid
-  row_names = ordinary_rows(parsed).map(row => sheet.row_names[row])
+  row_names = parsed.outline.ordinary_rows().map(row => sheet.row_names[row])
   if (row_names + sheet.column_names).first_where(name => is_total(name)) is some(name) {
     faults.push("{name} looks like a total, and only the last row or column may be one")
     if row_names.has(name) {
@@ -321,7 +321,7 @@ fn check_totals(header: Record, body: [Record], sheet: Sheet) {
 
   if (missing_totals(header, body, parsed) else wrong_total(header, body, parsed)) is some(fault) {
     faults.push(fault)
-    for found in sheet.possible_subtotals() {
+    for found in possible_subtotal.find_all(sheet) {
       faults.push(match found.kind {
         :row => "{found} to remove, or to declare with a {declaration.key} line"
         :column => "{found} to remove"
@@ -381,28 +381,4 @@ fn wrong_total(header: Record, body: [Record], parsed: Grid) -> Text? {
   }
 
   none
-}
-
-pub type LineKind = row | column
-
-pub data PossibleSubtotal { kind: LineKind, name: Text }
-
-pub PossibleSubtotal is Shown {
-  fn text(self) -> Text {
-    "{@name} is the sum of other {@kind.name}s, so it's a possible subtotal"
-  }
-}
-
-// Lists the rows that add up others without being declared to, and then any such columns.
-pub fn Sheet.possible_subtotals(self) -> List<PossibleSubtotal> {
-  ordinary = ordinary_rows(@grid)
-  rows = ordinary.map(row => @grid.counts[row])
-  columns = List.filled_by(@grid.columns, column => rows.map(line => line[column]))
-  subtotal.find_all(rows).map(at => PossibleSubtotal { kind: :row, name: @row_names[ordinary[at]] })
-    + subtotal.find_all(columns)
-      .map(at => PossibleSubtotal { kind: :column, name: @column_names[at] })
-}
-
-fn ordinary_rows(grid: Grid) -> List<Size> {
-  List<Size>.filled_by(grid.rows, row => row).filter(row => grid.outline.is_ordinary(row))
 }

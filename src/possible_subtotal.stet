@@ -1,9 +1,30 @@
-// Recognizes a total or a subtotal by its counts, since it could have any name.
+// Recognizes a subtotal that wasn't declared. That goes by its counts, since it could have any
+// name.
 import ./grid { Count, Counts }
+import ./sheet { Sheet }
+
+pub type LineKind = row | column
+
+pub data PossibleSubtotal { kind: LineKind, name: Text }
+
+pub PossibleSubtotal is Shown {
+  fn text(self) -> Text {
+    "{@name} is the sum of other {@kind.name}s, so it's a possible subtotal"
+  }
+}
+
+// Lists the rows that add up others without being declared to, and then any such columns.
+pub fn find_all(sheet: Sheet) -> List<PossibleSubtotal> {
+  ordinary = sheet.grid.outline.ordinary_rows()
+  rows = ordinary.map(row => sheet.grid.counts[row])
+  columns = List.filled_by(sheet.grid.columns, column => rows.map(line => line[column]))
+  find_sums(rows).map(at => PossibleSubtotal { kind: :row, name: sheet.row_names[ordinary[at]] })
+    + find_sums(columns).map(at => PossibleSubtotal { kind: :column, name: sheet.column_names[at] })
+}
 
 // Finds each line that adds up some lines just before it, just after it or from the first on.
 // The lines are a table's rows, or its columns.
-pub fn find_all(lines: Counts) -> List<Size> {
+fn find_sums(lines: Counts) -> List<Size> {
   // One line may well match another, so a sum needs two, unless there's only one to add.
   least = min(lines.size - 1, 2)
 
