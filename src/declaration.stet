@@ -1,12 +1,14 @@
 // The lines in the statistician's file that say which rows are subtotals, and of which others.
 import unicode
 import ./csv_file { Record }
+import ./notation { Invalid, has_key }
 import ./outline { Fault, Outline, Range }
-import ./sheet { Invalid }
 
 pub const key = "#subtotal"
 
-pub spec fn is_declaration(outline: Outline, row_names: [Text], row: Int, fields: Record) -> Bool {
+pub fn is_declaration(record: Record) -> Bool { has_key(record, key) }
+
+pub spec fn declares(outline: Outline, row_names: [Text], row: Int, fields: Record) -> Bool {
   row_names.size == outline.rows
     and 0 <= row < outline.rows
     and outline.ranges[row] is some(range)
@@ -16,7 +18,7 @@ pub spec fn is_declaration(outline: Outline, row_names: [Text], row: Int, fields
 
 pub fn fields(outline: Outline, row_names: [Text], row: Size) -> Record {
   require row_names.size == outline.rows and row < outline.rows
-  claim is_declaration(outline, row_names, row, result)
+  claim declares(outline, row_names, row, result)
 
   range = outline.range(row)
   [key, row_names[row], row_names[range.first], row_names[range.last]]

@@ -1,13 +1,14 @@
 // The statistician's own table, and the CSV file that it's kept in. That file has every count.
 import csv
-import system
 import unicode
-import ./audit { Policy, Positive }
+import ./audit { Policy }
 import ./csv_file { Record, has_just }
-import ./declaration { is_declaration }
+import ./declaration { declares, is_declaration }
 import ./grid { Count, Counts, Grid, Mark, Position, column_sum, grand_total, row_sum }
+import ./notation { Invalid, parse_cell, suffix }
 import ./outline { Outline }
 import ./possible_subtotal
+import ./setting { is_setting, margin_key, threshold_key }
 
 pub data Sheet {
   corner: Text,
@@ -17,22 +18,7 @@ pub data Sheet {
   policy: Policy,
 } where row_names.size == grid.rows and column_names.size == grid.columns
 
-pub data Invalid { reason: Text }
-
-pub Invalid is Shown {
-  fn text(self) -> LogLine { system.unquoted_line(@reason) }
-}
-
 pub const total_name = "Total"
-
-const margin_key = "#margin"
-const threshold_key = "#threshold"
-
-table suffix(mark: Mark) -> Str {
-  :shown   => ""
-  :hidden  => "*"
-  :flagged => "!"
-}
 
 pub spec fn have_same_names(first: Sheet, second: Sheet) -> Bool {
   first.corner == second.corner
@@ -70,7 +56,7 @@ spec fn is_saved_table(sheet: Sheet, records: [Record]) -> Bool {
     and records[rows + 2] == ["#threshold", "{sheet.policy.threshold}"]
     and records[rows + 3] == ["#margin", "{sheet.policy.margin}"]
     and every at, row in outline.subtotals() {
-      is_declaration(outline, sheet.row_names, row, records[rows + 4 + at])
+      declares(outline, sheet.row_names, row, records[rows + 4 + at])
     }
 }
 
@@ -160,17 +146,9 @@ pub fn Sheet.parse(text: Str) -> Sheet {
   }
 
   all_records = csv.rows(text, ',') catch e { fail Invalid { reason: "{e}" } }
-  policy = Policy {
-    threshold: parse_setting(all_records, threshold_key) else Policy {}.threshold,
-    margin: parse_setting(all_records, margin_key) else Policy {}.margin,
-  }
-
+  policy = setting.parse_all(all_records)
   records = table_rows(all_records)
-  if records.first_where(looks_like_setting) is some(record) {
-    fail Invalid {
-      reason: "{record[0]} isn't a setting. Those are {margin_key} and {threshold_key}",
-    }
-  }
+  setting.check_none_misspelled(records)
 
   header = records.first() else fail Invalid { reason: "the table is empty" }
   body = records[1..]
@@ -186,8 +164,8 @@ pub fn Sheet.parse(text: Str) -> Sheet {
     fail Invalid { reason: "the table needs a header and a row of counts, separated by commas" }
   }
 
-  var declarations = all_records.filter(record => is_setting(record, declaration.key))
-  if is_setting(header, declaration.key) { _ = declarations.remove(0) }
+  var declarations = all_records.filter(record => is_declaration(record))
+  if is_declaration(header) { _ = declarations.remove(0) }
   outline = declaration.parse_all(declarations, row_names)
   parsed = parse_grid(header, body[..row_names.size], column_names.size, outline)
   sheet = Sheet { corner: header[0], row_names, column_names, grid: parsed, policy }
@@ -199,30 +177,20 @@ pub fn Sheet.parse(text: Str) -> Sheet {
 pub fn is_working_table(text: Str) -> Bool {
   (sheet, records) = (Sheet.parse(text), csv.rows(text, ',')) catch _ { return false }
   sheet.grid.marks.any(line => line.any(mark => mark != :shown))
-    or records.any(record => is_setting(record, threshold_key) or is_setting(record, margin_key))
+    or records.any(is_setting)
     or sheet.grid.outline.has_subtotals()
 }
 
-fn is_setting(record: Record, key: Str) -> Bool {
-  record.first() is some(name) and name.trim() == key
-}
-
-fn looks_like_setting(record: Record) -> Bool {
-  record is [name, value] and unicode.trim(name).starts_with("#") and parse_cell(value) is not none
-}
-
 fn is_table_row(record: Record) -> Bool {
-  record.any(field => not field.is_blank())
-    and not is_setting(record, threshold_key)
-    and not is_setting(record, margin_key)
+  record.any(field => not field.is_blank()) and not is_setting(record)
 }
 
 // Before there were declarations, a table could be saved with their key as its corner.
 fn table_rows(records: [Record]) -> List<Record> {
   lines = records.filter(is_table_row)
-  rows = lines.filter(line => not is_setting(line, declaration.key))
+  rows = lines.filter(line => not is_declaration(line))
   if lines is [first, ..]
-      and is_setting(first, declaration.key)
+      and is_declaration(first)
       and ends_in_total(first)
       and rows is [next, ..]
       and not ends_in_total(next) {
@@ -233,20 +201,6 @@ fn table_rows(records: [Record]) -> List<Record> {
 }
 
 fn ends_in_total(record: Record) -> Bool { record.last() is some(name) and is_total(name) }
-
-// A setting that could be read in two ways is refused, since the lower would protect less.
-fn parse_setting(records: [Record], key: Str) -> Positive? {
-  found = records.filter(record => is_setting(record, key))
-  record = try found.first()
-  if found.size > 1 { fail Invalid { reason: "{key} is given more than once" } }
-  if record.get(1)?.trim().to_int() is some(number)
-      and number >= 1
-      and record[2..].all(field => field.is_blank()) {
-    return number
-  }
-
-  fail Invalid { reason: "{key} needs a whole number of 1 or more" }
-}
 
 fn is_total(name: Str) -> Bool {
   lowered = unicode.trim(name).lower_ascii()
@@ -293,17 +247,6 @@ fn parse_grid(header: Record, body: [Record], columns: Size, outline: Outline) -
 
   for (cell, mark) in marks { parsed.set_mark(cell, mark) }
   parsed
-}
-
-fn parse_cell(field: Str) -> (Count, Mark)? {
-  text = unicode.trim(field)
-  for mark in Mark.all {
-    digits = text.strip_suffix(suffix(mark)) else continue
-    number = digits.parse_digits(10) else continue
-    return (try Count.of(number), mark)
-  }
-
-  none
 }
 
 // A subtotal that was taken for counts would tell a reader more than the bounds allow for, and a

@@ -1,3 +1,4 @@
+import ./audit { Positive }
 import ./samples { SmallGrid, grid_of, refusal_of, sheet_of }
 
 const both_missing = "the Total row and column are missing. Take the totals from the source data, since adding up the lines would count any subtotal twice"
