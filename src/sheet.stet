@@ -142,16 +142,16 @@ spec fn is_right_if_subtotal(grid: Grid, row: Int, column: Int, field: Str) -> B
 
 pub fn Sheet.parse(text: Str) -> Sheet {
   claim if succeeds {
-    csv.rows(text, ',') returns lines and has_true_totals(table_rows(lines), result.grid)
+    csv.rows(text, ',') returns records and has_true_totals(sort_lines(records).rows, result.grid)
   }
 
-  all_records = csv.rows(text, ',') catch e { fail Invalid { reason: "{e}" } }
-  policy = setting.parse_all(all_records)
-  records = table_rows(all_records)
-  setting.check_none_misspelled(records)
+  records = csv.rows(text, ',') catch e { fail Invalid { reason: "{e}" } }
+  policy = setting.parse_all(records)
+  Lines { rows, declarations } = sort_lines(records)
+  setting.check_none_misspelled(rows)
 
-  header = records.first() else fail Invalid { reason: "the table is empty" }
-  body = records[1..]
+  header = rows.first() else fail Invalid { reason: "the table is empty" }
+  body = rows[1..]
   if body.first_where(record => record.size != header.size) is some(record) {
     fail Invalid {
       reason: "the header has {header.size} fields, but {record[0]} has {record.size}",
@@ -164,8 +164,6 @@ pub fn Sheet.parse(text: Str) -> Sheet {
     fail Invalid { reason: "the table needs a header and a row of counts, separated by commas" }
   }
 
-  var declarations = all_records.filter(record => is_declaration(record))
-  if is_declaration(header) { _ = declarations.remove(0) }
   outline = declaration.parse_all(declarations, row_names)
   parsed = parse_grid(header, body[..row_names.size], column_names.size, outline)
   sheet = Sheet { corner: header[0], row_names, column_names, grid: parsed, policy }
@@ -181,23 +179,27 @@ pub fn is_working_table(text: Str) -> Bool {
     or sheet.grid.outline.has_subtotals()
 }
 
-fn is_table_row(record: Record) -> Bool {
-  record.any(field => not field.is_blank()) and not is_setting(record)
+// A file's lines, apart from its settings and any that are blank. The rows begin with the header.
+type Lines { rows: List<Record>, declarations: List<Record> }
+
+fn sort_lines(records: [Record]) -> Lines {
+  lines =
+    records.filter(record => record.any(field => not field.is_blank()) and not is_setting(record))
+  start = if has_key_as_corner(lines) { 1 } else { 0 }
+  Lines {
+    rows: lines[..start] + lines[start..].filter(line => not is_declaration(line)),
+    declarations: lines[start..].filter(is_declaration),
+  }
 }
 
-// Before there were declarations, a table could be saved with their key as its corner.
-fn table_rows(records: [Record]) -> List<Record> {
-  lines = records.filter(is_table_row)
-  rows = lines.filter(line => not is_declaration(line))
-  if lines is [first, ..]
-      and is_declaration(first)
-      and ends_in_total(first)
-      and rows is [next, ..]
-      and not ends_in_total(next) {
-    return [first] + rows
-  }
-
-  rows
+// Before there were declarations, a table could be saved with their key as its corner, and it still
+// has to open. Such a first line ends in Total, as a header does, and no other header follows it.
+fn has_key_as_corner(lines: [Record]) -> Bool {
+  lines.first() is some(first)
+    and is_declaration(first)
+    and ends_in_total(first)
+    and lines.first_where(line => not is_declaration(line)) is some(next)
+    and not ends_in_total(next)
 }
 
 fn ends_in_total(record: Record) -> Bool { record.last() is some(name) and is_total(name) }
