@@ -1,6 +1,7 @@
 import random
 import ./samples { NestedGrid, file_of, grid_of, refusal_of, sheet_of, top_of_the_south }
 import ./sheet { Sheet }
+import ./sheet_writer
 
 const declared = "#subtotal,Top of the South,Nelson,Tasman"
 
@@ -18,12 +19,12 @@ test "a declaration may be anywhere, and have spaces around its names and blanks
 test "a subtotal may have a total's name, and keeps it" {
   name = each("Total North Island", "Total", "New Zealand")
   parsed = Sheet.parse(file_of(top_of_the_south.replace("Top of the South", name)))
-  expect parsed.row_names[2] == name and Sheet.parse(parsed.to_csv()) == parsed
+  expect parsed.row_names[2] == name and Sheet.parse(sheet_writer.to_csv(parsed)) == parsed
 }
 
 test "subtotals and their marks are saved, and read back in any order" (sample: NestedGrid) {
   saved = sheet_of(sample.grid())
-  var lines = saved.to_csv().lines(), rng = random.new(sample.seed)
+  var lines = sheet_writer.to_csv(saved).lines(), rng = random.new(sample.seed)
   expect Sheet.parse(lines.join("\n")) == saved
   rng.shuffle(edit lines[saved.grid.rows + 2..])
   expect Sheet.parse(lines.join("\n")) == saved
@@ -78,7 +79,8 @@ test "a subtotal that isn't the sum is refused, and so is a total that counts it
 
 test "a file is refused if any one of its numbers is changed" (sample: NestedGrid, pick: u16) {
   saved = sheet_of(sample.grid())
-  var records = saved.to_csv().lines().map(line => line.split(',').map(field => "{field}"))
+  var records =
+    sheet_writer.to_csv(saved).lines().map(line => line.split(',').map(field => "{field}"))
   edit field = records[1 + Int(pick) % (saved.grid.rows + 1)][1 + each(0..=saved.grid.columns)]
   field.insert(0, "1")
   expect refusal_of(records.map(record => record.join(",")).join("\n"))
@@ -87,7 +89,7 @@ test "a file is refused if any one of its numbers is changed" (sample: NestedGri
 
 test "a table that was saved with the key as its corner still opens" {
   saved = Sheet { ..sheet_of(grid_of(each("7 8 / 9 10", "7 8 / 7 8 = 0 0"))), corner: key }
-  expect Sheet.parse(saved.to_csv()) == saved
+  expect Sheet.parse(sheet_writer.to_csv(saved)) == saved
 }
 
 test "a first line that declares a subtotal isn't taken for the header" {

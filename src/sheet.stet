@@ -2,13 +2,13 @@
 import csv
 import unicode
 import ./audit { Policy }
-import ./csv_file { Record, has_just }
-import ./declaration { declares, is_declaration }
+import ./csv_file { Record }
+import ./declaration { is_declaration }
 import ./grid { Count, Counts, Grid, Mark, Position, column_sum, grand_total, row_sum }
-import ./notation { Invalid, parse_cell, suffix }
+import ./notation { Invalid, parse_cell }
 import ./outline { Outline }
 import ./possible_subtotal
-import ./setting { is_setting, margin_key, threshold_key }
+import ./setting { is_setting }
 
 pub data Sheet {
   corner: Text,
@@ -43,67 +43,6 @@ pub fn total_fields(grid: Grid) -> Record {
   var fields: Record = [total_name]
   for column in 0..grid.columns { fields.push("{grid.column_total(column)}") }
   fields.push("{grid.total()}")
-  fields
-}
-
-// The saved file has every name, count, mark, setting and declaration.
-spec fn is_saved_table(sheet: Sheet, records: [Record]) -> Bool {
-  (rows, outline) = (sheet.grid.rows, sheet.grid.outline)
-  records.size == rows + 4 + outline.subtotals().size
-    and records[0] == [sheet.corner] + sheet.column_names + ["Total"]
-    and every row in 0..rows { is_saved_row(sheet, row, records[row + 1]) }
-    and is_total_row(sheet.grid, records[rows + 1])
-    and records[rows + 2] == ["#threshold", "{sheet.policy.threshold}"]
-    and records[rows + 3] == ["#margin", "{sheet.policy.margin}"]
-    and every at, row in outline.subtotals() {
-      declares(outline, sheet.row_names, row, records[rows + 4 + at])
-    }
-}
-
-spec fn is_saved_row(sheet: Sheet, row: Int, fields: Record) -> Bool {
-  fields.size == sheet.grid.columns + 2
-    and fields[0] == sheet.row_names[row]
-    and every column, count in sheet.grid.counts[row] {
-      match sheet.grid.marks[row][column] {
-        :shown => fields[column + 1] == signed_decimal(count)
-        :hidden => fields[column + 1] == signed_decimal(count) + "*"
-        :flagged => fields[column + 1] == signed_decimal(count) + "!"
-      }
-    }
-    and fields[sheet.grid.columns + 1] == signed_decimal(row_sum(sheet.grid.counts, row))
-}
-
-pub fn Sheet.to_csv(self) -> Text {
-  claim has_just(csv.rows(result, ','), @saved_records(), false)
-
-  csv_file.write(@saved_records(), for_people: false)
-}
-
-fn Sheet.saved_records(self) -> List<Record> {
-  claim is_saved_table(self, result)
-
-  var records: List<Record> = [@header()]
-  for row in 0..@grid.rows { records.push(@saved_fields(row)) }
-  records.push(total_fields(@grid))
-  records.push([threshold_key, "{@policy.threshold}"])
-  records.push([margin_key, "{@policy.margin}"])
-  for row in @grid.outline.subtotals() {
-    records.push(declaration.fields(@grid.outline, @row_names, row))
-  }
-
-  records
-}
-
-fn Sheet.saved_fields(self, row: Size) -> Record {
-  require row < @grid.rows
-  claim is_saved_row(self, row, result)
-
-  var fields: Record = [@row_names[row]]
-  for column, count in @grid.counts[row] {
-    fields.push("{count}{suffix(@grid.marks[row][column])}")
-  }
-
-  fields.push("{@grid.row_total(row)}")
   fields
 }
 

@@ -1,5 +1,6 @@
 import ./audit { Positive }
 import ./samples { SmallGrid, grid_of, refusal_of, sheet_of }
+import ./sheet_writer
 
 const both_missing = "the Total row and column are missing. Take the totals from the source data, since adding up the lines would count any subtotal twice"
 
@@ -84,13 +85,13 @@ test "what's saved is read back" (sample: SmallGrid, policy: Policy, name: Text)
     policy,
   }
 
-  expect Sheet.parse(sheet.to_csv()) == sheet
+  expect Sheet.parse(sheet_writer.to_csv(sheet)) == sheet
 }
 
 test "a count of any size is read back with its mark" (count: Count, mark: Mark) {
   var wide = Grid.new([[count, Int.max_value() - count]])
   wide.set_mark(Position { row: 0, column: 0 }, mark)
-  expect Sheet.parse(sheet_of(wide).to_csv()) == sheet_of(wide)
+  expect Sheet.parse(sheet_writer.to_csv(sheet_of(wide))) == sheet_of(wide)
 }
 
 test "any file is either refused, or read and saved without loss" (picks: List<u8>) {
@@ -100,7 +101,7 @@ test "any file is either refused, or read and saved without loss" (picks: List<u
   at = each(0..=whole.size)
   text = each(",A,B" + noise, whole[..at] + noise + whole[at..])
   sheet = Sheet.parse(text) catch _ { return }
-  expect Sheet.parse(sheet.to_csv()) == sheet
+  expect Sheet.parse(sheet_writer.to_csv(sheet)) == sheet
 }
 
 test "a total or a subtotal under another name isn't taken for counts" {
@@ -199,7 +200,7 @@ test "each count that's marked in a file is hidden, even if its names are missin
   has_totals: Bool,
 ) {
   small = sample.grid()
-  records = sheet_of(small).saved_records()
+  records = sheet_writer.saved_records(sheet_of(small))
   (top, left) = (if has_header { 0 } else { 1 }, if has_row_names { 0 } else { 1 })
   extra = if has_totals { 2 } else { 1 }
   lines =
@@ -270,7 +271,7 @@ test "a file opens only while its totals show that it has each count once" (
 ) {
   // A line of zeros could come or go unnoticed, and would do no harm.
   whole = Grid.new(sample.grid().counts.map(line => line.map(count => Count(count + 1))))
-  var records = copy sheet_of(whole).saved_records()[..whole.rows + 2]
+  var records = copy sheet_writer.saved_records(sheet_of(whole))[..whole.rows + 2]
   expect Sheet.parse(csv_file.write(records, for_people: false)).grid == whole
 
   if not is_to_rows { records = transposed(records) }

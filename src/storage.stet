@@ -7,6 +7,7 @@ import system
 import ./extract_name
 import ./publish { is_releasable }
 import ./sheet { Sheet, is_working_table }
+import ./sheet_writer
 
 pub data Files {
   source: Path,
@@ -61,7 +62,7 @@ pub fn Files.load(self) -> Sheet {
 pub fn Files.save(self, sheet: Sheet) {
   // The hidden counts go back only to the file that they came from.
   claim before Snapshot.replace_if_unchanged(_, path, contents, mode) {
-    path == @source and contents == sheet.to_csv().bytes and mode == 0o600
+    path == @source and contents == sheet_writer.to_csv(sheet).bytes and mode == 0o600
   }
 
   claim before Snapshot.replace_if_unchanged(_, _, _, _) { were_found_distinct(self) }
@@ -72,7 +73,8 @@ pub fn Files.save(self, sheet: Sheet) {
 
   // The mode is only for a new file. One call decides which this is, since the file could be moved
   // between a look and a save.
-  file_changes.snapshot(@source).replace_if_unchanged(@source, sheet.to_csv(), mode: owner_only)
+  file_changes.snapshot(@source)
+    .replace_if_unchanged(@source, sheet_writer.to_csv(sheet), mode: owner_only)
 }
 
 // Whether a save would lose, or an export miss, an edit that was made elsewhere, as in a

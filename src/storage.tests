@@ -15,7 +15,7 @@ fn usual_paths() -> Files {
 
 fn disk_with_table() -> FakeDisk {
   var disk = FakeDisk.new()
-  disk.files["table.csv"] = unmarked().to_csv().into_bytes()
+  disk.files["table.csv"] = sheet_writer.to_csv(unmarked()).into_bytes()
   disk
 }
 
@@ -28,7 +28,7 @@ fn is_one_of(name: Str, versions: [Text?]) -> Bool {
 test "neither file is ever left half written" {
   paths = usual_paths()
   sheet = marked()
-  tables: List<Text?> = [unmarked().to_csv(), sheet.to_csv()]
+  tables: List<Text?> = [sheet_writer.to_csv(unmarked()), sheet_writer.to_csv(sheet)]
   releases = [none, publish.to_csv(sheet)]
   always(
     () => is_one_of("table.csv", tables) and is_one_of("out.csv", releases),
@@ -49,7 +49,7 @@ test "a link that's made after loading can't send either file to the other" {
   file_details.make_symlink("table.csv", "out.csv")
   expect paths.export(marked(), :whole_table) fails Refusal.same_file
   expect paths.save(marked()) fails Refusal.same_file
-  expect Fs.files["table.csv"] == unmarked().to_csv()
+  expect Fs.files["table.csv"] == sheet_writer.to_csv(unmarked())
 }
 
 test "a file that isn't text counts as another program's edit, but a missing one doesn't" {
@@ -160,7 +160,7 @@ test "a save that was cut short doesn't stop the next, even on a disk with no lo
 test "an extract is never left half written, and never touches the other two files" {
   sheet = with_subtotal()
   extracts = [none, publish.extract_csv(sheet, 2)]
-  tables: List<Text?> = [unmarked().to_csv()]
+  tables: List<Text?> = [sheet_writer.to_csv(unmarked())]
   always(
     () => is_one_of("out-R3.csv", extracts)
       and is_one_of("table.csv", tables)

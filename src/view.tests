@@ -2,6 +2,7 @@
 import io
 import ./grid { Grid }
 import ./samples { grid_of, one_small_count, sheet_of }
+import ./sheet_writer
 
 pub const down = "\x1b[B"
 pub const right = "\x1b[C"
@@ -14,7 +15,7 @@ pub const page_down = "\x1b[6~"
 pub type Desk { app: App, session: ui.Session }
 
 pub fn Desk.new(start: Grid = grid_of(one_small_count), size: (Int, Int) = (80, 24)) -> Desk {
-  Desk.opening(sheet_of(start).to_csv(), size)
+  Desk.opening(sheet_writer.to_csv(sheet_of(start)), size)
 }
 
 pub fn Desk.opening(file: Str, size: (Int, Int) = (80, 24)) -> Desk {

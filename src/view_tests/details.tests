@@ -4,6 +4,7 @@ import extra/tui
 import /src/audit { Policy }
 import /src/samples { SmallGrid, farms_and_mines, grid_of, sheet_of }
 import /src/sheet { Sheet }
+import /src/sheet_writer
 import /src/table_view
 import /src/view { Desk, down, end, home, page_up, right }
 
@@ -87,7 +88,7 @@ test "at 80 by 24, any cell's details are whole, and the table stays where it is
     column_names: List.filled_by(scaled.columns, at => name_of(widths[3 + at], "C{at}", is_wide)),
   }
 
-  var desk = Desk.opening(sheet.to_csv())
+  var desk = Desk.opening(sheet_writer.to_csv(sheet))
   height = details_in(desk.press("")).size
   for cell in scaled.cells() {
     details =

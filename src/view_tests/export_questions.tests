@@ -4,6 +4,7 @@ import system { FakeDisk }
 import /src/audit { Policy }
 import /src/model
 import /src/samples { NestedGrid, SmallGrid, file_of, sheet_of, south_island, sum_by_chance }
+import /src/sheet_writer
 import /src/view {
   Desk, down, edit_question, lines_in, mismatch_question, page_down, page_up, quit_question,
   replace_extract_question, replace_question, right, subtotal_question,
@@ -118,7 +119,7 @@ test "any export asks about the first possible subtotal, if there is one" (
     some((_, at)) => subtotal_question("column", "C{at + 1}")
   }
 
-  var desk = Desk.opening(sheet_of(start, Policy { threshold: 1 }).to_csv())
+  var desk = Desk.opening(sheet_writer.to_csv(sheet_of(start, Policy { threshold: 1 })))
   for keys in start.outline.subtotals().map(row => page_up + down.repeat(row) + "x") + ["e"] {
     before = Fs.files.size
     expect desk.question_after(keys) == expected and desk.question_after("n") == ""

@@ -7,6 +7,7 @@ import /src/samples {
   NestedGrid, file_of, marked_region, one_region, sheet_of, south_island, sum_by_chance,
   top_of_the_south,
 }
+import /src/sheet_writer
 import /src/view { Desk, down, replace_question, right }
 
 with Fs, Disk, FileInfo, FileControl = FakeDisk.new()
@@ -79,13 +80,13 @@ test "no run of yeses replaces a table with any sign of my work, whenever it's p
   set_time_limit(120s)
   var marked = sample.grid()
   marked.set_marks(marked.cells(), :shown)
-  declared = sheet_of(marked).to_csv().replace("#threshold,6\r\n#margin,3\r\n", "")
+  declared = sheet_writer.to_csv(sheet_of(marked)).replace("#threshold,6\r\n#margin,3\r\n", "")
   marked = Grid.new(marked.counts)
-  plain = "{sheet_of(marked).to_csv().cut('#').0}"
+  plain = "{sheet_writer.to_csv(sheet_of(marked)).cut('#').0}"
   marked.set_mark(marked.cells()[place % marked.cells().size], each(:hidden, :flagged))
   other = each(
-    sheet_of(sample.grid()).to_csv(),
-    "{sheet_of(marked).to_csv().cut('#').0}",
+    sheet_writer.to_csv(sheet_of(sample.grid())),
+    "{sheet_writer.to_csv(sheet_of(marked)).cut('#').0}",
     plain + each("#margin,3", " #threshold ,6,,"),
     declared,
   )
