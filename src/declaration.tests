@@ -1,6 +1,7 @@
 import random
 import ./samples { NestedGrid, file_of, grid_of, refusal_of, sheet_of, top_of_the_south }
 import ./sheet { Sheet }
+import ./sheet_reader
 import ./sheet_writer
 
 const declared = "#subtotal,Top of the South,Nelson,Tasman"
@@ -13,21 +14,22 @@ test "a declaration may be anywhere, and have spaces around its names and blanks
   line = each(declared, " #subtotal , Top of the South\u{a0}, Nelson,Tasman ,, ")
   lines = top_of_the_south.replace(" / {declared}", "").replace("Nelson", " Nelson ")
   text = each("{lines} / {line}", "{line} / {lines}", lines.replace("Otago", "{line} / Otago"))
-  expect Sheet.parse(file_of(text)).grid == grid_of("2* 30* / 40 50 / 42 80 = 0 1 / 7* 8* / 60 70")
+  expect sheet_reader.parse(file_of(text)).grid
+    == grid_of("2* 30* / 40 50 / 42 80 = 0 1 / 7* 8* / 60 70")
 }
 
 test "a subtotal may have a total's name, and keeps it" {
   name = each("Total North Island", "Total", "New Zealand")
-  parsed = Sheet.parse(file_of(top_of_the_south.replace("Top of the South", name)))
-  expect parsed.row_names[2] == name and Sheet.parse(sheet_writer.to_csv(parsed)) == parsed
+  parsed = sheet_reader.parse(file_of(top_of_the_south.replace("Top of the South", name)))
+  expect parsed.row_names[2] == name and sheet_reader.parse(sheet_writer.to_csv(parsed)) == parsed
 }
 
 test "subtotals and their marks are saved, and read back in any order" (sample: NestedGrid) {
   saved = sheet_of(sample.grid())
   var lines = sheet_writer.to_csv(saved).lines(), rng = random.new(sample.seed)
-  expect Sheet.parse(lines.join("\n")) == saved
+  expect sheet_reader.parse(lines.join("\n")) == saved
   rng.shuffle(edit lines[saved.grid.rows + 2..])
-  expect Sheet.parse(lines.join("\n")) == saved
+  expect sheet_reader.parse(lines.join("\n")) == saved
 }
 
 test "a declaration that's wrong is refused, with its name and its fault" {
@@ -89,7 +91,7 @@ test "a file is refused if any one of its numbers is changed" (sample: NestedGri
 
 test "a table that was saved with the key as its corner still opens" {
   saved = Sheet { ..sheet_of(grid_of(each("7 8 / 9 10", "7 8 / 7 8 = 0 0"))), corner: key }
-  expect Sheet.parse(sheet_writer.to_csv(saved)) == saved
+  expect sheet_reader.parse(sheet_writer.to_csv(saved)) == saved
 }
 
 test "a first line that declares a subtotal isn't taken for the header" {

@@ -1,8 +1,9 @@
 import ./audit { Policy }
 import ./reader
 import ./samples { NestedGrid, SmallGrid, UpToThree, grid_of, sheet_of }
+import ./sheet_reader
 
-fn published(text: Str) -> Text? { to_csv(Sheet.parse(text)) }
+fn published(text: Str) -> Text? { to_csv(sheet_reader.parse(text)) }
 
 test "the file has the visible counts and the totals, and no settings" {
   expect published("Region,A,B,C,Total\nX,2*,10*,30,42\nY,7!,20*,0,27\nTotal,9,30,30,69\n#margin,4")

@@ -4,6 +4,7 @@ import ./audit { Policy }
 import ./grid { Count, Grid, Mark, Position }
 import ./outline { Outline, Range }
 import ./sheet { Sheet }
+import ./sheet_reader
 
 // The 2 is protected by hiding the other three corners.
 pub const one_small_count = "2 90 10 / 80 70 60 / 11 50 12"
@@ -39,7 +40,7 @@ pub fn file_of(lines: Str) -> Text { lines.replace(" / ", "\n") }
 
 // Returns why the file doesn't open, or "accepted" if it does.
 pub fn refusal_of(file: Str) -> Text {
-  _ = Sheet.parse(file) catch e { return e.reason }
+  _ = sheet_reader.parse(file) catch e { return e.reason }
   "accepted"
 }
 

@@ -6,7 +6,8 @@ import io
 import system
 import ./extract_name
 import ./publish { is_releasable }
-import ./sheet { Sheet, is_working_table }
+import ./sheet { Sheet }
+import ./sheet_reader
 import ./sheet_writer
 
 pub data Files {
@@ -56,7 +57,7 @@ pub OtherTable is Shown {
 
 pub fn Files.load(self) -> Sheet {
   @check_distinct()
-  Sheet.parse(io.read_text(@source))
+  sheet_reader.parse(io.read_text(@source))
 }
 
 pub fn Files.save(self, sheet: Sheet) {
@@ -82,7 +83,7 @@ pub fn Files.save(self, sheet: Sheet) {
 pub fn Files.has_changed_from(self, saved: Sheet) -> Bool {
   contents = io.read(@source) catch io.Error { reason: :missing, .. } { return false }
   text = contents.utf8() else return true
-  current = Sheet.parse(text) catch _ { return true }
+  current = sheet_reader.parse(text) catch _ { return true }
   current != saved
 }
 
@@ -210,7 +211,7 @@ fn Files.check_apart(self, extract: Path) {
 // This also fails if the file can't be read, since it could then be a table.
 fn check_not_a_table(path: Path) {
   contents = read_if_file(path) else return
-  if contents.utf8() is some(text) and is_working_table(text) {
+  if contents.utf8() is some(text) and sheet_reader.is_working_table(text) {
     fail OtherTable { name: path.display() }
   }
 }

@@ -1,11 +1,11 @@
-import ./audit { Positive }
+import ./audit { Policy, Positive }
 import ./samples { SmallGrid, grid_of, refusal_of, sheet_of }
 import ./sheet_writer
 
 const both_missing = "the Total row and column are missing. Take the totals from the source data, since adding up the lines would count any subtotal twice"
 
 test "names, counts, marks and settings are read" {
-  sheet = Sheet.parse(
+  sheet = parse(
     "Region,Mining,\"Gas, water\",Total\nManawatū, 2* ,10,12\n,,\nOtago,7!,0,7\nTotal,9,10,19\n#margin,4,\n"
   )
   expect sheet.header() == ["Region", "Mining", "Gas, water", "Total"]
@@ -20,12 +20,12 @@ test "totals are checked, and not taken for counts" {
     ",A,B,Total\nX,1,2,3\nTotal NZ,1,2,3",
     ",A,B,Total\nX,1,2,3\nGrand Total,1,2,3",
   )
-  expect Sheet.parse(text).grid == grid_of("1 2")
+  expect parse(text).grid == grid_of("1 2")
 }
 
 test "a total is known by its other usual names, but not by part of a word" {
   name = each("New Zealand", "All regions", "Total, all regions", "NZ (total)")
-  expect Sheet.parse(",A,Total\nTotalisators,1,1\n\"{name}\",1,1").row_names == ["Totalisators"]
+  expect parse(",A,Total\nTotalisators,1,1\n\"{name}\",1,1").row_names == ["Totalisators"]
 }
 
 test "a footnote's mark or an odd space doesn't disguise a total" {
@@ -38,7 +38,7 @@ test "a footnote's mark or an odd space doesn't disguise a total" {
     "New Zealand\u{a0}",
     "Subtotals",
   )
-  expect Sheet.parse(",A,B,{name}\nX,1,2,3\nTotal,1,2,3").column_names == ["A", "B"]
+  expect parse(",A,B,{name}\nX,1,2,3\nTotal,1,2,3").column_names == ["A", "B"]
   expect refusal_of(",A,Total\nX,1,1\n{name},1,1\nY,2,2\nTotal,4,4").contains("looks like a total")
 }
 
@@ -85,13 +85,13 @@ test "what's saved is read back" (sample: SmallGrid, policy: Policy, name: Text)
     policy,
   }
 
-  expect Sheet.parse(sheet_writer.to_csv(sheet)) == sheet
+  expect parse(sheet_writer.to_csv(sheet)) == sheet
 }
 
 test "a count of any size is read back with its mark" (count: Count, mark: Mark) {
   var wide = Grid.new([[count, Int.max_value() - count]])
   wide.set_mark(Position { row: 0, column: 0 }, mark)
-  expect Sheet.parse(sheet_writer.to_csv(sheet_of(wide))) == sheet_of(wide)
+  expect parse(sheet_writer.to_csv(sheet_of(wide))) == sheet_of(wide)
 }
 
 test "any file is either refused, or read and saved without loss" (picks: List<u8>) {
@@ -100,8 +100,8 @@ test "any file is either refused, or read and saved without loss" (picks: List<u
   whole = ",A,B,Total\nX,1,2,3\nTotal,1,2,3\n"
   at = each(0..=whole.size)
   text = each(",A,B" + noise, whole[..at] + noise + whole[at..])
-  sheet = Sheet.parse(text) catch _ { return }
-  expect Sheet.parse(sheet_writer.to_csv(sheet)) == sheet
+  sheet = parse(text) catch _ { return }
+  expect parse(sheet_writer.to_csv(sheet)) == sheet
 }
 
 test "a total or a subtotal under another name isn't taken for counts" {
@@ -166,7 +166,7 @@ test "a total's name in the middle doesn't hide that the totals are missing" {
 }
 
 test "a row that adds up others by chance is accepted once the file has its totals" {
-  expect Sheet.parse(",A,B,Total\nX,1,2,3\nY,3,4,7\nZ,4,6,10\nTotal,8,12,20").grid
+  expect parse(",A,B,Total\nX,1,2,3\nY,3,4,7\nZ,4,6,10\nTotal,8,12,20").grid
     == grid_of("1 2 / 3 4 / 4 6")
 }
 
@@ -183,7 +183,7 @@ test "zeros, twins, a near sum and a single column aren't taken for totals" {
 const businesses: [u8] = embed "../sample/businesses.csv"
 
 test "the sample table is read" {
-  sheet = Sheet.parse(businesses.utf8_lossy())
+  sheet = parse(businesses.utf8_lossy())
   expect (sheet.grid.rows, sheet.grid.columns) == (16, 8)
   expect sheet.row_names[4] == "Gisborne" and sheet.grid.row_total(4) == 2485
 }
@@ -205,7 +205,7 @@ test "each count that's marked in a file is hidden, even if its names are missin
   extra = if has_totals { 2 } else { 1 }
   lines =
     records[top..small.rows + extra].map(record => record[left..small.columns + extra].join(","))
-  parsed = Sheet.parse(lines.join("\n")).grid catch _ { return }
+  parsed = parse(lines.join("\n")).grid catch _ { return }
   expect parsed.cells().count(cell => parsed.is_hidden(cell))
     == small.cells().count(cell => small.is_hidden(cell))
 }
@@ -230,7 +230,7 @@ test "a line that's written like a setting either takes effect or is refused" (
   name = each("", " ", "\u{a0}") + "#" + each(word, "margin", "threshold")
   records: List<Record> = [["", "A", "Total"], ["X", "0", "0"], ["Total", "0", "0"]]
   text = csv_file.write(records + [[name, "{number}"]], for_people: false)
-  sheet = Sheet.parse(text) catch _ { return }
+  sheet = parse(text) catch _ { return }
   expect sheet.row_names == ["X"]
   expect sheet.policy == Policy { margin: number } or sheet.policy == Policy { threshold: number }
 }
@@ -272,7 +272,7 @@ test "a file opens only while its totals show that it has each count once" (
   // A line of zeros could come or go unnoticed, and would do no harm.
   whole = Grid.new(sample.grid().counts.map(line => line.map(count => Count(count + 1))))
   var records = copy sheet_writer.saved_records(sheet_of(whole))[..whole.rows + 2]
-  expect Sheet.parse(csv_file.write(records, for_people: false)).grid == whole
+  expect parse(csv_file.write(records, for_people: false)).grid == whole
 
   if not is_to_rows { records = transposed(records) }
   records = damaged(records, damage)
