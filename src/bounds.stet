@@ -7,7 +7,9 @@ pub data Bounds { low: Count, high: Count }
 
 // Whether the cell has this value in some table that fits what's published.
 pub spec fn is_possible(grid: Grid, cell: Position, value: Int) -> Bool {
-  any guess: Counts { fits(grid, guess) and guess[cell.row][cell.column] == value }
+  any counts: Counts {
+    fits(grid, counts) and counts[cell.row][cell.column] == value
+  }
 }
 
 pub spec fn are_exact(grid: Grid, cell: Position, bounds: Bounds) -> Bool {

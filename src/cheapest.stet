@@ -31,8 +31,8 @@ const cell_cost = 1000
 // searches meet without reading the whole of a long row or column.
 const turn = 32
 
-pub fn cycle(plan: Grid, guess: Counts, need: Need) -> Cycle? {
-  if not need.first.has_room(guess) { return none }
+pub fn cycle(plan: Grid, counts: Counts, need: Need) -> Cycle? {
+  if not need.first.has_room(counts) { return none }
 
   var ahead = Search.new(need.first.to(plan), is_backward: false)
   var behind = Search.new(need.first.from(plan), is_backward: true)
@@ -40,16 +40,16 @@ pub fn cycle(plan: Grid, guess: Counts, need: Need) -> Cycle? {
   while ahead.leads.peek()?.cost is some(there) and behind.leads.peek()?.cost is some(back) {
     if best is some(meeting) and meeting.cost <= there + back { break }
     if ahead.work <= behind.work {
-      ahead.take_turn(plan, guess, need, behind, edit best)
+      ahead.take_turn(plan, counts, need, behind, edit best)
     } else {
-      behind.take_turn(plan, guess, need, ahead, edit best)
+      behind.take_turn(plan, counts, need, ahead, edit best)
     }
   }
 
   Meeting { node, cost } = try best
   Cycle {
     cells: ahead.cells_from(plan, node).reversed() + behind.cells_from(plan, node),
-    cost: cost + step_cost(plan, guess, need.first, need.shortfall),
+    cost: cost + step_cost(plan, counts, need.first, need.shortfall),
   }
 }
 
@@ -71,7 +71,7 @@ fn comes_before(first: Lead, second: Lead) -> Bool {
 fn Search.take_turn(
   edit self,
   plan: Grid,
-  guess: Counts,
+  counts: Counts,
   need: Need,
   other: Search,
   edit best: Meeting?,
@@ -89,8 +89,8 @@ fn Search.take_turn(
     @work += 1
     step = lead.node.step(plan, at) else continue
     flow = if @is_backward { step.reversed() } else { step }
-    if not flow.has_room(guess) or step.cell == need.first.cell { continue }
-    cost = lead.cost + step_cost(plan, guess, flow, need.shortfall)
+    if not flow.has_room(counts) or step.cell == need.first.cell { continue }
+    cost = lead.cost + step_cost(plan, counts, flow, need.shortfall)
     if best is some(meeting) and cost >= meeting.cost { continue }
     if plan.is_subtotal(step.cell) and need.spared.has(step.cell) { continue }
 
@@ -115,8 +115,8 @@ fn Search.cells_from(self, plan: Grid, node: Node) -> List<Position> {
 }
 
 // A step that can't carry the whole shortfall will need another cycle beside it.
-fn step_cost(plan: Grid, guess: Counts, step: Step, shortfall: Count) -> u32 {
-  falls_short = not step.raises and guess[step.cell.row][step.cell.column] < shortfall
+fn step_cost(plan: Grid, counts: Counts, step: Step, shortfall: Count) -> u32 {
+  falls_short = not step.raises and counts[step.cell.row][step.cell.column] < shortfall
   u32(hiding_cost(plan, step.cell) + if falls_short { cell_cost } else { 0 })
 }
 

@@ -131,7 +131,7 @@ fn Area.work(self, grid: Grid, node: Node) -> Int {
 
 fn Search.new(grid: Grid, area: Area, first: Step, is_backward: Bool) -> Search {
   proved require is_edge(grid, first)
-  claim every guess: Counts { is_searching(grid, guess, result) }
+  claim every counts: Counts { is_searching(grid, counts, result) }
   claim result.visits.first()?.step == first
     and result.is_backward == is_backward
     and result.area == area
@@ -153,12 +153,12 @@ inline fn Search.visit(edit self, grid: Grid, step: Step, previous: Size) {
 fn Search.is_over(self) -> Bool { @done == @visits.size }
 
 // Whether the search may go on by this step.
-inline fn Search.is_open(self, grid: Grid, guess: Counts, step: Step) -> Bool {
-  proved require keeps_visible_cells(grid, guess) and @visits.size > 0
-  claim result == may_step(grid, guess, @visits[0].step, @is_backward, step)
+inline fn Search.is_open(self, grid: Grid, counts: Counts, step: Step) -> Bool {
+  proved require keeps_visible_cells(grid, counts) and @visits.size > 0
+  claim result == may_step(grid, counts, @visits[0].step, @is_backward, step)
 
   grid.is_hidden(step.cell)
-    and (if @is_backward { step.reversed() } else { step }).has_room(guess)
+    and (if @is_backward { step.reversed() } else { step }).has_room(counts)
     and step.cell != @visits[0].step.cell
 }
 
@@ -167,33 +167,33 @@ inline fn Search.is_open(self, grid: Grid, guess: Counts, step: Step) -> Bool {
 fn Search.advance(
   edit self,
   grid: Grid,
-  guess: Counts,
+  counts: Counts,
   other: Search,
   limit: Count,
 ) -> List<Meeting> {
-  proved require keeps_visible_cells(grid, guess) and is_searching(grid, guess, self)
+  proved require keeps_visible_cells(grid, counts) and is_searching(grid, counts, self)
   proved require follows_hidden_cells(grid, other.visits)
   proved require is_reached(grid, other.reached, @visits[0].step.from(grid))
-  claim has_same_start(old self, self) and has_found(grid, guess, self, other, result)
+  claim has_same_start(old self, self) and has_found(grid, counts, self, other, result)
 
   var meetings = List<Meeting>(), left = limit
   level = @visits.size
   @work = 0
   while @done < level {
-    invariant has_same_start(old self, self) and has_found(grid, guess, self, other, meetings)
+    invariant has_same_start(old self, self) and has_found(grid, counts, self, other, meetings)
 
     from = @visits[@done].step.to(grid)
     (start, end) = @area.reach(grid, from)
     offset = from.offset(grid)
     for at in start..end {
-      invariant has_same_start(old self, self) and has_found(grid, guess, self, other, meetings)
+      invariant has_same_start(old self, self) and has_found(grid, counts, self, other, meetings)
       invariant @done < @visits.size and @visits[@done].step.to(grid) == from
-      invariant if meetings.is_empty() { is_explored(grid, guess, self, from, at) }
+      invariant if meetings.is_empty() { is_explored(grid, counts, self, from, at) }
 
       // Most steps of a long search lead nowhere new, and this rules those out quickly.
       if @reached.has(offset + at) { continue }
       step = from.step(grid, at) else continue
-      if not @is_open(grid, guess, step) { continue }
+      if not @is_open(grid, counts, step) { continue }
       to = step.to(grid)
       number = to.number(grid)
       if @reached.has(number) { continue }
@@ -202,25 +202,25 @@ fn Search.advance(
       spec before = self
       @visit(grid, step, @done)
       if not other.reached.has(number) {
-        prove if meetings.is_empty() { is_searching(grid, guess, self) } by {
-          visit_keeps_searching(grid, guess, before, self, step)
+        prove if meetings.is_empty() { is_searching(grid, counts, self) } by {
+          visit_keeps_searching(grid, counts, before, self, step)
         }
 
         // Most cycles have four cells. Looking one step ahead finds those without reading the whole
         // of a long row or column.
         if @area.work(grid, to) >= end - start { continue }
-        last = @step_into(grid, guess, to, other.reached) else continue
+        last = @step_into(grid, counts, to, other.reached) else continue
         @visit(grid, last, @visits.size - 1)
       }
 
       meeting = @meeting_with(grid, other)
       meetings.push(meeting)
-      left -= @room(guess, other, meeting, left)
+      left -= @room(counts, other, meeting, left)
       if left == 0 { return meetings }
     }
 
     prove if meetings.is_empty() {
-      is_explored(grid, guess, self, from, grid.rows + grid.columns)
+      is_explored(grid, counts, self, from, grid.rows + grid.columns)
     }
 
     @done += 1
@@ -230,8 +230,8 @@ fn Search.advance(
 }
 
 // Looks for a step through an ordinary row's cell to one of these nodes.
-fn Search.step_into(self, grid: Grid, guess: Counts, from: Node, goals: BitSet) -> Step? {
-  proved require keeps_visible_cells(grid, guess) and @visits.size > 0 and is_node(grid, from)
+fn Search.step_into(self, grid: Grid, counts: Counts, from: Node, goals: BitSet) -> Step? {
+  proved require keeps_visible_cells(grid, counts) and @visits.size > 0 and is_node(grid, from)
   claim if result is some(step) { is_edge(grid, step) and step.from(grid) == from }
 
   (start, end) = @area.reach(grid, from)
@@ -239,7 +239,7 @@ fn Search.step_into(self, grid: Grid, guess: Counts, from: Node, goals: BitSet) 
   for at in start..end {
     if not goals.has(offset + at) { continue }
     step = from.step(grid, at) else continue
-    if @is_open(grid, guess, step) { return step }
+    if @is_open(grid, counts, step) { return step }
   }
 
   none
@@ -257,15 +257,18 @@ fn Search.meeting_with(self, grid: Grid, other: Search) -> Meeting {
 }
 
 // Returns how much of `limit` can go around the meeting's cycle.
-fn Search.room(self, guess: Counts, other: Search, meeting: Meeting, limit: Count) -> Count {
-  other.bottleneck(guess, meeting.other, @bottleneck(guess, meeting.own, limit))
+fn Search.room(self, counts: Counts, other: Search, meeting: Meeting, limit: Count) -> Count {
+  other.bottleneck(counts, meeting.other, @bottleneck(counts, meeting.own, limit))
 }
 
-fn Search.bottleneck(self, guess: Counts, last: Size, limit: Count) -> Count {
+fn Search.bottleneck(self, counts: Counts, last: Size, limit: Count) -> Count {
   var amount = limit, at = last
   while at > 0 {
     step = @visits[at].step
-    if step.raises == @is_backward { amount = min(amount, guess[step.cell.row][step.cell.column]) }
+    if step.raises == @is_backward {
+      amount = min(amount, counts[step.cell.row][step.cell.column])
+    }
+
     at = @visits[at].previous
   }
 

@@ -243,21 +243,21 @@ pub fn Grid.total(self) -> Int {
 }
 
 // Whether a reader of the published table could believe that these are its counts.
-pub spec fn fits(grid: Grid, guess: Counts) -> Bool {
-  keeps_visible_cells(grid, guess)
-    and every row in 0..grid.rows { row_sum(guess, row) == row_sum(grid.counts, row) }
+pub spec fn fits(grid: Grid, counts: Counts) -> Bool {
+  keeps_visible_cells(grid, counts)
+    and every row in 0..grid.rows { row_sum(counts, row) == row_sum(grid.counts, row) }
     and every column in 0..grid.columns {
-      column_sum(grid.outline, guess, column) == column_sum(grid.outline, grid.counts, column)
+      column_sum(grid.outline, counts, column) == column_sum(grid.outline, grid.counts, column)
     }
-    and adds_up(grid.outline, guess, grid.columns)
+    and adds_up(grid.outline, counts, grid.columns)
 }
 
-pub spec fn keeps_visible_cells(grid: Grid, guess: Counts) -> Bool {
-  guess.size == grid.rows
-    and every line in guess { line.size == grid.columns }
+pub spec fn keeps_visible_cells(grid: Grid, counts: Counts) -> Bool {
+  counts.size == grid.rows
+    and every line in counts { line.size == grid.columns }
     and every row in 0..grid.rows {
       every column in 0..grid.columns {
-        if grid.marks[row][column] == :shown { guess[row][column] == grid.counts[row][column] }
+        if grid.marks[row][column] == :shown { counts[row][column] == grid.counts[row][column] }
       }
     }
 }

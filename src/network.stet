@@ -60,7 +60,9 @@ pub fn Step.to(self, grid: Grid) -> Node {
 }
 
 // Whether the step's cell could change by one without going negative.
-pub fn Step.has_room(self, guess: Counts) -> Bool { @raises or guess[@cell.row][@cell.column] > 0 }
+pub fn Step.has_room(self, counts: Counts) -> Bool {
+  @raises or counts[@cell.row][@cell.column] > 0
+}
 
 fn own_node(grid: Grid, cell: Position) -> Node {
   if grid.is_subtotal(cell) { :sum(cell) } else { :row(cell.row) }

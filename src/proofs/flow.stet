@@ -6,20 +6,20 @@ spec fn is_edge(grid: Grid, step: Step) -> Bool {
   grid.has(step.cell) and grid.marks[step.cell.row][step.cell.column] != :shown
 }
 
-spec fn may_step(grid: Grid, guess: Counts, first: Step, is_backward: Bool, step: Step) -> Bool {
+spec fn may_step(grid: Grid, counts: Counts, first: Step, is_backward: Bool, step: Step) -> Bool {
   is_edge(grid, step)
-    and (step.raises != is_backward or count_at(guess, step.cell.row, step.cell.column) > 0)
+    and (step.raises != is_backward or count_at(counts, step.cell.row, step.cell.column) > 0)
     and step.cell != first.cell
 }
 
 // In no table that fits has the cell gone further in this step's direction.
-spec fn is_at_limit(grid: Grid, guess: Counts, step: Step) -> Bool {
+spec fn is_at_limit(grid: Grid, counts: Counts, step: Step) -> Bool {
   every other: Counts {
     if fits(grid, other) {
       if step.raises {
-        change(guess, other, step.cell.row, step.cell.column) <= 0
+        change(counts, other, step.cell.row, step.cell.column) <= 0
       } else {
-        change(guess, other, step.cell.row, step.cell.column) >= 0
+        change(counts, other, step.cell.row, step.cell.column) >= 0
       }
     }
   }
@@ -45,10 +45,10 @@ spec fn is_reached(grid: Grid, reached: BitSet, node: Node) -> Bool {
 
 // Every step from this node, in a column or row before `end`, leads to one that has been reached.
 // That only matters when the search is of the whole table.
-spec fn is_explored(grid: Grid, guess: Counts, search: Search, from: Node, end: Int) -> Bool {
+spec fn is_explored(grid: Grid, counts: Counts, search: Search, from: Node, end: Int) -> Bool {
   search.visits.size > 0 and every step: Step {
     if search.area.covers(grid)
-        and may_step(grid, guess, search.visits[0].step, search.is_backward, step)
+        and may_step(grid, counts, search.visits[0].step, search.is_backward, step)
         and step.from(grid) == from
         and (if from is :row(_) { step.cell.column } else { step.cell.row }) < end {
       is_reached(grid, search.reached, step.to(grid))
@@ -57,7 +57,7 @@ spec fn is_explored(grid: Grid, guess: Counts, search: Search, from: Node, end: 
 }
 
 // The search has reached just one end of its cell.
-spec fn is_searching(grid: Grid, guess: Counts, search: Search) -> Bool {
+spec fn is_searching(grid: Grid, counts: Counts, search: Search) -> Bool {
   (visits, reached) = (search.visits, search.reached)
   follows_hidden_cells(grid, visits)
     and grid.has(visits[0].step.cell)
@@ -70,18 +70,18 @@ spec fn is_searching(grid: Grid, guess: Counts, search: Search) -> Bool {
       }
     }
     and every at in 0..search.done {
-      is_explored(grid, guess, search, visits[at].step.to(grid), grid.rows + grid.columns)
+      is_explored(grid, counts, search, visits[at].step.to(grid), grid.rows + grid.columns)
     }
 }
 
 proof fn visit_keeps_searching(
   grid: Grid,
-  guess: Counts,
+  counts: Counts,
   before: Search,
   after: Search,
   step: Step,
 ) {
-  require is_searching(grid, guess, before),
+  require is_searching(grid, counts, before),
     has_same_start(before, after),
     after.done == before.done
   require after.visits == before.visits + [Visit { step, previous: before.done }]
@@ -92,7 +92,7 @@ proof fn visit_keeps_searching(
       == (before.reached.has(number) or number == number_of(grid, step.to(grid)))
   }
 
-  claim is_searching(grid, guess, after)
+  claim is_searching(grid, counts, after)
 }
 
 // Flow around the search's cycles would go through this step.
@@ -117,35 +117,41 @@ spec fn is_meeting(grid: Grid, search: Search, other: Search, meeting: Meeting) 
 
 spec fn has_found(
   grid: Grid,
-  guess: Counts,
+  counts: Counts,
   search: Search,
   other: Search,
   meetings: [Meeting],
 ) -> Bool {
   follows_hidden_cells(grid, search.visits)
     and every meeting in meetings { is_meeting(grid, search, other, meeting) }
-    and (meetings.size > 0 or is_searching(grid, guess, search))
+    and (meetings.size > 0 or is_searching(grid, counts, search))
 }
 
 // The first step leads into the nodes that were reached, and no step leads out of them.
-spec fn is_cut(grid: Grid, guess: Counts, first: Step, is_backward: Bool, reached: BitSet) -> Bool {
+spec fn is_cut(
+  grid: Grid,
+  counts: Counts,
+  first: Step,
+  is_backward: Bool,
+  reached: BitSet,
+) -> Bool {
   grid.has(first.cell)
     and is_reached(grid, reached, first.to(grid))
     and not is_reached(grid, reached, first.from(grid))
     and every step: Step {
-      if may_step(grid, guess, first, is_backward, step)
+      if may_step(grid, counts, first, is_backward, step)
           and is_reached(grid, reached, step.from(grid)) {
         is_reached(grid, reached, step.to(grid))
       }
     }
 }
 
-proof fn search_ends_in_cut(grid: Grid, guess: Counts, search: Search) {
-  require is_searching(grid, guess, search), search.is_over(), search.area.covers(grid)
-  claim is_cut(grid, guess, search.visits[0].step, search.is_backward, search.reached)
+proof fn search_ends_in_cut(grid: Grid, counts: Counts, search: Search) {
+  require is_searching(grid, counts, search), search.is_over(), search.area.covers(grid)
+  claim is_cut(grid, counts, search.visits[0].step, search.is_backward, search.reached)
 
   prove every step: Step {
-    if may_step(grid, guess, search.visits[0].step, search.is_backward, step)
+    if may_step(grid, counts, search.visits[0].step, search.is_backward, step)
         and is_reached(grid, search.reached, step.from(grid)) {
       is_reached(grid, search.reached, step.to(grid))
     }
@@ -161,23 +167,23 @@ proof fn search_ends_in_cut(grid: Grid, guess: Counts, search: Search) {
   }
 }
 
-proof fn search_ends_at_limit(grid: Grid, guess: Counts, first: Step, search: Search) {
-  require fits(grid, guess), is_searching(grid, guess, search), search.is_over()
+proof fn search_ends_at_limit(grid: Grid, counts: Counts, first: Step, search: Search) {
+  require fits(grid, counts), is_searching(grid, counts, search), search.is_over()
   require is_for(search, first), search.area.covers(grid)
-  claim is_at_limit(grid, guess, first)
+  claim is_at_limit(grid, counts, first)
 
-  search_ends_in_cut(grid, guess, search)
+  search_ends_in_cut(grid, counts, search)
   prove every other: Counts {
     if fits(grid, other) {
       if first.raises {
-        change(guess, other, first.cell.row, first.cell.column) <= 0
+        change(counts, other, first.cell.row, first.cell.column) <= 0
       } else {
-        change(guess, other, first.cell.row, first.cell.column) >= 0
+        change(counts, other, first.cell.row, first.cell.column) >= 0
       }
     }
   } by {
-    // Against the flow, it's the other table that turns into the guess.
-    (before, after) = if search.is_backward { (other, guess) } else { (guess, other) }
+    // Against the flow, it's the other table that turns into `counts`.
+    (before, after) = if search.is_backward { (other, counts) } else { (counts, other) }
     nothing_leaves_cut(
       grid,
       before,
@@ -323,48 +329,48 @@ spec fn inflow(grid: Grid, reached: BitSet, row: Int, column: Int, amount: Int) 
   if_reached(grid, reached, parent, column, amount) - if_reached(grid, reached, row, column, amount)
 }
 
-spec fn change(guess: Counts, other: Counts, row: Int, column: Int) -> Int {
-  count_at(other, row, column) - count_at(guess, row, column)
+spec fn change(counts: Counts, other: Counts, row: Int, column: Int) -> Int {
+  count_at(other, row, column) - count_at(counts, row, column)
 }
 
 // An ordinary cell's change, if that's part of the sum's.
 spec fn part_of_change(
   grid: Grid,
-  guess: Counts,
+  counts: Counts,
   other: Counts,
   sum: Int,
   row: Int,
   column: Int,
 ) -> Int {
-  share(grid.outline, other, sum, row, column) - share(grid.outline, guess, sum, row, column)
+  share(grid.outline, other, sum, row, column) - share(grid.outline, counts, sum, row, column)
 }
 
-// What flows into the reached nodes through one cell, as `guess` turns into `other`.
+// What flows into the reached nodes through one cell, as `counts` turns into `other`.
 spec fn crossing_change(
   grid: Grid,
-  guess: Counts,
+  counts: Counts,
   other: Counts,
   reached: BitSet,
   row: Int,
   column: Int,
 ) -> Int {
-  inflow(grid, reached, row, column, change(guess, other, row, column))
+  inflow(grid, reached, row, column, change(counts, other, row, column))
 }
 
 spec fn column_crossing(
   grid: Grid,
-  guess: Counts,
+  counts: Counts,
   other: Counts,
   reached: BitSet,
   column: Int,
 ) -> Int {
-  range_list(0, grid.rows).sum(row => crossing_change(grid, guess, other, reached, row, column))
+  range_list(0, grid.rows).sum(row => crossing_change(grid, counts, other, reached, row, column))
 }
 
 // What an ordinary cell's change takes out of the reached nodes, at its own row.
 spec fn row_inflow(
   grid: Grid,
-  guess: Counts,
+  counts: Counts,
   other: Counts,
   reached: BitSet,
   row: Int,
@@ -375,23 +381,23 @@ spec fn row_inflow(
     reached,
     row,
     column,
-    part_of_change(grid, guess, other, grid.rows, row, column),
+    part_of_change(grid, counts, other, grid.rows, row, column),
   )
 }
 
-proof fn parts_add_up(grid: Grid, guess: Counts, other: Counts, sum: Int, column: Int) {
-  require fits(grid, guess), fits(grid, other), 0 <= sum <= grid.rows, 0 <= column < grid.columns
-  claim range_list(0, grid.rows).sum(row => part_of_change(grid, guess, other, sum, row, column))
-    == change(guess, other, sum, column)
+proof fn parts_add_up(grid: Grid, counts: Counts, other: Counts, sum: Int, column: Int) {
+  require fits(grid, counts), fits(grid, other), 0 <= sum <= grid.rows, 0 <= column < grid.columns
+  claim range_list(0, grid.rows).sum(row => part_of_change(grid, counts, other, sum, row, column))
+    == change(counts, other, sum, column)
 
   sum_of_differences(
     range_list(0, grid.rows),
     row => share(grid.outline, other, sum, row, column),
-    row => share(grid.outline, guess, sum, row, column),
-    row => part_of_change(grid, guess, other, sum, row, column),
+    row => share(grid.outline, counts, sum, row, column),
+    row => part_of_change(grid, counts, other, sum, row, column),
   )
   if sum < grid.rows {
-    cell_is_sum(grid, guess, sum, column)
+    cell_is_sum(grid, counts, sum, column)
     cell_is_sum(grid, other, sum, column)
   }
 }
@@ -412,7 +418,7 @@ proof fn inflows_add_up(
 // row.
 proof fn change_reaches_total(
   grid: Grid,
-  guess: Counts,
+  counts: Counts,
   other: Counts,
   reached: BitSet,
   row: Int,
@@ -420,21 +426,27 @@ proof fn change_reaches_total(
 ) {
   require 0 <= row < grid.rows
   claim range_list(0, grid.rows).sum(
-    sum => inflow(grid, reached, sum, column, part_of_change(grid, guess, other, sum, row, column))
+    sum => inflow(grid, reached, sum, column, part_of_change(grid, counts, other, sum, row, column))
   )
-    == row_inflow(grid, guess, other, reached, row, column) + if_reached(
+    == row_inflow(grid, counts, other, reached, row, column) + if_reached(
       grid,
       reached,
       grid.rows,
       column,
-      part_of_change(grid, guess, other, grid.rows, row, column),
+      part_of_change(grid, counts, other, grid.rows, row, column),
     )
 
-  amount = part_of_change(grid, guess, other, grid.rows, row, column)
+  amount = part_of_change(grid, counts, other, grid.rows, row, column)
   rises_add_up(grid.outline, at => if_reached(grid, reached, at, column, amount), row)
   sum_same(
     range_list(0, grid.rows),
-    sum => inflow(grid, reached, sum, column, part_of_change(grid, guess, other, sum, row, column)),
+    sum => inflow(
+      grid,
+      reached,
+      sum,
+      column,
+      part_of_change(grid, counts, other, sum, row, column),
+    ),
     sum => rise(grid.outline, at => if_reached(grid, reached, at, column, amount), row, sum),
   )
 }
@@ -442,36 +454,36 @@ proof fn change_reaches_total(
 // A column's subtotals and total add up in both tables, so flow only comes and goes at the rows.
 proof fn column_changes_cancel(
   grid: Grid,
-  guess: Counts,
+  counts: Counts,
   other: Counts,
   reached: BitSet,
   column: Int,
 ) {
-  require fits(grid, guess), fits(grid, other), 0 <= column < grid.columns
-  claim column_crossing(grid, guess, other, reached, column)
-    == range_list(0, grid.rows).sum(row => row_inflow(grid, guess, other, reached, row, column))
+  require fits(grid, counts), fits(grid, other), 0 <= column < grid.columns
+  claim column_crossing(grid, counts, other, reached, column)
+    == range_list(0, grid.rows).sum(row => row_inflow(grid, counts, other, reached, row, column))
 
   rows = range_list(0, grid.rows)
   prove every sum in rows {
-    crossing_change(grid, guess, other, reached, sum, column) == rows.sum(
+    crossing_change(grid, counts, other, reached, sum, column) == rows.sum(
       row => inflow(
         grid,
         reached,
         sum,
         column,
-        part_of_change(grid, guess, other, sum, row, column),
+        part_of_change(grid, counts, other, sum, row, column),
       )
     )
   } by {
     // A subtotal changes by just as much as its ordinary rows do.
-    parts_add_up(grid, guess, other, sum, column)
+    parts_add_up(grid, counts, other, sum, column)
     inflows_add_up(
       grid,
       reached,
       sum,
       column,
       rows,
-      row => part_of_change(grid, guess, other, sum, row, column),
+      row => part_of_change(grid, counts, other, sum, row, column),
     )
   }
 
@@ -482,18 +494,18 @@ proof fn column_changes_cancel(
         reached,
         sum,
         column,
-        part_of_change(grid, guess, other, sum, row, column),
+        part_of_change(grid, counts, other, sum, row, column),
       )
     )
-      == row_inflow(grid, guess, other, reached, row, column) + if_reached(
+      == row_inflow(grid, counts, other, reached, row, column) + if_reached(
         grid,
         reached,
         grid.rows,
         column,
-        part_of_change(grid, guess, other, grid.rows, row, column),
+        part_of_change(grid, counts, other, grid.rows, row, column),
       )
   } by {
-    change_reaches_total(grid, guess, other, reached, row, column)
+    change_reaches_total(grid, counts, other, reached, row, column)
   }
 
   sum_by_rows_or_columns(
@@ -504,75 +516,75 @@ proof fn column_changes_cancel(
       reached,
       sum,
       column,
-      part_of_change(grid, guess, other, sum, row, column),
+      part_of_change(grid, counts, other, sum, row, column),
     ),
-    sum => crossing_change(grid, guess, other, reached, sum, column),
-    row => row_inflow(grid, guess, other, reached, row, column) + if_reached(
+    sum => crossing_change(grid, counts, other, reached, sum, column),
+    row => row_inflow(grid, counts, other, reached, row, column) + if_reached(
       grid,
       reached,
       grid.rows,
       column,
-      part_of_change(grid, guess, other, grid.rows, row, column),
+      part_of_change(grid, counts, other, grid.rows, row, column),
     ),
   )
-  parts_add_up(grid, guess, other, grid.rows, column)
+  parts_add_up(grid, counts, other, grid.rows, column)
   prove rows.sum(
     row => if_reached(
       grid,
       reached,
       grid.rows,
       column,
-      part_of_change(grid, guess, other, grid.rows, row, column),
+      part_of_change(grid, counts, other, grid.rows, row, column),
     )
   ) == 0
 }
 
-proof fn row_changes_cancel(grid: Grid, guess: Counts, other: Counts, reached: BitSet, row: Int) {
-  require fits(grid, guess), fits(grid, other), 0 <= row < grid.rows
+proof fn row_changes_cancel(grid: Grid, counts: Counts, other: Counts, reached: BitSet, row: Int) {
+  require fits(grid, counts), fits(grid, other), 0 <= row < grid.rows
   claim range_list(0, grid.columns)
-      .sum(column => row_inflow(grid, guess, other, reached, row, column))
+      .sum(column => row_inflow(grid, counts, other, reached, row, column))
     == 0
 
   columns = range_list(0, grid.columns)
   if grid.outline.ranges[row] is none and has_number(reached, row) {
-    row_is_sum_of_cells(grid, guess, row)
+    row_is_sum_of_cells(grid, counts, row)
     row_is_sum_of_cells(grid, other, row)
     sum_of_differences(
       columns,
-      column => count_at(guess, row, column),
+      column => count_at(counts, row, column),
       column => count_at(other, row, column),
-      column => row_inflow(grid, guess, other, reached, row, column),
+      column => row_inflow(grid, counts, other, reached, row, column),
     )
   }
 }
 
 // Both tables have the same totals, so as much flows into the reached nodes as out of them.
-proof fn crossings_cancel(grid: Grid, guess: Counts, other: Counts, reached: BitSet) {
-  require fits(grid, guess), fits(grid, other)
+proof fn crossings_cancel(grid: Grid, counts: Counts, other: Counts, reached: BitSet) {
+  require fits(grid, counts), fits(grid, other)
   claim range_list(0, grid.columns)
-      .sum(column => column_crossing(grid, guess, other, reached, column))
+      .sum(column => column_crossing(grid, counts, other, reached, column))
     == 0
 
   (rows, columns) = (range_list(0, grid.rows), range_list(0, grid.columns))
   prove every row in rows {
-    columns.sum(column => row_inflow(grid, guess, other, reached, row, column)) == 0
+    columns.sum(column => row_inflow(grid, counts, other, reached, row, column)) == 0
   } by {
-    row_changes_cancel(grid, guess, other, reached, row)
+    row_changes_cancel(grid, counts, other, reached, row)
   }
 
   prove every column in columns {
-    column_crossing(grid, guess, other, reached, column)
-      == rows.sum(row => row_inflow(grid, guess, other, reached, row, column))
+    column_crossing(grid, counts, other, reached, column)
+      == rows.sum(row => row_inflow(grid, counts, other, reached, row, column))
   } by {
-    column_changes_cancel(grid, guess, other, reached, column)
+    column_changes_cancel(grid, counts, other, reached, column)
   }
 
   sum_by_rows_or_columns(
     rows,
     columns,
-    (row, column) => row_inflow(grid, guess, other, reached, row, column),
+    (row, column) => row_inflow(grid, counts, other, reached, row, column),
     _ => 0,
-    column => column_crossing(grid, guess, other, reached, column),
+    column => column_crossing(grid, counts, other, reached, column),
   )
 }
 
@@ -630,26 +642,26 @@ proof fn nothing_leaves_cut(
 // Nothing can flow out of a cut by any other cell, so nothing can flow into it by this one.
 proof fn cut_limits_cell(
   grid: Grid,
-  guess: Counts,
+  counts: Counts,
   other: Counts,
   reached: BitSet,
   cell: Position,
 ) {
-  require fits(grid, guess), fits(grid, other), grid.has(cell)
-  require only_leaves_by(grid, guess, other, reached, cell)
-  claim crossing_change(grid, guess, other, reached, cell.row, cell.column) <= 0
+  require fits(grid, counts), fits(grid, other), grid.has(cell)
+  require only_leaves_by(grid, counts, other, reached, cell)
+  claim crossing_change(grid, counts, other, reached, cell.row, cell.column) <= 0
 
   term_at_most_sum(
     grid.rows,
     cell.row,
-    row => crossing_change(grid, guess, other, reached, row, cell.column),
+    row => crossing_change(grid, counts, other, reached, row, cell.column),
   )
   term_at_most_sum(
     grid.columns,
     cell.column,
-    column => column_crossing(grid, guess, other, reached, column),
+    column => column_crossing(grid, counts, other, reached, column),
   )
-  crossings_cancel(grid, guess, other, reached)
+  crossings_cancel(grid, counts, other, reached)
 }
 
 proof fn term_at_most_sum(size: Int, at: Int, term: fn(Int) -> Int) {

@@ -19,25 +19,26 @@ spec fn widest_range(grid: Grid, cell: Position) -> Int {
   highest_value(grid, cell) - lowest_value(grid, cell)
 }
 
-proof fn totals_limit_cell(grid: Grid, guess: Counts, cell: Position) {
-  require grid.has(cell), fits(grid, guess)
-  claim lowest_value(grid, cell) <= guess[cell.row][cell.column] <= highest_value(grid, cell)
+proof fn totals_limit_cell(grid: Grid, counts: Counts, cell: Position) {
+  require grid.has(cell), fits(grid, counts)
+  claim lowest_value(grid, cell) <= counts[cell.row][cell.column] <= highest_value(grid, cell)
 
   (outline, rows, column) = (grid.outline, range_list(0, grid.rows), cell.column)
-  cell_is_sum(grid, guess, cell.row, column)
-  row_is_sum(grid, guess, cell.row)
-  prove every row in rows { 0 <= count_at(guess, row, column) <= row_sum(guess, row) }
+  cell_is_sum(grid, counts, cell.row, column)
+  row_is_sum(grid, counts, cell.row)
+  prove every row in rows { 0 <= count_at(counts, row, column) <= row_sum(counts, row) }
   sum_le(
     rows,
-    row => share(outline, guess, cell.row, row, column),
-    row => share(outline, guess, grid.rows, row, column),
+    row => share(outline, counts, cell.row, row, column),
+    row => share(outline, counts, grid.rows, row, column),
   )
 
   // The other rows can make up no more of the column than their own totals.
   sum_le(
     rows,
-    row => share(outline, guess, grid.rows, row, column) + row_share(outline, guess, cell.row, row),
-    row => share(outline, guess, cell.row, row, column)
+    row => share(outline, counts, grid.rows, row, column)
+      + row_share(outline, counts, cell.row, row),
+    row => share(outline, counts, cell.row, row, column)
       + row_share(outline, grid.counts, grid.rows, row),
   )
 }
@@ -49,12 +50,12 @@ proof fn totals_leave_no_room(grid: Grid, policy: Policy, cell: Position) {
   prove every plan: Grid {
     if only_hides(grid, plan) { not is_protected(plan, policy, cell) }
   } by {
-    prove every guess: Counts {
-      if fits(plan, guess) {
-        lowest_value(grid, cell) <= guess[cell.row][cell.column] <= highest_value(grid, cell)
+    prove every counts: Counts {
+      if fits(plan, counts) {
+        lowest_value(grid, cell) <= counts[cell.row][cell.column] <= highest_value(grid, cell)
       }
     } by {
-      totals_limit_cell(plan, guess, cell)
+      totals_limit_cell(plan, counts, cell)
     }
   }
 }
@@ -130,8 +131,8 @@ proof fn showing_spares_range(
   require can_vary_using(plan, target, width, used), not used.has(cell)
   claim can_vary_using(shown, target, width, used) and can_vary_by(shown, target, width)
 
-  prove every guess: Counts {
-    if fits(plan, guess) and differ_only_at(plan.counts, guess, used) { fits(shown, guess) }
+  prove every counts: Counts {
+    if fits(plan, counts) and differ_only_at(plan.counts, counts, used) { fits(shown, counts) }
   }
 }
 
@@ -195,8 +196,8 @@ spec fn is_needed(plan: Grid, policy: Policy, cover: Suggestion) -> Bool {
 
 proof fn hiding_rules_nothing_out(fewer: Grid, more: Grid) {
   require only_hides(fewer, more)
-  claim every guess: Counts {
-    if fits(fewer, guess) { fits(more, guess) }
+  claim every counts: Counts {
+    if fits(fewer, counts) { fits(more, counts) }
   }
 }
 
@@ -233,9 +234,9 @@ proof fn exposure_shows_need(plan: Grid, shown: Grid, policy: Policy, cover: Sug
   claim is_needed(plan, policy, cover)
 
   (cell, target) = (cover.cell, cover.protects)
-  prove every guess: Counts {
-    if fits(plan, guess) and guess[cell.row][cell.column] == plan.count(cell) {
-      fits(shown, guess) and is_possible(shown, target, guess[target.row][target.column])
+  prove every counts: Counts {
+    if fits(plan, counts) and counts[cell.row][cell.column] == plan.count(cell) {
+      fits(shown, counts) and is_possible(shown, target, counts[target.row][target.column])
     }
   }
 }
@@ -258,8 +259,8 @@ proof fn needed_cover_varies(plan: Grid, policy: Policy, cover: Suggestion) {
 
   cell = cover.cell
   prove fits(plan, plan.counts) and is_possible(plan, cell, plan.count(cell))
-  prove every guess: Counts {
-    if fits(plan, guess) and guess[cell.row][cell.column] != plan.count(cell) {
+  prove every counts: Counts {
+    if fits(plan, counts) and counts[cell.row][cell.column] != plan.count(cell) {
       can_vary_by(plan, cell, 1)
     }
   }
