@@ -19,7 +19,8 @@ type Search {
   is_backward: Bool,
   routes: Map<Node, Route> = Map(),
   leads: Heap<Lead> = Heap(),
-  work: Int = 0,
+  // The search that has read fewer takes the next turn.
+  cells_read: Int = 0,
 }
 
 // A node that both searches have reached, and what it costs to go through it.
@@ -39,7 +40,7 @@ pub fn cycle(plan: Grid, counts: Counts, need: Need) -> Cycle? {
   var best: Meeting? = none
   while ahead.leads.peek()?.cost is some(there) and behind.leads.peek()?.cost is some(back) {
     if best is some(meeting) and meeting.cost <= there + back { break }
-    if ahead.work <= behind.work {
+    if ahead.cells_read <= behind.cells_read {
       ahead.take_turn(plan, counts, need, behind, edit best)
     } else {
       behind.take_turn(plan, counts, need, ahead, edit best)
@@ -55,11 +56,11 @@ pub fn cycle(plan: Grid, counts: Counts, need: Need) -> Cycle? {
 
 fn Search.new(start: Node, is_backward: Bool) -> Search {
   var search = Search { is_backward }
-  search.reach(start, Route { cost: 0, last: none })
+  search.arrive_at(start, Route { cost: 0, last: none })
   search
 }
 
-fn Search.reach(edit self, node: Node, route: Route) {
+fn Search.arrive_at(edit self, node: Node, route: Route) {
   @routes[node] = route
   @leads.push(Lead { node, cost: route.cost }, comes_before)
 }
@@ -79,14 +80,14 @@ fn Search.take_turn(
   lead = @leads.pop(comes_before) else return
   if lead.cost > @routes[lead.node].cost { return }
 
-  (first, end) = lead.node.reach(plan)
+  (first, end) = lead.node.span(plan)
   start = first + lead.tried
   if start + turn < end {
     @leads.push(Lead { ..lead, tried: lead.tried + turn }, comes_before)
   }
 
   for at in start..min(start + turn, end) {
-    @work += 1
+    @cells_read += 1
     step = lead.node.step(plan, at) else continue
     flow = if @is_backward { step.reversed() } else { step }
     if not flow.has_room(counts) or step.cell == need.first.cell { continue }
@@ -96,7 +97,7 @@ fn Search.take_turn(
 
     node = step.to(plan)
     if @routes.get(node) is some(known) and known.cost <= cost { continue }
-    @reach(node, Route { cost, last: step })
+    @arrive_at(node, Route { cost, last: step })
     rest = other.routes.get(node) else continue
     if best is some(meeting) and meeting.cost <= cost + rest.cost { continue }
     best = Meeting { node, cost: cost + rest.cost }

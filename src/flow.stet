@@ -28,7 +28,7 @@ type Search {
   reached: BitSet = BitSet(),
   // How many visits it has gone on from, and how many cells it must read to go on from the rest.
   done: Size = 0,
-  work: Int = 0,
+  cells_to_read: Int = 0,
 }
 
 // A visit of one search, and a visit of the other that leads to the same node. They close a cycle.
@@ -71,7 +71,7 @@ pub fn move_toward(grid: Grid, edit guess: Guess, cell: Position, goal: Count) -
 
 // Sends up to `limit` around the shortest cycles that begin with `first`, or returns false if there
 // are none. One end of a cell often leads to just a few others, and the other end to the whole
-// table, so this searches from both, and always goes on from the one that takes less work.
+// table, so this searches from both, and always goes on from the one with fewer cells to read.
 fn send_around(grid: Grid, edit guess: Guess, area: Area, first: Step, limit: Count) -> Bool {
   proved require fits(grid, guess.counts) and is_edge(grid, first)
   claim fits(grid, guess.counts) and goes_on_from(old guess, guess)
@@ -88,7 +88,7 @@ fn send_around(grid: Grid, edit guess: Guess, area: Area, first: Step, limit: Co
       and is_for(other, first)
       and search.is_backward != other.is_backward
 
-    if other.work < search.work { swap(edit search, edit other) }
+    if other.cells_to_read < search.cells_to_read { swap(edit search, edit other) }
     meetings = search.advance(grid, guess.counts, other, limit)
     if not meetings.is_empty() {
       var left = limit
@@ -116,16 +116,16 @@ fn Area.covers(self, grid: Grid) -> Bool {
   grid.has(@center) and @rows >= grid.rows and @columns >= grid.columns
 }
 
-// The part of the node's reach that's in this area.
-fn Area.reach(self, grid: Grid, node: Node) -> (Size, Size) {
-  (start, end) = node.reach(grid)
+// The part of the node's span that's in this area.
+fn Area.span(self, grid: Grid, node: Node) -> (Size, Size) {
+  (start, end) = node.span(grid)
   (middle, radius) = if node is :row(_) { (@center.column, @columns) } else { (@center.row, @rows) }
   (max(start, middle - radius), min(end, middle + radius + 1))
 }
 
 // How many cells it takes to read every step from this node.
-fn Area.work(self, grid: Grid, node: Node) -> Int {
-  (start, end) = @reach(grid, node)
+fn Area.span_size(self, grid: Grid, node: Node) -> Int {
+  (start, end) = @span(grid, node)
   end - start
 }
 
@@ -147,7 +147,7 @@ inline fn Search.visit(edit self, grid: Grid, step: Step, previous: Size) {
   to = step.to(grid)
   @visits.push(Visit { step, previous })
   @reached.add(to.number(grid))
-  @work += @area.work(grid, to)
+  @cells_to_read += @area.span_size(grid, to)
 }
 
 fn Search.is_over(self) -> Bool { @done == @visits.size }
@@ -178,12 +178,12 @@ fn Search.advance(
 
   var meetings = List<Meeting>(), left = limit
   level = @visits.size
-  @work = 0
+  @cells_to_read = 0
   while @done < level {
     invariant has_same_start(old self, self) and has_found(grid, counts, self, other, meetings)
 
     from = @visits[@done].step.to(grid)
-    (start, end) = @area.reach(grid, from)
+    (start, end) = @area.span(grid, from)
     offset = from.offset(grid)
     for at in start..end {
       invariant has_same_start(old self, self) and has_found(grid, counts, self, other, meetings)
@@ -208,7 +208,7 @@ fn Search.advance(
 
         // Most cycles have four cells. Looking one step ahead finds those without reading the whole
         // of a long row or column.
-        if @area.work(grid, to) >= end - start { continue }
+        if @area.span_size(grid, to) >= end - start { continue }
         last = @step_into(grid, counts, to, other.reached) else continue
         @visit(grid, last, @visits.size - 1)
       }
@@ -234,7 +234,7 @@ fn Search.step_into(self, grid: Grid, counts: Counts, from: Node, goals: BitSet)
   proved require keeps_visible_cells(grid, counts) and @visits.size > 0 and is_node(grid, from)
   claim if result is some(step) { is_edge(grid, step) and step.from(grid) == from }
 
-  (start, end) = @area.reach(grid, from)
+  (start, end) = @area.span(grid, from)
   offset = from.offset(grid)
   for at in start..end {
     if not goals.has(offset + at) { continue }

@@ -22,7 +22,7 @@ pub fn Node.number(self, grid: Grid) -> Size {
 }
 
 // Returns the first column or row that a step from here might use, and the one after the last.
-pub fn Node.reach(self, grid: Grid) -> (Size, Size) {
+pub fn Node.span(self, grid: Grid) -> (Size, Size) {
   :sum(cell) = self else return (0, grid.columns)
   range = grid.outline.range(cell.row)
   (min(cell.row, range.first), min(max(cell.row, range.last) + 1, grid.rows))
