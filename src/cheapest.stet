@@ -1,7 +1,7 @@
 // Finds the cycle through a cell that costs least to hide. This is Dijkstra's search, from both
 // ends of the cell at once. It only proposes cells, so no proof relies on it.
 import ./grid { Count, Counts, Grid, Position }
-import ./network { Node, Step }
+import ./network { Direction, Node, Step }
 
 pub data Cycle { cells: List<Position>, cost: Int }
 
@@ -14,9 +14,8 @@ type Route { cost: Int, last: Step? }
 // A node that still has steps to try, after its first `tried`.
 type Lead { node: Node, cost: Int, tried: Size = 0 }
 
-// A backward search goes against the flow, so its steps do the opposite of what they say.
 type Search {
-  is_backward: Bool,
+  direction: Direction,
   routes: Map<Node, Route> = Map(),
   leads: Heap<Lead> = Heap(),
   // The search that has read fewer takes the next turn.
@@ -35,8 +34,8 @@ const turn = 32
 pub fn cycle(plan: Grid, counts: Counts, need: Need) -> Cycle? {
   if not need.first.has_room(counts) { return none }
 
-  var ahead = Search.new(need.first.to(plan), is_backward: false)
-  var behind = Search.new(need.first.from(plan), is_backward: true)
+  var ahead = Search.new(need.first.to(plan), :forward)
+  var behind = Search.new(need.first.from(plan), :backward)
   var best: Meeting? = none
   while ahead.leads.peek()?.cost is some(there) and behind.leads.peek()?.cost is some(back) {
     if best is some(meeting) and meeting.cost <= there + back { break }
@@ -54,8 +53,8 @@ pub fn cycle(plan: Grid, counts: Counts, need: Need) -> Cycle? {
   }
 }
 
-fn Search.new(start: Node, is_backward: Bool) -> Search {
-  var search = Search { is_backward }
+fn Search.new(start: Node, direction: Direction) -> Search {
+  var search = Search { direction }
   search.arrive_at(start, Route { cost: 0, last: none })
   search
 }
@@ -89,7 +88,7 @@ fn Search.take_turn(
   for at in start..min(start + turn, end) {
     @cells_read += 1
     step = lead.node.step(plan, at) else continue
-    flow = if @is_backward { step.reversed() } else { step }
+    flow = @direction.flow(step)
     if not flow.has_room(counts) or step.cell == need.first.cell { continue }
     cost = lead.cost + step_cost(plan, counts, flow, need.shortfall)
     if best is some(meeting) and cost >= meeting.cost { continue }

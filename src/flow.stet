@@ -6,7 +6,7 @@ import ./grid {
   keeps_visible_cells, row_is_sum, row_is_sum_of_cells, row_share, row_sum, share, sum_of,
 }
 import ./guess { Guess, goes_on_from }
-import ./network { Node, Step, first_number, is_node, number_of, numbers_differ }
+import ./network { Direction, Node, Step, first_number, is_node, number_of, numbers_differ }
 import ./outline { holds, is_parent, rise, rises_add_up }
 
 part proofs/flow
@@ -20,8 +20,7 @@ type Area { center: Position, rows: Size, columns: Size }
 // A breadth-first search of an area, from one end of a cell. Its first visit is the step through
 // that cell to that end.
 type Search {
-  // A backward search goes against the flow, so its steps do the opposite of what they say.
-  is_backward: Bool,
+  direction: Direction,
   area: Area,
   visits: List<Visit> = [],
   // The numbers of the nodes that the visits lead to.
@@ -79,14 +78,12 @@ fn send_around(grid: Grid, edit guess: Guess, area: Area, first: Step, limit: Co
     guess.counts == old guess.counts and is_at_limit(grid, guess.counts, first)
   }
 
-  var search = Search.new(grid, area, first, is_backward: false)
-  var other = Search.new(grid, area, first.reversed(), is_backward: true)
+  var search = Search.new(grid, area, first, :forward)
+  var other = Search.new(grid, area, first.reversed(), :backward)
   loop {
     invariant guess == old guess
     invariant is_searching(grid, guess.counts, search) and is_searching(grid, guess.counts, other)
-    invariant is_for(search, first)
-      and is_for(other, first)
-      and search.is_backward != other.is_backward
+    invariant is_for(search, first) and is_for(other, first) and search.direction != other.direction
 
     if other.cells_to_read < search.cells_to_read { swap(edit search, edit other) }
     meetings = search.advance(grid, guess.counts, other, limit)
@@ -129,14 +126,14 @@ fn Area.span_size(self, grid: Grid, node: Node) -> Int {
   end - start
 }
 
-fn Search.new(grid: Grid, area: Area, first: Step, is_backward: Bool) -> Search {
+fn Search.new(grid: Grid, area: Area, first: Step, direction: Direction) -> Search {
   proved require is_edge(grid, first)
   claim every counts: Counts { is_searching(grid, counts, result) }
   claim result.visits.first()?.step == first
-    and result.is_backward == is_backward
+    and result.direction == direction
     and result.area == area
 
-  var search = Search { is_backward, area }
+  var search = Search { direction, area }
   search.visits.reserve(usual_visits)
   search.visit(grid, first, 0)
   proof numbers_differ(grid, first.to(grid), first.from(grid))
@@ -155,10 +152,10 @@ fn Search.is_over(self) -> Bool { @done == @visits.size }
 // Whether the search may go on by this step.
 inline fn Search.is_open(self, grid: Grid, counts: Counts, step: Step) -> Bool {
   proved require keeps_visible_cells(grid, counts) and @visits.size > 0
-  claim result == may_step(grid, counts, @visits[0].step, @is_backward, step)
+  claim result == may_step(grid, counts, @visits[0].step, @direction, step)
 
   grid.is_hidden(step.cell)
-    and (if @is_backward { step.reversed() } else { step }).has_room(counts)
+    and @direction.flow(step).has_room(counts)
     and step.cell != @visits[0].step.cell
 }
 
@@ -264,8 +261,8 @@ fn Search.room(self, counts: Counts, other: Search, meeting: Meeting, limit: Cou
 fn Search.bottleneck(self, counts: Counts, last: Size, limit: Count) -> Count {
   var amount = limit, at = last
   while at > 0 {
-    step = @visits[at].step
-    if step.raises == @is_backward {
+    step = @direction.flow(@visits[at].step)
+    if not step.raises {
       amount = min(amount, counts[step.cell.row][step.cell.column])
     }
 
@@ -286,36 +283,37 @@ fn Search.send_cycle(
   proved require fits(grid, guess.counts) and is_meeting(grid, self, other, meeting)
   proved require follows_hidden_cells(grid, @visits) and follows_hidden_cells(grid, other.visits)
   proved require other.visits[0].step == @visits[0].step.reversed()
+    and other.direction != @direction
   claim fits(grid, guess.counts) and goes_on_from(old guess, guess)
 
-  onward = if @is_backward { -amount } else { amount }
-  send(grid, edit guess, @visits[0].step, onward)
-  send_along(grid, edit guess, @visits, meeting.own, onward)
-  send_along(grid, edit guess, other.visits, meeting.other, -onward)
-  proof cycle_keeps_sums(grid, old guess.counts, guess.counts, @visits[0].step.to(grid), onward)
+  send(grid, edit guess, @direction.flow(@visits[0].step), amount)
+  @send_along(grid, edit guess, meeting.own, amount)
+  other.send_along(grid, edit guess, meeting.other, amount)
+  proof cycle_keeps_sums(grid, old guess.counts, guess.counts, @visits[0].step.to(grid), amount)
 }
 
-// Sends flow from the end of the first visit to the end of the `last`.
-fn send_along(grid: Grid, edit guess: Guess, visits: [Visit], last: Size, amount: Int) {
-  proved require keeps_visible_cells(grid, guess.counts) and follows_hidden_cells(grid, visits)
-  proved require last < visits.size
+// Sends flow between the end of the first visit and the end of the `last`.
+fn Search.send_along(self, grid: Grid, edit guess: Guess, last: Size, amount: Count) {
+  proved require keeps_visible_cells(grid, guess.counts) and follows_hidden_cells(grid, @visits)
+  proved require last < @visits.size
   claim keeps_visible_cells(grid, guess.counts) and goes_on_from(old guess, guess)
   claim has_sent(
     grid,
     old guess.counts,
     guess.counts,
-    visits[0].step.to(grid),
-    visits[last].step.to(grid),
-    amount,
+    @visits[0].step.to(grid),
+    @visits[last].step.to(grid),
+    onward(@direction, amount),
   )
 
-  spec end = visits[last].step.to(grid)
+  spec end = @visits[last].step.to(grid)
+  spec sent = onward(@direction, amount)
   var at = last
   while at > 0 {
-    invariant has_sent(grid, old guess.counts, guess.counts, visits[at].step.to(grid), end, amount)
+    invariant has_sent(grid, old guess.counts, guess.counts, @visits[at].step.to(grid), end, sent)
 
-    send(grid, edit guess, visits[at].step, amount)
-    at = visits[at].previous
+    send(grid, edit guess, @direction.flow(@visits[at].step), amount)
+    at = @visits[at].previous
   }
 }
 

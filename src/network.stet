@@ -11,6 +11,15 @@ pub type Node = row(Size) | sum(Position)
 
 pub data Step { cell: Position, raises: Bool }
 
+// A search for a cycle starts from both ends of a cell. It goes with the flow from one, and against
+// it from the other.
+pub type Direction = forward | backward
+
+// Returns the step that flow takes, where a search in this direction takes `step`.
+pub fn Direction.flow(self, step: Step) -> Step {
+  if self == :backward { step.reversed() } else { step }
+}
+
 // Each node has its own number.
 pub fn Node.number(self, grid: Grid) -> Size {
   claim result == number_of(grid, self)

@@ -6,9 +6,16 @@ spec fn is_edge(grid: Grid, step: Step) -> Bool {
   grid.has(step.cell) and grid.marks[step.cell.row][step.cell.column] != :shown
 }
 
-spec fn may_step(grid: Grid, counts: Counts, first: Step, is_backward: Bool, step: Step) -> Bool {
+spec fn may_step(
+  grid: Grid,
+  counts: Counts,
+  first: Step,
+  direction: Direction,
+  step: Step,
+) -> Bool {
   is_edge(grid, step)
-    and (step.raises != is_backward or count_at(counts, step.cell.row, step.cell.column) > 0)
+    and (step.raises == (direction == :forward)
+      or count_at(counts, step.cell.row, step.cell.column) > 0)
     and step.cell != first.cell
 }
 
@@ -48,7 +55,7 @@ spec fn is_reached(grid: Grid, reached: BitSet, node: Node) -> Bool {
 spec fn is_explored(grid: Grid, counts: Counts, search: Search, from: Node, end: Int) -> Bool {
   search.visits.size > 0 and every step: Step {
     if search.area.covers(grid)
-        and may_step(grid, counts, search.visits[0].step, search.is_backward, step)
+        and may_step(grid, counts, search.visits[0].step, search.direction, step)
         and step.from(grid) == from
         and (if from is :row(_) { step.cell.column } else { step.cell.row }) < end {
       is_reached(grid, search.reached, step.to(grid))
@@ -98,12 +105,13 @@ proof fn visit_keeps_searching(
 // Flow around the search's cycles would go through this step.
 spec fn is_for(search: Search, first: Step) -> Bool {
   search.visits.size > 0
-    and search.visits[0].step == if search.is_backward { first.reversed() } else { first }
+    and search.visits[0].step
+      == if search.direction == :backward { first.reversed() } else { first }
 }
 
 spec fn has_same_start(before: Search, after: Search) -> Bool {
   after.visits.first() == before.visits.first()
-    and after.is_backward == before.is_backward
+    and after.direction == before.direction
     and after.area == before.area
 }
 
@@ -132,14 +140,14 @@ spec fn is_cut(
   grid: Grid,
   counts: Counts,
   first: Step,
-  is_backward: Bool,
+  direction: Direction,
   reached: BitSet,
 ) -> Bool {
   grid.has(first.cell)
     and is_reached(grid, reached, first.to(grid))
     and not is_reached(grid, reached, first.from(grid))
     and every step: Step {
-      if may_step(grid, counts, first, is_backward, step)
+      if may_step(grid, counts, first, direction, step)
           and is_reached(grid, reached, step.from(grid)) {
         is_reached(grid, reached, step.to(grid))
       }
@@ -148,10 +156,10 @@ spec fn is_cut(
 
 proof fn search_ends_in_cut(grid: Grid, counts: Counts, search: Search) {
   require is_searching(grid, counts, search), search.is_over(), search.area.covers(grid)
-  claim is_cut(grid, counts, search.visits[0].step, search.is_backward, search.reached)
+  claim is_cut(grid, counts, search.visits[0].step, search.direction, search.reached)
 
   prove every step: Step {
-    if may_step(grid, counts, search.visits[0].step, search.is_backward, step)
+    if may_step(grid, counts, search.visits[0].step, search.direction, step)
         and is_reached(grid, search.reached, step.from(grid)) {
       is_reached(grid, search.reached, step.to(grid))
     }
@@ -183,15 +191,8 @@ proof fn search_ends_at_limit(grid: Grid, counts: Counts, first: Step, search: S
     }
   } by {
     // Against the flow, it's the other table that turns into `counts`.
-    (before, after) = if search.is_backward { (other, counts) } else { (counts, other) }
-    nothing_leaves_cut(
-      grid,
-      before,
-      after,
-      search.reached,
-      search.visits[0].step,
-      search.is_backward,
-    )
+    (before, after) = if search.direction == :backward { (other, counts) } else { (counts, other) }
+    nothing_leaves_cut(grid, before, after, search.reached, search.visits[0].step, search.direction)
     cut_limits_cell(grid, before, after, search.reached, first.cell)
   }
 }
@@ -236,6 +237,11 @@ spec fn has_sent(
         }
       }
     }
+}
+
+// How much flows the way that a search in this direction goes.
+spec fn onward(direction: Direction, amount: Int) -> Int {
+  if direction == :backward { -amount } else { amount }
 }
 
 proof fn one_cell_changes_sums(grid: Grid, before: Counts, after: Counts, step: Step, amount: Int) {
@@ -611,13 +617,19 @@ proof fn nothing_leaves_cut(
   after: Counts,
   reached: BitSet,
   first: Step,
-  is_backward: Bool,
+  direction: Direction,
 ) {
   require keeps_visible_cells(grid, before), keeps_visible_cells(grid, after)
-  require is_cut(grid, if is_backward { after } else { before }, first, is_backward, reached)
+  require is_cut(
+    grid,
+    if direction == :backward { after } else { before },
+    first,
+    direction,
+    reached,
+  )
   claim only_leaves_by(grid, before, after, reached, first.cell)
 
-  guess = if is_backward { after } else { before }
+  guess = if direction == :backward { after } else { before }
   prove every row in 0..grid.rows {
     every column in 0..grid.columns {
       if row != first.cell.row or column != first.cell.column {
@@ -627,12 +639,12 @@ proof fn nothing_leaves_cut(
   } by {
     // Neither step through the cell leads out of the cut.
     (up, down) = (Step.raising(Position { row, column }), Step.lowering(Position { row, column }))
-    prove if may_step(grid, guess, first, is_backward, up)
+    prove if may_step(grid, guess, first, direction, up)
         and is_reached(grid, reached, up.from(grid)) {
       is_reached(grid, reached, up.to(grid))
     }
 
-    prove if may_step(grid, guess, first, is_backward, down)
+    prove if may_step(grid, guess, first, direction, down)
         and is_reached(grid, reached, down.from(grid)) {
       is_reached(grid, reached, down.to(grid))
     }
