@@ -33,6 +33,10 @@ type Search {
 // A visit of one search, and a visit of the other that leads to the same node. They close a cycle.
 type Meeting { own: Size, other: Size }
 
+// The cycles that have been found, and how much more flow is wanted than they have room for. They
+// may share cells, and so turn out to carry less.
+type Cycles { meetings: List<Meeting> = [], wanted: Count }
+
 // The first area is taller than it's wide, since a cell's subtotals may be many rows away.
 const nearest_rows = 32
 const nearest_columns = 8
@@ -159,8 +163,8 @@ inline fn Search.is_open(self, grid: Grid, counts: Counts, step: Step) -> Bool {
     and step.cell != @visits[0].step.cell
 }
 
-// Goes one step further in every direction, and returns where that meets the other search. It stops
-// once those cycles might carry `limit` between them.
+// Goes one level further, and returns where that meets the other search. It stops early once those
+// cycles might carry `limit` between them.
 fn Search.advance(
   edit self,
   grid: Grid,
@@ -173,74 +177,102 @@ fn Search.advance(
   proved require is_reached(grid, other.reached, @visits[0].step.from(grid))
   claim has_same_start(old self, self) and has_found(grid, counts, self, other, result)
 
-  var meetings = List<Meeting>(), left = limit
+  var cycles = Cycles { wanted: limit }
   level = @visits.size
   @cells_to_read = 0
   while @done < level {
-    invariant has_same_start(old self, self) and has_found(grid, counts, self, other, meetings)
+    invariant has_same_start(old self, self)
+      and has_found(grid, counts, self, other, cycles.meetings)
 
-    from = @visits[@done].step.to(grid)
-    (start, end) = @area.span(grid, from)
-    offset = from.offset(grid)
-    for at in start..end {
-      invariant has_same_start(old self, self) and has_found(grid, counts, self, other, meetings)
-      invariant @done < @visits.size and @visits[@done].step.to(grid) == from
-      invariant if meetings.is_empty() { is_explored(grid, counts, self, from, at) }
-
-      // Most steps of a long search lead nowhere new, and this rules those out quickly.
-      if @reached.has(offset + at) { continue }
-      step = from.step(grid, at) else continue
-      if not @is_open(grid, counts, step) { continue }
-      to = step.to(grid)
-      number = to.number(grid)
-      if @reached.has(number) { continue }
-
-      prove step.from(grid) == from
-      spec before = self
-      @visit(grid, step, @done)
-      if not other.reached.has(number) {
-        prove if meetings.is_empty() { is_searching(grid, counts, self) } by {
-          visit_keeps_searching(grid, counts, before, self, step)
-        }
-
-        // Most cycles have four cells. Looking one step ahead finds those without reading the whole
-        // of a long row or column.
-        if @area.span_size(grid, to) >= end - start { continue }
-        last = @step_into(grid, counts, to, other.reached) else continue
-        @visit(grid, last, @visits.size - 1)
-      }
-
-      meeting = @meeting_with(grid, other)
-      meetings.push(meeting)
-      left -= @room(counts, other, meeting, left)
-      if left == 0 { return meetings }
-    }
-
-    prove if meetings.is_empty() {
-      is_explored(grid, counts, self, from, grid.rows + grid.columns)
-    }
-
-    @done += 1
+    @explore_next(grid, counts, other, edit cycles)
+    if cycles.are_enough() { break }
   }
 
-  meetings
+  cycles.meetings
 }
 
-// Looks for a step through an ordinary row's cell to one of these nodes.
-fn Search.step_into(self, grid: Grid, counts: Counts, from: Node, goals: BitSet) -> Step? {
+// Goes on from the next visit, by each open step to a new node, and adds any cycles that it closes.
+fn Search.explore_next(edit self, grid: Grid, counts: Counts, other: Search, edit cycles: Cycles) {
+  proved require keeps_visible_cells(grid, counts) and @done < @visits.size
+  proved require has_found(grid, counts, self, other, cycles.meetings)
+  proved require follows_hidden_cells(grid, other.visits)
+  proved require is_reached(grid, other.reached, @visits[0].step.from(grid))
+  claim has_same_start(old self, self) and has_found(grid, counts, self, other, cycles.meetings)
+
+  from = @visits[@done].step.to(grid)
+  (start, end) = @area.span(grid, from)
+  offset = from.offset(grid)
+  for at in start..end {
+    invariant has_same_start(old self, self)
+      and has_found(grid, counts, self, other, cycles.meetings)
+    invariant @done < @visits.size and @visits[@done].step.to(grid) == from
+    invariant if cycles.meetings.is_empty() { is_explored(grid, counts, self, from, at) }
+
+    // Most steps of a long search lead nowhere new, and this rules those out quickly. It lets
+    // through any step by a subtotal's cell, so the exact test is still needed below.
+    if @reached.has(offset + at) { continue }
+    step = from.step(grid, at) else continue
+    if not @is_open(grid, counts, step) { continue }
+    to = step.to(grid)
+    number = to.number(grid)
+    if @reached.has(number) { continue }
+
+    prove step.from(grid) == from
+    spec before = self
+    @visit(grid, step, @done)
+    if not other.reached.has(number) {
+      prove if cycles.meetings.is_empty() { is_searching(grid, counts, self) } by {
+        visit_keeps_searching(grid, counts, before, self, step)
+      }
+
+      last = @look_ahead(grid, counts, other, to, end - start) else continue
+      @visit(grid, last, @visits.size - 1)
+    }
+
+    cycles.add(counts, self, other, @meeting_with(grid, other))
+    if cycles.are_enough() { return }
+  }
+
+  prove if cycles.meetings.is_empty() {
+    is_explored(grid, counts, self, from, grid.rows + grid.columns)
+  }
+
+  @done += 1
+}
+
+// Looks for a step from this node to one that the other search has reached. Most cycles have four
+// cells, and this finds those without finishing a long row or column. So it's only tried if the
+// node's span is shorter than the one being read.
+inline fn Search.look_ahead(
+  self,
+  grid: Grid,
+  counts: Counts,
+  other: Search,
+  from: Node,
+  span_being_read: Int,
+) -> Step? {
   proved require keeps_visible_cells(grid, counts) and @visits.size > 0 and is_node(grid, from)
   claim if result is some(step) { is_edge(grid, step) and step.from(grid) == from }
 
   (start, end) = @area.span(grid, from)
+  if end - start >= span_being_read { return none }
   offset = from.offset(grid)
   for at in start..end {
-    if not goals.has(offset + at) { continue }
+    // This misses any step by a subtotal's cell, which the next level will find.
+    if not other.reached.has(offset + at) { continue }
     step = from.step(grid, at) else continue
     if @is_open(grid, counts, step) { return step }
   }
 
   none
 }
+
+fn Cycles.add(edit self, counts: Counts, search: Search, other: Search, meeting: Meeting) {
+  @meetings.push(meeting)
+  @wanted -= search.room(counts, other, meeting, @wanted)
+}
+
+fn Cycles.are_enough(self) -> Bool { @wanted == 0 }
 
 // The last visit has to lead to a node that the other search has reached.
 fn Search.meeting_with(self, grid: Grid, other: Search) -> Meeting {

@@ -48,7 +48,10 @@ pub fn Node.step(self, grid: Grid, at: Size) -> Step? {
   }
 }
 
-// A step at `at` that's through an ordinary row's cell leads to the node numbered `at` plus this.
+// A quick way to tell where a step leads, without building it. If the step at `at` is through an
+// ordinary row's cell, it leads to the node numbered `offset + at`. If it's through a subtotal's
+// cell, no node has that number. So a search can look the number up for any step: it may miss the
+// step's node, but never finds another.
 pub fn Node.offset(self, grid: Grid) -> Size {
   :row(row) = self else return 0
   parent_node(grid, Position { row, column: 0 }).number(grid)

@@ -1,4 +1,4 @@
-// Why no two nodes have the same number.
+// Why no two nodes have the same number, and why an offset never gives the wrong node.
 part of network
 
 pub spec fn is_node(grid: Grid, node: Node) -> Bool {
@@ -28,4 +28,14 @@ pub spec fn number_of(grid: Grid, node: Node) -> Int {
 pub proof fn numbers_differ(grid: Grid, first: Node, second: Node) {
   require is_node(grid, first), is_node(grid, second)
   claim if number_of(grid, first) == number_of(grid, second) { first == second }
+}
+
+pub proof fn offset_finds_no_other_node(grid: Grid, from: Node, at: Size, found: Node) {
+  require is_node(grid, from), is_node(grid, found)
+  require at < if from is :row(_) { grid.columns } else { grid.rows }
+  claim if from.step(grid, at) is some(step) and number_of(grid, found) == from.offset(grid) + at {
+    step.to(grid) == found
+  }
+
+  if from.step(grid, at) is some(step) { numbers_differ(grid, step.to(grid), found) }
 }
