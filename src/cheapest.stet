@@ -1,12 +1,14 @@
 // Finds the cycle through a cell that costs least to hide. This is Dijkstra's search, from both
-// ends of the cell at once. It only proposes cells, so no proof relies on it.
+// ends of the cell at once. It only proposes cells, so no proof relies on it. The plan is the
+// grid, with the cells that have been chosen so far hidden.
 import ./grid { Count, Counts, Grid, Position }
 import ./network { Direction, Node, Step }
 
 pub data Cycle { cells: List<Position>, cost: Int }
 
-// The cycle is to begin with `first`, carry `shortfall` if it can, and use none of `spared`.
-pub data Need { first: Step, shortfall: Count, spared: read Set<Position> }
+// The cycle is to begin with `first`, carry `shortfall` if it can, and use no subtotal's cell
+// that's in `off_limits`.
+pub data Need { first: Step, shortfall: Count, off_limits: read Set<Position> }
 
 // The cheapest way to a node that has been found so far, and its last step.
 type Route { cost: Int, last: Step? }
@@ -92,7 +94,7 @@ fn Search.take_turn(
     if not flow.has_room(counts) or step.cell == need.first.cell { continue }
     cost = lead.cost + step_cost(plan, counts, flow, need.shortfall)
     if best is some(meeting) and cost >= meeting.cost { continue }
-    if plan.is_subtotal(step.cell) and need.spared.has(step.cell) { continue }
+    if plan.is_subtotal(step.cell) and need.off_limits.has(step.cell) { continue }
 
     node = step.to(plan)
     if @routes.get(node) is some(known) and known.cost <= cost { continue }

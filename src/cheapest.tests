@@ -4,7 +4,7 @@ import ./samples { random_outline }
 // Tries every step, again and again, until no route gets cheaper.
 fn least_cost(plan: Grid, need: Need) -> Int? {
   if not need.first.has_room(plan.counts) { return none }
-  cells = plan.cells().filter(cell => cell != need.first.cell and not need.spared.has(cell))
+  cells = plan.cells().filter(cell => cell != need.first.cell and not need.off_limits.has(cell))
   steps =
     (cells.map(Step.raising) + cells.map(Step.lowering)).filter(step => step.has_room(plan.counts))
   var costs = Map<Node, Int>(), is_settled = false
@@ -29,8 +29,8 @@ test "no cycle is cheaper, even where a row or a column takes several turns" (se
   counts = List.filled_by(rows, _ => List<Count>.filled_by(columns, _ => max(rng.below(40) - 8, 0)))
   var plan = Grid.new(counts, if rng.below(2) == 0 { random_outline(edit rng, rows) } else { none })
   plan.set_marks(plan.cells().filter(_ => rng.below(5) == 0), :hidden)
-  spared = Set.of(plan.cells().filter(cell => plan.is_subtotal(cell) and rng.below(4) == 0))
+  off_limits = Set.of(plan.cells().filter(cell => plan.is_subtotal(cell) and rng.below(4) == 0))
   first = Step { cell: plan.cells()[rng.below(rows * columns)], raises: rng.below(2) == 0 }
-  need = Need { first, shortfall: 1 + rng.below(20), spared }
+  need = Need { first, shortfall: 1 + rng.below(20), off_limits }
   expect cycle(plan, plan.counts, need)?.cost == least_cost(plan, need)
 }

@@ -1,5 +1,9 @@
 // Chooses more cells to hide. Finding the fewest is NP-hard, so this widens each range by the
 // cheapest cycles, and then drops the cells that turn out not to be needed.
+//
+// A target is a hidden cell whose range is too narrow, and that hiding others can protect. A cover
+// is a cell that's hidden only to widen some target's range. A plan is a copy of the grid in which
+// the covers that have been chosen so far are hidden.
 import ./audit { Policy, is_protected }
 import ./bounds { can_vary_by, can_vary_using, is_possible }
 import ./cheapest { Cycle, Need }
@@ -72,7 +76,7 @@ pub fn advise(grid: Grid, policy: Policy, exposed: [Position]) -> Advice {
 
   // Hiding more never narrows a range, so only these cells need any further attention.
   targets = audit.exposed_among(start, policy, exposed.filter(cell => not hopeless.has(cell)))
-  covers = choose_covers(start, policy, targets, subtotals_to_spare(start, policy, targets))
+  covers = choose_covers(start, policy, targets, off_limits_subtotals(start, policy, targets))
   small = on_show.map(cell => Suggestion { cell, protects: cell })
   proof hiding_keeps_protection(grid, start, policy)
   prove every cell: Position {
@@ -91,9 +95,9 @@ pub fn advise(grid: Grid, policy: Policy, exposed: [Position]) -> Advice {
   Advice { suggestions: small + covers, hopeless }
 }
 
-// Returns the subtotals' cells that are on show, apart from those that some target would need even
-// if every ordinary cell were hidden.
-fn subtotals_to_spare(start: Grid, policy: Policy, targets: [Position]) -> Set<Position> {
+// Returns the cells that mustn't be covers. They're the subtotals' cells that are on show, apart
+// from those that some target would need even if every ordinary cell were hidden.
+fn off_limits_subtotals(start: Grid, policy: Policy, targets: [Position]) -> Set<Position> {
   proved require are_hidden(start, targets)
 
   if not start.outline.has_subtotals() or targets.is_empty() { return Set() }
@@ -109,7 +113,7 @@ fn choose_covers(
   start: Grid,
   policy: Policy,
   targets: [Position],
-  spared: Set<Position>,
+  off_limits: Set<Position>,
 ) -> List<Suggestion> {
   proved require are_hidden(start, targets)
   claim every cover in result { is_on_show(start, cover.cell) }
@@ -118,17 +122,17 @@ fn choose_covers(
   }
 
   var plan = copy start, guess = Guess.new(start), kept = List<Suggestion>()
-  covers = widen_all(edit plan, edit guess, policy, targets, spared)
+  covers = widen_all(edit plan, edit guess, policy, targets, off_limits)
     .sorted_by(cover => -start.count(cover.cell))
   var dependents: Dependents = Map.of(covers, cover => (cover.cell, Set<Position>()))
 
-  // No target is exposed now, so this notes what each one depends on.
+  // No target is exposed now, so this records what each one depends on.
   _ = first_exposed(plan, edit guess, edit dependents, policy, targets)
   for at, cover in covers {
     invariant is_plan(start, plan, kept + covers[at..])
-    invariant are_noted(plan, policy, dependents, targets) and are_among(dependents, targets)
+    invariant are_recorded(plan, policy, dependents, targets) and are_among(dependents, targets)
 
-    // Showing a spare cover exposes no target, and never makes an earlier cover spare.
+    // Showing a cover that isn't needed exposes no target, and those that were kept stay needed.
     invariant are_protected(plan, policy, targets) and every needed in kept {
       targets.has(needed.protects) and is_needed(plan, policy, needed)
     }
@@ -167,8 +171,8 @@ fn show_unless_needed(
   proved require are_hidden(plan, targets) and are_protected(plan, policy, targets)
   proved require targets.has(cover.protects) and not targets.has(cover.cell)
   proved require plan.has(cover.cell) and plan.mark(cover.cell) != :flagged
-  proved require are_noted(plan, policy, dependents, targets) and are_among(dependents, targets)
-  claim are_noted(plan, policy, dependents, targets) and are_among(dependents, targets)
+  proved require are_recorded(plan, policy, dependents, targets) and are_among(dependents, targets)
+  claim are_recorded(plan, policy, dependents, targets) and are_among(dependents, targets)
   claim if result is some(needed) {
     plan == old plan
       and needed.cell == cover.cell
@@ -189,14 +193,14 @@ fn show_unless_needed(
   }
 
   exposed = first_exposed(plan, edit guess, edit dependents, policy, suspects)
-  proof notes_last(old plan, policy, old dependents, dependents, suspects)
+  proof stays_recorded(old plan, policy, old dependents, dependents, suspects)
   protects = exposed else {
     prove every target in targets {
       if not suspects.has(target) {
-        is_noted(plan, policy, dependents, target) and is_protected(plan, policy, target)
+        is_recorded(plan, policy, dependents, target) and is_protected(plan, policy, target)
       }
     } by {
-      showing_spares_others(old plan, plan, policy, dependents, cover.cell, target)
+      showing_keeps_others_protected(old plan, plan, policy, dependents, cover.cell, target)
     }
 
     return none
@@ -241,7 +245,7 @@ fn first_exposed(
   claim if result is some(cell) {
     cells.has(cell) and not is_protected(plan, policy, cell)
   } else {
-    are_protected(plan, policy, cells) and are_noted(plan, policy, dependents, cells)
+    are_protected(plan, policy, cells) and are_recorded(plan, policy, dependents, cells)
   }
 
   for cell in cells {
@@ -251,7 +255,7 @@ fn first_exposed(
 
     spec before = dependents
     add_dependent(edit dependents, cell, guess.changed)
-    proof notes_last(plan, policy, before, dependents, [cell])
+    proof stays_recorded(plan, policy, before, dependents, [cell])
   }
 
   none
@@ -271,7 +275,7 @@ fn widen_all(
   edit guess: Guess,
   policy: Policy,
   targets: [Position],
-  spared: Set<Position>,
+  off_limits: Set<Position>,
 ) -> List<Suggestion> {
   proved require guess.truth == plan.counts
   proved require are_hidden(plan, targets)
@@ -284,7 +288,7 @@ fn widen_all(
     invariant are_protected(plan, policy, targets[..at])
 
     spec before = plan
-    covers += widen(edit plan, edit guess, target, policy.needed_width(plan, target), spared)
+    covers += widen(edit plan, edit guess, target, policy.needed_width(plan, target), off_limits)
     proof hiding_keeps_protection(before, plan, policy)
   }
 
@@ -297,7 +301,7 @@ fn widen(
   edit guess: Guess,
   target: Position,
   width: Count,
-  spared: Set<Position>,
+  off_limits: Set<Position>,
 ) -> List<Suggestion> {
   require plan.has(target)
   proved require guess.truth == plan.counts
@@ -305,7 +309,7 @@ fn widen(
   claim every cover in result { cover.protects == target }
 
   var covers = List<Suggestion>()
-  while next_cycle(plan, edit guess, target, width, spared) is some(cycle) {
+  while next_cycle(plan, edit guess, target, width, off_limits) is some(cycle) {
     for cell in cycle.cells.filter(cell => not plan.is_hidden(cell)) {
       plan.set_mark(cell, :hidden)
       covers.push(Suggestion { cell, protects: target })
@@ -321,7 +325,7 @@ fn next_cycle(
   edit guess: Guess,
   target: Position,
   width: Count,
-  spared: Set<Position>,
+  off_limits: Set<Position>,
 ) -> Cycle? {
   require plan.has(target)
   proved require guess.truth == plan.counts
@@ -333,10 +337,10 @@ fn next_cycle(
   low = flow.move_toward(plan, edit guess, target, 0)
   shortfall = width - (high - low)
   lower =
-    cheapest.cycle(plan, guess.counts, Need { first: Step.lowering(target), shortfall, spared })
+    cheapest.cycle(plan, guess.counts, Need { first: Step.lowering(target), shortfall, off_limits })
   _ = flow.move_toward(plan, edit guess, target, high)
   higher =
-    cheapest.cycle(plan, guess.counts, Need { first: Step.raising(target), shortfall, spared })
+    cheapest.cycle(plan, guess.counts, Need { first: Step.raising(target), shortfall, off_limits })
   [higher, lower].filter_map(cycle => cycle).min_by(cycle => cycle.cost)
     else panic("a cell that isn't hopeless is on some cycle")
 }

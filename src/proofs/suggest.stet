@@ -69,7 +69,7 @@ spec fn are_protected(grid: Grid, policy: Policy, cells: [Position]) -> Bool {
 }
 
 // The target is protected, even without the covers that don't have it as a dependent.
-spec fn is_noted(plan: Grid, policy: Policy, dependents: Dependents, target: Position) -> Bool {
+spec fn is_recorded(plan: Grid, policy: Policy, dependents: Dependents, target: Position) -> Bool {
   opaque
   plan.has(target) and any used: List<Position> {
     can_vary_using(plan, target, policy.needed_width(plan, target), used)
@@ -81,8 +81,13 @@ spec fn may_depend_on(dependents: Dependents, target: Position, cell: Position) 
   not dependents.has(cell) or dependents[cell].has(target)
 }
 
-spec fn are_noted(plan: Grid, policy: Policy, dependents: Dependents, targets: [Position]) -> Bool {
-  every target in targets { is_noted(plan, policy, dependents, target) }
+spec fn are_recorded(
+  plan: Grid,
+  policy: Policy,
+  dependents: Dependents,
+  targets: [Position],
+) -> Bool {
+  every target in targets { is_recorded(plan, policy, dependents, target) }
 }
 
 spec fn are_among(dependents: Dependents, targets: [Position]) -> Bool {
@@ -106,7 +111,7 @@ spec fn only_adds(before: Dependents, after: Dependents, targets: [Position]) ->
   }
 }
 
-proof fn notes_last(
+proof fn stays_recorded(
   plan: Grid,
   policy: Policy,
   before: Dependents,
@@ -115,11 +120,11 @@ proof fn notes_last(
 ) {
   require only_adds(before, after, added)
   claim every target: Position {
-    if is_noted(plan, policy, before, target) { is_noted(plan, policy, after, target) }
+    if is_recorded(plan, policy, before, target) { is_recorded(plan, policy, after, target) }
   }
 }
 
-proof fn showing_spares_range(
+proof fn showing_keeps_range(
   plan: Grid,
   shown: Grid,
   cell: Position,
@@ -136,7 +141,7 @@ proof fn showing_spares_range(
   }
 }
 
-proof fn showing_spares_others(
+proof fn showing_keeps_others_protected(
   plan: Grid,
   shown: Grid,
   policy: Policy,
@@ -145,8 +150,8 @@ proof fn showing_spares_others(
   target: Position,
 ) {
   require has_new_marks(plan, shown, [cell], :shown), target != cell
-  require is_noted(plan, policy, dependents, target), not may_depend_on(dependents, target, cell)
-  claim is_noted(shown, policy, dependents, target) and is_protected(shown, policy, target)
+  require is_recorded(plan, policy, dependents, target), not may_depend_on(dependents, target, cell)
+  claim is_recorded(shown, policy, dependents, target) and is_protected(shown, policy, target)
 
   width = policy.needed_width(plan, target)
   prove every used: List<Position> {
@@ -154,7 +159,7 @@ proof fn showing_spares_others(
       can_vary_using(shown, target, width, used) and can_vary_by(shown, target, width)
     }
   } by {
-    showing_spares_range(plan, shown, cell, target, width, used)
+    showing_keeps_range(plan, shown, cell, target, width, used)
   }
 }
 
