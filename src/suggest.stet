@@ -124,10 +124,7 @@ fn choose_covers(
   var plan = copy start, guess = Guess.new(start), kept = List<Suggestion>()
   covers = widen_all(edit plan, edit guess, policy, targets, off_limits)
     .sorted_by(cover => -start.count(cover.cell))
-  var dependents: Dependents = Map.of(covers, cover => (cover.cell, Set<Position>()))
-
-  // No target is exposed now, so this records what each one depends on.
-  _ = first_exposed(plan, edit guess, edit dependents, policy, targets)
+  var dependents = find_dependents(plan, edit guess, policy, targets, covers)
   for at, cover in covers {
     invariant is_plan(start, plan, kept + covers[at..])
     invariant are_recorded(plan, policy, dependents, targets) and are_among(dependents, targets)
@@ -192,7 +189,7 @@ fn show_unless_needed(
     if may_depend_on(dependents, target, cover.cell) { suspects.has(target) }
   }
 
-  exposed = first_exposed(plan, edit guess, edit dependents, policy, suspects)
+  exposed = recheck_and_record(plan, edit guess, edit dependents, policy, suspects)
   proof stays_recorded(old plan, policy, old dependents, dependents, suspects)
   protects = exposed else {
     prove every target in targets {
@@ -231,34 +228,73 @@ fn hopeless_cells(grid: Grid, policy: Policy, exposed: [Position]) -> Set<Positi
   }))
 }
 
-// Each cell that it finds protected becomes a dependent of the covers that it used.
-fn first_exposed(
+fn find_dependents(
+  plan: Grid,
+  edit guess: Guess,
+  policy: Policy,
+  targets: [Position],
+  covers: [Suggestion],
+) -> Dependents {
+  proved require guess.truth == plan.counts
+  proved require are_hidden(plan, targets) and are_protected(plan, policy, targets)
+  claim guess.truth == plan.counts
+  claim are_recorded(plan, policy, result, targets) and are_among(result, targets)
+
+  var dependents: Dependents = Map.of(covers, cover => (cover.cell, Set<Position>()))
+  for at, target in targets {
+    invariant are_recorded(plan, policy, dependents, targets[..at])
+      and are_among(dependents, targets)
+
+    used =
+      cells_protecting(plan, edit guess, policy, target) else panic("every target has been widened")
+    spec before = dependents
+    add_dependent(edit dependents, target, used)
+    proof stays_recorded(plan, policy, before, dependents, [target])
+  }
+
+  dependents
+}
+
+// Once a cover is shown, its dependents may have to use others. This records those, until it comes
+// to a target that's exposed, which it returns.
+fn recheck_and_record(
   plan: Grid,
   edit guess: Guess,
   edit dependents: Dependents,
   policy: Policy,
-  cells: [Position],
+  targets: [Position],
 ) -> Position? {
   proved require guess.truth == plan.counts
-  proved require are_hidden(plan, cells)
-  claim guess.truth == plan.counts and only_adds(old dependents, dependents, cells)
-  claim if result is some(cell) {
-    cells.has(cell) and not is_protected(plan, policy, cell)
+  proved require are_hidden(plan, targets)
+  claim guess.truth == plan.counts and only_adds(old dependents, dependents, targets)
+  claim if result is some(target) {
+    targets.has(target) and not is_protected(plan, policy, target)
   } else {
-    are_protected(plan, policy, cells) and are_recorded(plan, policy, dependents, cells)
+    are_protected(plan, policy, targets) and are_recorded(plan, policy, dependents, targets)
   }
 
-  for cell in cells {
-    if not bounds.is_as_wide_as(plan, edit guess, cell, policy.needed_width(plan, cell)) {
-      return cell
-    }
-
+  for target in targets {
+    used = cells_protecting(plan, edit guess, policy, target) else return target
     spec before = dependents
-    add_dependent(edit dependents, cell, guess.changed)
-    proof stays_recorded(plan, policy, before, dependents, [cell])
+    add_dependent(edit dependents, target, used)
+    proof stays_recorded(plan, policy, before, dependents, [target])
   }
 
   none
+}
+
+// Returns the cells whose counts were moved to show that the target is protected, or none if it's
+// exposed.
+fn cells_protecting(
+  plan: Grid,
+  edit guess: Guess,
+  policy: Policy,
+  target: Position,
+) -> List<Position>? {
+  proved require guess.truth == plan.counts and plan.has(target)
+
+  width = policy.needed_width(plan, target)
+  if bounds.is_as_wide_as(plan, edit guess, target, width) { guess.changed } else { none }
 }
 
 fn add_dependent(edit dependents: Dependents, target: Position, used: [Position]) {
@@ -333,14 +369,25 @@ fn next_cycle(
 
   if bounds.is_as_wide_as(plan, edit guess, target, width) { return none }
 
+  // Many tables may reach an end, and which one a move finds depends on where it starts. So making
+  // these moves in another order would change the suggestions.
   high = flow.move_toward(plan, edit guess, target, Int.max_value())
   low = flow.move_toward(plan, edit guess, target, 0)
   shortfall = width - (high - low)
   lower =
-    cheapest.cycle(plan, guess.counts, Need { first: Step.lowering(target), shortfall, off_limits })
-  _ = flow.move_toward(plan, edit guess, target, high)
+    cycle_past(plan, edit guess, low, Need { first: Step.lowering(target), shortfall, off_limits })
   higher =
-    cheapest.cycle(plan, guess.counts, Need { first: Step.raising(target), shortfall, off_limits })
+    cycle_past(plan, edit guess, high, Need { first: Step.raising(target), shortfall, off_limits })
   [higher, lower].filter_map(cycle => cycle).min_by(cycle => cycle.cost)
     else panic("a cell that isn't hopeless is on some cycle")
+}
+
+// Returns the cheapest cycle that takes the target past this end of its range. The guess has to be
+// at that end. Anywhere else, the cycle could be one that's hidden already, and would widen
+// nothing.
+fn cycle_past(plan: Grid, edit guess: Guess, end: Count, need: Need) -> Cycle? {
+  proved require fits(plan, guess.counts) and plan.has(need.first.cell)
+
+  _ = flow.move_toward(plan, edit guess, need.first.cell, end)
+  cheapest.cycle(plan, guess.counts, need)
 }
