@@ -54,11 +54,10 @@ type Lines { rows: List<Record>, declarations: List<Record> }
 fn sort_lines(records: [Record]) -> Lines {
   lines =
     records.filter(record => record.any(field => not field.is_blank()) and not is_setting(record))
-  start = if has_key_as_corner(lines) { 1 } else { 0 }
-  Lines {
-    rows: lines[..start] + lines[start..].filter(line => not is_declaration(line)),
-    declarations: lines[start..].filter(is_declaration),
-  }
+  var rows = lines.filter(line => not is_declaration(line))
+  var declarations = lines.filter(is_declaration)
+  if has_key_as_corner(lines) { rows.insert(0, declarations.remove(0)) }
+  Lines { rows, declarations }
 }
 
 // Before there were declarations, a table could be saved with their key as its corner, and it still
