@@ -33,9 +33,11 @@ pub proof fn numbers_differ(grid: Grid, first: Node, second: Node) {
 pub proof fn offset_finds_no_other_node(grid: Grid, from: Node, at: Size, found: Node) {
   require is_node(grid, from), is_node(grid, found)
   require at < if from is :row(_) { grid.columns } else { grid.rows }
-  claim if from.step(grid, at) is some(step) and number_of(grid, found) == from.offset(grid) + at {
-    step.to(grid) == found
+  claim if from.offset(grid) returns offset and from.step(grid, at) returns some(step) {
+    number_of(grid, found) != offset + at or step.to(grid) == found
   }
 
-  if from.step(grid, at) is some(step) { numbers_differ(grid, step.to(grid), found) }
+  if from is :row(row) {
+    numbers_differ(grid, :sum(Position { row: grid.outline.parents[row], column: at }), found)
+  }
 }
