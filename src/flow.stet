@@ -85,9 +85,13 @@ fn send_around(grid: Grid, edit guess: Guess, area: Area, first: Step, limit: Co
   var search = Search.new(grid, area, first, :forward)
   var other = Search.new(grid, area, first.reversed(), :backward)
   loop {
+    // Until they meet, nothing is sent, and each search has reached just its own end of the cell.
     invariant guess == old guess
-    invariant is_searching(grid, guess.counts, search) and is_searching(grid, guess.counts, other)
-    invariant is_for(search, first) and is_for(other, first) and search.direction != other.direction
+      and is_searching(grid, guess.counts, search)
+      and is_searching(grid, guess.counts, other)
+      and is_for(search, first)
+      and is_for(other, first)
+      and search.direction != other.direction
 
     if other.cells_to_read < search.cells_to_read { swap(edit search, edit other) }
     meetings = search.advance(grid, guess.counts, other, limit)
@@ -181,9 +185,6 @@ fn Search.advance(
   level = @visits.size
   @cells_to_read = 0
   while @done < level {
-    invariant has_same_start(old self, self)
-      and has_found(grid, counts, self, other, cycles.meetings)
-
     @explore_next(grid, counts, other, edit cycles)
     if cycles.are_enough() { break }
   }

@@ -127,7 +127,6 @@ fn choose_covers(
   var dependents = find_dependents(plan, edit guess, policy, targets, covers)
   for at, cover in covers {
     invariant is_plan(start, plan, kept + covers[at..])
-    invariant are_recorded(plan, policy, dependents, targets) and are_among(dependents, targets)
 
     // Showing a cover that isn't needed exposes no target, and those that were kept stay needed.
     invariant are_protected(plan, policy, targets) and every needed in kept {

@@ -629,7 +629,7 @@ proof fn nothing_leaves_cut(
   )
   claim only_leaves_by(grid, before, after, reached, first.cell)
 
-  guess = if direction == :backward { after } else { before }
+  counts = if direction == :backward { after } else { before }
   prove every row in 0..grid.rows {
     every column in 0..grid.columns {
       if row != first.cell.row or column != first.cell.column {
@@ -637,14 +637,16 @@ proof fn nothing_leaves_cut(
       }
     }
   } by {
-    // Neither step through the cell leads out of the cut.
     (up, down) = (Step.raising(Position { row, column }), Step.lowering(Position { row, column }))
-    prove if may_step(grid, guess, first, direction, up)
+
+    // Raising the cell doesn't lead out of the cut.
+    prove if may_step(grid, counts, first, direction, up)
         and is_reached(grid, reached, up.from(grid)) {
       is_reached(grid, reached, up.to(grid))
     }
 
-    prove if may_step(grid, guess, first, direction, down)
+    // Nor does lowering it.
+    prove if may_step(grid, counts, first, direction, down)
         and is_reached(grid, reached, down.from(grid)) {
       is_reached(grid, reached, down.to(grid))
     }

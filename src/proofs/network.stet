@@ -37,6 +37,8 @@ pub proof fn offset_finds_no_other_node(grid: Grid, from: Node, at: Size, found:
     number_of(grid, found) != offset + at or step.to(grid) == found
   }
 
+  // From a row, that number is its sum's node in column `at`. From a sum, it can only be row
+  // `at`'s.
   if from is :row(row) {
     numbers_differ(grid, :sum(Position { row: grid.outline.parents[row], column: at }), found)
   }
