@@ -1,21 +1,63 @@
 # Hidden Cell Checker
 
-A terminal editor for a table of counts, such as businesses by region and industry. You hide the
-small counts, and it finds by network flow the lowest and highest value that each could have, given
-the visible cells, the subtotals and the totals. A cell that can be pinned down too closely turns red,
-with suggestions for others to hide. You can export once nothing is red.
+Before you release a table of counts, such as businesses by region and industry, you have to hide the
+very small ones. That's seldom enough, because a reader can work them out again from the totals.
 
-    stet build
-    cp sample/businesses.csv tmp/
-    tmp/main tmp/businesses.csv tmp/published.csv
+This program is a terminal editor for such a table. It finds the lowest and highest value that each
+hidden cell could have, given the visible cells, the subtotals and the totals. A cell that can be pinned
+down too closely turns red, and the program suggests others to hide. Once nothing is red, you can export
+a file to publish.
 
-Press `h` to hide the four small counts. They stay red, because the totals give them away:
+## Protecting a table
 
-    Region             Agriculture   Mining  Manufacturing  Utilities›  Total
-    Gisborne                  1398      2–2×           161          9+   2485
-    Nelson                     214      4–4×           281         11+   2202
+Run these commands from the top of the project. They build the program, write a small table and open it.
 
-Press `a` to hide the suggested cells, marked `+`, and then `e` to export.
+```sh
+stet build
+cat > tmp/table.csv <<END
+Region,Farms,Mines,Shops,Total
+Nelson,40,2,90,132
+Tasman,50,12,80,142
+Otago,70,60,95,225
+Total,160,74,265,499
+END
+tmp/main tmp/table.csv tmp/published.csv
+```
+
+The first argument is your own table, which the program reads, and writes back when you save. The second
+is the published file, which it writes when you export. They have to be different files.
+
+Nelson's 2 mines are red, since that count is too small to publish. Press `h` to hide it. It stays red,
+because the totals show that it's from 2 to 2, and three other cells are suggested with a `+`:
+
+    Region   Farms  Mines    Shops  Total
+    Nelson      40+   2–2×      90    132
+    Tasman      50+    12+      80    142
+    Otago       70     60       95    225
+    Total      160     74      265    499
+
+Press `a` to hide those too. Now a reader can tell only that it's from 0 to 14, and nothing is red.
+Press `e` to export, `s` to save your work, and `q` to quit. In tmp/published.csv, each hidden cell is
+an `S`:
+
+    Region,Farms,Mines,Shops,Total
+    Nelson,S,S,90,132
+    Tasman,S,S,80,142
+    Otago,70,60,95,225
+    Total,160,74,265,499
+
+To try a larger table, copy sample/businesses.csv into tmp/ and open that.
+
+### The threshold and the margin
+
+A cell is *sensitive* if you flag it, or if its count is above 0 and below the *threshold*, which is 6 at
+first. Its lowest and highest values then have to differ by at least the *margin*, which is 3 at first.
+Any other hidden cell just needs two possible values.
+
+The totals are always published, so there are some cells that no hiding can protect, and the program
+says which. You then have to merge rows or columns in the file, or lower the margin.
+
+### The keys
 
 | Key | What it does |
 |-|-|
@@ -23,49 +65,48 @@ Press `a` to hide the suggested cells, marked `+`, and then `e` to export.
 | `n` | Go to the next red cell |
 | Space | Hide or show a cell. A flagged one has to be unflagged first |
 | `!` | Flag a cell as sensitive, whatever its count, or unflag it and leave it hidden |
-| `h`, `a` | Hide every small count; hide those and the suggested cells |
+| `h` | Hide every small count |
+| `a` | Hide every small count and the suggested cells |
 | Enter | Change a count, and with it the subtotals that include it |
-| `m` | Set the margin: how far apart a sensitive cell's bounds have to be (3 at first) |
-| `t` | Set the threshold: counts above 0 and below it are sensitive (6 at first) |
+| `m`, `t` | Set the margin, or the threshold |
+| `e` | Export the published file |
 | `x` | On a subtotal's row, export an extract of just its rows |
-| `u`, `s`, `e`, `q`, `?` | Undo, save, export, quit, help |
+| `u`, `s`, `q`, `?` | Undo, save, quit, or show the help |
 
-## The files
+## What a reader could still learn
 
-Your table is a UTF-8 CSV file with a header, and a name and whole counts in each row. Add, rename
-or merge rows and columns in a spreadsheet. It needs its totals, as a last row and a last column
-named Total or the like, and is refused if one is missing or wrong. Saving writes back the totals,
-the settings, and a `*` after each hidden count or a `!` after a flagged one. **That file has the
-hidden counts, so don't release it.**
+The ranges are for a reader who knows just the one published table, which rows each subtotal adds up,
+and that counts are whole and not negative. Check the rest yourself before you release anything.
 
-Take the totals from the source data, and don't add up the lines: a subtotal that you haven't declared
-is caught because it makes the true totals wrong. Totals that themselves count it twice are believed, and
-the table opens and saves. So `e` and `x` ask if the table on the screen has a possible subtotal, and name
-the first, rows before columns. That's an ordinary row, or a column, that's the sum of two or more just
-before it, just after it or from the first on, or that matches the only other one. It may be so by chance.
-**The rule misses any other subtotal, and the ranges don't allow for it:** one whose parts are scattered or
-further off, one with a part that isn't in the table, or one that repeats a single line. It also lets off a
-line of zeros, or of one count.
+- **Don't release your own table's file.** It has the hidden counts.
+- **Other knowledge can narrow a range.** The ranges don't allow for other tables, an earlier export with
+  other cells hidden, or anything else that a reader knows.
+- **A small total, or a low range, can show that a count is small,** even if it meets your margin. Every
+  total is published, however small. `S,S,3` says that both its counts are small, and a range of 2–5
+  says so too.
+- **Keep your margin and threshold secret.** A reader who knows them could retrace the suggestions, and
+  sometimes work out a hidden count exactly. Even without them, which cells you hid, and the fact that
+  the table passed, may tell a reader something.
+- **A subtotal that you haven't declared can give hidden counts away,** since the ranges don't allow for
+  it. So take your totals from the source data, and don't add up the lines. Otherwise the program
+  [may miss it](#subtotals-that-arent-declared). One that you add after the export may give them away too.
+- **An extract and the published file may give hidden counts away together,** if they disagree. The
+  program [warns you](#extracts), but leaves the old files as they are, so write them again or remove
+  them. It doesn't see an extract that you've moved, or whose subtotal you've renamed.
+- **Don't fill in an `S` in an extract's Total row by hand.** That can give away counts in other regions
+  as well.
 
-If another program changes your table's file while it's open, a save or an export asks before it goes
-on with the table on the screen. To take up the change instead, quit and open the file again.
+## Your table's file
 
-An export asks before it replaces a file, and names it. It refuses if that file opens as a table and has a
-mark, a setting or a declaration, as every table that you've saved does.
+Your table is a UTF-8 CSV file with a header, and a name and whole counts in each row. Add, rename or
+merge rows and columns in a spreadsheet. It needs its totals, as a last row and a last column named Total
+or the like, and is refused if one is missing or wrong. Saving writes back the totals, the settings as
+lines such as `#margin,3`, and a `*` after each hidden count or a `!` after a flagged one.
 
-An export that's blocked or refused asks nothing. Otherwise the questions that apply come in this order:
-another program's change, a possible subtotal, a published file that differs (for an extract), and
-replacing a file. Each needs a yes, and any no writes nothing.
+If another program changes the file while it's open, a save or an export asks before it goes on with the
+table on the screen. To take up the change instead, quit and open the file again.
 
-The published file has `S` for each hidden cell, and every total, even a small one. The bounds are
-for that one table. They don't allow for other tables, an earlier export with other cells hidden, or
-anything else that a reader knows.
-
-**A small total, or a low range, can show that a count is small,** even if it meets your margin. `S,S,3`
-says that of both its counts, and so does a range of 2–5. **Keep your margin and threshold secret.** A
-reader who knows them could retrace the suggestions, and sometimes work out a hidden count exactly.
-
-## Subtotals
+### Subtotals
 
 Give a subtotal a row, with its counts and its total, and declare it with a line that names it and the
 first and last of the rows that it adds up:
@@ -87,52 +128,72 @@ On the screen a subtotal has `=` before its name. You can't type over its cells,
 flagged and judged like any others. One that isn't sensitive is suggested only when hiding ordinary
 cells won't do. The published file has each subtotal's row, with its own total, and no declarations.
 
-**Only rows can be subtotals.** A column of subtotals is refused, unless your totals count it too, as
-above. One that you add after the export may give hidden counts away.
+### Subtotals that aren't declared
 
-## Extracts
+A subtotal that you haven't declared makes the true totals wrong, so the file is refused. Only rows can
+be declared, so a column of subtotals has to be removed.
+
+But totals that themselves count a subtotal twice are believed, and the table opens and saves. So an
+export asks if the table on the screen has a *possible subtotal*, and names the first, rows before
+columns. That's an ordinary row, or a column, that's the sum of two or more just before it, just after it
+or from the first on, or that matches the only other one. It may be so by chance.
+
+**That rule misses any other subtotal,** such as one whose parts are scattered or further off, one with a
+part that isn't in the table, or one that repeats a single line. It also lets off a line of zeros, or of
+one count.
+
+## Exporting
+
+An export writes the published file or an extract. It's blocked while any cell is red. It's refused if
+the file that it would replace opens as a table and has a mark, a setting or a declaration, as every
+table that you've saved does. In either case it asks nothing.
+
+Otherwise it asks about each of these that applies, in this order. Each needs a yes, and any no writes
+nothing.
+
+1. Another program has changed your table's file.
+2. The table has a possible subtotal.
+3. You're writing an extract, and there's a published file that isn't exactly what `e` would write now.
+4. The export would replace a file, which it names.
+
+### Extracts
 
 With the cursor in a subtotal's row, `x` writes a small table of just that subtotal, in the published
 file's form. It has the header, the rows of its range, including any subtotals, and then the subtotal's
-own row under the name Total. For the table above, after `a`:
+own row under the name Total. Where the subtotal's cell is hidden, that row has `S` too. For the table
+under Subtotals, `a` and then `x` on Top of the South give this:
 
     Region,Farms,Mines,Total
     Nelson,S,S,32
     Tasman,S,S,90
     Total,42,80,122
 
-**Where the subtotal's own cell is hidden, the Total row has `S` too.** Don't fill it in by hand, since
-that can give away counts in other regions as well.
-
 It goes beside the published file, so `p.csv` gives `p-Top-of-the-South.csv`. Each run of characters
-other than letters and digits in the subtotal's name becomes one `-`. Like `e`, it's blocked by a red
-cell anywhere, and asks the questions above. It refuses to overwrite your tables or the published file.
+other than letters and digits in the subtotal's name becomes one `-`. It's refused if it would overwrite
+your table or the published file.
 
-An extract comes from the table on the screen, and not from the published file. **If they disagree, the
-two together may give hidden counts away.** So `x` asks if there's a published file that isn't exactly
-what `e` would write now. After `e`, the status line says how many of this table's subtotals have an
-extract that differs from what `x` would write now, and names the first. Those files stay as they are,
-so write them again or remove them. One that you've moved, or whose subtotal you've renamed, isn't seen.
+An extract comes from the table on the screen, so it can disagree with the published file. That's why `x`
+asks the third question. After `e`, the status line says how many of this table's subtotals have an
+extract that differs from what `x` would write now, and names the first.
 
-**Extracts are why package.stet lets the program edit any file, and that can't be narrowed.** A limit can
+### Why the program may edit any file
+
+Extracts are why package.stet lets the program edit any file, and that can't be narrowed. A limit can
 name an argument's own file, or a fixed folder. It can't name the folder that an argument is in, or the
 names beside it, or CSV files wherever they are. Any narrower limit would deny the extracts of a published
 file outside the listed folders, unless you named its folder again each time you ran the program. In its
-place, only src/storage.stet may use files, and it's proved which file each of its three writes goes to.
+place, only src/storage.stet may use files, and it's proved which file each of its writes goes to.
 
 ## What's proved
 
-The proofs are about the table as the program read it. **Reading your counts, marks, margin, threshold
-and declarations from the file is only tested.** So are which key does what, and what's drawn on the
-screen. The proofs rely on Stet's own libraries, such as those for CSV and files, and don't promise that
-the work finishes.
+The proofs are about the table as the program read it. They rely on Stet's own libraries, such as those
+for CSV and files, and don't promise that the work finishes. The next section lists what they leave out.
 
-- **A table opens only with both its totals,** each equal to the sum of its ordinary counts. That a
-  good file does open, and which names count as Total, are only tested.
-- **A subtotal always equals the sum of its rows:** in a file that opens, after any edit, and in every
+- **A table opens only with both its totals,** each equal to the sum of its ordinary counts.
+- **A subtotal always equals the sum of its rows,** in a file that opens, after any edit, and in every
   file that's written.
-- **The bounds are exact,** and never out of date. Of all the tables of whole, nonnegative counts that
-  fit the visible cells, the subtotals and the totals, none puts a cell outside its bounds, and at least
+- **The ranges are exact,** and never out of date. Of all the tables of whole, nonnegative counts that
+  fit the visible cells, the subtotals and the totals, none puts a cell outside its range, and at least
   one reaches each end.
 - **A cell is red** exactly when it's sensitive and its range is less than the margin, or it's hidden
   and has only one possible value.
@@ -140,44 +201,45 @@ the work finishes.
   screen that's judged and exported.
 - **The published file** has the names, `S` for each hidden cell, the exact count for every other cell,
   and the true totals. It has nothing else but the `'` that stops a spreadsheet from running a name as a
-  formula. That no number gets a `'` is only tested.
+  formula.
 - **An extract** has the header, every row of its subtotal's range in order, as the published file would
   have it, a Total row, and nothing else. Each total is the sum of the range's ordinary rows, or `S`
-  where the subtotal's cell is hidden. The file's name and folder, and that it's for the subtotal under
-  the cursor, are only tested.
+  where the subtotal's cell is hidden.
 - **Hidden values make no difference to the published file or an extract.** If two tables with the same
   names, subtotals, hidden cells, visible counts and totals both export, their files are the same, byte
-  for byte. Which cells you hid, and the fact that the table passed, may still tell a reader something.
+  for byte.
 - **An edit changes no other count, flag or setting.** A typed count goes to the selected cell and its
   subtotals, and changes no mark. Only typing a count changes a count, only flagging or unflagging
   changes a flag, and the margin and the threshold each change only when you set them. The exception is
-  undo, which takes back one change. That a valid number is accepted is only tested.
+  undo, which takes back one change.
 - **The suggestions are enough.** Accepting them only hides cells. Any cell that's then red, or that the
-  program says hiding can't fix, would be red whatever else you hid. That accepting hides no more than
-  the small counts and the cells marked `+` is only tested.
+  program says hiding can't fix, would be red whatever else you hid.
 - **A save** writes every name, count, mark, setting and declaration.
 - **A save, an export and an extract each write just their own file.** A save or an export first checks
   that your table and the published file aren't one file, and an extract that it's neither of them.
-  Another program could still link them just after that check. If one of the files is missing, the check
-  is only tested.
+  Another program could still link them just after that check.
 - **An export looks before it writes.** It checks the file that it would replace for another of your
   tables. Unless you've said yes to that question, it also looks for another program's change, a possible
   subtotal, an earlier file and, for an extract, a published file that differs, and writes only if it
-  finds none. That each of those checks finds what it should, and that only `y` gives a yes, are only
-  tested.
+  finds none.
 
 ## What's only tested
 
-- That what you save comes back the same. Naming a possible subtotal, and the extracts that differ.
-  That no key quits with unsaved changes without your yes.
-- Keeping both files, and each extract, whole in a crash or on a full disk. That a save keeps your file's permissions,
-  and makes a new one private.
-- The screen, the keys, and the questions before anything is replaced, lost or passed over. On a small
-  table, random edits, saves and exports are compared with a plain model that finds bounds by trying
-  every table.
-- That none of the suggestions can be left out, and that they spare subtotals. They aren't always the
-  fewest possible.
-- That the searches finish without a panic. Indexes and sums are checked as the program runs.
+- **Your file is read rightly.** Tests check that a good file opens with its counts, marks, margin,
+  threshold and declarations, which names count as Total, and that what you save comes back the same.
+- **The screen and the keys do what this page says.** That includes accepting a valid number, asking
+  before anything is replaced, lost or passed over, and taking only `y` for a yes. No key quits with
+  unsaved changes without one. On a small table, random edits, saves and exports are compared with a
+  plain model that finds ranges by trying every table.
+- **Each check before a write finds what it should.** That includes naming a possible subtotal, and
+  telling two files apart when one is missing. Finding the extracts that differ is only tested too.
+- **An extract has the right name and folder,** and is for the subtotal under the cursor.
+- **No exported number gets a `'` before it.**
+- **Every file stays whole in a crash or on a full disk.** A save keeps your file's permissions, and makes
+  a new one private.
+- **None of the suggestions can be left out,** and they avoid subtotals. Accepting them hides no more than
+  the small counts and the cells marked `+`. They aren't always the fewest possible.
+- **The searches finish without a panic.** Indexes and sums are checked as the program runs.
 
 ## How long it takes
 
