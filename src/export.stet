@@ -18,13 +18,13 @@ pub type Outcome =
   | wrote(path: Path, warning: Text?)
 
 // The export has looked, and found that the concern doesn't apply.
-spec fn is_ruled_out(export: Export, concern: Concern) -> Bool {
+spec fn is_ruled_out(export: Export, destination: Path, concern: Concern) -> Bool {
   match concern {
     :edited_elsewhere => Files.has_changed_from(export.paths, export.saved) returned false
     :possible_subtotal => possible_subtotal.find_all(export.review.sheet).is_empty()
     :published_differs => export.release == :whole_table
       or Files.published_differs(export.paths, export.review.sheet) returned false
-    :replaces_file => storage.exists returned false
+    :replaces_file => storage.exists(destination) returned false
   }
 }
 
@@ -35,8 +35,8 @@ pub fn Export.attempt(self, agreed: [Concern]) -> Outcome {
     paths == @paths and sheet == @review.sheet and release == @release
   }
 
-  claim before io.save(_, _, _) {
-    every concern: Concern { agreed.has(concern) or is_ruled_out(self, concern) }
+  claim before io.save(path, _, _) {
+    every concern: Concern { agreed.has(concern) or is_ruled_out(self, path, concern) }
   }
 
   if @review.is_blocked() { fail Refusal.blocked }
