@@ -109,12 +109,6 @@ pub fn Editor.hide_small_counts(edit self) {
     }
   }
 
-  prove every cell: Position {
-    if is_on_show(@grid(), cell) {
-      @review.exposed.has(cell) == (1 <= @grid().count(cell) < @sheet().policy.threshold)
-    }
-  }
-
   small = @review.exposed.keys().filter(cell => not @grid().is_hidden(cell))
 
   // Without this step, the proof needs the longer search.

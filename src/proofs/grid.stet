@@ -37,8 +37,6 @@ pub proof fn row_is_sum(grid: Grid, counts: Counts, sum: Int) {
   prove every row in rows {
     row_share(grid.outline, counts, sum, row)
       == columns.sum(column => share(grid.outline, counts, sum, row, column))
-  } by {
-    cases counts_toward(grid.outline, sum, row)
   }
 
   prove every column in columns {
